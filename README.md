@@ -1,0 +1,3 @@
+# Remote Qubit Workbench
+
+A small quantum simulator that hands out qubits as remote handles, over TCP.

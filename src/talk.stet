@@ -1,0 +1,62 @@
+// Handles one connection: it reads each line, parses it, and sends the reply.
+import net
+import shared_state
+import tasks
+import uuid
+import server/config
+import server/listener
+import ./lab { ClientId, Shared }
+import ./limits { max_line_size }
+import ./reply { Answer, Reply }
+import ./request { Request }
+
+pub const options: listener.Options = listener.Options {
+  idle_timeout: forever,  // A notebook may sit for hours. TCP keepalive drops a dead one.
+  read_timeout: 60s,
+  shutdown_timeout: 4s,
+  files_per_connection: 0,
+  limits: tasks.Limits { cpu: :per_slice(10s), memory: 64 << 20 },
+}
+
+// However the connection ends, even in a panic, its Session is dropped, and that runs the cleanup.
+unique type Session { client: ClientId } cleanup leave(client)
+
+fn leave(client: ClientId) { shared_state.change(Shared, (lab, _) => lab.leave(client)) }
+
+pub fn handle_connection(edit connection: listener.Connection) {
+  session = Session { client: shared_state.change(Shared, (lab, _) => lab.join()) }
+  loop {
+    connection.mark_idle()  // A shutdown doesn't wait for a connection that is between requests.
+    line = connection.read_line(max_line_size)
+    (id, parsed) = request.parse(line) catch e {
+      connection.send(Reply { id: e.id, answer: :refused(:bad_request(e.message)) }.line())
+
+      // Without an id, the client may be speaking some other protocol.
+      if e.id is none { return }
+      continue
+    }
+
+    connection.send(Reply { id, answer: answer(session.client, parsed) }.line())
+  }
+}
+
+fn answer(client: ClientId, parsed: Request) -> Answer {
+  match parsed {
+    :new(count) => {
+      if not config.has_memory_for_growth() { return :refused(:out_of_memory) }
+      handles = List.filled_by(count, _ => uuid.v4(Random.bytes(16)))
+      shared_state.change(Shared, (lab, _) => lab.create(client, handles))
+    }
+  }
+}
+
+// The listener calls this whenever a connection ends, unless handle_connection returned normally.
+pub fn send_goodbye(socket: net.Conn, reason: listener.EndReason) {
+  refusal: reply.Refusal = match reason {
+    :full => :server_full
+    :too_long => :bad_request("a line may have {max_line_size} bytes")
+    :draining | :idle | :stopped(_) | :closed | :aborted => return
+  }
+
+  _ = Net.write(socket, Reply { id: none, answer: :refused(refusal) }.line())
+}
