@@ -1,0 +1,84 @@
+// A group of qubits that may be entangled, and its table of amplitudes.
+import uuid { Uuid }
+import ./complex { Complex, one, zero }
+import ./gate { Gate }
+import ./limits { max_group_size }
+
+// An amplitude's index, written in binary, is its outcome: one digit for each qubit, in order.
+pub type Group { pub readonly qubits: List<Uuid>, pub readonly amplitudes: List<Complex> }
+  where qubits.size <= max_group_size and amplitudes.size == 1 << qubits.size
+
+// Returns a qubit by itself, which is certain to be measured as `is_one` says.
+pub fn Group.certain(qubit: Uuid, is_one: Bool) -> Group {
+  Group { qubits: [qubit], amplitudes: if is_one { [zero, one] } else { [one, zero] } }
+}
+
+// Returns one table for the qubits of both groups: their tensor product.
+pub fn Group.merged_with(self, other: Group) -> Group {
+  require @qubits.size + other.qubits.size <= max_group_size
+
+  var amplitudes = List<Complex>()
+  amplitudes.reserve(@amplitudes.size * other.amplitudes.size)
+  for left in @amplitudes {
+    for right in other.amplitudes { amplitudes.push(left * right) }
+  }
+
+  Group { qubits: @qubits + other.qubits, amplitudes }
+}
+
+// All of the gate's qubits have to be in this group.
+pub fn Group.apply(edit self, gate: Gate) {
+  target = @mask(gate.target)
+  var controls = 0
+  for control in gate.controls { controls |= @mask(control) }
+
+  [[a, b], [c, d]] = gate.matrix
+  for pair in 0..@amplitudes.size / 2 {
+    low = with_zero_at(pair, target)
+    if (low & controls) != controls { continue }
+    (if_zero, if_one) = (@amplitudes[low], @amplitudes[low + target])
+    @amplitudes[low] = a * if_zero + b * if_one
+    @amplitudes[low + target] = c * if_zero + d * if_one
+  }
+}
+
+// This is a ratio, so rounding in earlier gates can't make an impossible outcome possible.
+pub fn Group.chance_of_one(self, qubit: Uuid) -> F64 {
+  mask = @mask(qubit)
+  var zeros = 0.0, ones = 0.0
+  for index, amplitude in @amplitudes {
+    if (index & mask) == 0 {
+      zeros += amplitude.squared_length()
+    } else {
+      ones += amplitude.squared_length()
+    }
+  }
+
+  ones / (zeros + ones)
+}
+
+// Returns the state of the other qubits, once `qubit` has been measured with a possible outcome.
+pub fn Group.without(self, qubit: Uuid, is_one: Bool) -> Group {
+  mask = @mask(qubit)
+  offset = if is_one { mask } else { 0 }
+  var amplitudes =
+    List.filled_by(@amplitudes.size / 2, index => @amplitudes[with_zero_at(index, mask) + offset])
+
+  var chance = 0.0
+  for amplitude in amplitudes { chance += amplitude.squared_length() }
+  scale = 1.0 / chance.sqrt()
+  for edit amplitude in amplitudes { amplitude = amplitude * scale }
+
+  Group { qubits: @qubits.filter(other => other != qubit), amplitudes }
+}
+
+// Returns the bit of an amplitude's index that stands for this qubit.
+fn Group.mask(self, qubit: Uuid) -> Int {
+  position = @qubits.find(qubit) else panic("the qubit isn't in this group")
+  1 << (@qubits.size - 1 - position)
+}
+
+// Inserts a 0 into the binary digits of `index`, at the bit that `mask` has.
+fn with_zero_at(index: Int, mask: Int) -> Int { 2 * index - (index & (mask - 1)) }
+
+expect with_zero_at(0b111, 0b010) == 0b1101
