@@ -1,0 +1,88 @@
+// A slow, plain model for tests: one table for all the qubits, which never merges or splits.
+import uuid { Uuid }
+import ./complex { Complex, one, zero }
+import ./gate { Fixed, Gate, Rotation }
+import ./group { Group }
+
+pub const qubit_count = 5
+
+pub type Wire = Int where 0 <= it < qubit_count
+pub type Kind = fixed(Fixed) | rotation(Rotation, tenths: i8)
+
+// A gate that a test can generate.
+pub data Move { kind: Kind, target: Wire, controls: List<Wire> }
+
+pub fn handle(wire: Int) -> Uuid { Uuid { high: 0, low: u64(wire) } }
+
+pub fn fresh_groups(count: Int = qubit_count) -> List<Frozen<Group>> {
+  List.filled_by(count, wire => Frozen.of(Group.certain(handle(wire), false)))
+}
+
+pub fn Move.gate(self) -> Gate {
+  matrix = match @kind {
+    :fixed(gate) => gate.matrix()
+    :rotation(gate, tenths) => gate.matrix(F64(tenths) / 10.0)
+  }
+
+  controls = @controls.first_items(2).filter(wire => wire != @target).map(wire => handle(wire))
+  Gate { matrix, target: handle(@target), controls }
+}
+
+pub data OneTable {
+  amplitudes: List<Complex> =
+    List.filled_by(1 << qubit_count, at => if at == 0 { one } else { zero }),
+}
+
+fn digit(outcome: Int, qubit: Uuid) -> Int { (outcome >> Int(qubit.low)) & 1 }
+
+pub fn OneTable.apply(edit self, gate: Gate) {
+  var next = List.filled(@amplitudes.size, zero)
+  for outcome, amplitude in @amplitudes {
+    if gate.controls.any(control => digit(outcome, control) == 0) {
+      next[outcome] = amplitude
+      continue
+    }
+
+    was = digit(outcome, gate.target)
+    for now in 0..2 {
+      to = outcome + (now - was) * (1 << Int(gate.target.low))
+      next[to] = next[to] + gate.matrix[now][was] * amplitude
+    }
+  }
+
+  @amplitudes = next
+}
+
+pub fn OneTable.chance(self, qubit: Uuid, is_one: Bool) -> F64 {
+  var chance = 0.0
+  for outcome, amplitude in @amplitudes {
+    if digit(outcome, qubit) == Int(is_one) { chance += amplitude.squared_length() }
+  }
+
+  chance
+}
+
+pub fn OneTable.collapse(edit self, qubit: Uuid, is_one: Bool) {
+  length = @chance(qubit, is_one).sqrt()
+  for outcome, edit amplitude in @amplitudes {
+    amplitude = if digit(outcome, qubit) == Int(is_one) { amplitude / length } else { zero }
+  }
+}
+
+// Whether the groups, multiplied out, are this state. An overall phase has no physical meaning.
+pub fn OneTable.matches(self, groups: [Frozen<Group>]) -> Bool {
+  var overlap = zero, length = 0.0
+  for outcome, expected in @amplitudes {
+    var product = one
+    for group in groups {
+      var index = 0
+      for qubit in group.qubits { index = 2 * index + digit(outcome, qubit) }
+      product = product * group.amplitudes[index]
+    }
+
+    overlap = overlap + Complex { re: expected.re, im: -expected.im } * product
+    length += product.squared_length()
+  }
+
+  (overlap.squared_length() - 1.0).abs() < 1e-9 and (length - 1.0).abs() < 1e-9
+}

@@ -1,0 +1,50 @@
+// A working copy of the groups that one call touches. It merges them when a gate spans several,
+// and splits off each qubit that's measured. Copies share a table until one of them changes it.
+import uuid { Uuid }
+import ./gate { Gate }
+import ./group { Group }
+import ./limits { max_group_size }
+
+pub type Register { pub readonly groups: List<Frozen<Group>> }
+
+pub data Oversized { qubit_count: Int }
+
+// Groups only get into a register if they could all be merged, so no gate can fail halfway.
+pub fn Register.new(take groups: List<Frozen<Group>>) -> Register fails Oversized {
+  qubit_count = groups.sum(group => group.qubits.size)
+  if qubit_count > max_group_size { fail Oversized { qubit_count } }
+  Register { groups }
+}
+
+pub fn Register.apply(edit self, gate: Gate) {
+  var joined = @groups.remove(@position_of(gate.target))
+  for control in gate.controls {
+    if joined.qubits.has(control) { continue }
+    joined = Frozen.of(@groups.remove(@position_of(control)).merged_with(joined))
+  }
+
+  joined.edit_value(group => group.apply(gate))
+  @groups.push(joined)
+}
+
+// Returns true for the outcome 1. `draw` is uniformly random, from 0 up to but not including 1.
+pub fn Register.measure(edit self, qubit: Uuid, draw: F64) -> Bool {
+  is_one = draw < @chance_of_one(qubit)
+  @collapse(qubit, is_one)
+  is_one
+}
+
+pub fn Register.chance_of_one(self, qubit: Uuid) -> F64 {
+  @groups[@position_of(qubit)].chance_of_one(qubit)
+}
+
+// Makes a possible outcome certain, and moves the qubit into a group of its own.
+pub fn Register.collapse(edit self, qubit: Uuid, is_one: Bool) {
+  group = @groups.remove(@position_of(qubit))
+  if group.qubits.size > 1 { @groups.push(Frozen.of(group.without(qubit, is_one))) }
+  @groups.insert(0, Frozen.of(Group.certain(qubit, is_one)))
+}
+
+fn Register.position_of(self, qubit: Uuid) -> Size {
+  @groups.find_where(group => group.qubits.has(qubit)) else panic("the qubit isn't in the register")
+}
