@@ -2,7 +2,7 @@
 import uuid { Uuid }
 import ./complex { Complex, one, zero }
 import ./gate { Gate }
-import ./limits { max_group_size }
+import ./limits { max_amplitudes_per_reply, max_group_size }
 
 // An amplitude's index, written in binary, is its outcome: one digit for each qubit, in order.
 pub type Group { pub readonly qubits: List<Uuid>, pub readonly amplitudes: List<Complex> }
@@ -23,7 +23,7 @@ pub fn Group.merged_with(self, other: Group) -> Group {
     for right in other.amplitudes { amplitudes.push(left * right) }
   }
 
-  Group { qubits: @qubits + other.qubits, amplitudes }
+  Group { qubits: @qubits + copy other.qubits, amplitudes }
 }
 
 // All of the gate's qubits have to be in this group.
@@ -70,6 +70,24 @@ pub fn Group.without(self, qubit: Uuid, is_one: Bool) -> Group {
   for edit amplitude in amplitudes { amplitude = amplitude * scale }
 
   Group { qubits: @qubits.filter(other => other != qubit), amplitudes }
+}
+
+// Part of a group's table. If there's more, `next` is the index at which it goes on.
+pub data Page { qubits: List<Uuid>, amplitudes: List<(Int, Complex)> = [], next: Int? = none }
+
+// Anything less likely than this is what rounding left of an amplitude that canceled out.
+const least_chance_shown = 1e-24
+
+// Lists the amplitudes that aren't zero, starting at the index `from`.
+pub fn Group.page(self, from: Size) -> Page {
+  var page = Page { qubits: @qubits }
+  for index in from..@amplitudes.size {
+    if @amplitudes[index].squared_length() < least_chance_shown { continue }
+    if page.amplitudes.size == max_amplitudes_per_reply { return Page { ..page, next: index } }
+    page.amplitudes.push((index, @amplitudes[index]))
+  }
+
+  page
 }
 
 // Returns the bit of an amplitude's index that stands for this qubit.

@@ -3,3 +3,4 @@
 pub const max_line_size = 64 << 10
 pub const max_qubits_per_client = 1024
 pub const max_group_size = 20  // qubits, whose table then takes 16 MiB
+pub const max_amplitudes_per_reply = 256

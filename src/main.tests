@@ -1,6 +1,6 @@
 // These tests run the real main on a simulated network and clock.
 import json
-import server/scenarios { checkpoint, send_sigterm, write_bytes }
+import server/scenarios { checkpoint, close, send_sigterm, write_bytes }
 
 fn with_server(scenario: fn()) {
   scenarios.run(main, settings: ["--listen", "127.0.0.1:8090"], scenario)
@@ -8,7 +8,7 @@ fn with_server(scenario: fn()) {
 
 // Sends lines on the named connection, which stays open, and returns the lines that come back. To
 // keep the tests readable, ' stands for " both ways, and each line leaves out its outer braces.
-fn send(connection: Str, lines: [Str]) -> List<Text> {
+fn send(connection: Str, lines: [Text]) -> List<Text> {
   text = lines.map(line => "\{{line.replace("'", `"`)}}\n").join("")
   received = write_bytes(connection, text, 1s).bytes().utf8_lossy()
   received.lines().map(line => line[1..line.size - 1].replace(`"`, "'"))
@@ -22,6 +22,26 @@ fn new_qubits(connection: Str, count: Int) -> List<Text> {
   parsed(ask(connection, "'id':0,'op':'new','count':{count}")).at("qubits").decode<List<Text>>()
 }
 
+fn call(op: Str, qubit: Str, id: Int = 0) -> Text { "'id':{id},'op':'{op}','qubit':'{qubit}'" }
+
+fn cnot(control: Str, target: Str, id: Int = 0) -> Text {
+  "{call("x", target, id)},'controls':['{control}']"
+}
+
+// Makes a group whose qubits are either all 0 or all 1.
+fn entangled(connection: Str, count: Int) -> List<Text> {
+  qubits = new_qubits(connection, count)
+  lines = [call("h", qubits[0])] + qubits[1..].map(qubit => cnot(qubits[0], qubit))
+  expect send(connection, lines) == List<Text>.filled(count, "'id':0,'ok':true")
+  qubits
+}
+
+// Lists the outcomes that are possible for this qubit's group.
+fn outcomes(connection: Str, qubit: Str) -> List<Text> {
+  state = parsed(ask(connection, call("state", qubit)))
+  state.at("amplitudes").decode<Map<Text, List<F64>>>().keys()
+}
+
 test "every qubit gets a handle of its own" with scenarios {
   with_server(() => {
     expect Set.of(new_qubits("ann", 3) + new_qubits("bo", 2)).size == 5
@@ -33,8 +53,67 @@ test "each connection has its own quota of qubits" with scenarios {
   with_server(() => {
     expect new_qubits("ann", 1023).size == 1023
     expect ask("ann", "'id':1,'op':'new','count':2").starts_with("'id':1,'error':'too_many_qubits'")
+    last = new_qubits("ann", 1)[0]
+    expect ask("ann", call("free", last)) == "'id':0,'ok':true"
     expect new_qubits("ann", 1).size == 1
     expect new_qubits("bo", 1024).size == 1024
+  })
+}
+
+test "gates change the amplitudes that `state` shows" with scenarios {
+  with_server(() => {
+    [a, b] = new_qubits("ann", 2) else panic("no qubits")
+    _ = send("ann", ["{call("ry", a)},'angle':3.141592653589793", cnot(a, b), call("x", a)])
+    expect ask("ann", call("state", b))
+      == "'id':0,'qubits':['{a}','{b}'],'amplitudes':\{'01':[1,0]},'next':null"
+  })
+}
+
+test "a large table comes in pages" with scenarios {
+  with_server(() => {
+    qubits = entangled("ann", 10)
+    _ = send("ann", qubits.map(qubit => call("h", qubit)))  // Half of the 1024 outcomes cancel out.
+    first = parsed(ask("ann", call("state", qubits[0])))
+    second = parsed(ask("ann", "{call("state", qubits[0])},'from':{first.at("next").int()}"))
+    expect second.at("next").opt_int() is none
+    listed =
+      [first, second].flat_map(page => page.at("amplitudes").decode<Map<Text, List<F64>>>().keys())
+    expect listed.size == 512 and Set.of(listed).size == 512
+    expect listed.all(outcome => outcome.count("1") % 2 == 0)
+  })
+}
+
+test "a measurement repeats, splits its qubit off and settles the partners" with scenarios {
+  with_server(() => {
+    [a, b, c] = entangled("ann", 3) else panic("no qubits")
+    expect outcomes("ann", a) == ["000", "111"]
+    bits =
+      send("ann", [call("measure", a), call("measure", a)]).map(it => parsed(it).at("bit").int())
+    expect bits[1] == bits[0]
+    expect outcomes("ann", a) == ["{bits[0]}"]
+    expect outcomes("bo", b) == ["{bits[0]}{bits[0]}"]
+    expect ask("bo", call("measure", c)) == "'id':0,'bit':{bits[0]}"
+  })
+}
+
+test "an oversized merge is refused, and changes neither group" with scenarios {
+  with_server(() => {
+    (a, b) = (entangled("ann", 11)[0], entangled("bo", 10)[0])
+    before = [ask("ann", call("state", a)), ask("ann", call("state", b))]
+    expect ask("ann", cnot(a, b))
+      == "'id':0,'error':'too_large','message':'that joins 21 qubits, and 20 is the most'"
+    expect [ask("ann", call("state", a)), ask("ann", call("state", b))] == before
+  })
+}
+
+test "a qubit is gone once it's freed, or its maker has left" with scenarios {
+  with_server(() => {
+    (a, b) = (entangled("ann", 2)[0], new_qubits("bo", 1)[0])
+    _ = ask("bo", cnot(a, b))
+    if each(true, false) { close("ann") } else { _ = ask("bo", call("free", a)) }
+    scenarios.wait(1s)
+    expect ask("bo", cnot(a, b)).starts_with("'id':0,'error':'unknown_qubit'")
+    expect outcomes("bo", b).size == 1
   })
 }
 

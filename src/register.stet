@@ -34,9 +34,9 @@ pub fn Register.measure(edit self, qubit: Uuid, draw: F64) -> Bool {
   is_one
 }
 
-pub fn Register.chance_of_one(self, qubit: Uuid) -> F64 {
-  @groups[@position_of(qubit)].chance_of_one(qubit)
-}
+pub fn Register.chance_of_one(self, qubit: Uuid) -> F64 { @group_of(qubit).chance_of_one(qubit) }
+
+pub fn Register.group_of(self, qubit: Uuid) -> read Frozen<Group> { @groups[@position_of(qubit)] }
 
 // Makes a possible outcome certain, and moves the qubit into a group of its own.
 pub fn Register.collapse(edit self, qubit: Uuid, is_one: Bool) {

@@ -1,20 +1,35 @@
 // What the server sends back, and how that's written as a line of JSON.
 import json
 import uuid { Uuid }
-import ./limits { max_qubits_per_client }
+import ./group { Page }
+import ./limits { max_group_size, max_qubits_per_client }
 import ./request { RequestId }
 
 pub data Reply { id: RequestId?, answer: Answer }
 
-pub type Answer = created(List<Uuid>) | refused(Refusal)
+pub type Answer =
+  | created(List<Uuid>)
+  | done
+  | measured(is_one: Bool)
+  | state(Page)
+  | refused(Refusal)
 
 // A request that's refused has changed nothing.
-pub type Refusal = bad_request(Text) | too_many_qubits | out_of_memory | server_full
+pub type Refusal =
+  | bad_request(Text)
+  | unknown_qubit(Uuid)
+  | too_large(qubit_count: Int)
+  | too_many_qubits
+  | out_of_memory
+  | server_full
 
 pub fn Reply.line(self) -> Text {
   start = json.object().put("id", @id.map(id => Int(id)))
   object = match @answer {
     :created(qubits) => start.put("qubits", qubits)
+    :done => start.bool("ok", true)
+    :measured(is_one) => start.int("bit", Int(is_one))
+    :state(page) => put_page(start, page)
     :refused(refusal) => {
       (code, message) = refusal.code_and_message()
       start.text("error", code).text("message", message)
@@ -24,9 +39,20 @@ pub fn Reply.line(self) -> Text {
   "{object.finish()}\n"
 }
 
+fn put_page(take start: json.Writer, page: Page) -> json.Writer {
+  amplitudes = Map.of(page.amplitudes, ((index, amplitude)) => {
+    (index.to_radix(2, page.qubits.size), [amplitude.re, amplitude.im])
+  })
+
+  start.put("qubits", page.qubits).put("amplitudes", amplitudes).put("next", page.next)
+}
+
 fn Refusal.code_and_message(self) -> (Str, Text) {
   match self {
     :bad_request(message) => ("bad_request", message)
+    :unknown_qubit(qubit) => ("unknown_qubit", "there is no qubit {qubit}")
+    :too_large(count) =>
+      ("too_large", "that joins {count} qubits, and {max_group_size} is the most")
     :too_many_qubits => ("too_many_qubits", "a connection may have {max_qubits_per_client} qubits")
     :out_of_memory => ("out_of_memory", "the server has no memory for that now")
     :server_full => ("server_full", "the server has too many connections")

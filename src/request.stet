@@ -1,19 +1,35 @@
 // What a client can ask for, and how that's read from a line of JSON.
 import json
-import ./limits { max_qubits_per_client }
+import uuid { Uuid }
+import ./gate { Fixed, Gate, Rotation }
+import ./limits { max_group_size, max_qubits_per_client }
 
 // The client chooses this number, and each reply to the request repeats it.
 pub type RequestId = distinct Int
 
-pub type Request = new(count: Size)
+pub type Request = new(count: Size) | operate(Operation)
+
+// Something to do with the groups of qubits that already exist.
+pub type Operation = gate(Gate) | measure(Uuid) | state(Uuid, from: Size) | free(Uuid)
+
+// Returns the qubits that the operation names.
+pub fn Operation.qubits(self) -> List<Uuid> {
+  match self {
+    :gate(gate) => gate.qubits()
+    :measure(qubit) | :state(qubit, _) | :free(qubit) => [qubit]
+  }
+}
 
 // A line that isn't a request still has an `id` if it's a JSON object with one.
 pub data Malformed { id: RequestId?, message: Text }
 
 pub fn parse(line: [u8]) -> (RequestId, Request) fails Malformed {
-  doc = json.parse(line) catch e { fail Malformed { id: none, message: "{e}" } }
-  id = RequestId(doc.at("id").int()) catch e { fail Malformed { id: none, message: "{e}" } }
-  (id, read_request(doc.root())) catch e { fail Malformed { id, message: "{e}" } }
+  doc = json.parse(line) catch e { fail Malformed { id: none, message: e.public_message() } }
+  id = RequestId(doc.at("id").int()) catch e {
+    fail Malformed { id: none, message: e.public_message() }
+  }
+
+  (id, read_request(doc.root())) catch e { fail Malformed { id, message: e.public_message() } }
 }
 
 // Unknown fields are rejected, so that a misspelled one doesn't silently change an experiment.
@@ -23,6 +39,46 @@ fn read_request(node: json.Node) -> Request {
       node.deny_unknown_names(["id", "op", "count"])
       :new(node.at("count").opt_int(1, max_qubits_per_client) else 1)
     }
-    else => fail node.at("op").error("isn't a known operation")
+    "measure" => :operate(:measure(read_only_qubit(node)))
+    "free" => :operate(:free(read_only_qubit(node)))
+    "state" => {
+      node.deny_unknown_names(["id", "op", "qubit", "from"])
+      :operate(
+        :state(
+          read_handle(node.at("qubit")),
+          node.at("from").opt_int(0, 1 << max_group_size) else 0,
+        )
+      )
+    }
+    else => :operate(:gate(read_gate(node)))
   }
+}
+
+fn read_gate(node: json.Node) -> Gate {
+  name = node.at("op").text()
+  matrix = if Rotation.from_name(name) is some(rotation) {
+    node.deny_unknown_names(["id", "op", "qubit", "controls", "angle"])
+    rotation.matrix(node.at("angle").float())
+  } else {
+    fixed = Fixed.from_name(name) else fail node.at("op").error("isn't a known operation")
+    node.deny_unknown_names(["id", "op", "qubit", "controls"])
+    fixed.matrix()
+  }
+
+  target = read_handle(node.at("qubit"))
+  controls = node.at("controls").opt_list(f: read_handle) else []
+  if controls.has(target) {
+    fail node.at("controls").error("can't include the gate's own qubit")
+  }
+
+  Gate { matrix, target, controls }
+}
+
+fn read_only_qubit(node: json.Node) -> Uuid {
+  node.deny_unknown_names(["id", "op", "qubit"])
+  read_handle(node.at("qubit"))
+}
+
+fn read_handle(node: json.Node) -> Uuid {
+  uuid.parse(node.text()) else fail node.error("isn't a qubit's handle")
 }

@@ -47,6 +47,10 @@ fn answer(client: ClientId, parsed: Request) -> Answer {
       handles = List.filled_by(count, _ => uuid.v4(Random.bytes(16)))
       shared_state.change(Shared, (lab, _) => lab.create(client, handles))
     }
+    :operate(operation) => {
+      seed = Random.bytes(8).load_le64(0)
+      shared_state.change(Shared, (lab, _) => lab.operate(operation, seed))
+    }
   }
 }
 
