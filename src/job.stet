@@ -1,15 +1,38 @@
 // The arithmetic for one call. A job has its own copy of all that it needs, and changes nothing
 // else, so it can be dropped halfway.
 import random
+import uuid { Uuid }
 import ./group { Group }
 import ./register { Register }
 import ./reply { Answer }
 import ./request { Operation }
 
-pub data Job { operation: Operation, register: Register, seed: u64 }
+pub data Job { operation: Frozen<Operation>, register: Register, seed: u64 }
+
+pub fn new_seed() -> u64 { Random.bytes(8).load_le64(0) }
 
 // `changed` replaces the groups that its qubits were in.
-pub data Outcome { answer: Answer, changed: List<Frozen<Group>> = [] }
+pub data Outcome { answer: Answer, changed: List<Frozen<Group>> = [], freed: Uuid? = none }
+
+// Each lane has its own workers, so a short job never waits behind a long one. Quick jobs run on
+// the server's own thread, and the rest on helper threads.
+pub table Lane | workers: Int {
+  quick        | 1
+  large        | 4
+}
+
+const max_quick_reach = 12  // A gate on this many qubits takes some microseconds.
+
+// `reach` counts the qubits in all the groups that the call touches.
+pub fn lane_for(reach: Int) -> Lane {
+  if reach <= max_quick_reach { :quick } else { :large }
+}
+
+// If the job merges groups, returns the size of the new table in bytes.
+pub fn Job.growth(self) -> Int? {
+  if @operation is not :gate(_) or @register.groups.size == 1 { return none }
+  16 << @register.groups.sum(group => group.qubits.size)
+}
 
 pub fn Job.run(self) -> Outcome {
   var register = @register, rng = random.new(@seed)
@@ -25,7 +48,7 @@ pub fn Job.run(self) -> Outcome {
     :free(qubit) => {
       // To the rest of its group, losing a qubit is the same as an unseen measurement of it.
       _ = register.measure(qubit, rng.float())
-      Outcome { answer: :done, changed: register.groups }
+      Outcome { answer: :done, changed: register.groups, freed: qubit }
     }
     :state(qubit, from) => Outcome { answer: :state(register.group_of(qubit).page(from)) }
   }

@@ -1,35 +1,63 @@
-// The state that all connections share. A change runs on a draft, so if it fails or panics, the
-// state stays as it was and the other connections carry on.
-import shared_state { SharedState, Table, Visitor }
+// The state that all connections share: the qubits, the calls on them, and the replies to send.
+//
+// A call is submitted, waits for its turn, is started by a worker as a Job, and is finished with
+// that job's outcome. Its turn comes when no earlier call touches any of its groups. Only a call
+// that touches a group can merge it with another, so no earlier call can come to touch them later.
+//
+// A change runs on a draft, so if it fails or panics, the state stays as it was.
+import shared_state { KeyQueue, Queue, SharedState, Table, Tx, Visitor }
+import tasks
 import uuid { Uuid }
 import ./group { Group }
-import ./job { Job }
+import ./job { Job, Lane, Outcome }
 import ./limits { max_qubits_per_client }
+import ./lines { Lines, Ticket }
 import ./register { Register }
-import ./reply { Answer, Refusal }
-import ./request { Operation }
+import ./reply { Answer, Refusal, Reply }
+import ./request { Operation, RequestId }
 
 pub shared port Shared = SharedState<Lab>
 
 pub type ClientId = distinct Int
+pub data Caller { client: ClientId, id: RequestId }
 
-type Client { qubit_count: Size = 0 }
+type Client { qubit_count: Size = 0, outbox: Queue<Reply> = Queue() }
 
 // All the qubits of a group point to the same table.
 type Qubit { owner: ClientId, group: Frozen<Group> }
 
+// There's no caller when the lab itself frees the qubits of a client that has left.
+type Call { caller: Caller?, operation: Frozen<Operation>, seed: u64, has_turn: Bool = false }
+
 pub type Lab {
   clients: Table<ClientId, Client> = Table(),
   qubits: Table<Uuid, Qubit> = Table(),
+  calls: Table<Ticket, Call> = Table(),
+  lines: Lines = Lines(),
+  // For each Lane, the calls whose turn has come and that no worker has.
+  ready: List<KeyQueue<Ticket>> = Lane.all.map(_ => KeyQueue<Ticket>()),
   clients_seen: Int = 0,
 }
 
 fn Lab.visit_tables(edit self, edit visitor: Visitor) {
-  @clients.visit(edit visitor)
+  @clients.visit_with_rows(edit visitor, Client.visit_tables)
   @qubits.visit(edit visitor)
+  @calls.visit(edit visitor)
+  @lines.visit_tables(edit visitor)
+  for edit queue in @ready { queue.visit(edit visitor) }
 }
 
+fn Client.visit_tables(edit self, edit visitor: Visitor) { @outbox.visit(edit visitor) }
+
 pub fn new() -> SharedState<Lab> { shared_state.new(Lab {}, Lab.visit_tables) }
+
+const replied = tasks.Notify.new()
+const readied = tasks.Notify.new()
+
+pub fn reply_added(client: ClientId) -> tasks.Notify { replied.derive(Int(client)) }
+pub fn job_added(lane: Lane) -> tasks.Notify { readied.derive(Int(lane)) }
+
+// Clients
 
 pub fn Lab.join(edit self) -> ClientId {
   @clients_seen += 1
@@ -37,13 +65,33 @@ pub fn Lab.join(edit self) -> ClientId {
   ClientId(@clients_seen)
 }
 
-pub fn Lab.leave(edit self, client: ClientId) {
-  for handle in @qubits.keys_where((_, qubit) => qubit.owner == client) {
-    _ = @operate(:free(handle), Random.bytes(8).load_le64(0))
+// Drops the client's unfinished calls, and frees its qubits after other clients' calls on them.
+pub fn Lab.leave(edit self, edit tx: Tx, client: ClientId) {
+  @clients.remove(client)
+  for ticket in @calls.keys_where((_, call) => call.caller?.client == client) {
+    @give_turns(edit tx, @withdraw(ticket))
   }
 
-  @clients.remove(client)
+  for handle in @qubits.keys_where((_, qubit) => qubit.owner == client) {
+    @submit(edit tx, none, :free(handle), job.new_seed())
+  }
 }
+
+pub fn Lab.has_replies(self, client: ClientId) -> Bool { not @clients.at(client).outbox.is_empty() }
+
+pub fn Lab.take_replies(edit self, client: ClientId) -> List<Reply> {
+  edit outbox = @clients.at_to_edit(client).outbox
+  var replies = List<Reply>()
+  while outbox.pop_front() is some(reply) { replies.push(reply) }
+  replies
+}
+
+fn Lab.tell(edit self, edit tx: Tx, caller: Caller, take answer: Answer) {
+  @clients.at_to_edit(caller.client).outbox.push_back(Reply { id: caller.id, answer })
+  tx.wake_all(reply_added(caller.client))
+}
+
+// Qubits
 
 // Makes a qubit for each handle, or none if they don't all fit in the client's quota.
 pub fn Lab.create(edit self, owner: ClientId, handles: [Uuid]) -> Answer {
@@ -57,19 +105,27 @@ pub fn Lab.create(edit self, owner: ClientId, handles: [Uuid]) -> Answer {
   :created(copy handles)
 }
 
-pub fn Lab.operate(edit self, operation: Operation, seed: u64) -> Answer {
-  register = @gather(operation.qubits()) catch refusal { return :refused(refusal) }
-  outcome = Job { operation, register, seed }.run()
+fn Lab.store(edit self, outcome: Outcome) {
   for group in outcome.changed {
     for handle in group.qubits { @qubits.at_to_edit(handle).group = group }
   }
 
-  if operation is :free(handle) {
-    @clients.at_to_edit(@qubits.at(handle).owner).qubit_count -= 1
+  if outcome.freed is some(handle) {
+    if edit @clients.get_to_edit(@qubits.at(handle).owner) is some(owner) { owner.qubit_count -= 1 }
     @qubits.remove(handle)
   }
+}
 
-  outcome.answer
+// Returns these qubits, and all that share a group with one of them.
+fn Lab.reach(self, handles: [Uuid]) -> List<Uuid> {
+  var reached = Set<Uuid>()
+  for handle in handles {
+    if reached.add(handle) and @qubits.get(handle) is some(qubit) {
+      reached.extend(qubit.group.qubits)
+    }
+  }
+
+  reached.keys()
 }
 
 // Returns a working copy of the groups that these qubits are in.
@@ -83,4 +139,61 @@ fn Lab.gather(self, handles: [Uuid]) -> Register fails Refusal {
   }
 
   Register(groups) catch e { fail Refusal.too_large(e.qubit_count) }
+}
+
+// Calls
+
+pub fn Lab.submit(edit self, edit tx: Tx, caller: Caller?, take operation: Operation, seed: u64) {
+  ticket = @lines.enter(operation.qubits())
+  @calls.put(ticket, Call { caller, operation: Frozen.of(operation), seed })
+  @give_turn_if_due(edit tx, ticket)
+}
+
+// Hands a worker the next job in its lane. A call that can't be done is refused here, since that
+// depends on what the calls before it did.
+pub fn Lab.start(edit self, edit tx: Tx, lane: Lane) -> (Ticket, Job)? {
+  loop {
+    ticket = try @ready[Int(lane)].pop_front()
+    Call { operation, seed, .. } = @calls.at(ticket)
+    register = @gather(operation.qubits()) catch refusal {
+      @finish(edit tx, ticket, Outcome { answer: :refused(refusal) })
+      continue
+    }
+
+    return (ticket, Job { operation, register, seed })
+  }
+}
+
+pub fn Lab.finish(edit self, edit tx: Tx, ticket: Ticket, outcome: Outcome) {
+  call = @calls.get(ticket) else return  // It was dropped while its job ran.
+  if call.caller is some(caller) { @tell(edit tx, caller, outcome.answer) }
+  released = @withdraw(ticket)
+  @store(outcome)
+  @give_turns(edit tx, released)
+}
+
+// Forgets a call, and returns the qubits on which it may have held others up.
+fn Lab.withdraw(edit self, ticket: Ticket) -> List<Uuid> {
+  named = @calls.at(ticket).operation.qubits()
+  @calls.remove(ticket)
+  @lines.exit(ticket, named)
+  for edit queue in @ready { queue.remove(ticket) }
+  @reach(named)
+}
+
+fn Lab.give_turns(edit self, edit tx: Tx, released: [Uuid]) {
+  for ticket in Set.of(released.filter_map(qubit => @lines.first(qubit))) {
+    @give_turn_if_due(edit tx, ticket)
+  }
+}
+
+fn Lab.give_turn_if_due(edit self, edit tx: Tx, ticket: Ticket) {
+  call = @calls.at(ticket)
+  reach = @reach(call.operation.qubits())
+  if call.has_turn or @lines.is_behind(ticket, reach) { return }
+
+  lane = job.lane_for(reach.size)
+  @calls.at_to_edit(ticket).has_turn = true
+  @ready[Int(lane)].push_back(ticket)
+  tx.wake_all(job_added(lane))
 }

@@ -1,5 +1,6 @@
 // These tests run the real main on a simulated network and clock.
 import json
+import tasks
 import server/scenarios { checkpoint, close, send_sigterm, write_bytes }
 
 fn with_server(scenario: fn()) {
@@ -114,6 +115,19 @@ test "a qubit is gone once it's freed, or its maker has left" with scenarios {
     scenarios.wait(1s)
     expect ask("bo", cnot(a, b)).starts_with("'id':0,'error':'unknown_qubit'")
     expect outcomes("bo", b).size == 1
+  })
+}
+
+// With `only: []` there are no faults, and just the order of the server's tasks changes.
+test "notebooks that measure one entangled group at once all agree" with scenarios {
+  with_server(() => {
+    qubits = entangled("ann", 3)
+    replies = simulate(only: [], () => tasks.map_index(3, i => {
+      send("client-{i}", [call("measure", qubits[i]), call("measure", qubits[(i + 1) % 3])])
+    }))
+
+    expect replies.flatten().size == 6 and Set.of(replies.flatten()).size == 1
+    expect replies[0][0].starts_with("'id':0,'bit':")
   })
 }
 

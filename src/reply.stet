@@ -22,6 +22,7 @@ pub type Refusal =
   | too_many_qubits
   | out_of_memory
   | server_full
+  | internal_error
 
 pub fn Reply.line(self) -> Text {
   start = json.object().put("id", @id.map(id => Int(id)))
@@ -55,6 +56,7 @@ fn Refusal.code_and_message(self) -> (Str, Text) {
       ("too_large", "that joins {count} qubits, and {max_group_size} is the most")
     :too_many_qubits => ("too_many_qubits", "a connection may have {max_qubits_per_client} qubits")
     :out_of_memory => ("out_of_memory", "the server has no memory for that now")
+    :internal_error => ("internal_error", "the server failed at that, and has logged why")
     :server_full => ("server_full", "the server has too many connections")
   }
 }

@@ -12,10 +12,10 @@ pub type Request = new(count: Size) | operate(Operation)
 // Something to do with the groups of qubits that already exist.
 pub type Operation = gate(Gate) | measure(Uuid) | state(Uuid, from: Size) | free(Uuid)
 
-// Returns the qubits that the operation names.
+// Returns the qubits that the operation names, once each.
 pub fn Operation.qubits(self) -> List<Uuid> {
   match self {
-    :gate(gate) => gate.qubits()
+    :gate(gate) => Set.of(gate.qubits()).keys()
     :measure(qubit) | :state(qubit, _) | :free(qubit) => [qubit]
   }
 }

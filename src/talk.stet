@@ -1,11 +1,13 @@
-// Handles one connection: it reads each line, parses it, and sends the reply.
+// Handles one connection: it submits each request as it arrives, and sends each reply as it is
+// ready.
 import net
 import shared_state
 import tasks
 import uuid
 import server/config
 import server/listener
-import ./lab { ClientId, Shared }
+import ./job
+import ./lab { Caller, ClientId, Shared }
 import ./limits { max_line_size }
 import ./reply { Answer, Reply }
 import ./request { Request }
@@ -21,13 +23,24 @@ pub const options: listener.Options = listener.Options {
 // However the connection ends, even in a panic, its Session is dropped, and that runs the cleanup.
 unique type Session { client: ClientId } cleanup leave(client)
 
-fn leave(client: ClientId) { shared_state.change(Shared, (lab, _) => lab.leave(client)) }
+fn leave(client: ClientId) {
+  shared_state.change(Shared, (state, tx) => state.leave(edit tx, client))
+}
 
 pub fn handle_connection(edit connection: listener.Connection) {
-  session = Session { client: shared_state.change(Shared, (lab, _) => lab.join()) }
+  session = Session { client: shared_state.change(Shared, (state, _) => state.join()) }
   loop {
+    for reply in shared_state.change(Shared, (state, _) => state.take_replies(session.client)) {
+      connection.send(reply.line())
+    }
+
     connection.mark_idle()  // A shutdown doesn't wait for a connection that is between requests.
-    line = connection.read_line(max_line_size)
+    line = connection.read_line_or(
+      max_line_size,
+      lab.reply_added(session.client),
+      () => shared_state.read(Shared, state => state.has_replies(session.client)),
+    ) else continue
+
     (id, parsed) = request.parse(line) catch e {
       connection.send(Reply { id: e.id, answer: :refused(:bad_request(e.message)) }.line())
 
@@ -36,20 +49,24 @@ pub fn handle_connection(edit connection: listener.Connection) {
       continue
     }
 
-    connection.send(Reply { id, answer: answer(session.client, parsed) }.line())
+    if accept(Caller { client: session.client, id }, parsed) is some(answer) {
+      connection.send(Reply { id, answer }.line())
+    }
   }
 }
 
-fn answer(client: ClientId, parsed: Request) -> Answer {
+// Returns the answer if there is one at once. Otherwise it comes through the client's outbox.
+fn accept(caller: Caller, parsed: Request) -> Answer? {
   match parsed {
     :new(count) => {
       if not config.has_memory_for_growth() { return :refused(:out_of_memory) }
       handles = List.filled_by(count, _ => uuid.v4(Random.bytes(16)))
-      shared_state.change(Shared, (lab, _) => lab.create(client, handles))
+      shared_state.change(Shared, (state, _) => state.create(caller.client, handles))
     }
     :operate(operation) => {
-      seed = Random.bytes(8).load_le64(0)
-      shared_state.change(Shared, (lab, _) => lab.operate(operation, seed))
+      seed = job.new_seed()
+      shared_state.change(Shared, (state, tx) => state.submit(edit tx, caller, operation, seed))
+      none
     }
   }
 }
