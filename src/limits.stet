@@ -4,3 +4,5 @@ pub const max_line_size = 64 << 10
 pub const max_qubits_per_client = 1024
 pub const max_group_size = 20  // qubits, whose table then takes 16 MiB
 pub const max_amplitudes_per_reply = 256
+pub const max_measurements_per_trial = 16     // A tally then has up to 65,536 outcomes.
+pub const max_trials = 1_000_000_000_000_000  // Any JSON reader can hold this exactly.

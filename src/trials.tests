@@ -1,0 +1,68 @@
+import ./gate { Fixed }
+import ./one_table { Move, OneTable, Wire, fresh_groups, handle }
+
+type Stage { moves: List<Move>, measured: Wire }
+type Stages = List<Stage> where 1 <= it.size <= 4
+
+fn steps_of(stages: [Stage]) -> List<Step> {
+  stages.flat_map(stage => {
+    stage.moves.first_items(6).map(move => Step.gate(move.gate()))
+      + [Step.measure(handle(stage.measured))]
+  })
+}
+
+// Runs to the end, and checks every tally on the way.
+fn finished(steps: List<Step>, wanted: TrialCount) -> Tally {
+  var run = Run.of(steps, wanted) else panic("there are no measurements")
+  while not run.is_done() {
+    before = run.tally.completed
+    run = run.advanced(Register(fresh_groups()), 7)
+    expect before < run.tally.completed <= wanted
+    expect run.tally.rows().sum(row => row.count) == run.tally.completed
+  }
+
+  run.tally
+}
+
+// The chance of this outcome, by the Born rule on one big table.
+fn chance_of(steps: [Step], outcome: Text) -> F64 {
+  var state = OneTable {}, chance = 1.0, measured = 0
+  for step in steps {
+    match step {
+      :gate(gate) => state.apply(gate)
+      :measure(qubit) => {
+        is_one = outcome[measured] == '1'
+        measured += 1
+        chance *= state.chance(qubit, is_one)
+        if chance < 1e-20 { return 0.0 }
+        state.collapse(qubit, is_one)
+      }
+    }
+  }
+
+  chance
+}
+
+test "tallies follow the Born rule" (stages: Stages) {
+  steps = steps_of(stages)
+  rows = finished(steps, 2000).rows()
+  for outcome in 0..(1 << stages.size) {
+    expected = 2000.0 * chance_of(steps, outcome.to_radix(2, stages.size))
+    count = rows.first_where(row => row.outcome == outcome)?.count else 0
+    allowed = if expected == 0.0 { 0.0 } else { 6.0 * expected.sqrt() + 6.0 }  // six deviations
+    expect (F64(count) - expected).abs() <= allowed
+  }
+}
+
+test "exactly the wanted trials are run, and a repeated measurement agrees in each" {
+  wanted = each(1, 2, 3, 7, 8, 1000)
+  spread = Step.gate(Gate { matrix: Fixed.h.matrix(), target: handle(0) })
+  tally = finished([spread, :measure(handle(0)), :measure(handle(0))], wanted)
+  expect tally.completed == wanted
+  expect tally.rows().all(row => row.outcome is 0b00 | 0b11)
+}
+
+test "a trial has from 1 to 16 measurements" {
+  count = each(0, 1, 16, 17)
+  expect (Run.of(List.filled(count, Step.measure(handle(0))), 1) is none) == (count is 0 | 17)
+}
