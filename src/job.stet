@@ -6,25 +6,32 @@ import ./group { Group }
 import ./register { Register }
 import ./reply { Answer }
 import ./request { Operation }
+import ./trials { Run }
 
 pub data Job { operation: Frozen<Operation>, register: Register, seed: u64 }
 
 pub fn new_seed() -> u64 { Random.bytes(8).load_le64(0) }
 
-// `changed` replaces the groups that its qubits were in.
-pub data Outcome { answer: Answer, changed: List<Frozen<Group>> = [], freed: Uuid? = none }
+pub type Outcome =
+  // `groups` replace the ones that their qubits were in.
+  | changed(Answer, groups: List<Frozen<Group>>, freed: Uuid?)
+  | unchanged(Answer)
+  // A run has done a batch, and needs another job for the next.
+  | unfinished(Run)
 
 // Each lane has its own workers, so a short job never waits behind a long one. Quick jobs run on
 // the server's own thread, and the rest on helper threads.
 pub table Lane | workers: Int {
   quick        | 1
   large        | 4
+  batches      | 8
 }
 
 const max_quick_reach = 12  // A gate on this many qubits takes some microseconds.
 
 // `reach` counts the qubits in all the groups that the call touches.
-pub fn lane_for(reach: Int) -> Lane {
+pub fn lane_for(operation: Operation, reach: Int) -> Lane {
+  if operation is :trials(_) { return :batches }
   if reach <= max_quick_reach { :quick } else { :large }
 }
 
@@ -39,17 +46,21 @@ pub fn Job.run(self) -> Outcome {
   match @operation {
     :gate(gate) => {
       register.apply(gate)
-      Outcome { answer: :done, changed: register.groups }
+      :changed(:done, register.groups, freed: none)
     }
     :measure(qubit) => {
       is_one = register.measure(qubit, rng.float())
-      Outcome { answer: :measured(is_one), changed: register.groups }
+      :changed(:measured(is_one), register.groups, freed: none)
     }
     :free(qubit) => {
       // To the rest of its group, losing a qubit is the same as an unseen measurement of it.
       _ = register.measure(qubit, rng.float())
-      Outcome { answer: :done, changed: register.groups, freed: qubit }
+      :changed(:done, register.groups, freed: qubit)
     }
-    :state(qubit, from) => Outcome { answer: :state(register.group_of(qubit).page(from)) }
+    :state(qubit, from) => :unchanged(:state(register.group_of(qubit).page(from)))
+    :trials(run) => {
+      next = run.advanced(register, @seed)
+      if next.is_done() { :unchanged(:tally(next.tally, :finished)) } else { :unfinished(next) }
+    }
   }
 }

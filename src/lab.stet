@@ -15,6 +15,9 @@ import ./lines { Lines, Ticket }
 import ./register { Register }
 import ./reply { Answer, Refusal, Reply }
 import ./request { Operation, RequestId }
+import ./trials { Run }
+
+const tally_interval = 100ms
 
 pub shared port Shared = SharedState<Lab>
 
@@ -27,7 +30,13 @@ type Client { qubit_count: Size = 0, outbox: Queue<Reply> = Queue() }
 type Qubit { owner: ClientId, group: Frozen<Group> }
 
 // There's no caller when the lab itself frees the qubits of a client that has left.
-type Call { caller: Caller?, operation: Frozen<Operation>, seed: u64, has_turn: Bool = false }
+type Call {
+  caller: Caller?,
+  operation: Frozen<Operation>,
+  seed: u64,
+  has_turn: Bool = false,
+  next_tally_at: MonotonicTime,
+}
 
 pub type Lab {
   clients: Table<ClientId, Client> = Table(),
@@ -86,7 +95,7 @@ pub fn Lab.take_replies(edit self, client: ClientId) -> List<Reply> {
   replies
 }
 
-fn Lab.tell(edit self, edit tx: Tx, caller: Caller, take answer: Answer) {
+pub fn Lab.tell(edit self, edit tx: Tx, caller: Caller, take answer: Answer) {
   @clients.at_to_edit(caller.client).outbox.push_back(Reply { id: caller.id, answer })
   tx.wake_all(reply_added(caller.client))
 }
@@ -105,12 +114,12 @@ pub fn Lab.create(edit self, owner: ClientId, handles: [Uuid]) -> Answer {
   :created(copy handles)
 }
 
-fn Lab.store(edit self, outcome: Outcome) {
-  for group in outcome.changed {
+fn Lab.store(edit self, groups: [Frozen<Group>], freed: Uuid?) {
+  for group in groups {
     for handle in group.qubits { @qubits.at_to_edit(handle).group = group }
   }
 
-  if outcome.freed is some(handle) {
+  if freed is some(handle) {
     if edit @clients.get_to_edit(@qubits.at(handle).owner) is some(owner) { owner.qubit_count -= 1 }
     @qubits.remove(handle)
   }
@@ -145,7 +154,13 @@ fn Lab.gather(self, handles: [Uuid]) -> Register fails Refusal {
 
 pub fn Lab.submit(edit self, edit tx: Tx, caller: Caller?, take operation: Operation, seed: u64) {
   ticket = @lines.enter(operation.qubits())
-  @calls.put(ticket, Call { caller, operation: Frozen.of(operation), seed })
+  @calls.put(ticket, Call {
+    caller,
+    operation: Frozen.of(operation),
+    seed,
+    next_tally_at: Clock.monotonic() + tally_interval,
+  })
+
   @give_turn_if_due(edit tx, ticket)
 }
 
@@ -156,7 +171,7 @@ pub fn Lab.start(edit self, edit tx: Tx, lane: Lane) -> (Ticket, Job)? {
     ticket = try @ready[Int(lane)].pop_front()
     Call { operation, seed, .. } = @calls.at(ticket)
     register = @gather(operation.qubits()) catch refusal {
-      @finish(edit tx, ticket, Outcome { answer: :refused(refusal) })
+      @finish(edit tx, ticket, :unchanged(:refused(refusal)))
       continue
     }
 
@@ -165,11 +180,45 @@ pub fn Lab.start(edit self, edit tx: Tx, lane: Lane) -> (Ticket, Job)? {
 }
 
 pub fn Lab.finish(edit self, edit tx: Tx, ticket: Ticket, outcome: Outcome) {
-  call = @calls.get(ticket) else return  // It was dropped while its job ran.
-  if call.caller is some(caller) { @tell(edit tx, caller, outcome.answer) }
+  call = @calls.get(ticket) else return  // It was stopped or dropped while its job ran.
+  answer = match outcome {
+    :changed(answer, _, _) | :unchanged(answer) => answer
+    :unfinished(run) => return @continue_run(edit tx, ticket, run)
+  }
+
+  if call.caller is some(caller) { @tell(edit tx, caller, answer) }
   released = @withdraw(ticket)
-  @store(outcome)
+  if outcome is :changed(_, groups, freed) { @store(groups, freed) }
   @give_turns(edit tx, released)
+}
+
+// The run keeps its turn on its groups, but its next batch goes behind those of other runs.
+fn Lab.continue_run(edit self, edit tx: Tx, ticket: Ticket, run: Run) {
+  call = @calls.at(ticket)
+  now = Clock.monotonic()
+
+  // Tallies are cumulative, so a client that's behind with its reading loses nothing by a skip.
+  if call.caller is some(caller) and now >= call.next_tally_at and not @has_replies(caller.client) {
+    @tell(edit tx, caller, :tally(run.tally, :running))
+    @calls.at_to_edit(ticket).next_tally_at = now + tally_interval
+  }
+
+  @calls.at_to_edit(ticket).operation = Frozen.of(Operation.trials(run))
+  @make_ready(edit tx, ticket, :batches)
+}
+
+// Stops every run that touches this qubit's group, whoever sent it and whether or not it has begun.
+pub fn Lab.stop_runs(edit self, edit tx: Tx, handle: Uuid) -> Answer {
+  qubit = @qubits.get(handle) else return :refused(:unknown_qubit(handle))
+  var stopped = 0
+  for ticket in @lines.all(qubit.group.qubits) {
+    if @calls.at(ticket).operation is :trials(run) {
+      @finish(edit tx, ticket, :unchanged(:tally(run.tally, :stopped)))
+      stopped += 1
+    }
+  }
+
+  :stopped(stopped)
 }
 
 // Forgets a call, and returns the qubits on which it may have held others up.
@@ -192,8 +241,11 @@ fn Lab.give_turn_if_due(edit self, edit tx: Tx, ticket: Ticket) {
   reach = @reach(call.operation.qubits())
   if call.has_turn or @lines.is_behind(ticket, reach) { return }
 
-  lane = job.lane_for(reach.size)
+  @make_ready(edit tx, ticket, job.lane_for(call.operation, reach.size))
   @calls.at_to_edit(ticket).has_turn = true
+}
+
+fn Lab.make_ready(edit self, edit tx: Tx, ticket: Ticket, lane: Lane) {
   @ready[Int(lane)].push_back(ticket)
   tx.wake_all(job_added(lane))
 }

@@ -1,7 +1,9 @@
 import random
+import sim
+import ./trials
 import ./one_table { Move, OneTable, Wire, handle, qubit_count }
 
-type Order = apply(Move) | measure(Wire) | free(Wire)
+type Order = apply(Move) | measure(Wire) | free(Wire) | trials(Move, count: u8)
 
 // What a client or a worker does next. Jobs finish in any order.
 type Event = submit(Order) | start | finish(choice: u8)
@@ -11,7 +13,13 @@ fn Order.operation(self) -> Operation {
     :apply(move) => :gate(move.gate())
     :measure(wire) => :measure(handle(wire))
     :free(wire) => :free(handle(wire))
+    :trials(move, count) =>
+      run_of([:gate(move.gate()), :measure(handle(move.target))], Int(count) + 1)
   }
+}
+
+fn run_of(steps: List<trials.Step>, count: Int) -> Operation {
+  :trials(Run.of(steps, count) else panic("there are no measurements"))
 }
 
 // A lab with one client, in which the test plays the workers.
@@ -38,8 +46,8 @@ fn Bench.submit(edit self, operation: Operation, client: ClientId? = none) {
 }
 
 fn Bench.start_all(edit self) {
-  for lane in Lane.all {
-    while @lab.start(edit @tx, lane) is some(started) { @running.push(started) }
+  while Lane.all.first_where(lane => not @lab.ready[Int(lane)].is_empty()) is some(lane) {
+    if @lab.start(edit @tx, lane) is some(started) { @running.push(started) }
   }
 }
 
@@ -87,6 +95,7 @@ fn Serial.answer(edit self, operation: Operation, draw: F64) -> Answer {
     return :refused(:unknown_qubit(qubit))
   }
 
+  if operation is :trials(_) { return :done }  // They change nothing.
   if operation is :gate(gate) {
     @state.apply(gate)
     return :done
@@ -124,7 +133,13 @@ test "however jobs overtake, the results are those of the order sent" (events: L
   bench.finish_all()
   replies =
     bench.lab.take_replies(bench.client).sorted_by(reply => reply.id.map(id => Int(id)) else -1)
-  expect replies.map(reply => reply.answer) == serial.answers
+  last_answers = replies.filter_map(reply => match reply.answer {
+    :tally(_, :running) => none
+    :tally(_, :finished) => Answer.done
+    else => reply.answer
+  })
+
+  expect last_answers == serial.answers
 
   var groups = serial.freed.map((qubit, is_one) => Frozen.of(Group.certain(qubit, is_one)))
   bench.lab.qubits.each((handle, qubit) => if qubit.group.qubits[0] == handle {
@@ -159,4 +174,41 @@ test "a client that leaves mid-job holds nobody up, and leaves nothing behind" (
   expect bench.lab.take_replies(guest).map(reply => reply.answer) == [:measured(false)]
   expect bench.lab.qubits.is_empty() and bench.lab.calls.is_empty()
   expect every wire in 0..qubit_count { bench.lab.lines.first(handle(wire)) is none }
+}
+
+// Does one batch of each run, and returns the count of trials in each tally that's then waiting.
+fn Bench.batch_after(
+  edit self,
+  pause: Duration,
+  reads: Bool = true,
+) -> List<(Int, reply.RunStatus)> {
+  _ = tasks.sleep(pause)
+  @start_all()
+  while not @running.is_empty() { @finish(0) }
+  if not reads { return [] }
+  @lab.take_replies(@client).filter_map(it => {
+    if it.answer is :tally(tally, status) { (Int(tally.completed), status) } else { none }
+  })
+}
+
+test "tallies stream ten times a second at most, and don't pile up for a slow reader" {
+  sim.set_max_delay(0ms)
+  var bench = Bench()
+  bench.submit(run_of([:measure(handle(0))], 100))
+  expect bench.batch_after(60ms) == []
+  expect bench.batch_after(60ms) == [(3, :running)]
+  expect bench.batch_after(60ms) == []
+  _ = bench.batch_after(1s, reads: false)
+  _ = bench.batch_after(1s, reads: false)
+  expect bench.batch_after(1s) == [(15, :running)]
+  expect bench.batch_after(0ms) == [(100, :finished)]
+}
+
+test "a stop ends waiting runs too, and a batch that was under way isn't counted" {
+  var bench = Bench()
+  for wire in [0, 0, 1] { bench.submit(run_of([:measure(handle(wire))], 3)) }
+  expect bench.batch_after(0ms) == []
+  bench.start_all()
+  expect bench.lab.stop_runs(edit bench.tx, handle(0)) == :stopped(2)
+  expect bench.batch_after(0ms) == [(1, :stopped), (0, :stopped), (3, :finished)]
 }

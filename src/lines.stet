@@ -37,6 +37,11 @@ pub fn Lines.exit(edit self, ticket: Ticket, qubits: [Uuid]) {
 // Returns the earliest call that names this qubit.
 pub fn Lines.first(self, qubit: Uuid) -> Ticket? { (try @by_qubit.get(qubit)).first() }
 
+// Returns the calls that name any of these qubits, earliest first.
+pub fn Lines.all(self, qubits: [Uuid]) -> List<Ticket> {
+  Set.of(qubits.flat_map(qubit => @by_qubit.get(qubit)?.keys() else [])).keys().sorted()
+}
+
 // Whether an earlier call names any of these qubits.
 pub fn Lines.is_behind(self, ticket: Ticket, qubits: [Uuid]) -> Bool {
   qubits.any(qubit => @first(qubit) is some(first) and first < ticket)

@@ -29,6 +29,23 @@ fn cnot(control: Str, target: Str, id: Int = 0) -> Text {
   "{call("x", target, id)},'controls':['{control}']"
 }
 
+const endless = 1_000_000_000_000_000
+
+fn trials(count: Int, measured: [Text], id: Int) -> Text {
+  steps = measured.map(qubit => "\{'op':'measure','qubit':'{qubit}'}").join(",")
+  "'id':{id},'op':'trials','count':{count},'steps':[{steps}]"
+}
+
+data TallyReply is json.Json { id: Int, status: Text, completed: Int, tally: Map<Text, Int> }
+
+// Picks out the tallies, and checks that each adds up.
+fn tallies(replies: [Text]) -> List<TallyReply> {
+  found =
+    replies.filter(it => it.contains("'tally'")).map(it => parsed(it).root().decode<TallyReply>())
+  expect found.all(reply => reply.tally.values().sum() == reply.completed)
+  found
+}
+
 // Makes a group whose qubits are either all 0 or all 1.
 fn entangled(connection: Str, count: Int) -> List<Text> {
   qubits = new_qubits(connection, count)
@@ -128,6 +145,38 @@ test "notebooks that measure one entangled group at once all agree" with scenari
 
     expect replies.flatten().size == 6 and Set.of(replies.flatten()).size == 1
     expect replies[0][0].starts_with("'id':0,'bit':")
+  })
+}
+
+test "trials tally a Bell pair, and leave it as it was" with scenarios {
+  with_server(() => {
+    pair = entangled("ann", 2)
+    replies = send("ann", [trials(1000, pair, id: 1)])
+    last = tallies(replies).last() else panic("no tally")
+    expect last.status == "finished" and last.completed == 1000
+    expect last.tally.keys() == ["00", "11"]
+    expect outcomes("ann", pair[0]) == ["00", "11"]
+  })
+}
+
+test "a run holds up the calls on its own group, and others overtake it" with scenarios {
+  with_server(() => {
+    (pair, other) = (entangled("ann", 2), new_qubits("ann", 1)[0])
+    lines = [trials(100_000, pair[..1], id: 1), call("x", pair[1], 2), call("x", other, 3)]
+    last_replies = send("ann", lines).filter(reply => not reply.contains("'running'"))
+    expect last_replies.map(reply => parsed(reply).at("id").int()) == [3, 1, 2]
+  })
+}
+
+// Work takes no simulated time, so the clock stands still during an endless run, and the stop has
+// to be in the same write.
+test "a stop ends a run with its last tally, and lets the next call go" with scenarios {
+  with_server(() => {
+    [a, b] = entangled("ann", 2) else panic("no qubits")
+    replies = send("ann", [trials(endless, [a], id: 1), call("x", b, 2), call("stop", b, 3)])
+    expect tallies(replies).last()?.status == "stopped"
+    expect replies.last_items(2) == ["'id':3,'stopped':1", "'id':2,'ok':true"]
+    expect outcomes("ann", a) == ["01", "10"]
   })
 }
 

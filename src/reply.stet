@@ -4,6 +4,7 @@ import uuid { Uuid }
 import ./group { Page }
 import ./limits { max_group_size, max_qubits_per_client }
 import ./request { RequestId }
+import ./tally { Tally }
 
 pub data Reply { id: RequestId?, answer: Answer }
 
@@ -12,7 +13,12 @@ pub type Answer =
   | done
   | measured(is_one: Bool)
   | state(Page)
+  | tally(Tally, RunStatus)
+  | stopped(runs: Size)
   | refused(Refusal)
+
+// Every request gets exactly one last reply. Only tallies that are `running` come before it.
+pub type RunStatus = running | finished | stopped
 
 // A request that's refused has changed nothing.
 pub type Refusal =
@@ -31,6 +37,8 @@ pub fn Reply.line(self) -> Text {
     :done => start.bool("ok", true)
     :measured(is_one) => start.int("bit", Int(is_one))
     :state(page) => put_page(start, page)
+    :tally(tally, status) => put_tally(start.text("status", status.name), tally)
+    :stopped(runs) => start.int("stopped", runs)
     :refused(refusal) => {
       (code, message) = refusal.code_and_message()
       start.text("error", code).text("message", message)
@@ -46,6 +54,11 @@ fn put_page(take start: json.Writer, page: Page) -> json.Writer {
   })
 
   start.put("qubits", page.qubits).put("amplitudes", amplitudes).put("next", page.next)
+}
+
+fn put_tally(take start: json.Writer, tally: Tally) -> json.Writer {
+  counts = Map.of(tally.rows(), row => (row.outcome.to_radix(2, tally.digits), row.count))
+  start.int("completed", tally.completed).put("tally", counts)
 }
 
 fn Refusal.code_and_message(self) -> (Str, Text) {

@@ -2,21 +2,23 @@
 import json
 import uuid { Uuid }
 import ./gate { Fixed, Gate, Rotation }
-import ./limits { max_group_size, max_qubits_per_client }
+import ./limits { max_group_size, max_measurements_per_trial, max_qubits_per_client, max_trials }
+import ./trials { Run, Step }
 
 // The client chooses this number, and each reply to the request repeats it.
 pub type RequestId = distinct Int
 
-pub type Request = new(count: Size) | operate(Operation)
+pub type Request = new(count: Size) | operate(Operation) | stop(Uuid)
 
 // Something to do with the groups of qubits that already exist.
-pub type Operation = gate(Gate) | measure(Uuid) | state(Uuid, from: Size) | free(Uuid)
+pub type Operation = gate(Gate) | measure(Uuid) | state(Uuid, from: Size) | free(Uuid) | trials(Run)
 
 // Returns the qubits that the operation names, once each.
 pub fn Operation.qubits(self) -> List<Uuid> {
   match self {
     :gate(gate) => Set.of(gate.qubits()).keys()
     :measure(qubit) | :state(qubit, _) | :free(qubit) => [qubit]
+    :trials(run) => Set.of(run.qubits()).keys()
   }
 }
 
@@ -41,6 +43,8 @@ fn read_request(node: json.Node) -> Request {
     }
     "measure" => :operate(:measure(read_only_qubit(node)))
     "free" => :operate(:free(read_only_qubit(node)))
+    "trials" => :operate(:trials(read_run(node)))
+    "stop" => :stop(read_only_qubit(node))
     "state" => {
       node.deny_unknown_names(["id", "op", "qubit", "from"])
       :operate(
@@ -51,6 +55,20 @@ fn read_request(node: json.Node) -> Request {
       )
     }
     else => :operate(:gate(read_gate(node)))
+  }
+}
+
+fn read_run(node: json.Node) -> Run {
+  node.deny_unknown_names(["id", "op", "count", "steps"])
+  Run.of(node.at("steps").list(f: read_step), node.at("count").int(1, max_trials))
+    else fail node.at("steps").error("must have 1 to {max_measurements_per_trial} measurements")
+}
+
+fn read_step(node: json.Node) -> Step {
+  if node.at("op").text() == "measure" {
+    :measure(read_only_qubit(node))
+  } else {
+    :gate(read_gate(node))
   }
 }
 

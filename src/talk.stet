@@ -49,26 +49,23 @@ pub fn handle_connection(edit connection: listener.Connection) {
       continue
     }
 
-    if accept(Caller { client: session.client, id }, parsed) is some(answer) {
-      connection.send(Reply { id, answer }.line())
-    }
+    accept(Caller { client: session.client, id }, parsed)
   }
 }
 
-// Returns the answer if there is one at once. Otherwise it comes through the client's outbox.
-fn accept(caller: Caller, parsed: Request) -> Answer? {
-  match parsed {
-    :new(count) => {
-      if not config.has_memory_for_growth() { return :refused(:out_of_memory) }
-      handles = List.filled_by(count, _ => uuid.v4(Random.bytes(16)))
-      shared_state.change(Shared, (state, _) => state.create(caller.client, handles))
+fn accept(caller: Caller, parsed: Request) {
+  has_memory = config.has_memory_for_growth()
+  shared_state.change(Shared, (state, tx) => {
+    answer: Answer = match parsed {
+      :operate(operation) => return state.submit(edit tx, caller, operation, job.new_seed())
+      :stop(qubit) => state.stop_runs(edit tx, qubit)
+      :new(_) if not has_memory => :refused(:out_of_memory)
+      :new(count) =>
+        state.create(caller.client, List.filled_by(count, _ => uuid.v4(Random.bytes(16))))
     }
-    :operate(operation) => {
-      seed = job.new_seed()
-      shared_state.change(Shared, (state, tx) => state.submit(edit tx, caller, operation, seed))
-      none
-    }
-  }
+
+    state.tell(edit tx, caller, answer)
+  })
 }
 
 // The listener calls this whenever a connection ends, unless handle_connection returned normally.

@@ -35,6 +35,6 @@ fn work(lane: Lane, ticket: Ticket, job: Job) {
 }
 
 fn refuse(ticket: Ticket, refusal: Refusal) {
-  outcome = Outcome { answer: :refused(refusal) }
+  outcome = Outcome.unchanged(:refused(refusal))
   shared_state.change(Shared, (state, tx) => state.finish(edit tx, ticket, outcome))
 }
