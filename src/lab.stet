@@ -24,7 +24,8 @@ pub shared port Shared = SharedState<Lab>
 pub type ClientId = distinct Int
 pub data Caller { client: ClientId, id: RequestId }
 
-type Client { qubit_count: Size = 0, outbox: Queue<Reply> = Queue() }
+// `backlog` is the total footprint of the client's unfinished calls.
+type Client { qubit_count: Size = 0, backlog: Size = 0, outbox: Queue<Reply> = Queue() }
 
 // All the qubits of a group point to the same table.
 type Qubit { owner: ClientId, group: Frozen<Group> }
@@ -87,6 +88,8 @@ pub fn Lab.leave(edit self, edit tx: Tx, client: ClientId) {
 }
 
 pub fn Lab.has_replies(self, client: ClientId) -> Bool { not @clients.at(client).outbox.is_empty() }
+
+pub fn Lab.backlog(self, client: ClientId) -> Size { @clients.at(client).backlog }
 
 pub fn Lab.take_replies(edit self, client: ClientId) -> List<Reply> {
   edit outbox = @clients.at_to_edit(client).outbox
@@ -153,6 +156,10 @@ fn Lab.gather(self, handles: [Uuid]) -> Register fails Refusal {
 // Calls
 
 pub fn Lab.submit(edit self, edit tx: Tx, caller: Caller?, take operation: Operation, seed: u64) {
+  if caller is some(it) {
+    @clients.at_to_edit(it.client).backlog += operation.footprint()
+  }
+
   ticket = @lines.enter(operation.qubits())
   @calls.put(ticket, Call {
     caller,
@@ -186,7 +193,11 @@ pub fn Lab.finish(edit self, edit tx: Tx, ticket: Ticket, outcome: Outcome) {
     :unfinished(run) => return @continue_run(edit tx, ticket, run)
   }
 
-  if call.caller is some(caller) { @tell(edit tx, caller, answer) }
+  if call.caller is some(caller) {
+    @clients.at_to_edit(caller.client).backlog -= call.operation.footprint()
+    @tell(edit tx, caller, answer)
+  }
+
   released = @withdraw(ticket)
   if outcome is :changed(_, groups, freed) { @store(groups, freed) }
   @give_turns(edit tx, released)

@@ -131,6 +131,7 @@ test "however jobs overtake, the results are those of the order sent" (events: L
   }
 
   bench.finish_all()
+  expect bench.lab.backlog(bench.client) == 0
   replies =
     bench.lab.take_replies(bench.client).sorted_by(reply => reply.id.map(id => Int(id)) else -1)
   last_answers = replies.filter_map(reply => match reply.answer {

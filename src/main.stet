@@ -25,7 +25,7 @@ fn main() {
       port => Console.line("listening on {address.line_with_port(port)}"),
       connection => talk.handle_connection(edit connection),
       talk.send_goodbye,
-      background: workers.run,
+      background: workers.serve,
     )
     if not has_listened { tasks.quit(1) }
   }

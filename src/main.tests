@@ -206,3 +206,11 @@ test "a shutdown doesn't wait for an idle client" with scenarios {
     expect checkpoint().at - since.at < 1000
   })
 }
+
+test "a notebook can sit idle for hours" with scenarios {
+  with_server(() => {
+    qubit = entangled("ann", 1)[0]
+    scenarios.wait(3h, jumps: 10)
+    expect outcomes("ann", qubit) == ["0", "1"]
+  })
+}

@@ -2,7 +2,10 @@
 import json
 import uuid { Uuid }
 import ./gate { Fixed, Gate, Rotation }
-import ./limits { max_group_size, max_measurements_per_trial, max_qubits_per_client, max_trials }
+import ./limits {
+  max_amplitudes_per_reply, max_group_size, max_measurements_per_trial, max_qubits_per_client,
+  max_trials,
+}
 import ./trials { Run, Step }
 
 // The client chooses this number, and each reply to the request repeats it.
@@ -20,6 +23,18 @@ pub fn Operation.qubits(self) -> List<Uuid> {
     :measure(qubit) | :state(qubit, _) | :free(qubit) => [qubit]
     :trials(run) => Set.of(run.qubits()).keys()
   }
+}
+
+// Estimates the bytes that the server holds for this operation, until its reply has been sent.
+pub fn Operation.footprint(self) -> Size {
+  (mentions, reply_size) = match self {
+    :gate(gate) => (gate.qubits().size, 0)
+    :measure(_) | :free(_) => (1, 0)
+    :state(_, _) => (1, 24 * max_amplitudes_per_reply)
+    :trials(run) => (run.qubits().size, 8 << run.tally.digits)
+  }
+
+  512 * (1 + mentions) + reply_size
 }
 
 // A line that isn't a request still has an `id` if it's a JSON object with one.

@@ -8,7 +8,7 @@ import server/config
 import server/listener
 import ./job
 import ./lab { Caller, ClientId, Shared }
-import ./limits { max_line_size }
+import ./limits { max_backlog, max_line_size }
 import ./reply { Answer, Reply }
 import ./request { Request }
 
@@ -17,6 +17,7 @@ pub const options: listener.Options = listener.Options {
   read_timeout: 60s,
   shutdown_timeout: 4s,
   files_per_connection: 0,
+  memory_per_connection: 2 * max_backlog,  // its unfinished calls, and the replies being sent
   limits: tasks.Limits { cpu: :per_slice(10s), memory: 64 << 20 },
 }
 
@@ -29,16 +30,28 @@ fn leave(client: ClientId) {
 
 pub fn handle_connection(edit connection: listener.Connection) {
   session = Session { client: shared_state.change(Shared, (state, _) => state.join()) }
+  serve_requests(edit connection, session.client) catch :closed {
+    // A client that has only closed its sending side is still owed its replies. If it's gone
+    // altogether, a send fails.
+    while send_replies(edit connection, session.client) > 0 {
+      wait_for_reply(edit connection, session.client)
+    }
+  }
+}
+
+fn serve_requests(edit connection: listener.Connection, client: ClientId) {
   loop {
-    for reply in shared_state.change(Shared, (state, _) => state.take_replies(session.client)) {
-      connection.send(reply.line())
+    backlog = send_replies(edit connection, client)
+    if backlog >= max_backlog {
+      wait_for_reply(edit connection, client)
+      continue
     }
 
-    connection.mark_idle()  // A shutdown doesn't wait for a connection that is between requests.
+    if backlog == 0 { connection.mark_idle() }  // A shutdown waits for the other connections.
     line = connection.read_line_or(
       max_line_size,
-      lab.reply_added(session.client),
-      () => shared_state.read(Shared, state => state.has_replies(session.client)),
+      lab.reply_added(client),
+      () => has_replies(client),
     ) else continue
 
     (id, parsed) = request.parse(line) catch e {
@@ -49,8 +62,26 @@ pub fn handle_connection(edit connection: listener.Connection) {
       continue
     }
 
-    accept(Caller { client: session.client, id }, parsed)
+    accept(Caller { client, id }, parsed)
   }
+}
+
+// Sends the replies that are ready, and returns the backlog of calls that they leave unanswered.
+fn send_replies(edit connection: listener.Connection, client: ClientId) -> Size {
+  (replies, backlog) =
+    shared_state.change(Shared, (state, _) => (state.take_replies(client), state.backlog(client)))
+
+  for reply in replies { connection.send(reply.line()) }
+  backlog
+}
+
+fn wait_for_reply(edit connection: listener.Connection, client: ClientId) {
+  connection.flush()
+  _ = connection.wait_for(lab.reply_added(client), forever, () => has_replies(client))
+}
+
+fn has_replies(client: ClientId) -> Bool {
+  shared_state.read(Shared, state => state.has_replies(client))
 }
 
 fn accept(caller: Caller, parsed: Request) {

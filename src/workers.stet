@@ -3,12 +3,13 @@ import cores
 import shared_state
 import tasks
 import server/config
+import server/listener
 import ./job { Job, Lane, Outcome }
 import ./lab { Shared }
 import ./lines { Ticket }
 import ./reply { Refusal }
 
-pub fn run() {
+pub fn serve() {
   _ = tasks.map(
     Lane.all,
     lane => tasks.workers(
@@ -25,16 +26,24 @@ pub fn run() {
 }
 
 fn work(lane: Lane, ticket: Ticket, job: Job) {
+  // A shutdown answers every call that has arrived, but it can't wait for all of a run's trials.
+  if job.operation is :trials(run) and listener.is_draining() {
+    return finish(ticket, :unchanged(:tally(run.tally, :stopped)))
+  }
+
   if job.growth() is some(bytes) and not config.has_memory_for_growth(bytes) {
     return refuse(ticket, :out_of_memory)
   }
 
   // `compute` only gives none when the workers are canceled, after the last client has gone.
-  outcome = if lane is :quick { job.run() } else { cores.compute(() => job.run()) else return }
-  shared_state.change(Shared, (state, tx) => state.finish(edit tx, ticket, outcome))
+  finish(
+    ticket,
+    if lane is :quick { job.run() } else { cores.compute(() => job.run()) else return },
+  )
 }
 
-fn refuse(ticket: Ticket, refusal: Refusal) {
-  outcome = Outcome.unchanged(:refused(refusal))
+fn refuse(ticket: Ticket, refusal: Refusal) { finish(ticket, :unchanged(:refused(refusal))) }
+
+fn finish(ticket: Ticket, outcome: Outcome) {
   shared_state.change(Shared, (state, tx) => state.finish(edit tx, ticket, outcome))
 }

@@ -1,0 +1,118 @@
+#!/usr/bin/env python3
+"""How the built server treats real sockets: floods, half-closes, dropped clients and a shutdown."""
+import json
+import os
+import socket
+import subprocess
+import threading
+import time
+
+PORT = int(os.environ["PORT"])
+ENDLESS = 10**15
+
+
+class Connection:
+    def __init__(self):
+        self.socket = socket.create_connection(("127.0.0.1", PORT), timeout=60)
+        self.lines = self.socket.makefile("rb")
+
+    def send(self, *requests):
+        self.socket.sendall("".join(json.dumps(each) + "\n" for each in requests).encode())
+
+    def receive(self):
+        return json.loads(self.lines.readline())
+
+    def last_reply(self):
+        while (reply := self.receive()).get("status") == "running":
+            pass
+        return reply
+
+    def ask(self, op, **fields):
+        self.send({"id": 0, "op": op, **fields})
+        return self.last_reply()
+
+    def new_qubit(self):
+        return self.ask("new")["qubits"][0]
+
+    def start_endless_run(self, qubit):
+        steps = [{"op": "measure", "qubit": qubit}]
+        self.send({"id": -1, "op": "trials", "count": ENDLESS, "steps": steps})
+        assert self.receive()["status"] == "running"
+
+    def last_replies_until_closed(self):
+        return [each for each in map(json.loads, self.lines) if each.get("status") != "running"]
+
+    def close(self):
+        self.lines.close()
+        self.socket.close()
+
+
+def flips(qubit, count):
+    return [{"id": id, "op": "x", "qubit": qubit} for id in range(count)]
+
+
+def a_flood_is_held_back_and_none_of_it_is_lost():
+    ann, bo = Connection(), Connection()
+    qubit, count = ann.new_qubit(), 40_001
+    ann.start_endless_run(qubit)
+    flood = flips(qubit, count) + [{"id": count, "op": "new"}]
+    threading.Thread(target=ann.send, args=flood, daemon=True).start()
+
+    # If the server read the whole flood, it would answer the `new` at its end.
+    for _ in range(10):
+        assert ann.receive()["status"] == "running"
+    assert bo.ask("stop", qubit=qubit)["stopped"] == 1
+    assert ann.last_reply()["status"] == "stopped"
+    replies = [ann.receive() for _ in flood]
+    assert [reply["id"] for reply in replies if "ok" in reply] == list(range(count))
+    assert ann.ask("measure", qubit=qubit)["bit"] == 1
+
+
+def a_client_that_has_finished_sending_gets_its_replies():
+    ann = Connection()
+    qubit = ann.new_qubit()
+    steps = [{"op": "measure", "qubit": qubit}]
+    ann.send({"id": -1, "op": "trials", "count": 10**8, "steps": steps}, *flips(qubit, 100))
+    ann.socket.shutdown(socket.SHUT_WR)
+    replies = ann.last_replies_until_closed()
+    assert [reply["id"] for reply in replies] == list(range(-1, 100))
+    assert replies[0]["tally"] == {"0": 10**8}
+
+
+def a_client_that_vanishes_takes_its_run_with_it():
+    ann, bo = Connection(), Connection()
+    qubit = bo.new_qubit()
+    ann.start_endless_run(qubit)
+    ann.close()
+    assert bo.ask("measure", qubit=qubit)["bit"] == 0
+
+
+def a_shutdown_stops_runs_and_answers_what_has_arrived():
+    ann = Connection()
+    qubit = ann.new_qubit()
+    ann.start_endless_run(qubit)
+    ann.send(*flips(qubit, 100))
+    assert len(ann.ask("new")["qubits"]) == 1
+    server.terminate()
+    tally, *rest = ann.last_replies_until_closed()
+    assert tally["status"] == "stopped" and tally["tally"] == {"0": tally["completed"]}
+    assert rest == [{"id": id, "ok": True} for id in range(100)]
+    ann.close()
+    assert server.wait(10) == 0
+
+
+command = [os.environ["PROGRAM"], "--listen", f"127.0.0.1:{PORT}"]
+server = subprocess.Popen(command, stdout=subprocess.PIPE)
+try:
+    assert server.stdout.readline().startswith(b"listening")
+    for check in (
+        a_flood_is_held_back_and_none_of_it_is_lost,
+        a_client_that_has_finished_sending_gets_its_replies,
+        a_client_that_vanishes_takes_its_run_with_it,
+        a_shutdown_stops_runs_and_answers_what_has_arrived,
+    ):
+        start = time.monotonic()
+        check()
+        print(f"{check.__name__}: {time.monotonic() - start:.2f} s")
+finally:
+    server.kill()
