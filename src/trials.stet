@@ -10,8 +10,9 @@ pub type Step = gate(Gate) | measure(Uuid)
 pub type TrialCount = Int where 1 <= it <= max_trials
 
 // A batch's cost is about the number of amplitudes that it visits. Batches double in size until
-// one costs this much, which takes some tens of milliseconds.
-const batch_cost = 1 << 23
+// one costs this much, which takes about a tenth of a second. That's enough to follow every outcome
+// of the largest table at once, so its trials needn't be done a few at a time.
+const batch_cost = 1 << 25
 const step_overhead = 64
 
 pub type Run {
@@ -48,7 +49,7 @@ pub fn Run.advanced(self, register: Register, seed: u64) -> Run {
 
   // Trials share their work, so even if one alone is costly, many together may cost little more.
   first_trial_cost = if @tally.completed == 0 { batch.cost } else { @first_trial_cost }
-  is_cheap = batch.cost < max(batch_cost, 2 * first_trial_cost)
+  is_cheap = batch.cost < batch_cost + 2 * first_trial_cost
   batch_size = if is_cheap { min(2 * @batch_size, @wanted) } else { @batch_size }
   Run { steps: @steps, wanted: @wanted, tally: batch.tally, batch_size, first_trial_cost }
 }
