@@ -1,0 +1,158 @@
+"""A client for notebooks. It needs only Python's standard library, and threads may share it."""
+import itertools
+import json
+import socket
+import threading
+
+
+class Refused(Exception):
+    """The server refused a call, which changed nothing. `code` says why."""
+
+    def __init__(self, code, message):
+        super().__init__(f"{code}: {message}")
+        self.code = code
+
+
+class Call:
+    """A request that has been sent. Iterate over it for its replies, or wait for `result()`."""
+
+    def __init__(self):
+        self._changed = threading.Condition()
+        self._newest = None
+
+    def _deliver(self, reply):
+        with self._changed:
+            self._newest = reply
+            self._changed.notify_all()
+
+    def __iter__(self):
+        """Yields replies up to the last. A slow loop skips to the newest tally."""
+        reply = None
+        while reply is None or reply.get("status") == "running":
+            with self._changed:
+                self._changed.wait_for(lambda: self._newest is not reply)
+                reply = self._newest
+            if isinstance(reply, Exception):
+                raise reply
+            if "error" in reply:
+                raise Refused(reply["error"], reply["message"])
+            yield reply
+
+    def result(self):
+        for reply in self:
+            pass
+        return reply
+
+
+class Workbench:
+    """One connection. Closing it frees the qubits that it made."""
+
+    def __init__(self, host="127.0.0.1", port=7000):
+        self._socket = socket.create_connection((host, port))
+        self._socket.setsockopt(socket.IPPROTO_TCP, socket.TCP_NODELAY, 1)
+        self._ids = itertools.count(1)
+        self._sending = threading.Lock()
+        self._calls = {}
+        self._ended = None
+        threading.Thread(target=self._read_replies, daemon=True).start()
+
+    def __enter__(self):
+        return self
+
+    def __exit__(self, *_):
+        self.close()
+
+    def close(self):
+        try:
+            self._socket.shutdown(socket.SHUT_RDWR)
+        except OSError:
+            pass  # The server has closed it already.
+        self._socket.close()
+
+    def submit(self, op, **fields):
+        """Sends any request without waiting for its reply."""
+        with self._sending:
+            if self._ended:
+                raise self._ended
+            id, call = next(self._ids), Call()
+            request = {"id": id, "op": op, **fields}
+            line = json.dumps(request, default=lambda qubit: qubit.handle, allow_nan=False)
+            self._calls[id] = call
+            self._socket.sendall(line.encode() + b"\n")
+        return call
+
+    def qubits(self, count):
+        return [Qubit(self, handle) for handle in self.submit("new", count=count).result()["qubits"]]
+
+    def trials(self, count, *steps):
+        """Starts a run of `step(...)`s. The Call that it returns yields the tallies."""
+        return self.submit("trials", count=count, steps=steps)
+
+    def _read_replies(self):
+        reason = "the connection has closed"
+        try:
+            with self._socket.makefile("rb") as lines:
+                for reply in map(json.loads, lines):
+                    if reply["id"] is None:
+                        reason = reply["message"]
+                    elif reply.get("status") == "running":
+                        self._calls[reply["id"]]._deliver(reply)
+                    else:
+                        self._calls.pop(reply["id"])._deliver(reply)
+        except (OSError, ValueError) as error:
+            reason = str(error)
+        with self._sending:
+            self._ended = ConnectionError(reason)
+            for call in self._calls.values():
+                call._deliver(self._ended)
+
+
+def step(op, qubit, **fields):
+    """One step of a trial, such as `step("ry", a, angle=0.3)` or `step("measure", a)`."""
+    return {"op": op, "qubit": qubit, **fields}
+
+
+class Qubit:
+    """A remote qubit. Another notebook can use it too, as `Qubit(its_bench, handle)`."""
+
+    def __init__(self, bench, handle):
+        self.bench, self.handle = bench, handle
+
+    def __repr__(self):
+        return f"<qubit {self.handle[:8]}>"
+
+    def _call(self, op, **fields):
+        return self.bench.submit(op, qubit=self, **fields).result()
+
+    def gate(self, name, *controls, **fields):
+        self._call(name, controls=controls, **fields)
+        return self
+
+    def x(self, *controls): return self.gate("x", *controls)
+    def y(self, *controls): return self.gate("y", *controls)
+    def z(self, *controls): return self.gate("z", *controls)
+    def h(self, *controls): return self.gate("h", *controls)
+    def s(self, *controls): return self.gate("s", *controls)
+    def t(self, *controls): return self.gate("t", *controls)
+    def rx(self, angle, *controls): return self.gate("rx", *controls, angle=angle)
+    def ry(self, angle, *controls): return self.gate("ry", *controls, angle=angle)
+    def rz(self, angle, *controls): return self.gate("rz", *controls, angle=angle)
+    def phase(self, angle, *controls): return self.gate("phase", *controls, angle=angle)
+
+    def measure(self):
+        return self._call("measure")["bit"]
+
+    def state(self):
+        """Returns the qubits of this one's group, and the amplitude of each possible outcome."""
+        amplitudes, start = {}, 0
+        while start is not None:
+            page = self._call("state", **{"from": start})
+            amplitudes.update((key, complex(*parts)) for key, parts in page["amplitudes"].items())
+            start = page["next"]
+        return [Qubit(self.bench, handle) for handle in page["qubits"]], amplitudes
+
+    def stop_trials(self):
+        return self._call("stop")["stopped"]
+
+    def free(self):
+        self._call("free")

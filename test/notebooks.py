@@ -1,0 +1,119 @@
+#!/usr/bin/env python3
+"""Drives the built server through the notebook client, at the largest sizes that it allows."""
+import os
+import subprocess
+import sys
+import time
+from concurrent.futures import ThreadPoolExecutor
+from pathlib import Path
+
+CLIENT = Path(__file__).resolve().parent.parent / "client"
+sys.path.insert(0, str(CLIENT))
+from workbench import Qubit, Refused, Workbench, step
+
+PORT = int(os.environ["PORT"])
+ENDLESS = 10**15
+
+
+def refusal(action):
+    try:
+        action()
+    except Refused as refused:
+        return refused.code
+
+
+def entangled(bench, count):
+    first, *rest = bench.qubits(count)
+    return [first.h()] + [qubit.x(first) for qubit in rest]
+
+
+def measurements(qubits):
+    return [step("measure", qubit) for qubit in qubits]
+
+
+def the_demo_teleports_and_violates_bells_inequality(_):
+    printed = subprocess.check_output([sys.executable, CLIENT / "demo.py", str(PORT)], text=True)
+    assert "teleported as ry(1.234)" in printed and "S = 2.83" in printed, printed
+
+
+def the_largest_group_works_and_grows_no_further(bench):
+    qubits, [extra] = entangled(bench, 20), bench.qubits(1)
+    before = qubits[0].state()[1], extra.state()[1]
+    assert list(before[0]) == ["0" * 20, "1" * 20]
+    assert refusal(lambda: extra.x(qubits[0])) == "too_large"
+    assert (qubits[0].state()[1], extra.state()[1]) == before
+    bit = qubits[0].measure()
+    extra.x(qubits[1])
+    assert {qubit.measure() for qubit in qubits + [extra]} == {bit}
+
+
+def the_largest_tally_adds_up(bench):
+    qubits = [qubit.h() for qubit in entangled(bench, 20)]
+    for reply in bench.trials(2_000_000, *measurements(qubits[:16])):
+        assert sum(reply["tally"].values()) == reply["completed"]
+    assert reply["completed"] == 2_000_000 and len(reply["tally"]) == 65_536
+
+
+def calls_overtake_more_runs_than_there_are_workers(bench):
+    pairs = [entangled(bench, 2) for _ in range(20)]
+    runs = [bench.trials(ENDLESS, *measurements(pair)) for pair in pairs]
+    held = bench.submit("x", qubit=pairs[0][1])
+    assert len({qubit.measure() for qubit in entangled(bench, 16)}) == 1
+    for run in runs:
+        tallies = iter(run)
+        assert next(tallies)["completed"] < next(tallies)["completed"]
+    with Workbench(port=PORT) as other:
+        assert [Qubit(other, pair[0].handle).stop_trials() for pair in pairs] == [1] * 20
+    for reply in (run.result() for run in runs):
+        assert reply["tally"]["00"] + reply["tally"]["11"] == reply["completed"]
+    held.result()
+    assert list(pairs[0][0].state()[1]) == ["01", "10"]
+
+
+def many_notebooks_share_a_qubit_and_no_flip_is_lost(bench):
+    [shared] = bench.qubits(1)
+
+    def notebook(_):
+        with Workbench(port=PORT) as mine:
+            one = mine.qubits(1)[0].x()
+            for _ in range(21):
+                Qubit(mine, shared.handle).x(one)
+                assert one.measure() == 1
+
+    with ThreadPoolExecutor(25) as pool:
+        list(pool.map(notebook, range(25)))
+    assert shared.measure() == 1
+
+
+def merges_are_refused_when_memory_runs_low(bench):
+    groups = []
+    assert refusal(lambda: [groups.append(entangled(bench, 20)) for _ in range(51)]) == "out_of_memory"
+    for qubits in groups:
+        assert len({qubit.measure() for qubit in qubits}) == 1
+    entangled(bench, 20)
+
+
+def run_checks(memory, *checks):
+    command = [os.environ["PROGRAM"], "--listen", f"127.0.0.1:{PORT}"]
+    environment = {**os.environ, "STET_MEMORY": memory}
+    with subprocess.Popen(command, stdout=subprocess.PIPE, env=environment) as server:
+        try:
+            assert server.stdout.readline().startswith(b"listening")
+            for check in checks:
+                start = time.monotonic()
+                with Workbench(port=PORT) as bench:
+                    check(bench)
+                print(f"{check.__name__}: {time.monotonic() - start:.2f} s")
+        finally:
+            server.kill()
+
+
+run_checks(
+    "4G",
+    the_demo_teleports_and_violates_bells_inequality,
+    the_largest_group_works_and_grows_no_further,
+    the_largest_tally_adds_up,
+    calls_overtake_more_runs_than_there_are_workers,
+    many_notebooks_share_a_qubit_and_no_flip_is_lost,
+)
+run_checks("512M", merges_are_refused_when_memory_runs_low)
