@@ -13,6 +13,11 @@ pub fn Group.certain(qubit: Uuid, is_one: Bool) -> Group {
   Group { qubits: [qubit], amplitudes: if is_one { [zero, one] } else { [one, zero] } }
 }
 
+// Whether this is one qubit by itself, with only one possible outcome.
+pub spec fn Group.is_certain(self, is_one: Bool) -> Bool {
+  @qubits.size == 1 and @amplitudes[Int(is_one)] == one and @amplitudes[1 - Int(is_one)] == zero
+}
+
 // Returns one table for the qubits of both groups: their tensor product.
 pub fn Group.merged_with(self, other: Group) -> Group {
   require @qubits.size + other.qubits.size <= max_group_size
@@ -44,9 +49,20 @@ pub fn Group.apply(edit self, gate: Gate) {
 
 // This is a ratio, so rounding in earlier gates can't make an impossible outcome possible.
 pub fn Group.chance_of_one(self, qubit: Uuid) -> F64 {
+  claim if @is_certain(true) { result == 1.0 }
+  claim if @is_certain(false) { result == 0.0 }
+
   mask = @mask(qubit)
   var zeros = 0.0, ones = 0.0
   for index, amplitude in @amplitudes {
+    invariant if @is_certain(true) {
+      zeros == 0.0 and ones == if index < 2 { 0.0 } else { 1.0 }
+    }
+
+    invariant if @is_certain(false) {
+      ones == 0.0 and zeros == if index < 1 { 0.0 } else { 1.0 }
+    }
+
     if (index & mask) == 0 {
       zeros += amplitude.squared_length()
     } else {

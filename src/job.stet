@@ -16,7 +16,7 @@ pub type Outcome =
   // `groups` replace the ones that their qubits were in.
   | changed(Answer, groups: List<Frozen<Group>>, freed: Uuid?)
   | unchanged(Answer)
-  // A run has done a batch, and needs another job for the next.
+  // A run has done some batches, and needs another job for more.
   | unfinished(Run)
 
 // Each lane has its own workers, so a short job never waits behind a long one. Quick jobs run on
@@ -41,7 +41,13 @@ pub fn Job.growth(self) -> Int? {
   16 << @register.groups.sum(group => group.qubits.size)
 }
 
-pub fn Job.run(self) -> Outcome {
+// `budget` is how much of a run of trials to do.
+pub fn Job.run(self, budget: Int = trials.batch_cost) -> Outcome {
+  claim if @operation is :trials(_) | :state(_, _) { result is not :changed(_, _, _) }
+  claim if @operation is :trials(run) and result is :unchanged(:tally(tally, _)) {
+    tally.completed == run.wanted
+  }
+
   var register = @register, rng = random.new(@seed)
   match @operation {
     :gate(gate) => {
@@ -59,7 +65,8 @@ pub fn Job.run(self) -> Outcome {
     }
     :state(qubit, from) => :unchanged(:state(register.group_of(qubit).page(from)))
     :trials(run) => {
-      next = run.advanced(register, @seed)
+      var next = run
+      next.advance(register, @seed, budget)
       if next.is_done() { :unchanged(:tally(next.tally, :finished)) } else { :unfinished(next) }
     }
   }

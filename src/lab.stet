@@ -174,6 +174,8 @@ pub fn Lab.submit(edit self, edit tx: Tx, caller: Caller?, take operation: Opera
 // Hands a worker the next job in its lane. A call that can't be done is refused here, since that
 // depends on what the calls before it did.
 pub fn Lab.start(edit self, edit tx: Tx, lane: Lane) -> (Ticket, Job)? {
+  claim identical(@qubits, old @qubits)
+
   loop {
     ticket = try @ready[Int(lane)].pop_front()
     Call { operation, seed, .. } = @calls.at(ticket)
@@ -187,6 +189,8 @@ pub fn Lab.start(edit self, edit tx: Tx, lane: Lane) -> (Ticket, Job)? {
 }
 
 pub fn Lab.finish(edit self, edit tx: Tx, ticket: Ticket, outcome: Outcome) {
+  claim if outcome is not :changed(_, _, _) { identical(@qubits, old @qubits) }
+
   call = @calls.get(ticket) else return  // It was stopped or dropped while its job ran.
   answer = match outcome {
     :changed(answer, _, _) | :unchanged(answer) => answer
@@ -203,7 +207,7 @@ pub fn Lab.finish(edit self, edit tx: Tx, ticket: Ticket, outcome: Outcome) {
   @give_turns(edit tx, released)
 }
 
-// The run keeps its turn on its groups, but its next batch goes behind those of other runs.
+// The run keeps its turn on its groups, but its next job goes behind those of other runs.
 fn Lab.continue_run(edit self, edit tx: Tx, ticket: Ticket, run: Run) {
   call = @calls.at(ticket)
   now = Clock.monotonic()

@@ -54,7 +54,7 @@ fn Bench.start_all(edit self) {
 fn Bench.finish(edit self, choice: Int) {
   if @running.is_empty() { return }
   (ticket, job) = @running.remove(choice % @running.size)
-  @lab.finish(edit @tx, ticket, job.run())
+  @lab.finish(edit @tx, ticket, job.run(budget: 0))  // one batch of a run
 }
 
 fn Bench.finish_all(edit self) {

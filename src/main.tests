@@ -159,17 +159,18 @@ test "trials tally a Bell pair, and leave it as it was" with scenarios {
   })
 }
 
-test "a run holds up the calls on its own group, and others overtake it" with scenarios {
+// Work takes no simulated time, so the clock stands still during an endless run, and its stop has
+// to be in the same write. test/notebooks.py has calls overtake real runs while they stream.
+test "a call on another group overtakes one that a run holds up" with scenarios {
   with_server(() => {
     (pair, other) = (entangled("ann", 2), new_qubits("ann", 1)[0])
-    lines = [trials(100_000, pair[..1], id: 1), call("x", pair[1], 2), call("x", other, 3)]
-    last_replies = send("ann", lines).filter(reply => not reply.contains("'running'"))
-    expect last_replies.map(reply => parsed(reply).at("id").int()) == [3, 1, 2]
+    lines = [trials(endless, pair[..1], id: 1), call("x", pair[1], 2), call("x", other, 3)]
+    ids = send("ann", lines + [call("stop", pair[0], 4)]).map(reply => parsed(reply).at("id").int())
+    expect ids.filter(id => id is 2 | 3) == [3, 2]
+    expect ids.last() == 2
   })
 }
 
-// Work takes no simulated time, so the clock stands still during an endless run, and the stop has
-// to be in the same write.
 test "a stop ends a run with its last tally, and lets the next call go" with scenarios {
   with_server(() => {
     [a, b] = entangled("ann", 2) else panic("no qubits")

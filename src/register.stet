@@ -11,6 +11,9 @@ pub data Oversized { qubit_count: Int }
 
 // Groups only get into a register if they could all be merged, so no gate can fail halfway.
 pub fn Register.new(take groups: List<Frozen<Group>>) -> Register fails Oversized {
+  claim fails == (groups.sum(group => group.qubits.size) > 20)
+  claim if succeeds { identical(result.groups, groups) }
+
   qubit_count = groups.sum(group => group.qubits.size)
   if qubit_count > max_group_size { fail Oversized { qubit_count } }
   Register { groups }
@@ -27,8 +30,19 @@ pub fn Register.apply(edit self, gate: Gate) {
   @groups.push(joined)
 }
 
+// Whether the qubit is as a measurement leaves it.
+spec fn Register.is_settled(self, qubit: Uuid, is_one: Bool) -> Bool {
+  @groups.size > 0 and @groups[0].qubits == [qubit] and @groups[0].is_certain(is_one)
+}
+
 // Returns true for the outcome 1. `draw` is uniformly random, from 0 up to but not including 1.
 pub fn Register.measure(edit self, qubit: Uuid, draw: F64) -> Bool {
+  require 0.0 <= draw < 1.0
+
+  claim @is_settled(qubit, result)
+  claim if (old self).is_settled(qubit, true) { result }
+  claim if (old self).is_settled(qubit, false) { not result }
+
   is_one = draw < @chance_of_one(qubit)
   @collapse(qubit, is_one)
   is_one
@@ -47,4 +61,11 @@ pub fn Register.collapse(edit self, qubit: Uuid, is_one: Bool) {
 
 fn Register.position_of(self, qubit: Uuid) -> Size {
   @groups.find_where(group => group.qubits.has(qubit)) else panic("the qubit isn't in the register")
+}
+
+// Measuring a qubit twice in a row gives the same result, whatever the state and the two draws.
+pub fn measurement_repeats(take register: Register, qubit: Uuid, first: F64, second: F64) -> Bool {
+  claim result
+
+  register.measure(qubit, first) == register.measure(qubit, second)
 }

@@ -12,7 +12,7 @@ pub type TrialCount = Int where 1 <= it <= max_trials
 // A batch's cost is about the number of amplitudes that it visits. Batches double in size until
 // one costs this much, which takes about a tenth of a second. That's enough to follow every outcome
 // of the largest table at once, so its trials needn't be done a few at a time.
-const batch_cost = 1 << 25
+pub const batch_cost = 1 << 25
 const step_overhead = 64
 
 pub type Run {
@@ -39,27 +39,39 @@ pub fn Run.qubits(self) -> List<Uuid> {
   })
 }
 
-// Returns the run after one more batch.
-pub fn Run.advanced(self, register: Register, seed: u64) -> Run {
-  claim result.wanted == @wanted
-  claim result.tally.completed == min(@tally.completed + @batch_size, @wanted)
+// Does one batch, and then more until they have cost `budget`. So a short run needs only one job,
+// and doesn't wait behind the long runs again for each of its small batches.
+pub fn Run.advance(edit self, register: Register, seed: u64, budget: Int) {
+  claim @wanted == old @wanted
+  claim @is_done() or @tally.completed > old @tally.completed
+
+  var spent = @do_batch(register, seed)
+  while spent < budget and not @is_done() { spent += @do_batch(register, seed) }
+}
+
+// Returns what the batch cost.
+fn Run.do_batch(edit self, register: Register, seed: u64) -> Int {
+  claim @wanted == old @wanted
+  claim @tally.completed == min(old @tally.completed + old @batch_size, @wanted)
 
   var batch = Batch { tally: @tally, rng: random.stream(seed, @tally.completed) }
   batch.follow(@steps, register, 0, min(@batch_size, @wanted - @tally.completed))
+  if @tally.completed == 0 { @first_trial_cost = batch.cost }
+  @tally = batch.tally
 
   // Trials share their work, so even if one alone is costly, many together may cost little more.
-  first_trial_cost = if @tally.completed == 0 { batch.cost } else { @first_trial_cost }
-  is_cheap = batch.cost < batch_cost + 2 * first_trial_cost
-  batch_size = if is_cheap { min(2 * @batch_size, @wanted) } else { @batch_size }
-  Run { steps: @steps, wanted: @wanted, tally: batch.tally, batch_size, first_trial_cost }
+  if batch.cost < batch_cost + 2 * @first_trial_cost { @batch_size = min(2 * @batch_size, @wanted) }
+  batch.cost
 }
 
 type Batch { tally: Tally, rng: Rng, cost: Int = 0 }
 
 // Takes some trials through the remaining steps. Their measurements so far all gave `outcome`, so
 // they share one register. At the next measurement each makes its own draw, and they part ways.
+// allow(deep-input): It goes one level deeper for each measurement, and a trial has 16 at most.
 fn Batch.follow(edit self, steps: [Step], take register: Register, outcome: Int, trials: Size) {
   claim @tally.completed == old @tally.completed + trials
+  decreases steps.size
 
   for at, step in steps {
     match step {

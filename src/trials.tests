@@ -16,7 +16,7 @@ fn finished(steps: List<Step>, wanted: TrialCount) -> Tally {
   var run = Run.of(steps, wanted) else panic("there are no measurements")
   while not run.is_done() {
     before = run.tally.completed
-    run = run.advanced(Register(fresh_groups()), 7)
+    run.advance(Register(fresh_groups()), seed: 7, budget: 0)
     expect before < run.tally.completed <= wanted
     expect run.tally.rows().sum(row => row.count) == run.tally.completed
   }
@@ -65,4 +65,10 @@ test "exactly the wanted trials are run, and a repeated measurement agrees in ea
 test "a trial has from 1 to 16 measurements" {
   count = each(0, 1, 16, 17)
   expect (Run.of(List.filled(count, Step.measure(handle(0))), 1) is none) == (count is 0 | 17)
+}
+
+test "a short run finishes within one job's budget" {
+  var run = Run.of([:measure(handle(0))], 100_000) else panic("there are no measurements")
+  run.advance(Register(fresh_groups()), seed: 7, budget: batch_cost)
+  expect run.is_done()
 }
