@@ -7,8 +7,23 @@
 
 ## Rules that must always hold
 1. My calls on one group take effect in the order that I sent them.
-2. A long call never holds up my calls on unrelated groups.
+2. My calls on unrelated groups never have to wait for a long run to end.
 3. If I measure a qubit twice in a row, I get the same result.
 4. Every tally adds up to exactly the number of trials that have been completed.
 5. A merge that would be too large is refused, and both groups stay as they were.
 6. Keeping groups apart never changes the physics: I get what one big table of amplitudes would give.
+
+## Other rules
+- Between connections, "the order sent" is the order in which the server reads the requests.
+- `new`, `stop` and a `bad_request` are answered at once, without waiting for earlier calls.
+- A call that waits holds up later calls on all of its groups, even if it's then refused.
+- Only the measured qubit splits off. The rest stay one group even if they're no longer entangled, and may differ by an overall phase from a textbook's answer.
+- Anyone who has a handle may free its qubit, or stop the runs on its group.
+- Freeing an entangled qubit measures it unseen, which collapses its partners.
+- `state` leaves out amplitudes under 1e-12. Each page is a call of its own, so another call may come between two pages.
+- A client that closes only its sending side still gets its replies. Once a connection is gone, its unfinished calls are dropped, and its qubits are freed after other clients' calls on them.
+- A connection may be idle forever, but is closed if it stalls for 60 s in the middle of a line, or in reading replies.
+- The server stops reading from a connection whose unfinished calls take 16 MiB, which is about 16,000 gates. Nothing is lost. If they're waiting for a run, its `stop` has to come from another connection.
+- A client that is behind with its reading skips some `running` tallies, but never the last.
+- A run that runs out of memory ends with that error in place of a last tally.
+- SIGTERM stops every run with its last tally, and leaves up to 4 s to answer the other calls that have arrived.
