@@ -24,6 +24,7 @@
 - A client that closes only its sending side still gets its replies. Once a connection is gone, its unfinished calls are dropped, and its qubits are freed after other clients' calls on them.
 - A connection may be idle forever, but is closed if it stalls for 60 s in the middle of a line, or in reading replies.
 - The server stops reading from a connection whose unfinished calls take 16 MiB, which is about 16,000 gates. Nothing is lost. If they're waiting for a run, its `stop` has to come from another connection.
+- Runs take turns at eight workers, for about 0.1 s or one batch at a time. So among many runs, or runs whose single trial takes seconds, a new one can be slow to start.
 - A client that is behind with its reading skips some `running` tallies, but never the last.
 - A run that runs out of memory ends with that error in place of a last tally.
 - SIGTERM stops every run with its last tally, and leaves up to 4 s to answer the other calls that have arrived.

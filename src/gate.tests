@@ -1,7 +1,7 @@
-import arrays
+fn product(a: Matrix, b: Matrix) -> Matrix { [row_times(a[0], b), row_times(a[1], b)] }
 
-fn product(a: Matrix, b: Matrix) -> Matrix {
-  arrays.map(a, row => [row[0] * b[0][0] + row[1] * b[1][0], row[0] * b[0][1] + row[1] * b[1][1]])
+fn row_times(row: [Complex; 2], b: Matrix) -> [Complex; 2] {
+  [row[0] * b[0][0] + row[1] * b[1][0], row[0] * b[0][1] + row[1] * b[1][1]]
 }
 
 fn scaled(a: Matrix, factor: Complex) -> Matrix { product(a, diagonal(factor, factor)) }

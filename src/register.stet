@@ -11,6 +11,7 @@ pub data Oversized { qubit_count: Int }
 
 // Groups only get into a register if they could all be merged, so no gate can fail halfway.
 pub fn Register.new(take groups: List<Frozen<Group>>) -> Register fails Oversized {
+  // The limit is written out, as README.md promises it.
   claim fails == (groups.sum(group => group.qubits.size) > 20)
   claim if succeeds { identical(result.groups, groups) }
 

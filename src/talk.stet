@@ -47,7 +47,7 @@ fn serve_requests(edit connection: listener.Connection, client: ClientId) {
       continue
     }
 
-    if backlog == 0 { connection.mark_idle() }  // A shutdown waits for the other connections.
+    if backlog == 0 { connection.mark_idle() }  // A shutdown waits if replies are still owed.
     line = connection.read_line_or(
       max_line_size,
       lab.reply_added(client),
