@@ -8,7 +8,16 @@ pub type Matrix = [[Complex; 2]; 2]
 
 // Applies `matrix` to `target`, in the part of the state where every control is 1.
 pub data Gate { matrix: Matrix, target: Uuid, controls: List<Uuid> = [] }
-  where not controls.has(target)
+  where not controls.has(target) and is_unitary(matrix)
+
+// Whether the matrix keeps the total chance of any state, apart from rounding. It does if its
+// columns have length 1 and are at right angles. A matrix with a NaN doesn't.
+fn is_unitary(matrix: Matrix) -> Bool {
+  [[a, b], [c, d]] = matrix
+  (a.squared_length() + c.squared_length() - 1.0).abs() <= 1e-14
+    and (b.squared_length() + d.squared_length() - 1.0).abs() <= 1e-14
+    and (a.conjugate() * b + c.conjugate() * d).squared_length() <= 1e-28
+}
 
 pub type Fixed = x | y | z | h | s | t
 pub type Rotation = rx | ry | rz | phase

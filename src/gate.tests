@@ -28,3 +28,23 @@ test "a rotation is cos(a/2) - i sin(a/2) times its axis" (tenths: i16) {
 }
 
 expect is_close(Rotation.phase.matrix(pi / 2.0), Fixed.s.matrix())
+
+test "a rotation by any finite angle is unitary" (angle: F64) {
+  if angle.is_finite() { expect is_unitary(each(Rotation.all).matrix(angle)) }
+}
+
+// The cosines and sines are from C's math library.
+test "a huge angle turns as far as it says" {
+  (angle, re, im) = each(
+    (1e16, -0.6261681981330862, 0.7796880066069788),
+    (5e18, 0.5590594022325723, -0.8291276046395747),
+    (-1e300, -0.5753861119575491, 0.8178819121159085),
+  )
+
+  expect is_close(Rotation.phase.matrix(angle), diagonal(one, Complex { re, im }))
+  expect is_close(Rotation.ry.matrix(2.0 * angle), [[one * re, -one * im], [one * im, one * re]])
+}
+
+expect not is_unitary(diagonal(one, one * 1.000001))
+expect not is_unitary(diagonal(one, one * F64.nan()))
+expect not is_unitary([[one, one], [zero, zero]])

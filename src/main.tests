@@ -1,5 +1,6 @@
 // These tests run the real main on a simulated network and clock.
 import json
+import math
 import tasks
 import server/scenarios { checkpoint, close, send_sigterm, write_bytes }
 
@@ -84,6 +85,20 @@ test "gates change the amplitudes that `state` shows" with scenarios {
     _ = send("ann", ["{call("ry", a)},'angle':3.141592653589793", cnot(a, b), call("x", a)])
     expect ask("ann", call("state", b))
       == "'id':0,'qubits':['{a}','{b}'],'amplitudes':\{'01':[1,0]},'next':null"
+  })
+}
+
+test "a rotation by a huge angle leaves chances that add up to 1" with scenarios {
+  with_server(() => {
+    qubit = entangled("ann", 1)[0]
+    for op in ["rx", "ry", "rz", "phase"] {
+      for angle in ["1e19", "-1.7976931348623157e308"] {
+        expect ask("ann", "{call(op, qubit)},'angle':{angle}") == "'id':0,'ok':true"
+        state = parsed(ask("ann", call("state", qubit)))
+        parts = state.at("amplitudes").decode<Map<Text, List<F64>>>().values().flatten()
+        expect (math.dot(parts, parts) - 1.0).abs() < 1e-12
+      }
+    }
   })
 }
 

@@ -7,7 +7,10 @@ import ./group { Group }
 pub const qubit_count = 5
 
 pub type Wire = Int where 0 <= it < qubit_count
-pub type Kind = fixed(Fixed) | rotation(Rotation, tenths: i8)
+pub type Angle = F64 where it.is_finite()  // as in JSON
+
+// Most generated floats are tiny or huge, so everyday angles have a case of their own.
+pub type Kind = fixed(Fixed) | rotation(Rotation, tenths: i8) | any_rotation(Rotation, Angle)
 
 // A gate that a test can generate.
 pub data Move { kind: Kind, target: Wire, controls: List<Wire> }
@@ -22,6 +25,7 @@ pub fn Move.gate(self) -> Gate {
   matrix = match @kind {
     :fixed(gate) => gate.matrix()
     :rotation(gate, tenths) => gate.matrix(F64(tenths) / 10.0)
+    :any_rotation(gate, angle) => gate.matrix(angle)
   }
 
   controls = @controls.first_items(2).filter(wire => wire != @target).map(wire => handle(wire))
