@@ -31,21 +31,43 @@ pub fn Group.merged_with(self, other: Group) -> Group {
   Group { qubits: @qubits + copy other.qubits, amplitudes }
 }
 
-// All of the gate's qubits have to be in this group.
+// All of the gate's qubits have to be in this group. The chances are added up on the way, since a
+// second pass over a large table takes almost as long as the gate.
 pub fn Group.apply(edit self, gate: Gate) {
   target = @mask(gate.target)
   var controls = 0
   for control in gate.controls { controls |= @mask(control) }
 
   [[a, b], [c, d]] = gate.matrix
+  var total = 0.0
   for pair in 0..@amplitudes.size / 2 {
     low = with_zero_at(pair, target)
-    if (low & controls) != controls { continue }
-    (if_zero, if_one) = (@amplitudes[low], @amplitudes[low + target])
-    @amplitudes[low] = a * if_zero + b * if_one
-    @amplitudes[low + target] = c * if_zero + d * if_one
+    var if_zero = @amplitudes[low], if_one = @amplitudes[low + target]
+    if (low & controls) == controls {
+      (if_zero, if_one) = (a * if_zero + b * if_one, c * if_zero + d * if_one)
+      @amplitudes[low] = if_zero
+      @amplitudes[low + target] = if_one
+    }
+
+    total += if_zero.squared_length() + if_one.squared_length()
   }
+
+  // Rounding moves the total by about 1e-16 for each gate, which adds up over millions of them.
+  error = (total - 1.0).abs()
+  if error.is_nan() or error > 1e-6 { panic("a gate has spoiled a table") }
+  if error > 1e-10 { normalize(edit @amplitudes, total) }
 }
+
+// Scales amplitudes whose chances add up to `total`, so that they add up to 1.
+fn normalize(edit amplitudes: [Complex], total: F64) {
+  require 1e-30 <= total <= 2.0
+
+  scale = 1.0 / total.sqrt()
+  for edit amplitude in amplitudes { amplitude = amplitude * scale }
+}
+
+// Anything less likely than this is what rounding left of an amplitude that canceled out.
+const least_chance = 1e-24
 
 // This is a ratio, so rounding in earlier gates can't make an impossible outcome possible.
 pub fn Group.chance_of_one(self, qubit: Uuid) -> F64 {
@@ -70,7 +92,8 @@ pub fn Group.chance_of_one(self, qubit: Uuid) -> F64 {
     }
   }
 
-  ones / (zeros + ones)
+  // A far smaller chance has too few digits to scale the amplitudes by.
+  if ones < least_chance { 0.0 } else { ones / (zeros + ones) }
 }
 
 // Returns the state of the other qubits, once `qubit` has been measured with a possible outcome.
@@ -82,8 +105,7 @@ pub fn Group.without(self, qubit: Uuid, is_one: Bool) -> Group {
 
   var chance = 0.0
   for amplitude in amplitudes { chance += amplitude.squared_length() }
-  scale = 1.0 / chance.sqrt()
-  for edit amplitude in amplitudes { amplitude = amplitude * scale }
+  normalize(edit amplitudes, chance)
 
   Group { qubits: @qubits.filter(other => other != qubit), amplitudes }
 }
@@ -91,14 +113,11 @@ pub fn Group.without(self, qubit: Uuid, is_one: Bool) -> Group {
 // Part of a group's table. If there's more, `next` is the index at which it goes on.
 pub data Page { qubits: List<Uuid>, amplitudes: List<(Int, Complex)> = [], next: Int? = none }
 
-// Anything less likely than this is what rounding left of an amplitude that canceled out.
-const least_chance_shown = 1e-24
-
 // Lists the amplitudes that aren't zero, starting at the index `from`.
 pub fn Group.page(self, from: Size) -> Page {
   var page = Page { qubits: @qubits }
   for index in from..@amplitudes.size {
-    if @amplitudes[index].squared_length() < least_chance_shown { continue }
+    if @amplitudes[index].squared_length() < least_chance { continue }
     if page.amplitudes.size == max_amplitudes_per_reply { return Page { ..page, next: index } }
     page.amplitudes.push((index, @amplitudes[index]))
   }

@@ -1,3 +1,5 @@
+import sim
+import tasks
 import ./gate { Fixed, Rotation }
 
 const a = Uuid { high: 0, low: 1 }
@@ -32,4 +34,19 @@ test "measuring one of an entangled pair settles the other" {
   expect entangled().without(a, true).qubits == [b]
   expect entangled().without(a, true).is_close_to([0.0, 1.0])
   expect entangled().without(b, false).is_close_to([1.0, 0.0])
+}
+
+test "a gate doesn't leave a table whose chances are far from adding up to 1" {
+  sim.allow_panics(1)
+  amplitudes: List<Complex> = [one * each(0.0, 0.999, F64.nan(), F64.infinity()), zero]
+  expect tasks.isolated(() => {
+    var group = Group { qubits: [a], amplitudes }
+    group.apply(Gate { matrix: Fixed.x.matrix(), target: a })
+  }) fails tasks.StopReport { .. }
+}
+
+test "a gate takes out the rounding that earlier ones have built up" {
+  var group = Group { qubits: [a], amplitudes: [one * (1.0 + each(1e-9, -1e-9)), zero] }
+  group.apply(Gate { matrix: Fixed.x.matrix(), target: a })
+  expect group.is_close_to([0.0, 1.0])
 }

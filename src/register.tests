@@ -62,3 +62,13 @@ test "a register holds 20 qubits at most" {
   expect Register(fresh_groups(20)).groups.size == 20
   expect Register(fresh_groups(21)) fails Oversized { qubit_count: 21 }
 }
+
+test "an outcome too unlikely for a float to hold its chance doesn't come up" {
+  var register = Register(fresh_groups(2))
+  register.apply(Gate { matrix: gate.Rotation.ry.matrix(1e-161), target: handle(0) })
+  register.apply(controlled_x(0, 1))
+  _ = register.measure(handle(0), 0.0)
+  expect register.groups.all(group => {
+    (group.amplitudes.sum(it => it.squared_length()) - 1.0).abs() < 1e-12
+  })
+}
