@@ -1,21 +1,44 @@
-import random
 import sim
 import ./trials
-import ./one_table { Move, OneTable, Wire, handle, qubit_count }
+import ./gate { Fixed, Gate }
+import ./one_table { Move, Wire, handle, qubit_count }
+import ./serial { Expected, Serial, ballast_count, named_by }
 
-type Order = apply(Move) | measure(Wire) | free(Wire) | trials(Move, count: u8)
+// The ballast forms two groups. With one wire, a merge of both has 21 qubits. With two wires, the
+// left one is past the quick lane.
+table Ballast | first: Int       | size: Int {
+  left        | qubit_count      | 11
+  right       | qubit_count + 11 | 9
+}
 
-// What a client or a worker does next. Jobs finish in any order.
-type Event = submit(Order) | start | finish(choice: u8)
+type Order =
+  | apply(Move)
+  | measure(Wire)
+  | free(Wire)
+  | state(Wire)
+  | trials(Move, also_measured: Wire, count: u8)
+  // This joins the two groups, and changes no amplitude, since its control is 0.
+  | load(Wire, Ballast)
+
+// What a client, a worker or the clock does next. Jobs start and finish in any order.
+type Event = submit(Order) | stop(Wire) | start_all | start(Lane) | finish(choice: u8) | pause
 
 fn Order.operation(self) -> Operation {
   match self {
     :apply(move) => :gate(move.gate())
     :measure(wire) => :measure(handle(wire))
     :free(wire) => :free(handle(wire))
-    :trials(move, count) =>
-      run_of([:gate(move.gate()), :measure(handle(move.target))], Int(count) + 1)
+    :state(wire) => :state(handle(wire), 0)
+    :trials(move, also_measured, count) => run_of(
+      [:gate(move.gate()), :measure(handle(move.target)), :measure(handle(also_measured))],
+      Int(count) + 1,
+    )
+    :load(wire, ballast) => controlled_x(ballast.first, wire)
   }
+}
+
+fn controlled_x(control: Int, target: Int) -> Operation {
+  :gate(Gate { matrix: Fixed.x.matrix(), target: handle(target), controls: [handle(control)] })
 }
 
 fn run_of(steps: List<trials.Step>, count: Int) -> Operation {
@@ -34,7 +57,7 @@ type Bench {
 fn Bench.new() -> Bench {
   var lab = Lab {}
   client = lab.join()
-  _ = lab.create(client, List.filled_by(qubit_count, wire => handle(wire)))
+  _ = lab.create(client, List.filled_by(qubit_count + ballast_count, wire => handle(wire)))
   Bench { lab, client }
 }
 
@@ -47,8 +70,12 @@ fn Bench.submit(edit self, operation: Operation, client: ClientId? = none) {
 
 fn Bench.start_all(edit self) {
   while Lane.all.first_where(lane => not @lab.ready[Int(lane)].is_empty()) is some(lane) {
-    if @lab.start(edit @tx, lane) is some(started) { @running.push(started) }
+    @start(lane)
   }
+}
+
+fn Bench.start(edit self, lane: Lane) {
+  if @lab.start(edit @tx, lane) is some(started) { @running.push(started) }
 }
 
 fn Bench.finish(edit self, choice: Int) {
@@ -74,80 +101,136 @@ fn Lab.has_right_turns(self) -> Bool {
 }
 
 fn Lab.share_a_group(self, a: Call, b: Call) -> Bool {
-  a.operation.qubits().any(mine => b.operation.qubits().any(theirs => {
+  named_by(a.operation).any(mine => @touches(b.operation, mine))
+}
+
+fn Lab.touches(self, operation: Operation, mine: Uuid) -> Bool {
+  named_by(operation).any(theirs => {
     mine == theirs or (@qubits.get(mine) is some(qubit) and qubit.group.qubits.has(theirs))
-  }))
+  })
 }
 
-// Does each operation at once, on one big table. A freed qubit stays there, with its last value.
-type Serial {
-  state: OneTable = OneTable {},
-  freed: Map<Uuid, Bool> = Map(),
-  answers: List<Answer> = [],
+// A bench beside the model, which checks each reply as it comes.
+type Comparison {
+  bench: Bench = Bench(),
+  serial: Serial = Serial(),
+  unanswered: Map<RequestId, (Operation, Expected)> = Map(),
 }
 
-fn Serial.perform(edit self, operation: Operation) {
-  @answers.push(@answer(operation, random.new(@answers.size).float()))
-}
-
-fn Serial.answer(edit self, operation: Operation, draw: F64) -> Answer {
-  if operation.qubits().first_where(qubit => @freed.has(qubit)) is some(qubit) {
-    return :refused(:unknown_qubit(qubit))
-  }
-
-  if operation is :trials(_) { return :done }  // They change nothing.
-  if operation is :gate(gate) {
-    @state.apply(gate)
-    return :done
-  }
-
-  qubit = operation.qubits()[0]
-  is_one = draw < @state.chance(qubit, true)
-  @state.collapse(qubit, is_one)
-  if operation is :measure(_) { return :measured(is_one) }
-  @freed[qubit] = is_one
-  :done
-}
-
-test "however jobs overtake, the results are those of the order sent" (events: List<Event>) {
-  var bench = Bench(), serial = Serial {}
-  spread = List.filled_by(qubit_count, wire => Event.submit(:apply(Move {
-    kind: :rotation(:ry, 11),
-    target: wire,
-    controls: [],
-  })))
-
-  for event in spread + events {
-    match event {
-      :submit(order) => {
-        bench.submit(order.operation())
-        serial.perform(order.operation())
-      }
-      :start => bench.start_all()
-      :finish(choice) => bench.finish(choice)
+fn Comparison.new(has_ballast: Bool) -> Comparison {
+  var comparison = Comparison {}
+  for ballast in Ballast.all {
+    for at in 1..ballast.size {
+      comparison.submit(controlled_x(ballast.first, ballast.first + at))
     }
-
-    expect bench.lab.has_right_turns()
   }
 
-  bench.finish_all()
-  expect bench.lab.backlog(bench.client) == 0
-  replies =
-    bench.lab.take_replies(bench.client).sorted_by(reply => reply.id.map(id => Int(id)) else -1)
-  last_answers = replies.filter_map(reply => match reply.answer {
-    :tally(_, :running) => none
-    :tally(_, :finished) => Answer.done
-    else => reply.answer
+  comparison.bench.finish_all()
+  for wire in 0..qubit_count {
+    comparison.play(:submit(:apply(Move { kind: :rotation(:ry, 11), target: wire, controls: [] })))
+  }
+
+  if has_ballast {
+    comparison.play(:submit(:load(0, :left)))
+    comparison.play(:submit(:load(1, :right)))
+  }
+
+  comparison
+}
+
+fn Comparison.submit(edit self, operation: Operation) {
+  @unanswered[RequestId(@bench.sent)] = (operation, @serial.perform(operation, u64(@bench.sent)))
+  @bench.submit(operation)
+}
+
+fn Comparison.play(edit self, event: Event) {
+  match event {
+    :submit(order) => @submit(order.operation())
+    :stop(wire) => @stop(handle(wire))
+    :start_all => @bench.start_all()
+    :start(lane) => @bench.start(lane)
+    :finish(choice) => @bench.finish(choice)
+    :pause => _ = tasks.sleep(tally_interval)
+  }
+
+  @check_replies()
+  expect @bench.lab.has_right_turns()
+}
+
+// A stop doesn't wait for its turn, so it goes by the groups as they are now.
+fn Comparison.stop(edit self, qubit: Uuid) {
+  runs = @unanswered.filter_map((id, (operation, _)) => {
+    if operation is :trials(_) and @bench.lab.touches(operation, qubit) { id } else { none }
   })
 
-  expect last_answers == serial.answers
+  answer = @bench.lab.stop_runs(edit @bench.tx, qubit)
+  if not @bench.lab.qubits.has(qubit) {
+    expect answer == :refused(:unknown_qubit(qubit))
+    return
+  }
 
-  var groups = serial.freed.map((qubit, is_one) => Frozen.of(Group.certain(qubit, is_one)))
-  bench.lab.qubits.each((handle, qubit) => if qubit.group.qubits[0] == handle {
-    groups.push(qubit.group)
+  replies = @bench.lab.take_replies(@bench.client)
+  expect answer == :stopped(runs.size)
+  expect Set.of(replies.filter_map(reply => reply.id)) == Set.of(runs) and replies.size == runs.size
+  for reply in replies {
+    (_, expected) = @unanswered.swap_remove(reply.id else panic("no id")) else panic("no such call")
+    expect reply.answer is :tally(tally, :stopped) and expected.allows_stop_at(tally)
+  }
+}
+
+fn Comparison.check_replies(edit self) {
+  for reply in @bench.lab.take_replies(@bench.client) {
+    id = reply.id else panic("no id")
+    (_, expected) = @unanswered.get(id) else panic("a call was answered twice")
+    expect expected.allows(reply.answer)
+    if reply.answer is not :tally(_, :running) { _ = @unanswered.swap_remove(id) }
+  }
+}
+
+fn Comparison.check_the_end(edit self) {
+  @bench.finish_all()
+  @check_replies()
+  expect @unanswered.is_empty() and @bench.lab.backlog(@bench.client) == 0
+
+  var groups = List<Frozen<Group>>()
+  @bench.lab.qubits.each((handle, qubit) => {
+    expect qubit.group.qubits.all(other => @bench.lab.qubits.at(other).group == qubit.group)
+    if qubit.group.qubits[0] == handle { groups.push(qubit.group) }
   })
 
-  expect serial.state.matches(groups)
+  expect @serial.matches(groups)
+}
+
+test "however jobs overtake, the results are those of the order sent" (
+  events: List<Event>,
+  has_ballast: Bool,
+) {
+  var comparison = Comparison(has_ballast)
+  for event in events { comparison.play(event) }
+  comparison.check_the_end()
+}
+
+// Generated events seldom line up like this, with a call in every lane and a refusal between them.
+test "a refused merge and a large gate keep their places in the order" (events: List<Event>) {
+  var comparison = Comparison(has_ballast: true)
+  comparison.bench.finish_all()
+  flip = Move { kind: :fixed(:x), target: 2, controls: [0] }
+  orders: List<Order> = [
+    :apply(flip),
+    :trials(Move { kind: :fixed(:h), target: 3, controls: [] }, 3, 20),
+    :state(1),
+    :apply(Move { kind: :fixed(:x), target: 1, controls: [2] }),
+    :trials(flip, 0, 20),
+    :state(2),
+    :measure(1),
+    :apply(Move { kind: :fixed(:x), target: 1, controls: [2] }),
+  ]
+
+  for order in orders { comparison.play(:submit(order)) }
+  expect comparison.bench.lab.ready.map(queue => Int(queue.size())) == [1, 1, 1]
+  expect comparison.unanswered.count((_, (_, it)) => it == :exactly(:refused(:too_large(23)))) == 1
+  for event in events { comparison.play(event) }
+  comparison.check_the_end()
 }
 
 test "a call waits for a merge that is itself still waiting" {

@@ -2,7 +2,7 @@
 import uuid { Uuid }
 import ./complex { Complex, one, zero }
 import ./gate { Fixed, Gate, Rotation }
-import ./group { Group }
+import ./group { Group, Page }
 
 pub const qubit_count = 5
 
@@ -79,9 +79,7 @@ pub fn OneTable.matches(self, groups: [Frozen<Group>]) -> Bool {
   for outcome, expected in @amplitudes {
     var product = one
     for group in groups {
-      var index = 0
-      for qubit in group.qubits { index = 2 * index + digit(outcome, qubit) }
-      product = product * group.amplitudes[index]
+      product = product * group.amplitudes[index_in(group.qubits, outcome)]
     }
 
     overlap = overlap + Complex { re: expected.re, im: -expected.im } * product
@@ -89,4 +87,25 @@ pub fn OneTable.matches(self, groups: [Frozen<Group>]) -> Bool {
   }
 
   (overlap.squared_length() - 1.0).abs() < 1e-9 and (length - 1.0).abs() < 1e-9
+}
+
+// Whether this state is the page's, times some state of the other qubits.
+pub fn OneTable.has_factor(self, page: Page) -> Bool {
+  others = List.filled_by(qubit_count, wire => handle(wire)).filter(it => not page.qubits.has(it))
+  listed = Map.of_pairs(page.amplitudes)
+  var rest = List.filled(1 << others.size, zero)
+  for outcome, amplitude in @amplitudes {
+    at = index_in(others, outcome)
+    rest[at] =
+      rest[at] + (listed.get(index_in(page.qubits, outcome)) else zero).conjugate() * amplitude
+  }
+
+  [rest, listed.values()].all(part => (part.sum(it => it.squared_length()) - 1.0).abs() < 1e-9)
+}
+
+// Returns where an outcome is in a table of just these qubits.
+fn index_in(qubits: [Uuid], outcome: Int) -> Int {
+  var index = 0
+  for qubit in qubits { index = 2 * index + digit(outcome, qubit) }
+  index
 }

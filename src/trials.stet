@@ -16,7 +16,7 @@ pub const batch_cost = 1 << 25
 const step_overhead = 64
 
 pub type Run {
-  steps: Frozen<List<Step>>,
+  pub readonly steps: Frozen<List<Step>>,
   pub readonly wanted: TrialCount,
   pub readonly tally: Tally,
   batch_size: TrialCount = 1,
