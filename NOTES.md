@@ -4,6 +4,7 @@
 - **Can two notebooks work on the same qubits?** Taken as yes. A handle works on any connection that knows it, and can't be guessed. A qubit lasts until it's freed, or the connection that made it closes.
 - **What does a trial repeat, and does it disturb the qubits?** Taken as a list of gates and measurements, run on a fresh copy of the qubits' state each time. The qubits stay as they were.
 - **How large is "oversized"?** Taken as more than 20 qubits in one group, which is a table of 16 MiB.
+- **What gives way when more calls wait for a long run than the server will hold?** It has to refuse some, or stop reading, which would hold up calls on unrelated groups and break rule 2. Taken as refusing, with `too_many_calls`. So a client that sends over 16,000 gates behind a long run has to read their replies, since later gates still run.
 
 ## Rules that must always hold
 1. My calls on one group take effect in the order that I sent them.
@@ -23,7 +24,7 @@
 - `state` leaves out amplitudes under 1e-12. Each page is a call of its own, so another call may come between two pages.
 - A client that closes only its sending side still gets its replies. Once a connection is gone, its unfinished calls are dropped, and its qubits are freed after other clients' calls on them.
 - A connection may be idle forever, but is closed if it stalls for 60 s in the middle of a line, or in reading replies.
-- The server stops reading from a connection whose unfinished calls take 16 MiB, which is about 16,000 gates. Nothing is lost. If they're waiting for a run, its `stop` has to come from another connection.
+- While a connection's backlog is full, its further calls go through one at a time. The second before a `too_many_calls` is counted from when the backlog last moved, so a flood of them takes one second in all.
 - Runs take turns at eight workers, for about 0.1 s or one batch at a time. So among many runs, or runs whose single trial takes seconds, a new one can be slow to start.
 - A client that is behind with its reading skips some `running` tallies, but never the last.
 - A run that runs out of memory ends with that error in place of a last tally.

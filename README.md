@@ -48,6 +48,7 @@ Each request and each reply is a JSON object on one line. A request has an `op`,
 
 - **Joint operations** are gates with `controls`, a list of handles. The gate acts where they're all 1, so `x` with one control is a CNOT, and with two a Toffoli. Their groups are merged.
 - **A trial** does its `steps`, which are gates and measurements written as requests are, on a fresh copy of the qubits' state. The qubits themselves don't change, and later calls on their groups wait for the run. Cumulative tallies come up to ten times a second with the status `running`, and the last is `finished` or `stopped`.
+- **A connection's backlog** of unfinished calls is full at 16 MiB, which is about 16,000 gates, or 32 runs of 16 measurements. The server then reads only as fast as the calls finish. But if none has finished for a second, it refuses each further call that is a run or waits for one, so that `stop` and calls on unrelated groups still get through.
 - **A refusal** has an `error` and a `message`, and changes nothing. Calls that were sent after it still run.
 
 | `error` | When |
@@ -55,6 +56,7 @@ Each request and each reply is a JSON object on one line. A request has an `op`,
 | `too_large` | A gate or a run touches groups that have more than 20 qubits in all |
 | `unknown_qubit` | The qubit was freed, or the connection that made it has closed |
 | `too_many_qubits` | The connection would have more than 1,024 qubits |
+| `too_many_calls` | The connection's backlog is full and stuck, and this call is a run or waits for one |
 | `bad_request` | A field is missing, unknown or out of range. A run has 1 to 10^15 trials, of 1 to 16 measurements. A line that has no `id` or is over 64 KiB also closes the connection |
 | `out_of_memory`, `server_full` | The server is near its memory limit, which `STET_MEMORY=2G` sets |
 | `internal_error` | There's a bug in the server, and its log says where |

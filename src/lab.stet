@@ -10,7 +10,7 @@ import tasks
 import uuid { Uuid }
 import ./group { Group }
 import ./job { Job, Lane, Outcome }
-import ./limits { max_qubits_per_client }
+import ./limits { max_backlog, max_pause, max_qubits_per_client }
 import ./lines { Lines, Ticket }
 import ./register { Register }
 import ./reply { Answer, Refusal, Reply }
@@ -24,8 +24,13 @@ pub shared port Shared = SharedState<Lab>
 pub type ClientId = distinct Int
 pub data Caller { client: ClientId, id: RequestId }
 
-// `backlog` is the total footprint of the client's unfinished calls.
-type Client { qubit_count: Size = 0, backlog: Size = 0, outbox: Queue<Reply> = Queue() }
+type Client {
+  qubit_count: Size = 0,
+  backlog: Size = 0,  // the total footprint of its unfinished calls
+  newest: Ticket? = none,
+  moved_at: MonotonicTime,  // when its backlog last had room for a call, or lost an older one
+  outbox: Queue<Reply> = Queue(),
+}
 
 // All the qubits of a group point to the same table.
 type Qubit { owner: ClientId, group: Frozen<Group> }
@@ -71,7 +76,7 @@ pub fn job_added(lane: Lane) -> tasks.Notify { readied.derive(Int(lane)) }
 
 pub fn Lab.join(edit self) -> ClientId {
   @clients_seen += 1
-  @clients.put(ClientId(@clients_seen), Client {})
+  @clients.put(ClientId(@clients_seen), Client { moved_at: Clock.monotonic() })
   ClientId(@clients_seen)
 }
 
@@ -90,6 +95,36 @@ pub fn Lab.leave(edit self, edit tx: Tx, client: ClientId) {
 pub fn Lab.has_replies(self, client: ClientId) -> Bool { not @clients.at(client).outbox.is_empty() }
 
 pub fn Lab.backlog(self, client: ClientId) -> Size { @clients.at(client).backlog }
+
+// Returns whether the client may send another request. A full backlog lets in one excess call,
+// since it may be on an unrelated group. Reading then pauses until that call is answered or fits.
+// If the backlog is stuck and that would take until a run ends, the call is refused instead.
+pub fn Lab.make_room(edit self, edit tx: Tx, client: ClientId) -> Bool {
+  ticket = @excess_call(client) else return true
+  is_stuck = Clock.monotonic() - @clients.at(client).moved_at >= max_pause
+  if not is_stuck or not @ends_after_a_run(ticket) { return false }
+  @finish(edit tx, ticket, :unchanged(:refused(:too_many_calls)))
+  true
+}
+
+// Returns the client's newest call, if the others fill its backlog.
+fn Lab.excess_call(self, client: ClientId) -> Ticket? {
+  Client { newest, backlog, .. } = @clients.at(client)
+  call = try @calls.get(try newest)
+  if backlog - call.operation.footprint() >= max_backlog { newest } else { none }
+}
+
+// Whether the call is a run, or the earliest call that holds it up ends after one.
+fn Lab.ends_after_a_run(self, ticket: Ticket) -> Bool {
+  var at = ticket
+  loop {
+    call = @calls.at(at)
+    if call.operation is :trials(_) { return true }
+    if call.has_turn { return false }
+    heads = @reach(call.operation.qubits()).filter_map(qubit => @lines.first(qubit))
+    at = heads.min() else panic("a waiting call isn't in line")
+  }
+}
 
 pub fn Lab.take_replies(edit self, client: ClientId) -> List<Reply> {
   edit outbox = @clients.at_to_edit(client).outbox
@@ -156,11 +191,14 @@ fn Lab.gather(self, handles: [Uuid]) -> Register fails Refusal {
 // Calls
 
 pub fn Lab.submit(edit self, edit tx: Tx, caller: Caller?, take operation: Operation, seed: u64) {
+  ticket = @lines.enter(operation.qubits())
   if caller is some(it) {
-    @clients.at_to_edit(it.client).backlog += operation.footprint()
+    edit client = @clients.at_to_edit(it.client)
+    if client.backlog < max_backlog { client.moved_at = Clock.monotonic() }
+    client.backlog += operation.footprint()
+    client.newest = ticket
   }
 
-  ticket = @lines.enter(operation.qubits())
   @calls.put(ticket, Call {
     caller,
     operation: Frozen.of(operation),
@@ -198,7 +236,9 @@ pub fn Lab.finish(edit self, edit tx: Tx, ticket: Ticket, outcome: Outcome) {
   }
 
   if call.caller is some(caller) {
-    @clients.at_to_edit(caller.client).backlog -= call.operation.footprint()
+    edit client = @clients.at_to_edit(caller.client)
+    client.backlog -= call.operation.footprint()
+    if client.newest != ticket { client.moved_at = Clock.monotonic() }
     @tell(edit tx, caller, answer)
   }
 

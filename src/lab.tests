@@ -1,4 +1,5 @@
 import sim
+import ./limits
 import ./trials
 import ./gate { Fixed, Gate }
 import ./one_table { Move, Wire, handle, qubit_count }
@@ -112,13 +113,13 @@ fn Lab.touches(self, operation: Operation, mine: Uuid) -> Bool {
 
 // A bench beside the model, which checks each reply as it comes.
 type Comparison {
-  bench: Bench = Bench(),
+  bench: Bench,
   serial: Serial = Serial(),
   unanswered: Map<RequestId, (Operation, Expected)> = Map(),
 }
 
 fn Comparison.new(has_ballast: Bool) -> Comparison {
-  var comparison = Comparison {}
+  var comparison = Comparison { bench: Bench() }
   for ballast in Ballast.all {
     for at in 1..ballast.size {
       comparison.submit(controlled_x(ballast.first, ballast.first + at))
@@ -295,4 +296,108 @@ test "a stop ends waiting runs too, and a batch that was under way isn't counted
   bench.start_all()
   expect bench.lab.stop_runs(edit bench.tx, handle(0)) == :stopped(2)
   expect bench.batch_after(0ms) == [(1, :stopped), (0, :stopped), (3, :finished)]
+}
+
+// Its tally takes a 32nd of a full backlog.
+fn wide_endless_run(wire: Int) -> Operation {
+  run_of(List.filled(16, trials.Step.measure(handle(wire))), limits.max_trials)
+}
+
+// Returns a bench whose client's backlog is full of runs on wire 0.
+fn Bench.full() -> Bench {
+  sim.set_max_delay(0ms)
+  var bench = Bench()
+  for _ in 0..32 {
+    expect bench.lab.backlog(bench.client) < max_backlog
+    bench.submit(wide_endless_run(0))
+  }
+
+  expect bench.lab.backlog(bench.client) >= max_backlog
+  bench
+}
+
+fn Bench.has_room_after(edit self, pause: Duration) -> Bool {
+  _ = tasks.sleep(pause)
+  @lab.make_room(edit @tx, @client)
+}
+
+fn Bench.answers(edit self) -> List<Answer> { @lab.take_replies(@client).map(it => it.answer) }
+
+// Does all the work that doesn't need a run to end.
+fn Bench.finish_all_but_runs(edit self) {
+  while [Lane.quick, :large].first_where(it => not @lab.ready[Int(it)].is_empty()) is some(lane) {
+    @start(lane)
+    @finish(0)
+  }
+}
+
+test "with a full backlog, no call waits for a run that it doesn't share a group with" (
+  before: List<Order>,
+  after: List<Order>,
+) {
+  var bench = Bench.full()
+  guest = bench.lab.join()
+  for order in before { bench.submit(order.operation(), guest) }
+  for order in after {
+    expect bench.has_room_after(0s)
+    bench.submit(order.operation())
+    bench.finish_all_but_runs()
+    expect bench.has_room_after(1s)
+    expect bench.answers().size == 1 and bench.lab.has_right_turns()
+  }
+
+  unrelated = handle(qubit_count + ballast_count)
+  _ = bench.lab.create(bench.client, [unrelated])
+  bench.submit(:measure(unrelated))
+  bench.finish_all_but_runs()
+  expect bench.answers() == [:measured(false)]
+}
+
+test "a call that finds the backlog stuck behind a run is refused after a second" {
+  var bench = Bench.full()
+  guest = bench.lab.join()
+  bench.submit(controlled_x(0, 1), guest)
+  full = bench.lab.backlog(bench.client)
+
+  // These are behind a run, behind a call that's behind one, and a run itself.
+  bench.submit(each(Operation.measure(handle(0)), :measure(handle(1)), wide_endless_run(2)))
+  expect not bench.has_room_after(999ms)
+  expect bench.has_room_after(1ms)
+
+  // The next one doesn't take another second, even after a call that got through.
+  bench.submit(:measure(handle(3)))
+  bench.finish_all_but_runs()
+  bench.submit(:measure(handle(0)))
+  expect bench.has_room_after(0s)
+  refused = Answer.refused(:too_many_calls)
+  expect bench.answers() == [refused, :measured(false), refused]
+  expect bench.lab.backlog(bench.client) == full
+}
+
+test "a call that waits for other work is held back, and isn't refused" {
+  var bench = Bench.full()
+  guest = bench.lab.join()
+  bench.submit(:measure(handle(1)), guest)
+  bench.submit(:measure(handle(1)))
+  expect not bench.has_room_after(1h)
+  bench.finish_all_but_runs()
+  expect bench.has_room_after(0s) and bench.answers() == [:measured(false)]
+}
+
+test "a flood of short runs is held back, and none is refused" {
+  sim.set_max_delay(0ms)
+  var bench = Bench()
+  for _ in 0..40 {
+    bench.submit(run_of(List.filled(16, trials.Step.measure(handle(0))), 1))
+    while not bench.has_room_after(0s) {
+      expect not bench.has_room_after(900ms)
+      bench.start_all()
+      bench.finish(0)
+    }
+
+    expect bench.lab.calls.size() <= 32
+  }
+
+  bench.finish_all()
+  expect bench.answers().count(answer => answer is :tally(_, :finished)) == 40
 }

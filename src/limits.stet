@@ -7,5 +7,8 @@ pub const max_amplitudes_per_reply = 256
 pub const max_measurements_per_trial = 16     // A tally then has up to 65,536 outcomes.
 pub const max_trials = 1_000_000_000_000_000  // Any JSON reader can hold this exactly.
 
-// The server stops reading from a client while its unfinished calls take this many bytes.
+// A client's backlog is full while its unfinished calls take this many bytes.
 pub const max_backlog = 16 << 20
+
+// How long the server may stop reading from a client whose full backlog waits for a run.
+pub const max_pause = 1s

@@ -26,6 +26,7 @@ pub type Refusal =
   | unknown_qubit(Uuid)
   | too_large(qubit_count: Int)
   | too_many_qubits
+  | too_many_calls
   | out_of_memory
   | server_full
   | internal_error
@@ -68,6 +69,8 @@ fn Refusal.code_and_message(self) -> (Str, Text) {
     :too_large(count) =>
       ("too_large", "that joins {count} qubits, and {max_group_size} is the most")
     :too_many_qubits => ("too_many_qubits", "a connection may have {max_qubits_per_client} qubits")
+    :too_many_calls =>
+      ("too_many_calls", "too many of this connection's calls are waiting for runs")
     :out_of_memory => ("out_of_memory", "the server has no memory for that now")
     :internal_error => ("internal_error", "the server failed at that, and has logged why")
     :server_full => ("server_full", "the server has too many connections")

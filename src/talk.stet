@@ -8,7 +8,7 @@ import server/config
 import server/listener
 import ./job
 import ./lab { Caller, ClientId, Shared }
-import ./limits { max_backlog, max_line_size }
+import ./limits { max_backlog, max_line_size, max_pause }
 import ./reply { Answer, Reply }
 import ./request { Request }
 
@@ -34,7 +34,7 @@ pub fn handle_connection(edit connection: listener.Connection) {
     // A client that has only closed its sending side is still owed its replies. If it's gone
     // altogether, a send fails.
     while send_replies(edit connection, session.client) > 0 {
-      wait_for_reply(edit connection, session.client)
+      wait_for_reply(edit connection, session.client, forever)
     }
   }
 }
@@ -42,8 +42,8 @@ pub fn handle_connection(edit connection: listener.Connection) {
 fn serve_requests(edit connection: listener.Connection, client: ClientId) {
   loop {
     backlog = send_replies(edit connection, client)
-    if backlog >= max_backlog {
-      wait_for_reply(edit connection, client)
+    if backlog >= max_backlog and not make_room(client) {
+      wait_for_reply(edit connection, client, max_pause / 10)
       continue
     }
 
@@ -75,9 +75,13 @@ fn send_replies(edit connection: listener.Connection, client: ClientId) -> Size 
   backlog
 }
 
-fn wait_for_reply(edit connection: listener.Connection, client: ClientId) {
+fn make_room(client: ClientId) -> Bool {
+  shared_state.change(Shared, (state, tx) => state.make_room(edit tx, client))
+}
+
+fn wait_for_reply(edit connection: listener.Connection, client: ClientId, timeout: Duration) {
   connection.flush()
-  _ = connection.wait_for(lab.reply_added(client), forever, () => has_replies(client))
+  _ = connection.wait_for(lab.reply_added(client), timeout, () => has_replies(client))
 }
 
 fn has_replies(client: ClientId) -> Bool {

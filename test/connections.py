@@ -23,8 +23,9 @@ class Connection:
         return json.loads(self.lines.readline())
 
     def last_reply(self):
+        deadline = time.monotonic() + 60
         while (reply := self.receive()).get("status") == "running":
-            pass
+            assert time.monotonic() < deadline, "only tallies are coming"
         return reply
 
     def ask(self, op, **fields):
@@ -53,19 +54,57 @@ def flips(qubit, count):
 
 def a_flood_is_held_back_and_none_of_it_is_lost():
     ann, bo = Connection(), Connection()
-    qubit, count = ann.new_qubit(), 40_001
-    ann.start_endless_run(qubit)
+    qubit, *others = bo.ask("new", count=20)["qubits"]
+    bo.ask("x", qubit=qubit, controls=others)
+    slow = flips(others[0], 200) + [{"id": 200, "op": "measure", "qubit": qubit}]
+    bo.send(*slow, {"id": -1, "op": "new"})
+    while bo.receive()["id"] != -1:
+        pass
+
+    count = 40_001
     flood = flips(qubit, count) + [{"id": count, "op": "new"}]
     threading.Thread(target=ann.send, args=flood, daemon=True).start()
 
-    # If the server read the whole flood, it would answer the `new` at its end.
-    for _ in range(10):
-        assert ann.receive()["status"] == "running"
-    assert bo.ask("stop", qubit=qubit)["stopped"] == 1
-    assert ann.last_reply()["status"] == "stopped"
+    # If the server read the whole flood, it would answer the `new` at its end first.
     replies = [ann.receive() for _ in flood]
+    assert [reply["id"] for reply in replies].index(count) > 20_000
     assert [reply["id"] for reply in replies if "ok" in reply] == list(range(count))
     assert ann.ask("measure", qubit=qubit)["bit"] == 1
+
+
+def a_flood_behind_an_endless_run_holds_up_no_other_group():
+    ann = Connection()
+    qubit, other, count = ann.new_qubit(), ann.new_qubit(), 40_001
+    ann.start_endless_run(qubit)
+    flood = flips(qubit, count) + [{"id": count, "op": "h", "qubit": other}]
+    threading.Thread(target=ann.send, args=flood, daemon=True).start()
+
+    kept = 16_383  # With the run, these fill the backlog.
+    for id in range(kept, count):
+        reply = ann.last_reply()
+        assert (reply["id"], reply["error"]) == (id, "too_many_calls")
+    assert ann.last_reply() == {"id": count, "ok": True}
+    assert ann.ask("stop", qubit=qubit)["status"] == "stopped"
+    assert ann.receive()["stopped"] == 1
+    assert [ann.receive() for _ in range(kept)] == [{"id": id, "ok": True} for id in range(kept)]
+    assert ann.ask("measure", qubit=qubit)["bit"] == 1
+
+
+def a_backlog_full_of_endless_runs_holds_up_no_other_group():
+    ann = Connection()
+    other, *qubits = ann.ask("new", count=34)["qubits"]
+    runs = [
+        {"id": id, "op": "trials", "count": ENDLESS, "steps": [{"op": "measure", "qubit": qubit}] * 16}
+        for id, qubit in enumerate(qubits, 1)
+    ]
+    ann.send(*runs[:32])
+    assert ann.ask("h", qubit=other) == {"id": 0, "ok": True}
+    ann.send(runs[32], *flips(other, 100))
+    assert ann.last_reply()["error"] == "too_many_calls"
+    assert [ann.last_reply() for _ in range(100)] == [{"id": id, "ok": True} for id in range(100)]
+    for qubit in qubits[:32]:
+        assert ann.ask("stop", qubit=qubit)["status"] == "stopped"
+        assert ann.last_reply()["stopped"] == 1
 
 
 def a_client_that_has_finished_sending_gets_its_replies():
@@ -107,6 +146,8 @@ try:
     assert server.stdout.readline().startswith(b"listening")
     for check in (
         a_flood_is_held_back_and_none_of_it_is_lost,
+        a_flood_behind_an_endless_run_holds_up_no_other_group,
+        a_backlog_full_of_endless_runs_holds_up_no_other_group,
         a_client_that_has_finished_sending_gets_its_replies,
         a_client_that_vanishes_takes_its_run_with_it,
         a_shutdown_stops_runs_and_answers_what_has_arrived,
