@@ -259,7 +259,7 @@ fn Lab.continue_run(edit self, edit tx: Tx, ticket: Ticket, run: Run) {
   }
 
   @calls.at_to_edit(ticket).operation = Frozen.of(Operation.trials(run))
-  @make_ready(edit tx, ticket, :batches)
+  @make_ready(edit tx, ticket)
 }
 
 // Stops every run that touches this qubit's group, whoever sent it and whether or not it has begun.
@@ -293,14 +293,15 @@ fn Lab.give_turns(edit self, edit tx: Tx, released: [Uuid]) {
 
 fn Lab.give_turn_if_due(edit self, edit tx: Tx, ticket: Ticket) {
   call = @calls.at(ticket)
-  reach = @reach(call.operation.qubits())
-  if call.has_turn or @lines.is_behind(ticket, reach) { return }
+  if call.has_turn or @lines.is_behind(ticket, @reach(call.operation.qubits())) { return }
 
-  @make_ready(edit tx, ticket, job.lane_for(call.operation, reach.size))
   @calls.at_to_edit(ticket).has_turn = true
+  @make_ready(edit tx, ticket)
 }
 
-fn Lab.make_ready(edit self, edit tx: Tx, ticket: Ticket, lane: Lane) {
+fn Lab.make_ready(edit self, edit tx: Tx, ticket: Ticket) {
+  operation = @calls.at(ticket).operation
+  lane = job.lane_for(operation, @reach(operation.qubits()).size)
   @ready[Int(lane)].push_back(ticket)
   tx.wake_all(job_added(lane))
 }

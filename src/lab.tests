@@ -228,7 +228,7 @@ test "a refused merge and a large gate keep their places in the order" (events: 
   ]
 
   for order in orders { comparison.play(:submit(order)) }
-  expect comparison.bench.lab.ready.map(queue => Int(queue.size())) == [1, 1, 1]
+  expect comparison.bench.lab.ready.map(queue => Int(queue.size())) == [1, 1, 1, 0]
   expect comparison.unanswered.count((_, (_, it)) => it == :exactly(:refused(:too_large(23)))) == 1
   for event in events { comparison.play(event) }
   comparison.check_the_end()

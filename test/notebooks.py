@@ -70,6 +70,14 @@ def calls_overtake_more_runs_than_there_are_workers(bench):
     assert list(pairs[0][0].state()[1]) == ["01", "10"]
 
 
+def a_short_run_overtakes_runs_whose_one_trial_takes_seconds(bench):
+    groups, [other] = [entangled(bench, 20) for _ in range(8)], bench.qubits(1)
+    runs = [bench.trials(1, *[step("h", group[0])] * 900, step("measure", group[0])) for group in groups]
+    assert bench.trials(10, step("measure", other)).result()["tally"] == {"0": 10}
+    assert [group[0].stop_trials() for group in groups] == [1] * 8
+    assert [run.result()["completed"] for run in runs] == [0] * 8
+
+
 def many_notebooks_share_a_qubit_and_no_flip_is_lost(bench):
     [shared] = bench.qubits(1)
 
@@ -115,5 +123,6 @@ run_checks(
     the_largest_tally_adds_up,
     calls_overtake_more_runs_than_there_are_workers,
     many_notebooks_share_a_qubit_and_no_flip_is_lost,
+    a_short_run_overtakes_runs_whose_one_trial_takes_seconds,  # last, as those trials go on computing
 )
 run_checks("512M", merges_are_refused_when_memory_runs_low)
