@@ -13,8 +13,13 @@ pub fn Group.certain(qubit: Uuid, is_one: Bool) -> Group {
   Group { qubits: [qubit], amplitudes: if is_one { [zero, one] } else { [one, zero] } }
 }
 
+// Whether this is the qubit as a measurement leaves it.
+pub spec fn Group.is_settled(self, qubit: Uuid, is_one: Bool) -> Bool {
+  @qubits == [qubit] and @is_certain(is_one)
+}
+
 // Whether this is one qubit by itself, with only one possible outcome.
-pub spec fn Group.is_certain(self, is_one: Bool) -> Bool {
+spec fn Group.is_certain(self, is_one: Bool) -> Bool {
   @qubits.size == 1 and @amplitudes[Int(is_one)] == one and @amplitudes[1 - Int(is_one)] == zero
 }
 

@@ -48,11 +48,32 @@ pub fn Job.growth(self) -> Int? {
   16 << @register.groups.sum(group => group.qubits.size)
 }
 
+// Whether the qubit is in just one of these groups, alone, and certain to give this outcome.
+pub spec fn leaves_settled(groups: [Frozen<Group>], qubit: Uuid, is_one: Bool) -> Bool {
+  groups.size > 0
+    and groups[0].is_settled(qubit, is_one)
+    and every at in 1..groups.size { not groups[at].qubits.has(qubit) }
+}
+
 // `budget` is how much of a run of trials to do.
 pub fn Job.run(self, budget: Int = trials.batch_cost) -> Outcome {
   claim if @operation is :trials(_) | :state(_, _) { result is not :changed(_, _, _) }
   claim if @operation is :trials(run) and result is :unchanged(:tally(tally, _)) {
     tally.completed == run.wanted
+  }
+
+  // A job can't change a qubit of some other group.
+  claim if result is :changed(_, groups, _) {
+    every group in groups {
+      every qubit in group.qubits { @register.has(qubit) }
+    }
+  }
+
+  // A measurement reports the outcome that it leaves, and a settled qubit's is the one that it had.
+  claim if @operation is :measure(qubit) and @register.groups.size == 1 {
+    result is :changed(:measured(is_one), groups, none)
+      and leaves_settled(groups, qubit, is_one)
+      and not @register.is_settled(qubit, not is_one)
   }
 
   var register = @register, rng = random.new(@seed)

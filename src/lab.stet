@@ -152,14 +152,54 @@ pub fn Lab.create(edit self, owner: ClientId, handles: [Uuid]) -> Answer {
   :created(copy handles)
 }
 
+// Whether each qubit of these groups is now in one of them, and every other qubit is as it was.
+spec fn Lab.has_stored(self, before: Lab, groups: [Frozen<Group>], freed: Uuid?) -> Bool {
+  every handle: Uuid {
+    if freed == handle {
+      not @qubits.has(handle)
+    } else if any group in groups { group.qubits.has(handle) } {
+      @qubits.get(handle) is some(qubit)
+        and any group in groups { group.qubits.has(handle) and identical(qubit.group, group) }
+    } else {
+      identical(@qubits.get(handle), before.qubits.get(handle))
+    }
+  }
+}
+
 fn Lab.store(edit self, groups: [Frozen<Group>], freed: Uuid?) {
-  for group in groups {
-    for handle in group.qubits { @qubits.at_to_edit(handle).group = group }
+  claim @has_stored(old self, groups, freed)
+
+  for at, group in groups {
+    invariant @has_stored(old self, groups[..at], none)
+
+    @store_group(group)
   }
 
   if freed is some(handle) {
     if edit @clients.get_to_edit(@qubits.at(handle).owner) is some(owner) { owner.qubit_count -= 1 }
     @qubits.remove(handle)
+  }
+}
+
+fn Lab.store_group(edit self, group: Frozen<Group>) {
+  claim every handle in group.qubits {
+    @qubits.get(handle) is some(it) and identical(it.group, group)
+  }
+
+  claim every other: Uuid {
+    group.qubits.has(other) or identical(@qubits.get(other), (old @qubits).get(other))
+  }
+
+  for at, handle in group.qubits {
+    invariant every done in group.qubits[..at] {
+      @qubits.get(done) is some(it) and identical(it.group, group)
+    }
+
+    invariant every other: Uuid {
+      group.qubits.has(other) or identical(@qubits.get(other), (old @qubits).get(other))
+    }
+
+    @qubits.at_to_edit(handle).group = group
   }
 }
 
@@ -177,6 +217,10 @@ fn Lab.reach(self, handles: [Uuid]) -> List<Uuid> {
 
 // Returns a working copy of the groups that these qubits are in.
 fn Lab.gather(self, handles: [Uuid]) -> Register fails Refusal {
+  claim if handles.size == 1 and @qubits.get(handles[0]) is some(qubit) {
+    succeeds and result.groups.size == 1 and identical(result.groups[0], qubit.group)
+  }
+
   var groups = List<Frozen<Group>>(), seen = Set<Uuid>()
   for handle in handles {
     if seen.has(handle) { continue }
@@ -213,21 +257,48 @@ pub fn Lab.submit(edit self, edit tx: Tx, caller: Caller?, take operation: Opera
 // depends on what the calls before it did.
 pub fn Lab.start(edit self, edit tx: Tx, lane: Lane) -> (Ticket, Job)? {
   claim identical(@qubits, old @qubits)
+  claim if result is some((ticket, started)) {
+    @job_for(ticket) returns it and identical(started, it)
+  }
 
   loop {
     ticket = try @ready[Int(lane)].pop_front()
-    Call { operation, seed, .. } = @calls.at(ticket)
-    register = @gather(operation.qubits()) catch refusal {
+    next = @job_for(ticket) catch refusal {
       @finish(edit tx, ticket, :unchanged(:refused(refusal)))
       continue
     }
 
-    return (ticket, Job { operation, register, seed })
+    return (ticket, next)
   }
+}
+
+fn Lab.job_for(self, ticket: Ticket) -> Job fails Refusal {
+  claim if succeeds { identical(result.operation, @calls.at(ticket).operation) }
+  claim if @calls.at(ticket).operation is :measure(handle) and @qubits.get(handle) is some(qubit) {
+    succeeds
+      and result.register.groups.size == 1
+      and identical(result.register.groups[0], qubit.group)
+  }
+
+  Call { operation, seed, .. } = @calls.at(ticket)
+  Job { operation, register: @gather(operation.qubits()), seed }
 }
 
 pub fn Lab.finish(edit self, edit tx: Tx, ticket: Ticket, outcome: Outcome) {
   claim if outcome is not :changed(_, _, _) { identical(@qubits, old @qubits) }
+  claim if outcome is :changed(_, groups, freed) and (old @calls).has(ticket) {
+    @has_stored(old self, groups, freed)
+  }
+
+  claim if outcome is :changed(answer, _, _) and (old @calls).get(ticket)?.caller is some(caller) {
+    any Lab.tell(_, _, told, said) returned _ { told == caller and identical(said, answer) }
+  }
+
+  claim every other: Ticket {
+    if other != ticket and (old @calls).get(other) is some(was) {
+      @calls.get(other) is some(now) and identical(now.operation, was.operation)
+    }
+  }
 
   call = @calls.get(ticket) else return  // It was stopped or dropped while its job ran.
   answer = match outcome {
@@ -305,3 +376,26 @@ fn Lab.make_ready(edit self, edit tx: Tx, ticket: Ticket) {
   @ready[Int(lane)].push_back(ticket)
   tx.wake_all(job_added(lane))
 }
+
+// Two calls that measure a qubit one after the other are both answered, with the same bit, whatever
+// the state and their seeds. This takes the steps that a worker does.
+pub fn measurement_repeats(
+  take lab: Lab,
+  edit tx: Tx,
+  qubit: Uuid,
+  first: Ticket,
+  second: Ticket,
+) -> Bool {
+  require lab.qubits.has(qubit), first != second
+  require lab.calls.at(first).measures(qubit), lab.calls.at(second).measures(qubit)
+  claim succeeds and result
+
+  outcome = lab.job_for(first).run()
+  lab.finish(edit tx, first, outcome)
+  again = lab.job_for(second).run()
+  outcome is :changed(:measured(was), _, _)
+    and again is :changed(:measured(now), _, _)
+    and was == now
+}
+
+fn Call.measures(self, qubit: Uuid) -> Bool { @operation is :measure(it) and it == qubit }

@@ -20,9 +20,21 @@ pub fn Register.new(take groups: List<Frozen<Group>>) -> Register fails Oversize
   Register { groups }
 }
 
+pub spec fn Register.has(self, qubit: Uuid) -> Bool {
+  any group in @groups { group.qubits.has(qubit) }
+}
+
 pub fn Register.apply(edit self, gate: Gate) {
+  claim every qubit: Uuid {
+    if @has(qubit) { (old self).has(qubit) }
+  }
+
   var joined = @groups.remove(@position_of(gate.target))
   for control in gate.controls {
+    invariant every qubit: Uuid {
+      if @has(qubit) or joined.qubits.has(qubit) { (old self).has(qubit) }
+    }
+
     if joined.qubits.has(control) { continue }
     joined = Frozen.of(@groups.remove(@position_of(control)).merged_with(joined))
   }
@@ -32,8 +44,8 @@ pub fn Register.apply(edit self, gate: Gate) {
 }
 
 // Whether the qubit is as a measurement leaves it.
-spec fn Register.is_settled(self, qubit: Uuid, is_one: Bool) -> Bool {
-  @groups.size > 0 and @groups[0].qubits == [qubit] and @groups[0].is_certain(is_one)
+pub spec fn Register.is_settled(self, qubit: Uuid, is_one: Bool) -> Bool {
+  @groups.size > 0 and @groups[0].is_settled(qubit, is_one)
 }
 
 // Returns true for the outcome 1. `draw` is uniformly random, from 0 up to but not including 1.
