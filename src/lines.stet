@@ -1,48 +1,193 @@
 // The order of unfinished calls. Each call stands in a line for every qubit that it names.
 //
 // The lines belong to qubits and not to groups, because groups merge and split while calls wait.
-import shared_state { KeyQueue, Table, Visitor }
+// Each is a doubly linked list. A KeyQueue would do the same, but has no claims about its order.
+import shared_state { Table, Visitor }
 import uuid { Uuid }
 
 // A call's place in the order of arrival.
 pub type Ticket = distinct Int
 
-pub type Lines { by_qubit: Table<Uuid, KeyQueue<Ticket>> = Table(), issued: Int = 0 }
+type Ends { first: Ticket, last: Ticket }
+type Place { ahead: Ticket?, behind: Ticket? }
 
-pub fn Lines.new() -> Lines { Lines {} }
+type Places = Table<(Uuid, Ticket), Place>
 
-pub fn Lines.visit_tables(edit self, edit visitor: Visitor) {
-  @by_qubit.visit_with_rows(edit visitor, visit_line)
+pub type Lines {
+  ends: Table<Uuid, Ends> = Table(),
+  places: Places = Table(),
+  pub readonly newest: Ticket = Ticket(0),
 }
-
-fn visit_line(edit line: KeyQueue<Ticket>, edit visitor: Visitor) { line.visit(edit visitor) }
-
-pub fn Lines.enter(edit self, qubits: [Uuid]) -> Ticket {
-  @issued += 1
-  for qubit in qubits {
-    @by_qubit.get_or_insert(qubit, KeyQueue()).push_back(Ticket(@issued))
+  // A line's ends are its earliest and its latest call.
+  claim every qubit: Uuid {
+    if @ends.get(qubit) is some(ends) {
+      @places.has((qubit, ends.first)) and @places.has((qubit, ends.last))
+    }
+  }
+  claim every qubit: Uuid {
+    every ticket: Ticket {
+      if @places.has((qubit, ticket)) {
+        @ends.get(qubit) is some(ends) and ends.first <= ticket <= ends.last <= @newest
+      }
+    }
+  }
+  // Every line is in the order of arrival.
+  claim every qubit: Uuid {
+    every ticket: Ticket {
+      if @places.get((qubit, ticket)) is some(place) {
+        links_nearest(@places, qubit, ticket, place)
+      }
+    }
   }
 
-  Ticket(@issued)
+// Whether a place links to the nearest earlier call in its line, and to the nearest later one.
+spec fn links_nearest(places: Places, qubit: Uuid, ticket: Ticket, place: Place) -> Bool {
+  (if place.ahead is some(ahead) { ahead < ticket and places.has((qubit, ahead)) })
+    and (if place.behind is some(behind) { behind > ticket and places.has((qubit, behind)) })
+    and every other: Ticket {
+      if places.has((qubit, other)) {
+        (if other < ticket { place.ahead is some(ahead) and other <= ahead })
+          and (if other > ticket { place.behind is some(behind) and other >= behind })
+      }
+    }
 }
 
-pub fn Lines.exit(edit self, ticket: Ticket, qubits: [Uuid]) {
-  for qubit in qubits {
-    edit line = @by_qubit.at_to_edit(qubit)
-    line.remove(ticket)
-    if line.is_empty() { @by_qubit.remove(qubit) }
+pub fn Lines.new() -> Lines {
+  claim every qubit: Uuid {
+    every ticket: Ticket { not result.has(qubit, ticket) }
+  }
+
+  Lines {}
+}
+
+pub fn Lines.visit_tables(edit self, edit visitor: Visitor) {
+  claim @newest == old @newest
+  claim every qubit: Uuid {
+    every ticket: Ticket { @has(qubit, ticket) == (old self).has(qubit, ticket) }
+  }
+
+  @ends.visit(edit visitor)
+  @places.visit(edit visitor)
+}
+
+// Whether the call stands in this qubit's line.
+pub fn Lines.has(self, qubit: Uuid, ticket: Ticket) -> Bool { @places.has((qubit, ticket)) }
+
+pub fn Lines.enter(edit self, qubits: [Uuid]) -> Ticket {
+  claim result == @newest and result > old @newest
+  claim every qubit: Uuid {
+    every ticket: Ticket {
+      @has(qubit, ticket)
+        == if ticket == result { qubits.has(qubit) } else { (old self).has(qubit, ticket) }
+    }
+  }
+
+  @newest = Ticket(Int(@newest) + 1)
+  for at, named in qubits {
+    invariant Int(@newest) == Int(old @newest) + 1
+    invariant every qubit: Uuid {
+      every ticket: Ticket {
+        @has(qubit, ticket)
+          == if ticket == @newest { qubits[..at].has(qubit) } else { (old self).has(qubit, ticket) }
+      }
+    }
+
+    if not @has(named, @newest) { @link_newest(named) }
+  }
+
+  @newest
+}
+
+fn Lines.link_newest(edit self, named: Uuid) {
+  proved require not @has(named, @newest)
+  claim @newest == old @newest
+  claim every qubit: Uuid {
+    every ticket: Ticket {
+      @has(qubit, ticket)
+        == ((old self).has(qubit, ticket) or (qubit == named and ticket == @newest))
+    }
+  }
+
+  ends = @ends.get(named)
+  ahead = ends?.last
+  first = ends?.first else @newest
+  if ahead is some(it) { @places.at_to_edit((named, it)).behind = @newest }
+  @places.put((named, @newest), Place { ahead, behind: none })
+  @ends.put(named, Ends { first, last: @newest })
+}
+
+pub fn Lines.exit(edit self, leaving: Ticket, qubits: [Uuid]) {
+  claim @newest == old @newest
+  claim every qubit: Uuid {
+    every ticket: Ticket {
+      @has(qubit, ticket)
+        == ((old self).has(qubit, ticket) and not (ticket == leaving and qubits.has(qubit)))
+    }
+  }
+
+  for at, named in qubits {
+    invariant @newest == old @newest
+    invariant every qubit: Uuid {
+      every ticket: Ticket {
+        @has(qubit, ticket)
+          == ((old self).has(qubit, ticket) and not (ticket == leaving and qubits[..at].has(qubit)))
+      }
+    }
+
+    @unlink(named, leaving)
+  }
+}
+
+fn Lines.unlink(edit self, named: Uuid, leaving: Ticket) {
+  claim @newest == old @newest
+  claim every qubit: Uuid {
+    every ticket: Ticket {
+      @has(qubit, ticket)
+        == ((old self).has(qubit, ticket) and not (qubit == named and ticket == leaving))
+    }
+  }
+
+  Place { ahead, behind } = @places.get((named, leaving)) else return
+  @places.remove((named, leaving))
+  if ahead is some(it) { @places.at_to_edit((named, it)).behind = behind }
+  if behind is some(it) { @places.at_to_edit((named, it)).ahead = ahead }
+  match (ahead, behind) {
+    (none, none) => @ends.remove(named)
+    (none, some(it)) => @ends.at_to_edit(named).first = it
+    (some(it), none) => @ends.at_to_edit(named).last = it
+    (some(_), some(_)) => {}
   }
 }
 
 // Returns the earliest call that names this qubit.
-pub fn Lines.first(self, qubit: Uuid) -> Ticket? { (try @by_qubit.get(qubit)).first() }
+pub fn Lines.first(self, qubit: Uuid) -> Ticket? {
+  claim if result is some(first) { @has(qubit, first) }
+  claim every ticket: Ticket {
+    if @has(qubit, ticket) { result is some(first) and first <= ticket }
+  }
+
+  @ends.get(qubit)?.first
+}
 
 // Returns the calls that name any of these qubits, earliest first.
 pub fn Lines.all(self, qubits: [Uuid]) -> List<Ticket> {
-  Set.of(qubits.flat_map(qubit => @by_qubit.get(qubit)?.keys() else [])).keys().sorted()
+  var tickets = Set<Ticket>()
+  for qubit in qubits {
+    var next = @first(qubit)
+    while next is some(ticket) {
+      tickets.add(ticket)
+      next = @places.at((qubit, ticket)).behind
+    }
+  }
+
+  tickets.keys().sorted()
 }
 
 // Whether an earlier call names any of these qubits.
 pub fn Lines.is_behind(self, ticket: Ticket, qubits: [Uuid]) -> Bool {
+  claim result == any qubit in qubits {
+    any earlier: Ticket { earlier < ticket and @has(qubit, earlier) }
+  }
+
   qubits.any(qubit => @first(qubit) is some(first) and first < ticket)
 }

@@ -1,0 +1,29 @@
+import ./one_table { Wire, handle, qubit_count }
+
+type Step = enter(List<Wire>) | exit(choice: u8)
+
+test "the lines agree with a plain list of calls, and leave nothing behind" (
+  steps: List<Step>,
+  asked: List<Wire>,
+) {
+  var lines = Lines(), calls = List<(Ticket, List<Uuid>)>()
+  qubits = asked.map(wire => handle(wire))
+  for step in steps {
+    match step {
+      :enter(wires) => {
+        named = wires.map(wire => handle(wire))
+        calls.push((lines.enter(named), named))
+      }
+      :exit(choice) => if not calls.is_empty() {
+        (ticket, named) = calls.remove(Int(choice) % calls.size)
+        lines.exit(ticket, named)
+      }
+    }
+
+    expected = calls.filter(call => call.1.any(qubit => qubits.has(qubit))).map(call => call.0)
+    expect lines.all(qubits) == expected
+  }
+
+  for (ticket, named) in calls { lines.exit(ticket, named) }
+  expect lines.ends.is_empty() and lines.places.is_empty()
+}
