@@ -39,6 +39,7 @@ type Qubit { owner: ClientId, group: Frozen<Group> }
 type Call {
   caller: Caller?,
   operation: Frozen<Operation>,
+  named: List<Uuid>,  // the operation's qubits
   seed: u64,
   has_turn: Bool = false,
   next_tally_at: MonotonicTime,
@@ -52,6 +53,41 @@ pub type Lab {
   // For each Lane, the calls whose turn has come and that no worker has.
   ready: List<KeyQueue<Ticket>> = Lane.all.map(_ => KeyQueue<Ticket>()),
   clients_seen: Int = 0,
+}
+  // No call has its turn while one that came earlier is unfinished on any of its groups.
+  claim every ticket: Ticket {
+    if @calls.get(ticket) is some(call) and call.has_turn {
+      not is_held_up(@calls, @qubits, ticket)
+    }
+  }
+  // The lines hold just the unfinished calls, each under the qubits that it names.
+  claim every ticket: Ticket {
+    every qubit: Uuid { @lines.has(qubit, ticket) == names(@calls, ticket, qubit) }
+  }
+  claim every ticket: Ticket {
+    if @calls.has(ticket) { ticket <= @lines.newest }
+  }
+
+spec fn names(calls: Table<Ticket, Call>, ticket: Ticket, qubit: Uuid) -> Bool {
+  calls.get(ticket) is some(call) and call.named.has(qubit)
+}
+
+spec fn is_grouped_with(qubits: Table<Uuid, Qubit>, mine: Uuid, other: Uuid) -> Bool {
+  mine == other or (qubits.get(mine) is some(qubit) and qubit.group.qubits.has(other))
+}
+
+// Whether an earlier call that's unfinished names a qubit in one of this call's groups.
+spec fn is_held_up(calls: Table<Ticket, Call>, qubits: Table<Uuid, Qubit>, ticket: Ticket) -> Bool {
+  any earlier: Ticket {
+    any mine: Uuid {
+      any theirs: Uuid {
+        earlier < ticket
+          and names(calls, ticket, mine)
+          and names(calls, earlier, theirs)
+          and is_grouped_with(qubits, mine, theirs)
+      }
+    }
+  }
 }
 
 fn Lab.visit_tables(edit self, edit visitor: Visitor) {
@@ -121,7 +157,7 @@ fn Lab.ends_after_a_run(self, ticket: Ticket) -> Bool {
     call = @calls.at(at)
     if call.operation is :trials(_) { return true }
     if call.has_turn { return false }
-    heads = @reach(call.operation.qubits()).filter_map(qubit => @lines.first(qubit))
+    heads = @reach(call.named).filter_map(qubit => @lines.first(qubit))
     at = heads.min() else panic("a waiting call isn't in line")
   }
 }
@@ -182,6 +218,11 @@ fn Lab.store(edit self, groups: [Frozen<Group>], freed: Uuid?) {
 }
 
 fn Lab.store_group(edit self, group: Frozen<Group>) {
+  // Changing a qubit that a call with its turn names could put that call behind an earlier one.
+  require every handle in group.qubits {
+    not (@lines.first(handle) is some(first) and @calls.at(first).has_turn)
+  }
+
   claim every handle in group.qubits {
     @qubits.get(handle) is some(it) and identical(it.group, group)
   }
@@ -205,11 +246,18 @@ fn Lab.store_group(edit self, group: Frozen<Group>) {
 
 // Returns these qubits, and all that share a group with one of them.
 fn Lab.reach(self, handles: [Uuid]) -> List<Uuid> {
+  claim every other: Uuid {
+    result.has(other) == any mine in handles { is_grouped_with(@qubits, mine, other) }
+  }
+
   var reached = Set<Uuid>()
-  for handle in handles {
-    if reached.add(handle) and @qubits.get(handle) is some(qubit) {
-      reached.extend(qubit.group.qubits)
+  for at, handle in handles {
+    invariant every other: Uuid {
+      reached.has(other) == any mine in handles[..at] { is_grouped_with(@qubits, mine, other) }
     }
+
+    reached.add(handle)
+    if @qubits.get(handle) is some(qubit) { reached.extend(qubit.group.qubits) }
   }
 
   reached.keys()
@@ -235,7 +283,20 @@ fn Lab.gather(self, handles: [Uuid]) -> Register fails Refusal {
 // Calls
 
 pub fn Lab.submit(edit self, edit tx: Tx, caller: Caller?, take operation: Operation, seed: u64) {
-  ticket = @lines.enter(operation.qubits())
+  // The call comes after all that are unfinished, and only waits if one of those is on its groups.
+  claim every ticket: Ticket {
+    if (old @calls).has(ticket) { @calls.has(ticket) and ticket < @lines.newest }
+  }
+
+  claim every qubit: Uuid {
+    names(@calls, @lines.newest, qubit) == operation.names(qubit)
+  }
+
+  claim @calls.get(@lines.newest) is some(call)
+    and call.has_turn == not is_held_up(@calls, @qubits, @lines.newest)
+
+  named = operation.qubits()
+  ticket = @lines.enter(named)
   if caller is some(it) {
     edit client = @clients.at_to_edit(it.client)
     if client.backlog < max_backlog { client.moved_at = Clock.monotonic() }
@@ -246,6 +307,7 @@ pub fn Lab.submit(edit self, edit tx: Tx, caller: Caller?, take operation: Opera
   @calls.put(ticket, Call {
     caller,
     operation: Frozen.of(operation),
+    named,
     seed,
     next_tally_at: Clock.monotonic() + tally_interval,
   })
@@ -285,6 +347,10 @@ fn Lab.job_for(self, ticket: Ticket) -> Job fails Refusal {
 }
 
 pub fn Lab.finish(edit self, edit tx: Tx, ticket: Ticket, outcome: Outcome) {
+  require outcome is not :changed(_, _, _) or @calls.get(ticket)?.has_turn != false
+
+  // A call only changes qubits once the earlier ones on its groups have finished.
+  claim if outcome is :changed(_, _, _) { not is_held_up(old @calls, old @qubits, ticket) }
   claim if outcome is not :changed(_, _, _) { identical(@qubits, old @qubits) }
   claim if outcome is :changed(_, groups, freed) and (old @calls).has(ticket) {
     @has_stored(old self, groups, freed)
@@ -349,7 +415,7 @@ pub fn Lab.stop_runs(edit self, edit tx: Tx, handle: Uuid) -> Answer {
 
 // Forgets a call, and returns the qubits on which it may have held others up.
 fn Lab.withdraw(edit self, ticket: Ticket) -> List<Uuid> {
-  named = @calls.at(ticket).operation.qubits()
+  named = @calls.at(ticket).named
   @calls.remove(ticket)
   @lines.exit(ticket, named)
   for edit queue in @ready { queue.remove(ticket) }
@@ -363,16 +429,19 @@ fn Lab.give_turns(edit self, edit tx: Tx, released: [Uuid]) {
 }
 
 fn Lab.give_turn_if_due(edit self, edit tx: Tx, ticket: Ticket) {
+  claim @calls.get(ticket) is some(call)
+    and call.has_turn == not is_held_up(@calls, @qubits, ticket)
+
   call = @calls.at(ticket)
-  if call.has_turn or @lines.is_behind(ticket, @reach(call.operation.qubits())) { return }
+  if call.has_turn or @lines.is_behind(ticket, @reach(call.named)) { return }
 
   @calls.at_to_edit(ticket).has_turn = true
   @make_ready(edit tx, ticket)
 }
 
 fn Lab.make_ready(edit self, edit tx: Tx, ticket: Ticket) {
-  operation = @calls.at(ticket).operation
-  lane = job.lane_for(operation, @reach(operation.qubits()).size)
+  call = @calls.at(ticket)
+  lane = job.lane_for(call.operation, @reach(call.named).size)
   @ready[Int(lane)].push_back(ticket)
   tx.wake_all(job_added(lane))
 }

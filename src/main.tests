@@ -163,6 +163,36 @@ test "notebooks that measure one entangled group at once all agree" with scenari
   })
 }
 
+// Quick calls, large ones and runs have different workers, and the flips tell their order.
+test "calls sent together take effect in order, whichever workers do them" with scenarios {
+  with_server(() => {
+    (group, qubit) = (new_qubits("ann", 13), new_qubits("ann", 1)[0])
+    _ = send("ann", group[1..].map(other => cnot(group[0], other)))
+    steps = "\{'op':'x','qubit':'{qubit}'},\{'op':'measure','qubit':'{qubit}'}"
+    run = "'op':'trials','count':5,'steps':[{steps}]"
+    lines = [
+      call("x", group[0], 1),
+      cnot(group[0], qubit, 2),
+      "'id':3,{run}",
+      call("measure", qubit, 4),
+      call("x", qubit, 5),
+      "'id':6,{run}",
+      call("measure", qubit, 7),
+    ]
+
+    replies = simulate(only: [], () => send("ann", lines))
+    expect replies.filter(reply => not reply.contains("'running'")) == [
+      "'id':1,'ok':true",
+      "'id':2,'ok':true",
+      "'id':3,'status':'finished','completed':5,'tally':\{'0':5}",
+      "'id':4,'bit':1",
+      "'id':5,'ok':true",
+      "'id':6,'status':'finished','completed':5,'tally':\{'1':5}",
+      "'id':7,'bit':0",
+    ]
+  })
+}
+
 test "trials tally a Bell pair, and leave it as it was" with scenarios {
   with_server(() => {
     pair = entangled("ann", 2)

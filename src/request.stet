@@ -16,8 +16,23 @@ pub type Request = new(count: Size) | operate(Operation) | stop(Uuid)
 // Something to do with the groups of qubits that already exist.
 pub type Operation = gate(Gate) | measure(Uuid) | state(Uuid, from: Size) | free(Uuid) | trials(Run)
 
+pub spec fn Operation.names(self, qubit: Uuid) -> Bool {
+  match self {
+    :gate(gate) => gate.target == qubit or gate.controls.has(qubit)
+    :measure(it) | :state(it, _) | :free(it) => it == qubit
+    :trials(run) => any step in run.steps {
+      match step {
+        :gate(gate) => gate.target == qubit or gate.controls.has(qubit)
+        :measure(it) => it == qubit
+      }
+    }
+  }
+}
+
 // Returns the qubits that the operation names, once each.
 pub fn Operation.qubits(self) -> List<Uuid> {
+  claim every qubit: Uuid { result.has(qubit) == @names(qubit) }
+
   match self {
     :gate(gate) => Set.of(gate.qubits()).keys()
     :measure(qubit) | :state(qubit, _) | :free(qubit) => [qubit]
