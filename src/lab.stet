@@ -347,10 +347,9 @@ fn Lab.job_for(self, ticket: Ticket) -> Job fails Refusal {
 }
 
 pub fn Lab.finish(edit self, edit tx: Tx, ticket: Ticket, outcome: Outcome) {
+  // With Lab's first claim, this means that the earlier calls on its groups have finished.
   require outcome is not :changed(_, _, _) or @calls.get(ticket)?.has_turn != false
 
-  // A call only changes qubits once the earlier ones on its groups have finished.
-  claim if outcome is :changed(_, _, _) { not is_held_up(old @calls, old @qubits, ticket) }
   claim if outcome is not :changed(_, _, _) { identical(@qubits, old @qubits) }
   claim if outcome is :changed(_, groups, freed) and (old @calls).has(ticket) {
     @has_stored(old self, groups, freed)

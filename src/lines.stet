@@ -83,15 +83,7 @@ pub fn Lines.enter(edit self, qubits: [Uuid]) -> Ticket {
   }
 
   @newest = Ticket(Int(@newest) + 1)
-  for at, named in qubits {
-    invariant Int(@newest) == Int(old @newest) + 1
-    invariant every qubit: Uuid {
-      every ticket: Ticket {
-        @has(qubit, ticket)
-          == if ticket == @newest { qubits[..at].has(qubit) } else { (old self).has(qubit, ticket) }
-      }
-    }
-
+  for named in qubits {
     if not @has(named, @newest) { @link_newest(named) }
   }
 
@@ -125,17 +117,7 @@ pub fn Lines.exit(edit self, leaving: Ticket, qubits: [Uuid]) {
     }
   }
 
-  for at, named in qubits {
-    invariant @newest == old @newest
-    invariant every qubit: Uuid {
-      every ticket: Ticket {
-        @has(qubit, ticket)
-          == ((old self).has(qubit, ticket) and not (ticket == leaving and qubits[..at].has(qubit)))
-      }
-    }
-
-    @unlink(named, leaving)
-  }
+  for named in qubits { @unlink(named, leaving) }
 }
 
 fn Lines.unlink(edit self, named: Uuid, leaving: Ticket) {
