@@ -234,6 +234,20 @@ test "a refused merge and a large gate keep their places in the order" (events: 
   comparison.check_the_end()
 }
 
+test "a stop on one qubit ends a run on its partner, after any number of batches" {
+  var comparison = Comparison(has_ballast: false)
+  comparison.play(:submit(:apply(Move { kind: :fixed(:x), target: 1, controls: [0] })))
+  comparison.bench.finish_all()
+  comparison.play(:submit(:trials(Move { kind: :fixed(:h), target: 1, controls: [] }, 1, 255)))
+  for _ in 0..each(0, 1, 5) {
+    for event in [Event.pause, :start_all, :finish(0)] { comparison.play(event) }
+  }
+
+  comparison.play(:stop(0))
+  expect comparison.unanswered.is_empty()
+  comparison.check_the_end()
+}
+
 test "a call waits for a merge that is itself still waiting" {
   var bench = Bench()
   bench.submit(:measure(handle(0)))
@@ -318,6 +332,7 @@ fn wide_endless_run(wire: Int) -> Operation {
 fn Bench.full() -> Bench {
   sim.set_max_delay(0ms)
   var bench = Bench()
+  _ = tasks.sleep(1h)  // Time that the client spends idle doesn't count as being stuck.
   for _ in 0..32 {
     expect bench.lab.backlog(bench.client) < max_backlog
     bench.submit(wide_endless_run(0))
