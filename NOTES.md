@@ -21,6 +21,7 @@
 - Only the measured qubit splits off. The rest stay one group even if they're no longer entangled, and may differ by an overall phase from a textbook's answer.
 - Anyone who has a handle may free its qubit, or stop the runs on its group.
 - Freeing an entangled qubit measures it unseen, which collapses its partners.
+- A measurement never gives a result whose chance is under 1e-24.
 - `state` leaves out amplitudes under 1e-12. Each page is a call of its own, so another call may come between two pages.
 - A client that closes only its sending side still gets its replies. Once a connection is gone, its unfinished calls are dropped, and its qubits are freed after other clients' calls on them.
 - A connection may be idle forever, but is closed if it stalls for 60 s in the middle of a line, or in reading replies.

@@ -39,7 +39,7 @@ Each request and each reply is a JSON object on one line. A request has an `op`,
 |-|-|-|
 | `new` | `count`? | `qubits`: handles of new qubits, each in the state 0 |
 | `x` `y` `z` `h` `s` `t` | `qubit`, `controls`? | `ok` |
-| `rx` `ry` `rz` `phase` | `qubit`, `angle` in radians, `controls`? | `ok` |
+| `rx` `ry` `rz` `phase` | `qubit`, any finite `angle` in radians, `controls`? | `ok` |
 | `measure` | `qubit` | `bit` |
 | `state` | `qubit`, `from`? | the `qubits` of its group, and up to 256 nonzero `amplitudes`, as in `{"01":[re,im]}` with a digit for each qubit. Unless `next` is null, send it as `from` for the rest |
 | `trials` | `count`, `steps` | `status`, `completed`, and a `tally` such as `{"00":489,"11":511}`, with a digit for each measurement |
@@ -62,17 +62,34 @@ Each request and each reply is a JSON object on one line. A request has an `op`,
 | `internal_error` | There's a bug in the server, and its log says where |
 
 ## What's proved, and what's tested
-Proved, for every input on which the code returns:
-- Measuring a qubit twice in a row gives the same result, for any amplitudes and random draws, despite rounding. That the server keeps the state between the two calls is only tested.
-- The counts listed for a tally add up to its completed trials. A batch adds exactly as many trials as it ran, a run never exceeds its count, and a finished one has reached it. Writing the counts as JSON is only tested.
-- Groups are refused for a merge exactly when they have more than 20 qubits in all. Starting or refusing a call changes no qubit, and nor does a run of trials or `state`. Finding a call's groups is only tested.
+The proofs hold for every input on which the code returns. They stop at the lab and its jobs. Reading requests, queuing and writing replies, and handing jobs to workers are only tested.
 
-Tested:
-- Order and overtaking. Generated calls, with their work finishing in any order, give the same answers and state as doing them one at a time. A call is held back only by an earlier one on its groups.
-- The physics. Gates, merges and splits are compared with one big table, and tallies with the Born rule.
-- The protocol, on a simulated network. The scripts in test/ run the built server with the largest groups and tallies, floods, many clients, little memory and a shutdown.
+**The order sent**
+- Proved: a call joins the order behind all unfinished ones, and never has its turn while an earlier one names a qubit in its groups. A job returns no qubit that it wasn't given.
+- Checked at run time, and relied on by that proof: a call only changes qubits while it has its turn, and none that another call with its turn names.
+- Tested: that a group's qubits all agree on their group, and that `state` and runs wait for their turn. Generated calls of every kind that names a qubit, with their work finishing in any order, give the same answers, tallies and state as doing them one at a time. They include refused merges and large groups.
 
-Checked at run time: every table has 20 qubits at most, and one amplitude for each of their outcomes.
+**Overtaking**
+- Proved: a new call gets its turn at once, unless an earlier one names a qubit in its groups.
+- Tested: that a waiting call gets its turn as soon as those have finished, and that neither a full backlog nor long runs hold up other groups. A run does wait for a free worker. If its single trial takes seconds, and eight other such runs are going, that lasts until one of them ends a batch, which may be its last.
+
+**Measuring twice**
+- Proved: two calls that measure a qubit one after the other give the same bit, for any amplitudes and random draws, despite rounding. That covers the first one's job, the groups that the lab then stores, the answer that it passes on, and the second one's job.
+- Tested: the same inside a trial.
+
+**Tallies**
+- Proved: the counts listed for a tally add up to its completed trials. A batch adds exactly as many trials as it ran, a run never exceeds its count, and a finished one has reached it.
+- Tested: that the counts follow the Born rule.
+
+**Oversized merges**
+- Proved: groups are refused for a merge exactly when they have more than 20 qubits in all. Starting or refusing a call changes no qubit, and nor does a run of trials or `state`.
+- Tested: finding the groups of a call that names several qubits.
+
+**The physics** isn't proved.
+- Checked at run time: every table has 20 qubits at most, and one amplitude for each of their outcomes. Every gate's matrix is unitary. A table is scaled so that its chances add up to 1 after each measurement, and after a gate if rounding has moved their total by over 1e-10. If a gate leaves them off by over 1e-6, or with a NaN or an infinity, its call fails with `internal_error` and changes nothing.
+- Tested: gates by angles of any size, merges and splits are compared with one big table.
+
+The protocol is tested on a simulated network. The scripts in test/ run the built server with the largest groups and tallies, floods, full backlogs, many clients, little memory and a shutdown.
 
 ## The source
 | In src/ | |
