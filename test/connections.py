@@ -35,6 +35,11 @@ class Connection:
     def new_qubit(self):
         return self.ask("new")["qubits"][0]
 
+    def new_largest_group(self):
+        first, *others = self.ask("new", count=20)["qubits"]
+        assert self.ask("x", qubit=first, controls=others)["ok"]
+        return [first, *others]
+
     def start_endless_run(self, qubit):
         steps = [{"op": "measure", "qubit": qubit}]
         self.send({"id": -1, "op": "trials", "count": ENDLESS, "steps": steps})
@@ -54,8 +59,7 @@ def flips(qubit, count):
 
 def a_flood_is_held_back_and_none_of_it_is_lost():
     ann, bo = Connection(), Connection()
-    qubit, *others = bo.ask("new", count=20)["qubits"]
-    bo.ask("x", qubit=qubit, controls=others)
+    qubit, *others = bo.new_largest_group()
     slow = flips(others[0], 200) + [{"id": 200, "op": "measure", "qubit": qubit}]
     bo.send(*slow, {"id": -1, "op": "new"})
     while bo.receive()["id"] != -1:
@@ -132,7 +136,21 @@ def a_shutdown_stops_runs_and_answers_what_has_arrived():
     ann.start_endless_run(qubit)
     ann.send(*flips(qubit, 100))
     assert len(ann.ask("new")["qubits"]) == 1
+
+    # Each of Bo's trials takes longer than a shutdown may.
+    bo = Connection()
+    targets = [bo.new_largest_group()[0] for _ in range(8)]
+    for id, target in enumerate(targets):
+        steps = [{"op": "h", "qubit": target}] * 1000 + [{"op": "measure", "qubit": target}]
+        bo.send({"id": id, "op": "trials", "count": ENDLESS, "steps": steps})
+    bo.send({"id": 8, "op": "measure", "qubit": targets[0]})
+    assert len(bo.ask("new")["qubits"]) == 1
+
     server.terminate()
+    *tallies, measured = sorted(bo.last_replies_until_closed(), key=lambda reply: reply["id"])
+    assert [reply["status"] for reply in tallies] == ["stopped"] * 8
+    assert measured == {"id": 8, "bit": 0}
+    bo.close()
     tally, *rest = ann.last_replies_until_closed()
     assert tally["status"] == "stopped" and tally["tally"] == {"0": tally["completed"]}
     assert rest == [{"id": id, "ok": True} for id in range(100)]

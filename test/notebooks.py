@@ -70,10 +70,17 @@ def calls_overtake_more_runs_than_there_are_workers(bench):
     assert list(pairs[0][0].state()[1]) == ["01", "10"]
 
 
-def a_short_run_overtakes_runs_whose_one_trial_takes_seconds(bench):
+def flips_and_measurement(qubits):
+    return [step("x", qubit) for qubit in qubits] + measurements(qubits[:1])
+
+
+def short_runs_overtake_runs_whose_one_trial_takes_seconds(bench):
     groups, [other] = [entangled(bench, 20) for _ in range(8)], bench.qubits(1)
+    separate, joined = bench.qubits(20), entangled(bench, 20)
     runs = [bench.trials(1, *[step("h", group[0])] * 900, step("measure", group[0])) for group in groups]
     assert bench.trials(10, step("measure", other)).result()["tally"] == {"0": 10}
+    assert bench.trials(10, *flips_and_measurement(separate * 3)).result()["tally"] == {"1": 10}
+    assert bench.trials(1, *flips_and_measurement(joined * 2)).result()["completed"] == 1
     assert [group[0].stop_trials() for group in groups] == [1] * 8
     assert [run.result()["completed"] for run in runs] == [0] * 8
 
@@ -123,6 +130,6 @@ run_checks(
     the_largest_tally_adds_up,
     calls_overtake_more_runs_than_there_are_workers,
     many_notebooks_share_a_qubit_and_no_flip_is_lost,
-    a_short_run_overtakes_runs_whose_one_trial_takes_seconds,  # last, as those trials go on computing
+    short_runs_overtake_runs_whose_one_trial_takes_seconds,  # last, as those trials go on computing
 )
 run_checks("512M", merges_are_refused_when_memory_runs_low)
