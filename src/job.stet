@@ -56,7 +56,7 @@ pub spec fn leaves_settled(groups: [Frozen<Group>], qubit: Uuid, is_one: Bool) -
 }
 
 // `budget` is how much of a run of trials to do.
-pub fn Job.run(self, budget: Int = trials.batch_cost) -> Outcome {
+pub fn Job.run(self, budget: Size = trials.batch_cost) -> Outcome {
   claim if @operation is :trials(_) | :state(_, _) { result is not :changed(_, _, _) }
   claim if @operation is :trials(run) and result is :unchanged(:tally(tally, _)) {
     tally.completed == run.wanted
@@ -94,7 +94,7 @@ pub fn Job.run(self, budget: Int = trials.batch_cost) -> Outcome {
     :state(qubit, from) => :unchanged(:state(register.group_of(qubit).page(from)))
     :trials(run) => {
       var next = run
-      next.advance(register, @seed, budget)
+      _ = next.advance(register, @seed, budget)
       if next.is_done() { :unchanged(:tally(next.tally, :finished)) } else { :unfinished(next) }
     }
   }

@@ -102,7 +102,7 @@ fn Serial.measure(edit self, qubit: Uuid, seed: u64) -> Bool {
 fn Serial.tallies(self, take run: Run, seed: u64) -> List<Tally> {
   var tallies: List<Tally> = [run.tally]
   while not run.is_done() {
-    run.advance(@wires, seed, budget: 0)
+    _ = run.advance(@wires, seed, budget: 0)
     tallies.push(run.tally)
   }
 

@@ -40,13 +40,17 @@ pub fn Run.qubits(self) -> List<Uuid> {
 }
 
 // Does one batch, and then more until they have cost `budget`. So a short run needs only one job,
-// and doesn't wait behind the long runs again for each of its small batches.
-pub fn Run.advance(edit self, register: Register, seed: u64, budget: Int) {
+// and doesn't wait behind the long runs again for each of its small batches. Returns the cost.
+pub fn Run.advance(edit self, register: Register, seed: u64, budget: Size) -> Int {
+  // No run, whatever its steps, keeps a worker from other runs, a stop or a shutdown for long.
+  claim result <= budget + 2 * batch_cost
+
   claim @wanted == old @wanted
   claim @is_done() or @tally.completed > old @tally.completed
 
   var spent = @do_batch(register, seed)
   while spent < budget and not @is_done() { spent += @do_batch(register, seed) }
+  spent
 }
 
 // Returns what the batch cost.

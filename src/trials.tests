@@ -16,7 +16,7 @@ fn finished(steps: List<Step>, wanted: TrialCount) -> Tally {
   var run = Run.of(steps, wanted) else panic("there are no measurements")
   while not run.is_done() {
     before = run.tally.completed
-    run.advance(Register(fresh_groups()), seed: 7, budget: 0)
+    _ = run.advance(Register(fresh_groups()), seed: 7, budget: 0)
     expect before < run.tally.completed <= wanted
     expect run.tally.rows().sum(row => row.count) == run.tally.completed
   }
@@ -69,6 +69,6 @@ test "a trial has from 1 to 16 measurements" {
 
 test "a short run finishes within one job's budget" {
   var run = Run.of([:measure(handle(0))], 100_000) else panic("there are no measurements")
-  run.advance(Register(fresh_groups()), seed: 7, budget: batch_cost)
+  _ = run.advance(Register(fresh_groups()), seed: 7, budget: batch_cost)
   expect run.is_done()
 }
