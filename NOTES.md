@@ -26,7 +26,8 @@
 - A client that closes only its sending side still gets its replies. Once a connection is gone, its unfinished calls are dropped, and its qubits are freed after other clients' calls on them.
 - A connection may be idle forever, but is closed if it stalls for 60 s in the middle of a line, or in reading replies.
 - While a connection's backlog is full, its further calls go through one at a time. The second before a `too_many_calls` is counted from when the backlog last moved, so a flood of them takes one second in all.
-- Runs take turns at eight workers, for about 0.1 s or one batch at a time. So among many runs, a new one can be slow to start. Runs whose single trial may take longer than that, such as 33 steps on 20 qubits, share another eight.
+- Runs take turns at eight workers, for about 0.1 s at a time. So among many runs, a new one can be slow to start.
+- Trials are done in batches, and a tally only counts whole batches. So a run whose trials are slow sends its tallies seldom.
 - A client that is behind with its reading skips some `running` tallies, but never the last.
 - A run that runs out of memory ends with that error in place of a last tally.
 - SIGTERM stops every run with its last tally, and leaves up to 4 s to answer the other calls that have arrived.

@@ -70,8 +70,8 @@ The proofs hold for every input on which the code returns. They stop at the lab 
 - Tested: that a group's qubits all agree on their group, and that `state` and runs wait for their turn. Generated calls of every kind that names a qubit, with their work finishing in any order, give the same answers, tallies and state as doing them one at a time. They include refused merges and large groups.
 
 **Overtaking**
-- Proved: a new call gets its turn at once, unless an earlier one names a qubit in its groups.
-- Tested: that a waiting call gets its turn as soon as those have finished, and that neither a full backlog nor long runs hold up other groups. A run does wait for a free worker. If its single trial takes seconds, and eight other such runs are going, that lasts until one of them ends a batch, which may be its last.
+- Proved: a new call gets its turn at once, unless an earlier one names a qubit in its groups. A run gives its worker back after a bounded amount of arithmetic, as the run itself counts it, even in the middle of a trial.
+- Tested: that a waiting call gets its turn as soon as those have finished, and that neither a full backlog nor long runs hold up other groups.
 
 **Measuring twice**
 - Proved: two calls that measure a qubit one after the other give the same bit, for any amplitudes and random draws, despite rounding. That covers the first one's job, the groups that the lab then stores, the answer that it passes on, and the second one's job.

@@ -3,7 +3,6 @@
 import random
 import uuid { Uuid }
 import ./group { Group }
-import ./limits { max_group_size }
 import ./register { Register }
 import ./reply { Answer }
 import ./request { Operation }
@@ -17,7 +16,7 @@ pub type Outcome =
   // `groups` replace the ones that their qubits were in.
   | changed(Answer, groups: List<Frozen<Group>>, freed: Uuid?)
   | unchanged(Answer)
-  // A run has done some batches, and needs another job for more.
+  // A run has used up its budget, and needs another job to go on.
   | unfinished(Run)
 
 // Each lane has its own workers, so a short job never waits behind a long one. Quick jobs run on
@@ -26,19 +25,13 @@ pub table Lane | workers: Int {
   quick        | 1
   large        | 4
   batches      | 8
-  long_trials  | 8
 }
 
 const max_quick_reach = 12  // A gate on this many qubits takes some microseconds.
 
 // `reach` counts the qubits in all the groups that the call touches.
 pub fn lane_for(operation: Operation, reach: Int) -> Lane {
-  if operation is :trials(run) {
-    // A trial can't be paused, so one that costs more than a batch would keep short runs waiting.
-    trial_cost = run.steps.size << min(reach, max_group_size)
-    return if trial_cost <= trials.batch_cost { :batches } else { :long_trials }
-  }
-
+  if operation is :trials(_) { return :batches }
   if reach <= max_quick_reach { :quick } else { :large }
 }
 

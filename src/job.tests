@@ -29,17 +29,3 @@ test "every call leaves finite amplitudes, whose chances add up to 1" (actions: 
     expect adds_up_to_one(groups)
   }
 }
-
-test "only a run whose one trial costs more than a batch goes with the long trials" {
-  (gates, reach, lane) = each(
-    (1000, 12, Lane.batches),
-    (31, 20, Lane.batches),
-    (32, 20, Lane.long_trials),
-    (32, 1024, Lane.long_trials),
-  )
-
-  step = trials.Step.gate(Move { kind: :fixed(:h), target: 0, controls: [] }.gate())
-  run = Run.of(List.filled(gates, step) + [trials.Step.measure(handle(0))], 1)
-    else panic("no measurement")
-  expect lane_for(:trials(run), reach) == lane
-}

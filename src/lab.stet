@@ -387,9 +387,11 @@ pub fn Lab.finish(edit self, edit tx: Tx, ticket: Ticket, outcome: Outcome) {
 fn Lab.continue_run(edit self, edit tx: Tx, ticket: Ticket, run: Run) {
   call = @calls.at(ticket)
   now = Clock.monotonic()
+  has_news = call.operation is :trials(before) and before.tally.completed < run.tally.completed
+  is_due = has_news and now >= call.next_tally_at
 
   // Tallies are cumulative, so a client that's behind with its reading loses nothing by a skip.
-  if call.caller is some(caller) and now >= call.next_tally_at and not @has_replies(caller.client) {
+  if is_due and call.caller is some(caller) and not @has_replies(caller.client) {
     @tell(edit tx, caller, :tally(run.tally, :running))
     @calls.at_to_edit(ticket).next_tally_at = now + tally_interval
   }

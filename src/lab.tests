@@ -22,7 +22,14 @@ type Order =
   | load(Wire, Ballast)
 
 // What a client, a worker or the clock does next. Jobs start and finish in any order.
-type Event = submit(Order) | stop(Wire) | start_all | start(Lane) | finish(choice: u8) | pause
+type Event =
+  | submit(Order)
+  | stop(Wire)
+  | start_all
+  | start(Lane)
+  | finish(choice: u8)
+  | finish_after_one_step(choice: u8)
+  | pause
 
 fn Order.operation(self) -> Operation {
   match self {
@@ -79,10 +86,20 @@ fn Bench.start(edit self, lane: Lane) {
   if @lab.start(edit @tx, lane) is some(started) { @running.push(started) }
 }
 
-fn Bench.finish(edit self, choice: Int) {
+// A run's job goes on to the end of a batch, unless `is_one_step` is set.
+fn Bench.finish(edit self, choice: Int, is_one_step: Bool = false) {
   if @running.is_empty() { return }
   (ticket, job) = @running.remove(choice % @running.size)
-  @lab.finish(edit @tx, ticket, job.run(budget: 0))  // one batch of a run
+  @lab.finish(edit @tx, ticket, if is_one_step { job.run(budget: 0) } else { one_batch_of(job) })
+}
+
+fn one_batch_of(take job: Job) -> Outcome {
+  loop {
+    outcome = job.run(budget: 0)
+    :unfinished(run) = outcome else return outcome
+    if job.operation is :trials(before) and before.tally != run.tally { return outcome }
+    job.operation = Frozen.of(Operation.trials(run))
+  }
 }
 
 fn Bench.finish_all(edit self) {
@@ -151,6 +168,7 @@ fn Comparison.play(edit self, event: Event) {
     :start_all => @bench.start_all()
     :start(lane) => @bench.start(lane)
     :finish(choice) => @bench.finish(choice)
+    :finish_after_one_step(choice) => @bench.finish(choice, is_one_step: true)
     :pause => _ = tasks.sleep(tally_interval)
   }
 
@@ -228,7 +246,7 @@ test "a refused merge and a large gate keep their places in the order" (events: 
   ]
 
   for order in orders { comparison.play(:submit(order)) }
-  expect comparison.bench.lab.ready.map(queue => Int(queue.size())) == [1, 1, 1, 0]
+  expect comparison.bench.lab.ready.map(queue => Int(queue.size())) == [1, 1, 1]
   expect comparison.unanswered.count((_, (_, it)) => it == :exactly(:refused(:too_large(23)))) == 1
   for event in events { comparison.play(event) }
   comparison.check_the_end()
@@ -312,6 +330,17 @@ test "tallies stream ten times a second at most, and don't pile up for a slow re
   _ = bench.batch_after(1s, reads: false)
   expect bench.batch_after(1s) == [(15, :running)]
   expect bench.batch_after(0ms) == [(100, :finished)]
+}
+
+test "a job that ends in the middle of a batch sends no tally" {
+  var bench = Bench()
+  bench.submit(run_of([:measure(handle(0))], 100))
+  expect bench.batch_after(1s) == [(1, :running)]
+  _ = tasks.sleep(1s)
+  bench.start_all()
+  bench.finish(0, is_one_step: true)
+  expect bench.answers() == []
+  expect bench.batch_after(0s) == [(3, :running)]
 }
 
 test "a stop ends waiting runs too, and a batch that was under way isn't counted" {

@@ -103,7 +103,7 @@ fn Serial.tallies(self, take run: Run, seed: u64) -> List<Tally> {
   var tallies: List<Tally> = [run.tally]
   while not run.is_done() {
     _ = run.advance(@wires, seed, budget: 0)
-    tallies.push(run.tally)
+    tallies.push_unique(run.tally)
   }
 
   tallies

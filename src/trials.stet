@@ -19,10 +19,12 @@ pub type Run {
   pub readonly steps: Frozen<List<Step>>,
   pub readonly wanted: TrialCount,
   pub readonly tally: Tally,
+  batch: Batch? = none,
   batch_size: TrialCount = 1,
   first_trial_cost: Int = 0,
 }
   claim @tally.completed <= @wanted
+  claim if @batch is some(batch) { batch.goal == min(@tally.completed + @batch_size, @wanted) }
 
 // Returns none if the steps have no measurement, or too many.
 pub fn Run.of(take steps: List<Step>, wanted: TrialCount) -> Run? {
@@ -39,68 +41,107 @@ pub fn Run.qubits(self) -> List<Uuid> {
   })
 }
 
-// Does one batch, and then more until they have cost `budget`. So a short run needs only one job,
-// and doesn't wait behind the long runs again for each of its small batches. Returns the cost.
+// Does one step, and then more until they have cost `budget`, and returns the cost. It may stop in
+// the middle of a trial, and the next call goes on from there.
 pub fn Run.advance(edit self, register: Register, seed: u64, budget: Size) -> Int {
   // No run, whatever its steps, keeps a worker from other runs, a stop or a shutdown for long.
   claim result <= budget + 2 * batch_cost
 
   claim @wanted == old @wanted
-  claim @is_done() or @tally.completed > old @tally.completed
+  claim @tally.completed >= old @tally.completed
 
-  var spent = @do_batch(register, seed)
-  while spent < budget and not @is_done() { spent += @do_batch(register, seed) }
+  var spent = @do_step(register, seed)
+  while spent < budget and not @is_done() { spent += @do_step(register, seed) }
   spent
 }
 
-// Returns what the batch cost.
-fn Run.do_batch(edit self, register: Register, seed: u64) -> Int {
+// Returns what the step cost.
+fn Run.do_step(edit self, register: Register, seed: u64) -> Int {
+  claim result <= 2 * batch_cost
   claim @wanted == old @wanted
-  claim @tally.completed == min(old @tally.completed + old @batch_size, @wanted)
+  claim @tally.completed
+    == if @batch is none {
+      min(old @tally.completed + old @batch_size, @wanted)
+    } else {
+      old @tally.completed
+    }
 
-  var batch = Batch { tally: @tally, rng: random.stream(seed, @tally.completed) }
-  batch.follow(@steps, register, 0, min(@batch_size, @wanted - @tally.completed))
+  var batch = @batch.take() else @new_batch(register, seed)
+  cost = batch.do_step(@steps)
+  if not batch.branches.is_empty() {
+    @batch = batch
+    return cost
+  }
+
   if @tally.completed == 0 { @first_trial_cost = batch.cost }
   @tally = batch.tally
 
   // Trials share their work, so even if one alone is costly, many together may cost little more.
   if batch.cost < batch_cost + 2 * @first_trial_cost { @batch_size = min(2 * @batch_size, @wanted) }
-  batch.cost
+  cost
 }
 
-type Batch { tally: Tally, rng: Rng, cost: Int = 0 }
+fn Run.new_batch(self, register: Register, seed: u64) -> Batch {
+  trials = min(@batch_size, @wanted - @tally.completed)
+  Batch {
+    goal: @tally.completed + trials,
+    tally: @tally,
+    branches: [Branch { register, trials }],
+    rng: random.stream(seed, @tally.completed),
+  }
+}
 
-// Takes some trials through the remaining steps. Their measurements so far all gave `outcome`, so
-// they share one register. At the next measurement each makes its own draw, and they part ways.
-// allow(deep-input): It goes one level deeper for each measurement, and a trial has 16 at most.
-fn Batch.follow(edit self, steps: [Step], take register: Register, outcome: Int, trials: Size) {
-  claim @tally.completed == old @tally.completed + trials
-  decreases steps.size
+// Trials that are under way together. They end in the order of their outcomes, so this tally is
+// lopsided until all have, and only then becomes the run's.
+type Batch { goal: Size, tally: Tally, branches: List<Branch>, rng: Rng, cost: Int = 0 }
+  // No trial is lost or counted twice.
+  claim @tally.completed + @branches.sum(branch => branch.trials) == @goal
 
-  for at, step in steps {
-    match step {
-      :gate(gate) => {
-        register.apply(gate)
-        @cost += step_overhead + register.group_of(gate.target).amplitudes.size
+// Trials whose measurements so far all gave `outcome`, so that they share one register.
+data Branch { register: Register, trials: Size, outcome: Int = 0, steps_done: Size = 0 }
+
+// Takes the newest branch through its next step, and returns the cost.
+fn Batch.do_step(edit self, steps: [Step]) -> Int {
+  claim result <= 2 * batch_cost
+  claim @goal == old @goal
+
+  var branch = @branches.pop() else panic("the batch has ended")
+  if branch.steps_done == steps.size {
+    @tally.record(branch.outcome, branch.trials)
+    return 0
+  }
+
+  var cost = step_overhead
+  match steps[branch.steps_done] {
+    :gate(gate) => {
+      branch.register.apply(gate)
+      branch.steps_done += 1
+      cost += branch.register.group_of(gate.target).amplitudes.size
+      @branches.push(branch)
+    }
+    :measure(qubit) => {
+      // Each trial makes its own draw, and they part ways. Too many for one step take several.
+      drawn = min(branch.trials, batch_cost)
+      ones = count_ones(edit @rng, branch.register.chance_of_one(qubit), drawn)
+      cost += branch.register.group_of(qubit).amplitudes.size + drawn
+      if drawn < branch.trials {
+        @branches.push(Branch { ..branch, trials: branch.trials - drawn })
       }
-      :measure(qubit) => {
-        @cost += step_overhead + register.group_of(qubit).amplitudes.size + trials
-        ones = count_ones(edit @rng, register.chance_of_one(qubit), trials)
-        rest = steps[at + 1..]
-        if ones < trials {
-          @follow(rest, collapsed(copy register, qubit, false), 2 * outcome, trials - ones)
-        }
 
-        if ones > 0 {
-          @follow(rest, collapsed(register, qubit, true), 2 * outcome + 1, ones)
-        }
-
-        return
-      }
+      if ones > 0 { @branches.push(branch.measured(qubit, true, ones)) }
+      if ones < drawn { @branches.push(branch.measured(qubit, false, drawn - ones)) }
     }
   }
 
-  @tally.record(outcome, trials)
+  @cost += cost
+  cost
+}
+
+// Returns the branch for those of these trials in which the qubit was measured as `is_one` says.
+fn Branch.measured(take self, qubit: Uuid, is_one: Bool, trials: Size) -> Branch {
+  var register = @register
+  register.collapse(qubit, is_one)
+  Branch { register, trials, outcome: 2 * @outcome + Int(is_one), steps_done: @steps_done + 1 }
 }
 
 fn count_ones(edit rng: Rng, chance_of_one: F64, trials: Size) -> Size {
@@ -109,9 +150,4 @@ fn count_ones(edit rng: Rng, chance_of_one: F64, trials: Size) -> Size {
   var ones = 0
   for _ in 0..trials { ones += Int(rng.float() < chance_of_one) }
   ones
-}
-
-fn collapsed(take register: Register, qubit: Uuid, is_one: Bool) -> Register {
-  register.collapse(qubit, is_one)
-  register
 }

@@ -12,12 +12,13 @@ fn steps_of(stages: [Stage]) -> List<Step> {
 }
 
 // Runs to the end, and checks every tally on the way.
-fn finished(steps: List<Step>, wanted: TrialCount) -> Tally {
+fn finished(steps: List<Step>, wanted: TrialCount, budget: Size = 0) -> Tally {
   var run = Run.of(steps, wanted) else panic("there are no measurements")
   while not run.is_done() {
     before = run.tally.completed
-    _ = run.advance(Register(fresh_groups()), seed: 7, budget: 0)
-    expect before < run.tally.completed <= wanted
+    _ = run.advance(Register(fresh_groups()), seed: 7, budget: budget)
+    expect before <= run.tally.completed <= wanted
+    expect before < run.tally.completed or run.batch is not none
     expect run.tally.rows().sum(row => row.count) == run.tally.completed
   }
 
@@ -52,6 +53,23 @@ test "tallies follow the Born rule" (stages: Stages) {
     allowed = if expected == 0.0 { 0.0 } else { 6.0 * expected.sqrt() + 6.0 }  // six deviations
     expect (F64(count) - expected).abs() <= allowed
   }
+}
+
+test "where a run is paused makes no difference to its tally" (stages: Stages, budget: u16) {
+  steps = steps_of(stages)
+  expect finished(steps, 100, budget) == finished(steps, 100, batch_cost)
+}
+
+test "trials that are too many to draw in one step all get their draws" {
+  spread = Step.gate(Gate { matrix: Fixed.h.matrix(), target: handle(0) })
+  wanted = batch_cost + batch_cost / 4
+  start = Run.of([spread, :measure(handle(0))], wanted) else panic("there are no measurements")
+  var run = Run { ..start, batch_size: wanted }
+  while not run.is_done() {
+    _ = run.advance(Register(fresh_groups()), seed: 7, budget: 0)
+  }
+
+  expect run.tally.rows().map(row => (row.count - wanted / 2).abs() < 20_000) == [true, true]
 }
 
 test "exactly the wanted trials are run, and a repeated measurement agrees in each" {

@@ -129,7 +129,7 @@ run_checks(
     the_largest_group_works_and_grows_no_further,
     the_largest_tally_adds_up,
     calls_overtake_more_runs_than_there_are_workers,
+    short_runs_overtake_runs_whose_one_trial_takes_seconds,
     many_notebooks_share_a_qubit_and_no_flip_is_lost,
-    short_runs_overtake_runs_whose_one_trial_takes_seconds,  # last, as those trials go on computing
 )
 run_checks("512M", merges_are_refused_when_memory_runs_low)
