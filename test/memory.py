@@ -1,0 +1,109 @@
+#!/usr/bin/env python3
+"""Near its memory limit the built server may refuse calls, but it answers them all and drops nobody."""
+import os
+import subprocess
+import sys
+import threading
+import time
+from contextlib import contextmanager
+from pathlib import Path
+
+sys.path.insert(0, str(Path(__file__).resolve().parent.parent / "client"))
+from workbench import Qubit, Refused, Workbench, step
+
+PORT = int(os.environ["PORT"])
+ENDLESS = 10**15
+
+
+@contextmanager
+def server_with_bystander(memory):
+    """Runs a server. A notebook flips one qubit on it throughout, and no flip may fail."""
+    command = [os.environ["PROGRAM"], "--listen", f"127.0.0.1:{PORT}"]
+    environment = {**os.environ, "STET_MEMORY": memory}
+    with subprocess.Popen(command, stdout=subprocess.PIPE, env=environment) as server:
+        watchdog = threading.Timer(120, server.kill)  # This ends the wait for a call that was lost.
+        watchdog.start()
+        try:
+            assert server.stdout.readline().startswith(b"listening")
+            [qubit], done, flips = Workbench(port=PORT).qubits(1), threading.Event(), []
+
+            def flip():
+                while not done.wait(0.001):
+                    flips.append(qubit.bench.submit("x", qubit=qubit))
+
+            bystander = threading.Thread(target=flip, daemon=True)
+            bystander.start()
+            yield
+            done.set()
+            bystander.join()
+            assert all(call.result()["ok"] for call in flips)
+            assert qubit.measure() == len(flips) % 2
+        finally:
+            watchdog.cancel()
+            server.kill()
+
+
+def has_fitted(call):
+    try:
+        call.result()
+    except Refused as refused:
+        assert refused.code == "out_of_memory", refused
+        return False
+    return True
+
+
+def new_group(bench, size):
+    """Returns None if there's no room."""
+    new = bench.submit("new", count=size)
+    if not has_fitted(new):
+        return None
+    first, *others = (Qubit(bench, handle) for handle in new.result()["qubits"])
+    return [first, *others] if has_fitted(bench.submit("x", qubit=first, controls=others)) else None
+
+
+def fill(bench, size):
+    """Makes groups until one is refused."""
+    return list(iter(lambda: new_group(bench, size), None))
+
+
+def rejoining_steps(group, rounds):
+    """Each round joins a measured qubit to its group again, so every branch needs a large table."""
+    first, second = group[:2]
+    return [step("h", first), step("z", first, controls=[second]), step("measure", first)] * rounds
+
+
+def runs_that_need_many_tables_cut_nobody_off():
+    with server_with_bystander("256M"), Workbench(port=PORT) as bench:
+        groups = [new_group(bench, 16) for _ in range(16)]
+        for _ in range(9):
+            new_group(bench, 20)
+        runs = [bench.trials(60, *rejoining_steps(group, 16)) for group in groups]
+        assert any([has_fitted(run) for run in runs])
+        assert [group[0].measure() for group in groups] == [0] * 16
+
+
+def floods_on_a_full_server_cut_nobody_off():
+    with server_with_bystander("256M"), Workbench(port=PORT) as bench:
+        [qubit], flooders = bench.qubits(1), [Workbench(port=PORT) for _ in range(2)]
+        next(iter(bench.trials(ENDLESS, step("measure", qubit))))
+        for size in (20, 16):
+            fill(bench, size)
+        steps = [step("measure", qubit)] * 16  # Such a run takes 512 KiB while it waits.
+        runs = [flooder.trials(1, *steps) for flooder in flooders for _ in range(31)]
+        for flooder in flooders:
+            has_fitted(flooder.submit("new"))  # Its flood has been read.
+        assert qubit.stop_trials() >= 1
+        for run in runs:
+            try:
+                assert run.result()["status"] == "stopped"
+            except Refused as refused:
+                assert refused.code == "too_many_calls", refused
+
+
+for check in (
+    runs_that_need_many_tables_cut_nobody_off,
+    floods_on_a_full_server_cut_nobody_off,
+):
+    start = time.monotonic()
+    check()
+    print(f"{check.__name__}: {time.monotonic() - start:.2f} s")
