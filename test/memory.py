@@ -1,10 +1,12 @@
 #!/usr/bin/env python3
 """Near its memory limit the built server may refuse calls, but it answers them all and drops nobody."""
 import os
+import random
 import subprocess
 import sys
 import threading
 import time
+from concurrent.futures import ThreadPoolExecutor
 from contextlib import contextmanager
 from pathlib import Path
 
@@ -100,9 +102,51 @@ def floods_on_a_full_server_cut_nobody_off():
                 assert refused.code == "too_many_calls", refused
 
 
+def random_step(rng, group):
+    target, *controls = rng.sample(group, rng.choice((1, 2)))
+    return step(rng.choice("hxt"), target, controls=controls)
+
+
+def random_call(rng, bench, group):
+    kind = rng.choice(("gate", "gate", "measure", "state", "run", "run"))
+    if kind == "gate":
+        return bench.submit(**random_step(rng, group))
+    if kind != "run":
+        return bench.submit(kind, qubit=rng.choice(group))
+    steps = []
+    for qubit in rng.choices(group[: rng.choice((1, 20))], k=rng.randint(1, 16)):
+        steps += [random_step(rng, group), *rejoining_steps([qubit, group[group[0] is qubit]], 1)]
+    return bench.trials(rng.choice((1, 100, ENDLESS)), *steps)
+
+
+def random_notebook(seed):
+    rng = random.Random(seed)
+    with Workbench(port=PORT) as bench:
+        groups = []
+        for _ in range(3):
+            sizes = rng.choices((2, 12, 14, 16, 17, 18, 19, 20), k=16)
+            groups += filter(None, (new_group(bench, size) for size in sizes))
+            calls = [random_call(rng, bench, group) for group in groups for _ in range(3)]
+            time.sleep(1)
+            for qubit in sum(groups, []):
+                qubit.stop_trials()
+            for call in calls:
+                try:
+                    call.result()
+                except Refused as refused:
+                    assert refused.code in ("out_of_memory", "too_many_calls"), (seed, refused)
+
+
+def no_mix_of_heavy_calls_cuts_anybody_off():
+    for seed, memory in enumerate(("256M", "384M")):
+        with server_with_bystander(memory), ThreadPoolExecutor(3) as pool:
+            list(pool.map(random_notebook, range(3 * seed, 3 * seed + 3)))
+
+
 for check in (
     runs_that_need_many_tables_cut_nobody_off,
     floods_on_a_full_server_cut_nobody_off,
+    no_mix_of_heavy_calls_cuts_anybody_off,
 ):
     start = time.monotonic()
     check()
