@@ -13,6 +13,7 @@
 4. Every tally adds up to exactly the number of trials that have been completed.
 5. A merge that would be too large is refused, and both groups stay as they were.
 6. Keeping groups apart never changes the physics: I get what one big table of amplitudes would give.
+7. If memory runs low, some of my calls may be refused, but I keep my connection and my qubits.
 
 ## Other rules
 - Between connections, "the order sent" is the order in which the server reads the requests.
@@ -29,5 +30,5 @@
 - Runs take turns at eight workers, for about 0.1 s at a time. So among many runs, a new one can be slow to start.
 - Trials are done in batches, and a tally only counts whole batches. So a run whose trials are slow sends its tallies seldom.
 - A client that is behind with its reading skips some `running` tallies, but never the last.
-- A run that runs out of memory ends with that error in place of a last tally.
+- Near the memory limit, large calls wait for each other's working memory, in order. A merge or a run whose worst case doesn't fit even alone gets `out_of_memory`. A run may get that after it has begun, in place of a last tally.
 - SIGTERM stops every run with its last tally, and leaves up to 4 s to answer the other calls that have arrived.

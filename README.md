@@ -48,7 +48,7 @@ Each request and each reply is a JSON object on one line. A request has an `op`,
 
 - **Joint operations** are gates with `controls`, a list of handles. The gate acts where they're all 1, so `x` with one control is a CNOT, and with two a Toffoli. Their groups are merged.
 - **A trial** does its `steps`, which are gates and measurements written as requests are, on a fresh copy of the qubits' state. The qubits themselves don't change, and later calls on their groups wait for the run. Cumulative tallies come up to ten times a second with the status `running`, and the last is `finished` or `stopped`.
-- **A connection's backlog** of unfinished calls is full at 16 MiB, which is about 16,000 gates, or 32 runs of 16 measurements. The server then reads only as fast as the calls finish. But if none has finished for a second, it refuses each further call that is a run or waits for one, so that `stop` and calls on unrelated groups still get through.
+- **A connection's backlog** of unfinished calls is full at 16 MiB, which is about 16,000 gates, or 32 runs of 16 measurements. Near the memory limit, it's full at 64 KiB. The server then reads only as fast as the calls finish. But if none has finished for a second, it refuses each further call that is a run or waits for one, so that `stop` and calls on unrelated groups still get through.
 - **A refusal** has an `error` and a `message`, and changes nothing. Calls that were sent after it still run.
 
 | `error` | When |
@@ -96,6 +96,6 @@ The protocol is tested on a simulated network. The scripts in test/ run the buil
 |-|-|
 | complex, gate, group, register | Amplitudes, and how groups merge and split |
 | trials, tally | Runs of trials |
-| job, workers | One call's arithmetic, and the tasks that do it |
+| job, workers, memory | One call's arithmetic, the tasks that do it, and the memory that they share |
 | lab, lines | The shared state, and whose turn it is |
 | request, reply, talk, limits, main | The protocol and the server |

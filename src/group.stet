@@ -8,6 +8,8 @@ import ./limits { max_amplitudes_per_reply, max_group_size }
 pub type Group { pub readonly qubits: List<Uuid>, pub readonly amplitudes: List<Complex> }
   where qubits.size <= max_group_size and amplitudes.size == 1 << qubits.size
 
+pub fn table_bytes(qubit_count: Int) -> Int { 16 << qubit_count }
+
 // Returns a qubit by itself, which is certain to be measured as `is_one` says.
 pub fn Group.certain(qubit: Uuid, is_one: Bool) -> Group {
   Group { qubits: [qubit], amplitudes: if is_one { [zero, one] } else { [one, zero] } }

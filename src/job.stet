@@ -3,6 +3,7 @@
 import random
 import uuid { Uuid }
 import ./group { Group }
+import ./memory
 import ./register { Register }
 import ./reply { Answer }
 import ./request { Operation }
@@ -35,10 +36,23 @@ pub fn lane_for(operation: Operation, reach: Int) -> Lane {
   if reach <= max_quick_reach { :quick } else { :large }
 }
 
-// If the job merges groups, returns the size of the new table in bytes.
-pub fn Job.growth(self) -> Int? {
-  if @operation is not :gate(_) or @register.groups.size == 1 { return none }
-  16 << @register.groups.sum(group => group.qubits.size)
+// The most bytes that the job holds at once, beyond what it was given.
+pub fn Job.working_memory(self) -> Int {
+  match @operation {
+    :gate(_) | :measure(_) | :free(_) =>
+      2 * group.table_bytes(@register.groups.sum(it => it.qubits.size))
+    :state(_, _) => 0
+    :trials(run) => run.working_memory(@register)
+  }
+}
+
+// Whether the lab may hold more after the job than before, as it does for a run that's paused.
+pub fn Job.may_grow(self) -> Bool {
+  match @operation {
+    :gate(_) => @register.groups.size > 1
+    :measure(_) | :free(_) | :state(_, _) => false
+    :trials(_) => @working_memory() > memory.small
+  }
 }
 
 // Whether the qubit is in just one of these groups, alone, and certain to give this outcome.

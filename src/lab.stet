@@ -10,7 +10,7 @@ import tasks
 import uuid { Uuid }
 import ./group { Group }
 import ./job { Job, Lane, Outcome }
-import ./limits { max_backlog, max_pause, max_qubits_per_client }
+import ./limits { max_backlog, max_backlog_in_low_memory, max_pause, max_qubits_per_client }
 import ./lines { Lines, Ticket }
 import ./register { Register }
 import ./reply { Answer, Refusal, Reply }
@@ -26,7 +26,8 @@ pub data Caller { client: ClientId, id: RequestId }
 
 type Client {
   qubit_count: Size = 0,
-  backlog: Size = 0,  // the total footprint of its unfinished calls
+  backlog: Size = 0,                 // the total footprint of its unfinished calls
+  full_backlog: Size = max_backlog,  // as it was when its newest call came
   newest: Ticket? = none,
   moved_at: MonotonicTime,  // when its backlog last had room for a call, or lost an older one
   outbox: Queue<Reply> = Queue(),
@@ -132,6 +133,15 @@ pub fn Lab.has_replies(self, client: ClientId) -> Bool { not @clients.at(client)
 
 pub fn Lab.backlog(self, client: ClientId) -> Size { @clients.at(client).backlog }
 
+// Waiting calls take memory too, so few may wait while there's none to spare.
+pub fn Lab.limit_backlog(edit self, client: ClientId, has_memory: Bool) {
+  @clients.at_to_edit(client).full_backlog = if has_memory {
+    max_backlog
+  } else {
+    max_backlog_in_low_memory
+  }
+}
+
 // Returns whether the client may send another request. A full backlog lets in one excess call,
 // since it may be on an unrelated group. Reading then pauses until that call is answered or fits.
 // If the backlog is stuck and that would take until a run ends, the call is refused instead.
@@ -145,9 +155,9 @@ pub fn Lab.make_room(edit self, edit tx: Tx, client: ClientId) -> Bool {
 
 // Returns the client's newest call, if the others fill its backlog.
 fn Lab.excess_call(self, client: ClientId) -> Ticket? {
-  Client { newest, backlog, .. } = @clients.at(client)
+  Client { newest, backlog, full_backlog, .. } = @clients.at(client)
   call = try @calls.get(try newest)
-  if backlog - call.operation.footprint() >= max_backlog { newest } else { none }
+  if backlog - call.operation.footprint() >= full_backlog { newest } else { none }
 }
 
 // Whether the call is a run, or the earliest call that holds it up ends after one.
@@ -299,7 +309,7 @@ pub fn Lab.submit(edit self, edit tx: Tx, caller: Caller?, take operation: Opera
   ticket = @lines.enter(named)
   if caller is some(it) {
     edit client = @clients.at_to_edit(it.client)
-    if client.backlog < max_backlog { client.moved_at = Clock.monotonic() }
+    if client.backlog < client.full_backlog { client.moved_at = Clock.monotonic() }
     client.backlog += operation.footprint()
     client.newest = ticket
   }

@@ -439,6 +439,27 @@ test "a call that waits for other work is held back, and isn't refused" {
   expect bench.has_room_after(0s) and bench.answers() == [:measured(false)]
 }
 
+test "in low memory a backlog is full sooner, and other groups still get through" {
+  sim.set_max_delay(0ms)
+  var bench = Bench()
+  bench.lab.limit_backlog(bench.client, has_memory: false)
+  bench.submit(wide_endless_run(0))
+  expect bench.has_room_after(0s)
+  bench.submit(:measure(handle(0)))
+  expect not bench.has_room_after(999ms)
+  expect bench.has_room_after(1ms)
+  bench.submit(:measure(handle(0)))
+  expect bench.has_room_after(0s)
+  bench.submit(:measure(handle(1)))
+  bench.finish_all_but_runs()
+  refused = Answer.refused(:too_many_calls)
+  expect bench.answers() == [refused, refused, :measured(false)]
+
+  bench.lab.limit_backlog(bench.client, has_memory: true)
+  bench.submit(:measure(handle(0)))
+  expect bench.has_room_after(0s) and bench.answers() == []
+}
+
 test "a flood of short runs is held back, and none is refused" {
   sim.set_max_delay(0ms)
   var bench = Bench()

@@ -9,6 +9,7 @@ pub const max_trials = 1_000_000_000_000_000  // Any JSON reader can hold this e
 
 // A client's backlog is full while its unfinished calls take this many bytes.
 pub const max_backlog = 16 << 20
+pub const max_backlog_in_low_memory = 64 << 10
 
 // How long the server may stop reading from a client whose full backlog waits for a run.
 pub const max_pause = 1s

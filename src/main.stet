@@ -7,6 +7,7 @@ import net
 import tasks
 import server/listener
 import ./lab { Shared }
+import ./memory
 import ./talk
 import ./workers
 
@@ -17,7 +18,7 @@ data Options is cli.Cli {
 // The exit code is 2 for a bad option, and 1 for any other failure.
 fn main() {
   Options { listen: address } = cli.read<Options>("workbench")
-  with Shared = lab.new() {
+  with Shared = lab.new(), memory.Line = memory.new_line(), memory.Ledger = memory.new_ledger() {
     has_listened = listener.serve(
       address.host,
       address.port,

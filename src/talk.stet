@@ -8,7 +8,7 @@ import server/config
 import server/listener
 import ./job
 import ./lab { Caller, ClientId, Shared }
-import ./limits { max_backlog, max_line_size, max_pause }
+import ./limits { max_backlog, max_backlog_in_low_memory, max_line_size, max_pause }
 import ./reply { Answer, Reply }
 import ./request { Request }
 
@@ -42,7 +42,7 @@ pub fn handle_connection(edit connection: listener.Connection) {
 fn serve_requests(edit connection: listener.Connection, client: ClientId) {
   loop {
     backlog = send_replies(edit connection, client)
-    if backlog >= max_backlog and not make_room(client) {
+    if backlog >= max_backlog_in_low_memory and not make_room(client) {
       wait_for_reply(edit connection, client, max_pause / 10)
       continue
     }
@@ -92,7 +92,10 @@ fn accept(caller: Caller, parsed: Request) {
   has_memory = config.has_memory_for_growth()
   shared_state.change(Shared, (state, tx) => {
     answer: Answer = match parsed {
-      :operate(operation) => return state.submit(edit tx, caller, operation, job.new_seed())
+      :operate(operation) => {
+        state.limit_backlog(caller.client, has_memory)
+        return state.submit(edit tx, caller, operation, job.new_seed())
+      }
       :stop(qubit) => state.stop_runs(edit tx, qubit)
       :new(_) if not has_memory => :refused(:out_of_memory)
       :new(count) =>

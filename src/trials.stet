@@ -2,6 +2,7 @@
 import random { Rng }
 import uuid { Uuid }
 import ./gate { Gate }
+import ./group { table_bytes }
 import ./limits { max_trials }
 import ./register { Register }
 import ./tally { Digits, Tally }
@@ -39,6 +40,30 @@ pub fn Run.qubits(self) -> List<Uuid> {
     :gate(gate) => gate.qubits()
     :measure(qubit) => [qubit]
   })
+}
+
+// The most bytes that a batch holds at once: its tally, a waiting branch for each measurement, and
+// the tables that a step reads and makes. Outcomes don't affect which qubits may share a table.
+pub fn Run.working_memory(self, register: Register) -> Int {
+  var joined = Set<Uuid>()
+  for group in register.groups {
+    if group.qubits.size > 1 { joined.extend(group.qubits) }
+  }
+
+  var waiting = 0, most_joined = joined.size
+  for step in @steps {
+    match step {
+      :gate(gate) => if not gate.controls.is_empty() { joined.extend(gate.qubits()) }
+      :measure(qubit) => {
+        _ = joined.swap_remove(qubit)
+        waiting += table_bytes(joined.size)
+      }
+    }
+
+    most_joined = max(most_joined, joined.size)
+  }
+
+  (8 << @tally.digits) + waiting + 2 * table_bytes(most_joined)
 }
 
 // Does one step, and then more until they have cost `budget`, and returns the cost. It may stop in

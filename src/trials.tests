@@ -60,6 +60,37 @@ test "where a run is paused makes no difference to its tally" (stages: Stages, b
   expect finished(steps, 100, budget) == finished(steps, 100, batch_cost)
 }
 
+// What the waiting branches hold, apart from qubits that are by themselves.
+fn Run.held_bytes(self) -> Int {
+  batch = @batch else return 0
+  tables = batch.branches.flat_map(branch => branch.register.groups.map(it => it.amplitudes.size))
+  16 * tables.filter(size => size > 2).sum() + (8 << batch.tally.digits)
+}
+
+test "a run never holds more than the memory that it asks for" (
+  stages: Stages,
+  before: List<Move>,
+) {
+  var register = Register(fresh_groups())
+  for move in before { register.apply(move.gate()) }
+  spread = List.filled_by(one_table.qubit_count, wire => {
+    Step.gate(Gate { matrix: Fixed.h.matrix(), target: handle(wire) })
+  })
+
+  var run = Run.of(spread + steps_of(stages), 50) else panic("there are no measurements")
+  while not run.is_done() {
+    _ = run.advance(register, seed: 7, budget: 0)
+    expect run.held_bytes() <= run.working_memory(register)
+  }
+}
+
+test "a run on separate qubits asks for little memory, however many it names" {
+  steps =
+    List.filled_by(20, wire => Step.gate(Gate { matrix: Fixed.h.matrix(), target: handle(wire) }))
+  run = Run.of(steps + [Step.measure(handle(0))], 1) else panic("there are no measurements")
+  expect run.working_memory(Register(fresh_groups(20))) < 1000
+}
+
 test "trials that are too many to draw in one step all get their draws" {
   spread = Step.gate(Gate { matrix: Fixed.h.matrix(), target: handle(0) })
   wanted = batch_cost + batch_cost / 4

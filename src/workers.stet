@@ -7,6 +7,7 @@ import server/listener
 import ./job { Job, Lane, Outcome }
 import ./lab { Shared }
 import ./lines { Ticket }
+import ./memory
 import ./reply { Refusal }
 
 pub fn serve() {
@@ -17,12 +18,18 @@ pub fn serve() {
       () => lab.job_added(lane).wait_for_item(
         () => shared_state.change(Shared, (state, tx) => state.start(edit tx, lane))
       ),
-      ((ticket, job)) => tasks.isolated(() => work(lane, ticket, job)) catch stop {
-        Log.line("a job was stopped: {stop}")
-        refuse(ticket, if stop.reason is :memory { :out_of_memory } else { :internal_error })
-      },
+      ((ticket, job)) => take_on(lane, ticket, job),
     ),
   )
+}
+
+fn take_on(lane: Lane, ticket: Ticket, job: Job) {
+  // This only fails when the workers are canceled, after the last client has gone.
+  _reservation = memory.reserve(job.working_memory()) catch _ { return }
+  tasks.isolated(() => work(lane, ticket, job)) catch stop {
+    Log.line("a job was stopped: {stop}")
+    refuse(ticket, if stop.reason is :memory { :out_of_memory } else { :internal_error })
+  }
 }
 
 fn work(lane: Lane, ticket: Ticket, job: Job) {
@@ -31,7 +38,7 @@ fn work(lane: Lane, ticket: Ticket, job: Job) {
     return finish(ticket, :unchanged(:tally(run.tally, :stopped)))
   }
 
-  if job.growth() is some(bytes) and not config.has_memory_for_growth(bytes) {
+  if job.may_grow() and not config.has_memory_for_growth(job.working_memory()) {
     return refuse(ticket, :out_of_memory)
   }
 
