@@ -304,6 +304,21 @@ test "a client that leaves mid-job holds nobody up, and leaves nothing behind" (
   expect every wire in 0..qubit_count { bench.lab.lines.first(handle(wire)) is none }
 }
 
+fn Bench.run_out_of_memory(edit self, choice: Int) {
+  if @running.is_empty() { return }
+  (ticket, _) = @running.remove(choice % @running.size)
+  @lab.finish(edit @tx, ticket, :unchanged(:refused(:out_of_memory)))
+}
+
+test "a client's qubits are freed even if memory runs out as it leaves" {
+  var bench = Bench()
+  bench.lab.leave(edit bench.tx, bench.client)
+  bench.start_all()
+  bench.run_out_of_memory(0)
+  bench.finish_all()
+  expect bench.lab.qubits.is_empty()
+}
+
 // Does one batch of each run, and returns the count of trials in each tally that's then waiting.
 fn Bench.batch_after(
   edit self,
