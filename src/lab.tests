@@ -319,6 +319,37 @@ test "a client's qubits are freed even if memory runs out as it leaves" {
   expect bench.lab.qubits.is_empty()
 }
 
+type Trouble = submit(Order) | finish(choice: u8) | out_of_memory(choice: u8)
+
+fn Bench.endure(edit self, troubles: [Trouble], sender: ClientId) {
+  for trouble in troubles {
+    @start_all()
+    match trouble {
+      :submit(order) => @submit(order.operation(), sender)
+      :finish(choice) => @finish(choice)
+      :out_of_memory(choice) => @run_out_of_memory(choice)
+    }
+
+    expect @lab.has_right_turns()
+  }
+}
+
+test "whichever jobs run out of memory, no call is lost and nothing is left behind" (
+  before: List<Trouble>,
+  after: List<Trouble>,
+) {
+  var bench = Bench()
+  guest = bench.lab.join()
+  bench.endure(before, guest)
+  bench.lab.leave(edit bench.tx, bench.client)
+  bench.endure(after, guest)
+
+  bench.finish_all()
+  last_replies = bench.lab.take_replies(guest).filter(it => it.answer is not :tally(_, :running))
+  expect last_replies.size == bench.sent and bench.lab.backlog(guest) == 0
+  expect bench.lab.qubits.is_empty() and bench.lab.calls.is_empty()
+}
+
 // Does one batch of each run, and returns the count of trials in each tally that's then waiting.
 fn Bench.batch_after(
   edit self,
