@@ -24,7 +24,7 @@
 - Freeing an entangled qubit measures it unseen, which collapses its partners.
 - A measurement never gives a result whose chance is under 1e-24.
 - `state` leaves out amplitudes under 1e-12. Each page is a call of its own, so another call may come between two pages.
-- A client that closes only its sending side still gets its replies. Once a connection is gone, its unfinished calls are dropped, and its qubits are freed after other clients' calls on them.
+- A client that closes only its sending side still gets its replies. Once a connection is gone, its unfinished calls are dropped, and its qubits are freed after other clients' calls on them, as soon as there's memory to do it.
 - A connection may be idle forever, but is closed if it stalls for 60 s in the middle of a line, or in reading replies.
 - While a connection's backlog is full, its further calls go through one at a time. The second before a `too_many_calls` is counted from when the backlog last moved, so a flood of them takes one second in all.
 - Runs take turns at eight workers, for about 0.1 s at a time. So among many runs, a new one can be slow to start.

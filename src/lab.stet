@@ -377,6 +377,9 @@ pub fn Lab.finish(edit self, edit tx: Tx, ticket: Ticket, outcome: Outcome) {
 
   call = @calls.get(ticket) else return  // It was stopped or dropped while its job ran.
   answer = match outcome {
+    // Nobody else will free the qubit of a client that has left, so this is tried until it works.
+    :unchanged(:refused(:out_of_memory)) if call.caller is none =>
+      return @make_ready(edit tx, ticket)
     :changed(answer, _, _) | :unchanged(answer) => answer
     :unfinished(run) => return @continue_run(edit tx, ticket, run)
   }

@@ -28,6 +28,9 @@ fn take_on(lane: Lane, ticket: Ticket, job: Job) {
   _reservation = memory.reserve(job.working_memory()) catch _ { return }
   tasks.isolated(() => work(lane, ticket, job)) catch stop {
     Log.line("a job was stopped: {stop}")
+
+    // The lab may ask for it again at once.
+    if job.operation is :free(_) { _ = tasks.sleep(100ms) }
     refuse(ticket, if stop.reason is :memory { :out_of_memory } else { :internal_error })
   }
 }
