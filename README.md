@@ -65,13 +65,13 @@ Each request and each reply is a JSON object on one line. A request has an `op`,
 The proofs hold for every input on which the code returns. They stop at the lab and its jobs. Reading requests, queuing and writing replies, and handing jobs to workers are only tested.
 
 **The order sent**
-- Proved: a call joins the order behind all unfinished ones, and never has its turn while an earlier one names a qubit in its groups. A job returns no qubit that it wasn't given.
+- Proved: a call joins the order behind all unfinished ones, and never has its turn while an earlier one names a qubit in its groups. A job returns no qubit that it wasn't given. `new` and `stop` aren't in this order, and take effect as they arrive.
 - Checked at run time, and relied on by that proof: a call only changes qubits while it has its turn, and none that another call with its turn names.
 - Tested: that a group's qubits all agree on their group, and that `state` and runs wait for their turn. Generated calls of every kind that names a qubit, with their work finishing in any order, give the same answers, tallies and state as doing them one at a time. They include refused merges and large groups.
 
 **Overtaking**
-- Proved: a new call gets its turn at once, unless an earlier one names a qubit in its groups. A run gives its worker back after a bounded amount of arithmetic, as the run itself counts it, even in the middle of a trial.
-- Tested: that a waiting call gets its turn as soon as those have finished, and that neither a full backlog nor long runs hold up other groups.
+- Proved: a new call gets its turn at once, unless an earlier one names a qubit in its groups. However long its trials are, a run pauses after a bounded amount of work, by its own count.
+- Tested: that a waiting call gets its turn as soon as those have finished, and that neither a full backlog nor long runs hold up other groups or a shutdown.
 
 **Measuring twice**
 - Proved: two calls that measure a qubit one after the other give the same bit, for any amplitudes and random draws, despite rounding. That covers the first one's job, the groups that the lab then stores, the answer that it passes on, and the second one's job.
@@ -82,12 +82,14 @@ The proofs hold for every input on which the code returns. They stop at the lab 
 - Tested: that the counts follow the Born rule.
 
 **Oversized merges**
-- Proved: groups are refused for a merge exactly when they have more than 20 qubits in all. Starting or refusing a call changes no qubit, and nor does a run of trials or `state`.
+- Proved: groups are refused as `too_large` exactly when they have more than 20 qubits in all. Starting or refusing a call changes no qubit, and nor does a run of trials or `state`.
 - Tested: finding the groups of a call that names several qubits.
 
 **The physics** isn't proved.
 - Checked at run time: every table has 20 qubits at most, and one amplitude for each of their outcomes. Every gate's matrix is unitary. A table is scaled so that its chances add up to 1 after each measurement, and after a gate if rounding has moved their total by over 1e-10. If a gate leaves them off by over 1e-6, or with a NaN or an infinity, its call fails with `internal_error` and changes nothing.
 - Tested: gates by angles of any size, merges and splits are compared with one big table.
+
+**Low memory** is only tested: every call is answered, no connection is cut off, and the qubits of a notebook that has left are freed.
 
 The protocol is tested on a simulated network. The scripts in test/ run the built server with the largest groups and tallies, floods, full backlogs, many clients, little memory and a shutdown.
 
