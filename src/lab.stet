@@ -437,6 +437,12 @@ fn Lab.withdraw(edit self, ticket: Ticket) -> List<Uuid> {
 }
 
 fn Lab.give_turns(edit self, edit tx: Tx, released: [Uuid]) {
+  claim every ticket: Ticket {
+    if (old @calls).get(ticket) is some(was) {
+      @calls.get(ticket) is some(now) and identical(now.operation, was.operation)
+    }
+  }
+
   for ticket in Set.of(released.filter_map(qubit => @lines.first(qubit))) {
     @give_turn_if_due(edit tx, ticket)
   }

@@ -29,7 +29,7 @@ fn take_on(lane: Lane, ticket: Ticket, job: Job) {
   tasks.isolated(() => work(lane, ticket, job)) catch stop {
     Log.line("a job was stopped: {stop}")
 
-    // The lab may ask for it again at once.
+    // The lab may retry a `free` at once, and memory needs time to come back.
     if job.operation is :free(_) { _ = tasks.sleep(100ms) }
     refuse(ticket, if stop.reason is :memory { :out_of_memory } else { :internal_error })
   }
