@@ -95,7 +95,8 @@ def many_notebooks_share_a_qubit_and_no_flip_is_lost(bench):
                 Qubit(mine, shared.handle).x(one)
                 assert one.measure() == 1
 
-    with ThreadPoolExecutor(25) as pool:
+    # Each notebook's qubit is in the shared one's group until it's measured, and a group holds 20.
+    with ThreadPoolExecutor(19) as pool:
         list(pool.map(notebook, range(25)))
     assert shared.measure() == 1
 
