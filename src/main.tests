@@ -11,14 +11,20 @@ fn with_server(scenario: fn()) {
 // Sends lines on the named connection, which stays open, and returns the lines that come back. To
 // keep the tests readable, ' stands for " both ways, and each line leaves out its outer braces.
 fn send(connection: Str, lines: [Text]) -> List<Text> {
-  text = lines.map(line => "\{{line.replace("'", `"`)}}\n").join("")
+  write_text(connection, lines.map(line => "{braced(line)}\n").join(""))
+}
+
+fn braced(line: Str) -> Text { "\{{line.replace("'", `"`)}}" }
+
+// Sends the text as it is, and returns lines as `send` does.
+fn write_text(connection: Str, text: Str) -> List<Text> {
   received = write_bytes(connection, text, 1s).bytes().utf8_lossy()
   received.lines().map(line => line[1..line.size - 1].replace(`"`, "'"))
 }
 
 fn ask(connection: Str, line: Str) -> Text { send(connection, [line]).join("\n") }
 
-fn parsed(reply: Str) -> json.Doc { json.parse("\{{reply.replace("'", `"`)}}") }
+fn parsed(reply: Str) -> json.Doc { json.parse(braced(reply)) }
 
 fn new_qubits(connection: Str, count: Int) -> List<Text> {
   parsed(ask(connection, "'id':0,'op':'new','count':{count}")).at("qubits").decode<List<Text>>()
@@ -236,10 +242,27 @@ test "a bad request is refused, and the connection carries on" with scenarios {
 
 test "a line with no id closes the connection" with scenarios {
   with_server(() => {
-    line = each("hello", "[1]", `{"op":"new"}`, "x".repeat(65_537))
+    line = each("hello", "[1]", `{"op":"new"}`, "x".repeat(65_536))
     reply = write_bytes("ann", "{line}\n", 5s)
     expect reply.bytes().starts_with(`{"id":null,"error":"bad_request"`)
     expect reply.is_closed()
+  })
+}
+
+const too_long = "'id':null,'error':'bad_request','message':'a line may have 65536 bytes'"
+
+test "a line of 65,536 bytes is read, and one of 65,537 is only refused" with scenarios {
+  with_server(() => {
+    (request, ending) = (`{"id":1,"op":"new"}`, each("\n", "\r\n"))
+    [made] = write_text("ann", request.pad_end(65_536) + ending) else panic("not one reply")
+    expect made.starts_with("'id':1,'qubits'")
+    expect write_text("ann", request.pad_end(65_537) + ending) == [too_long]
+    expect ask("ann", "'id':2,'op':'new'").starts_with("'id':2,'qubits'")
+
+    // A write reconnects if it has to. The quota shows that this is one connection, with two
+    // qubits.
+    expect new_qubits("ann", 1022).size == 1022
+    expect ask("ann", "'id':3,'op':'new'").starts_with("'id':3,'error':'too_many_qubits'")
   })
 }
 

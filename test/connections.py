@@ -111,6 +111,36 @@ def a_backlog_full_of_endless_runs_holds_up_no_other_group():
         assert ann.last_reply()["stopped"] == 1
 
 
+def assert_too_long(reply):
+    assert reply == {"id": None, "error": "bad_request", "message": "a line may have 65536 bytes"}
+
+
+def no_part_of_a_long_line_is_carried_out():
+    ann = Connection()
+    qubit = ann.new_qubit()
+    flip, tail, measure = (
+        json.dumps({"id": id, "op": op, "qubit": qubit}) for id, op in enumerate(("x", "x", "measure"))
+    )
+    ann.socket.sendall(f"{flip}\n{' ' * 10_000_000}{tail}\n{measure}\n".encode())
+    ann.socket.shutdown(socket.SHUT_WR)
+    replies = ann.last_replies_until_closed()
+    assert len(replies) == 3
+    assert [each for each in replies if each["id"] is not None] == [{"id": 0, "ok": True}, {"id": 2, "bit": 1}]
+    assert_too_long(next(each for each in replies if each["id"] is None))
+
+
+def a_run_goes_on_after_a_long_line():
+    ann = Connection()
+    qubit = ann.new_qubit()
+    ann.start_endless_run(qubit)
+    ann.socket.sendall(b"x" * 100_000 + b"\n")
+    assert_too_long(ann.last_reply())
+    assert [ann.receive()["status"] for _ in range(3)] == ["running"] * 3
+    last = ann.ask("stop", qubit=qubit)
+    assert last["status"] == "stopped" and last["tally"] == {"0": last["completed"]}
+    assert ann.receive() == {"id": 0, "stopped": 1}
+
+
 def a_client_that_has_finished_sending_gets_its_replies():
     ann = Connection()
     qubit = ann.new_qubit()
@@ -166,6 +196,8 @@ try:
         a_flood_is_held_back_and_none_of_it_is_lost,
         a_flood_behind_an_endless_run_holds_up_no_other_group,
         a_backlog_full_of_endless_runs_holds_up_no_other_group,
+        no_part_of_a_long_line_is_carried_out,
+        a_run_goes_on_after_a_long_line,
         a_client_that_has_finished_sending_gets_its_replies,
         a_client_that_vanishes_takes_its_run_with_it,
         a_shutdown_stops_runs_and_answers_what_has_arrived,

@@ -47,6 +47,13 @@ def the_largest_group_works_and_grows_no_further(bench):
     assert {qubit.measure() for qubit in qubits + [extra]} == {bit}
 
 
+def a_run_that_is_too_long_to_send_leaves_the_pair(bench):
+    a, b = entangled(bench, 2)
+    run = bench.trials(10, *[step("x", b, controls=[a])] * 600, step("measure", a))
+    assert refusal(run.result) == "bad_request"
+    assert {key: round(abs(value), 3) for key, value in a.state()[1].items()} == {"00": 0.707, "11": 0.707}
+
+
 def the_largest_tally_adds_up(bench):
     qubits = [qubit.h() for qubit in entangled(bench, 20)]
     for reply in bench.trials(2_000_000, *measurements(qubits[:16])):
@@ -128,6 +135,7 @@ run_checks(
     "4G",
     the_demo_teleports_and_violates_bells_inequality,
     the_largest_group_works_and_grows_no_further,
+    a_run_that_is_too_long_to_send_leaves_the_pair,
     the_largest_tally_adds_up,
     calls_overtake_more_runs_than_there_are_workers,
     short_runs_overtake_runs_whose_one_trial_takes_seconds,
