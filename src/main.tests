@@ -266,6 +266,58 @@ test "a line of 65,536 bytes is read, and one of 65,537 is only refused" with sc
   })
 }
 
+// A line that has a request at one end, and spaces for the rest. It's sent in two writes, and the
+// second has `held_back` bytes. Its size is near a multiple of the limit, where pieces of it end.
+data Padded {
+  limits: Multiple,
+  offset: Offset,
+  is_request_first: Bool,
+  has_crlf: Bool,
+  held_back: u16,
+}
+
+type Multiple = Int where 1 <= it <= 3
+type Offset = Int where -2 <= it <= 100
+type PaddedLines = List<Padded> where it.size <= 4
+
+fn Padded.size(self) -> Int { @limits * 65_536 + @offset }
+
+fn Padded.text(self, request: Str) -> Text {
+  line = if @is_request_first { request.pad_end(@size()) } else { request.pad_start(@size()) }
+  line + if @has_crlf { "\r\n" } else { "\n" }
+}
+
+test "however a line is sized and split, it's done whole or refused, and costs nothing else" (
+  lines: PaddedLines,
+) with scenarios {
+  with_server(() => {
+    [flipped, other] = new_qubits("ann", 2) else panic("no qubits")
+    var bit = 0
+    for line in lines {
+      text = line.text(braced(call("x", flipped, 2)))
+      cut = max(text.size - line.held_back, 0)
+
+      // The call before the line is answered without waiting for the line's end.
+      replies = write_text("ann", "{braced(call("x", other, 1))}\n{text[..cut]}")
+      expect replies.has("'id':1,'ok':true")
+
+      fits = line.size() <= 65_536
+      expect (replies + write_text("ann", text[cut..])).sorted()
+        == ["'id':1,'ok':true", if fits { "'id':2,'ok':true" } else { too_long }]
+      if fits { bit = 1 - bit }
+      expect ask("ann", call("measure", flipped)) == "'id':0,'bit':{bit}"
+    }
+  })
+}
+
+test "a stall in the middle of a line closes the connection, however long the line" with scenarios {
+  with_server(() => {
+    _ = write_text("ann", " ".repeat(each(1, 65_536, 65_537, 131_072, 131_073, 200_000)))
+    expect not write_bytes("ann", "", 55s).is_closed()
+    expect write_bytes("ann", "", 10s).is_closed()
+  })
+}
+
 test "a shutdown doesn't wait for an idle client" with scenarios {
   with_server(() => {
     _ = new_qubits("ann", 1)
@@ -279,6 +331,10 @@ test "a shutdown doesn't wait for an idle client" with scenarios {
 test "a notebook can sit idle for hours" with scenarios {
   with_server(() => {
     qubit = entangled("ann", 1)[0]
+    if each(false, true) {
+      expect write_text("ann", "x".repeat(100_000) + "\n") == [too_long]
+    }
+
     scenarios.wait(3h, jumps: 10)
     expect outcomes("ann", qubit) == ["0", "1"]
   })

@@ -141,6 +141,19 @@ def a_run_goes_on_after_a_long_line():
     assert ann.receive() == {"id": 0, "stopped": 1}
 
 
+def a_line_takes_no_memory_and_holds_up_no_tally():
+    ann = Connection()
+    qubit = ann.new_qubit()
+    ann.start_endless_run(qubit)
+    for _ in range(300):  # A connection may hold 64 MiB.
+        ann.socket.sendall(b" " * (1 << 20))
+    assert_too_long(ann.last_reply())
+    assert Connection().ask("stop", qubit=qubit)["stopped"] == 1
+    assert ann.last_reply()["status"] == "stopped"  # The line still hasn't ended.
+    ann.socket.sendall(b"\n")
+    assert ann.ask("measure", qubit=qubit) == {"id": 0, "bit": 0}
+
+
 def a_client_that_has_finished_sending_gets_its_replies():
     ann = Connection()
     qubit = ann.new_qubit()
@@ -198,6 +211,7 @@ try:
         a_backlog_full_of_endless_runs_holds_up_no_other_group,
         no_part_of_a_long_line_is_carried_out,
         a_run_goes_on_after_a_long_line,
+        a_line_takes_no_memory_and_holds_up_no_tally,
         a_client_that_has_finished_sending_gets_its_replies,
         a_client_that_vanishes_takes_its_run_with_it,
         a_shutdown_stops_runs_and_answers_what_has_arrived,

@@ -1,6 +1,7 @@
 #!/usr/bin/env python3
 """Drives the built server through the notebook client, at the largest sizes that it allows."""
 import os
+import random
 import subprocess
 import sys
 import time
@@ -52,6 +53,37 @@ def a_run_that_is_too_long_to_send_leaves_the_pair(bench):
     run = bench.trials(10, *[step("x", b, controls=[a])] * 600, step("measure", a))
     assert refusal(run.result) == "bad_request"
     assert {key: round(abs(value), 3) for key, value in a.state()[1].items()} == {"00": 0.707, "11": 0.707}
+
+
+def among_threads_only_the_calls_that_are_too_long_are_refused(bench):
+    def notebook(sizes):
+        [qubit] = bench.qubits(1)
+        runs = [
+            (bench.submit("x", qubit=qubit), bench.trials(1, *[step("z", qubit)] * size, step("measure", qubit)))
+            for size in sizes
+        ]
+        for flips, (size, (flip, run)) in enumerate(zip(sizes, runs), 1):
+            assert flip.result()["ok"]
+            if size <= 1000:
+                assert run.result()["tally"] == {str(flips % 2): 1}
+            else:
+                assert refusal(run.result) == "bad_request"
+
+    rng = random.Random(0)
+    with ThreadPoolExecutor(8) as pool:
+        list(pool.map(notebook, [rng.choices((0, 1000, 1100, 5000), k=10) for _ in range(8)]))
+
+
+def the_client_and_the_server_agree_on_the_longest_request(_):
+    def message(size):
+        with Workbench(port=PORT) as bench:
+            try:
+                bench.submit("x" * (size - len('{"id": 1, "op": ""}'))).result()
+            except Refused as refused:
+                return str(refused)
+
+    assert "isn't a known operation" in message(65_536)
+    assert message(65_537) == "bad_request: the request has 65537 bytes, and a line may have 65536"
 
 
 def the_largest_tally_adds_up(bench):
@@ -136,6 +168,8 @@ run_checks(
     the_demo_teleports_and_violates_bells_inequality,
     the_largest_group_works_and_grows_no_further,
     a_run_that_is_too_long_to_send_leaves_the_pair,
+    among_threads_only_the_calls_that_are_too_long_are_refused,
+    the_client_and_the_server_agree_on_the_longest_request,
     the_largest_tally_adds_up,
     calls_overtake_more_runs_than_there_are_workers,
     short_runs_overtake_runs_whose_one_trial_takes_seconds,
