@@ -49,6 +49,7 @@ Each request and each reply is a JSON object on one line. A request has an `op`,
 - **Joint operations** are gates with `controls`, a list of handles. The gate acts where they're all 1, so `x` with one control is a CNOT, and with two a Toffoli. Their groups are merged.
 - **A trial** does its `steps`, which are gates and measurements written as requests are, on a fresh copy of the qubits' state. The qubits themselves don't change, and later calls on their groups wait for the run. Cumulative tallies come up to ten times a second with the status `running`, and the last is `finished` or `stopped`.
 - **A connection's backlog** of unfinished calls is full at 16 MiB, which is about 16,000 gates, or 32 runs of 16 measurements. Near the memory limit, it's full at 64 KiB. The server then reads only as fast as the calls finish. But if none has finished for a second, it refuses each further call that is a run or waits for one, so that `stop` and calls on unrelated groups still get through.
+- **A line** may have 65,536 bytes, not counting its ending, which is a run of about 550 CNOTs. A longer one gets one `bad_request` with `"id":null`. None of it is carried out, and the connection goes on with the next line. The Python client doesn't send such a request, and that call alone raises `Refused`.
 - **A refusal** has an `error` and a `message`, and changes nothing. Calls that were sent after it still run.
 
 | `error` | When |
@@ -57,7 +58,7 @@ Each request and each reply is a JSON object on one line. A request has an `op`,
 | `unknown_qubit` | The qubit was freed, or the connection that made it has closed |
 | `too_many_qubits` | The connection would have more than 1,024 qubits |
 | `too_many_calls` | The connection's backlog is full and stuck, and this call is a run or waits for one |
-| `bad_request` | A field is missing, unknown or out of range. A run has 1 to 10^15 trials, of 1 to 16 measurements. A line that has no `id` or is over 64 KiB also closes the connection |
+| `bad_request` | A field is missing, unknown or out of range. A run has 1 to 10^15 trials, of 1 to 16 measurements. A line is over 65,536 bytes. A line within that limit that has no usable `id` also closes the connection |
 | `out_of_memory`, `server_full` | The server is near its memory limit, which `STET_MEMORY=2G` sets |
 | `internal_error` | There's a bug in the server, and its log says where |
 
@@ -88,6 +89,8 @@ The proofs hold for every input on which the code returns. They stop at the lab 
 **The physics** isn't proved.
 - Checked at run time: every table has 20 qubits at most, and one amplitude for each of their outcomes. Every gate's matrix is unitary. A table is scaled so that its chances add up to 1 after each measurement, and after a gate if rounding has moved their total by over 1e-10. If a gate leaves them off by over 1e-6, or with a NaN or an infinity, its call fails with `internal_error` and changes nothing.
 - Tested: gates by angles of any size, merges and splits are compared with one big table.
+
+**Long lines** are only tested: a line of any size, split anywhere, is done whole or refused once, and the calls, runs and qubits around it carry on.
 
 **Low memory** is only tested: every call is answered, no connection is cut off, and the qubits of a notebook that has left are freed.
 

@@ -4,9 +4,11 @@ import json
 import socket
 import threading
 
+MAX_LINE_SIZE = 65_536
+
 
 class Refused(Exception):
-    """The server refused a call, which changed nothing. `code` says why."""
+    """A call was refused, and changed nothing. `code` says why."""
 
     def __init__(self, code, message):
         super().__init__(f"{code}: {message}")
@@ -76,9 +78,14 @@ class Workbench:
                 raise self._ended
             id, call = next(self._ids), Call()
             request = {"id": id, "op": op, **fields}
-            line = json.dumps(request, default=lambda qubit: qubit.handle, allow_nan=False)
-            self._calls[id] = call
-            self._socket.sendall(line.encode() + b"\n")
+            line = json.dumps(request, default=lambda qubit: qubit.handle, allow_nan=False).encode()
+            if len(line) > MAX_LINE_SIZE:
+                # The server's refusal would have no id, so it couldn't be matched with this call.
+                message = f"the request has {len(line)} bytes, and a line may have {MAX_LINE_SIZE}"
+                call._deliver({"id": id, "error": "bad_request", "message": message})
+            else:
+                self._calls[id] = call
+                self._socket.sendall(line + b"\n")
         return call
 
     def qubits(self, count):

@@ -40,6 +40,7 @@ pub fn handle_connection(edit connection: listener.Connection) {
 }
 
 fn serve_requests(edit connection: listener.Connection, client: ClientId) {
+  var is_line_refused = false
   loop {
     backlog = send_replies(edit connection, client)
     if backlog >= max_backlog_in_low_memory and not make_room(client) {
@@ -48,11 +49,20 @@ fn serve_requests(edit connection: listener.Connection, client: ClientId) {
     }
 
     if backlog == 0 { connection.mark_idle() }  // A shutdown waits if replies are still owed.
-    line = connection.read_line_or(
-      max_line_size,
-      lab.reply_added(client),
-      () => has_replies(client),
-    ) else continue
+    line = read_line_or_none(edit connection, client) catch :too_long {
+      if not is_line_refused { connection.send(too_long_reply()) }
+      is_line_refused = true
+
+      // `skip_line` would hold up replies until the line ends. This drops a piece, and leaves at
+      // least a byte, so that a stall still counts as one in the middle of a line.
+      connection.skip(max_line_size)
+      continue
+    } else continue
+
+    if is_line_refused {
+      is_line_refused = false  // That was its last piece.
+      continue
+    }
 
     (id, parsed) = request.parse(line) catch e {
       connection.send(Reply { id: e.id, answer: :refused(:bad_request(e.message)) }.line())
@@ -64,6 +74,15 @@ fn serve_requests(edit connection: listener.Connection, client: ClientId) {
 
     accept(Caller { client, id }, parsed)
   }
+}
+
+// Returns none if there's a reply to send first.
+fn read_line_or_none(edit connection: listener.Connection, client: ClientId) -> List<u8>? {
+  connection.read_line_or(max_line_size, lab.reply_added(client), () => has_replies(client))
+}
+
+fn too_long_reply() -> Text {
+  Reply { id: none, answer: :refused(:bad_request("a line may have {max_line_size} bytes")) }.line()
 }
 
 // Sends the replies that are ready, and returns the backlog of calls that they leave unanswered.
@@ -110,8 +129,7 @@ fn accept(caller: Caller, parsed: Request) {
 pub fn send_goodbye(socket: net.Conn, reason: listener.EndReason) {
   refusal: reply.Refusal = match reason {
     :full => :server_full
-    :too_long => :bad_request("a line may have {max_line_size} bytes")
-    :draining | :idle | :stopped(_) | :closed | :aborted => return
+    :draining | :idle | :stopped(_) | :too_long | :closed | :aborted => return
   }
 
   _ = Net.write(socket, Reply { id: none, answer: :refused(refusal) }.line())
