@@ -122,6 +122,51 @@ test "a large table comes in pages" with scenarios {
   })
 }
 
+// Makes a group of nine with 512 possible outcomes, which take two pages.
+fn two_page_group(connection: Str) -> List<Text> {
+  qubits = new_qubits(connection, 9)
+  controls = qubits[1..].map(qubit => "'{qubit}'").join(",")
+  lines = qubits.map(qubit => call("h", qubit)) + ["{call("x", qubits[0])},'controls':[{controls}]"]
+  expect send(connection, lines) == List<Text>.filled(10, "'id':0,'ok':true")
+  qubits
+}
+
+fn page(connection: Str, qubit: Str, from: Int) -> json.Doc {
+  parsed(ask(connection, "{call("state", qubit)},'from':{from}"))
+}
+
+test "pages have the same version if nothing has changed their group" with scenarios {
+  with_server(() => {
+    qubit = two_page_group("ann")[0]
+    (tenth, twelve) = (new_qubits("ann", 1)[0], entangled("ann", 12))
+    first = page("ann", qubit, 0)
+    expect tallies(send("ann", [trials(10, [qubit], id: 1)])).last()?.completed == 10
+    expect ask("ann", call("h", tenth)) == "'id':0,'ok':true"
+    expect ask("ann", cnot(twelve[0], qubit)).starts_with("'id':0,'error':'too_large'")
+    second = page("ann", qubit, first.at("next").int())
+    expect second.at("next").opt_int() is none
+    expect [first, second].all(it => it.at("amplitudes").decode<Map<Text, List<F64>>>().size == 256)
+    expect second.at("version").int() == first.at("version").int()
+  })
+}
+
+test "a change between two pages gives them different versions" with scenarios {
+  with_server(() => {
+    (qubits, tenth) = (two_page_group("ann"), new_qubits("bo", 1)[0])
+    first = page("ann", qubits[0], 0)
+    change = each(
+      "{call("ry", qubits[1])},'angle':0.3",
+      call("measure", qubits[1]),
+      call("free", qubits[1]),
+      cnot(qubits[1], tenth),
+    )
+
+    expect not ask("bo", change).contains("'error'")
+    second = page("ann", qubits[0], first.at("next").int())
+    expect second.at("version").int() != first.at("version").int()
+  })
+}
+
 test "a measurement repeats, splits its qubit off and settles the partners" with scenarios {
   with_server(() => {
     [a, b, c] = entangled("ann", 3) else panic("no qubits")

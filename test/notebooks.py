@@ -86,6 +86,51 @@ def the_client_and_the_server_agree_on_the_longest_request(_):
     assert message(65_537) == "bad_request: the request has 65537 bytes, and a line may have 65536"
 
 
+class Interrupted(Workbench):
+    """A connection that calls `interrupt` before each page but a listing's first."""
+
+    def __init__(self, interrupt):
+        super().__init__(port=PORT)
+        self.interrupt = interrupt
+
+    def submit(self, op, **fields):
+        if op == "state" and fields["from"] > 0:
+            self.interrupt()
+        return super().submit(op, **fields)
+
+
+def spread(bench, count):
+    """Makes a group in which every outcome is possible."""
+    first, *rest = [qubit.h() for qubit in bench.qubits(count)]
+    return [first.x(*rest), *rest]
+
+
+def listing(qubit):
+    qubits, amplitudes = qubit.state()
+    return [each.handle for each in qubits], amplitudes
+
+
+def a_listing_starts_again_if_its_group_changes(bench):
+    qubits = spread(bench, 9)
+    for spoiled_tries in (1, 2):
+        angles = [0.3] * spoiled_tries
+        with Interrupted(lambda: angles and qubits[1].ry(angles.pop())) as reader:
+            assert listing(Qubit(reader, qubits[0].handle)) == listing(qubits[0])
+        assert not angles
+
+
+def a_listing_gives_up_after_three_spoiled_tries(bench):
+    qubits, gates = spread(bench, 9), []
+    with Interrupted(lambda: gates.append(qubits[1].ry(0.3))) as reader:
+        try:
+            Qubit(reader, qubits[0].handle).state()
+        except RuntimeError as error:
+            assert "kept changing" in str(error) and len(gates) == 3
+        else:
+            assert False, "it returned a state"
+        assert reader.qubits(1)[0].state()[1] == {"0": 1}
+
+
 def the_largest_tally_adds_up(bench):
     qubits = [qubit.h() for qubit in entangled(bench, 20)]
     for reply in bench.trials(2_000_000, *measurements(qubits[:16])):
@@ -170,6 +215,8 @@ run_checks(
     a_run_that_is_too_long_to_send_leaves_the_pair,
     among_threads_only_the_calls_that_are_too_long_are_refused,
     the_client_and_the_server_agree_on_the_longest_request,
+    a_listing_starts_again_if_its_group_changes,
+    a_listing_gives_up_after_three_spoiled_tries,
     the_largest_tally_adds_up,
     calls_overtake_more_runs_than_there_are_workers,
     short_runs_overtake_runs_whose_one_trial_takes_seconds,
