@@ -5,7 +5,13 @@ import ./gate { Gate }
 import ./limits { max_amplitudes_per_reply, max_group_size }
 
 // An amplitude's index, written in binary, is its outcome: one digit for each qubit, in order.
-pub type Group { pub readonly qubits: List<Uuid>, pub readonly amplitudes: List<Complex> }
+pub type Group {
+  pub readonly qubits: List<Uuid>,
+  pub readonly amplitudes: List<Complex>,
+  // This is higher than that of any table that it was made from. So a qubit's version only ever
+  // rises, through merges and splits too, though unrelated groups may have the same one.
+  pub readonly version: Int = 0,
+}
   where qubits.size <= max_group_size and amplitudes.size == 1 << qubits.size
 
 pub fn table_bytes(qubit_count: Int) -> Int { 16 << qubit_count }
@@ -23,6 +29,10 @@ pub spec fn Group.is_settled(self, qubit: Uuid, is_one: Bool) -> Bool {
 // Whether this is one qubit by itself, with only one possible outcome.
 spec fn Group.is_certain(self, is_one: Bool) -> Bool {
   @qubits.size == 1 and @amplitudes[Int(is_one)] == one and @amplitudes[1 - Int(is_one)] == zero
+}
+
+pub spec fn Group.is_same_or_newer(self, earlier: Group) -> Bool {
+  identical(self, earlier) or @version > earlier.version
 }
 
 // Returns one table for the qubits of both groups: their tensor product.
@@ -118,11 +128,25 @@ pub fn Group.without(self, qubit: Uuid, is_one: Bool) -> Group {
 }
 
 // Part of a group's table. If there's more, `next` is the index at which it goes on.
-pub data Page { qubits: List<Uuid>, amplitudes: List<(Int, Complex)> = [], next: Int? = none }
+pub data Page {
+  qubits: List<Uuid>,
+  version: Int,
+  amplitudes: List<(Int, Complex)> = [],
+  next: Int? = none,
+}
+
+// Whether all that the page says comes from this one table.
+pub spec fn Page.is_of(self, group: Group) -> Bool {
+  @version == group.version
+    and @qubits == group.qubits
+    and every row in @amplitudes { identical(group.amplitudes.get(row.0), some(row.1)) }
+}
 
 // Lists the amplitudes that aren't zero, starting at the index `from`.
 pub fn Group.page(self, from: Size) -> Page {
-  var page = Page { qubits: @qubits }
+  claim result.is_of(self)
+
+  var page = Page { qubits: @qubits, version: @version }
   for index in from..@amplitudes.size {
     if @amplitudes[index].squared_length() < least_chance { continue }
     if page.amplitudes.size == max_amplitudes_per_reply { return Page { ..page, next: index } }

@@ -83,6 +83,12 @@ pub fn Job.run(self, budget: Size = trials.batch_cost) -> Outcome {
       and not @register.is_settled(qubit, not is_one)
   }
 
+  // A table that a job changes gets a higher version, and a page has the version of its table.
+  claim if result is :changed(_, groups, _) { @register.leads_to(groups) }
+  claim if @operation is :state(_, _) and @register.groups.size == 1 {
+    result is :unchanged(:state(page)) and page.is_of(@register.groups[0])
+  }
+
   var register = @register, rng = random.new(@seed)
   match @operation {
     :gate(gate) => {

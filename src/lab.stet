@@ -68,6 +68,16 @@ pub type Lab {
   claim every ticket: Ticket {
     if @calls.has(ticket) { ticket <= @lines.newest }
   }
+  // A qubit never has two different tables with the same version.
+  claim every method { keeps_versions(old @qubits, @qubits) }
+
+spec fn keeps_versions(before: Table<Uuid, Qubit>, after: Table<Uuid, Qubit>) -> Bool {
+  every handle: Uuid {
+    if before.get(handle) is some(was) and after.get(handle) is some(now) {
+      now.group.is_same_or_newer(was.group)
+    }
+  }
+}
 
 spec fn names(calls: Table<Ticket, Call>, ticket: Ticket, qubit: Uuid) -> Bool {
   calls.get(ticket) is some(call) and call.named.has(qubit)
@@ -346,7 +356,8 @@ pub fn Lab.start(edit self, edit tx: Tx, lane: Lane) -> (Ticket, Job)? {
 
 fn Lab.job_for(self, ticket: Ticket) -> Job fails Refusal {
   claim if succeeds { identical(result.operation, @calls.at(ticket).operation) }
-  claim if @calls.at(ticket).operation is :measure(handle) and @qubits.get(handle) is some(qubit) {
+  claim if @calls.at(ticket).operation is :measure(handle) | :state(handle, _)
+      and @qubits.get(handle) is some(qubit) {
     succeeds
       and result.register.groups.size == 1
       and identical(result.register.groups[0], qubit.group)

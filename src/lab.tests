@@ -133,6 +133,8 @@ type Comparison {
   bench: Bench,
   serial: Serial = Serial(),
   unanswered: Map<RequestId, (Operation, Expected)> = Map(),
+  // For each qubit, the replies to `state` so far, with the model's count of changes.
+  pages: Map<Uuid, List<(group.Page, Int)>> = Map(),
 }
 
 fn Comparison.new(has_ballast: Bool) -> Comparison {
@@ -200,10 +202,26 @@ fn Comparison.stop(edit self, qubit: Uuid) {
 fn Comparison.check_replies(edit self) {
   for reply in @bench.lab.take_replies(@bench.client) {
     id = reply.id else panic("no id")
-    (_, expected) = @unanswered.get(id) else panic("a call was answered twice")
+    (operation, expected) = @unanswered.get(id) else panic("a call was answered twice")
     expect expected.allows(reply.answer)
+    if (operation, expected, reply.answer)
+        is (:state(qubit, _), :state(_, _, changes), :state(page)) {
+      @check_version(qubit, page, changes)
+    }
+
     if reply.answer is not :tally(_, :running) { _ = @unanswered.swap_remove(id) }
   }
+}
+
+// Every table here fits on one page.
+fn Comparison.check_version(edit self, qubit: Uuid, page: group.Page, changes: Int) {
+  edit seen = @pages.get_or_insert(qubit, [])
+  for (earlier, changes_then) in seen {
+    if earlier.version == page.version { expect earlier == page }
+    if changes_then == changes { expect earlier.version == page.version }
+  }
+
+  seen.push((page, changes))
 }
 
 fn Comparison.check_the_end(edit self) {
@@ -226,6 +244,24 @@ test "however jobs overtake, the results are those of the order sent" (
 ) {
   var comparison = Comparison(has_ballast)
   for event in events { comparison.play(event) }
+  comparison.check_the_end()
+}
+
+fn Comparison.ask_every_state(edit self) {
+  for wire in 0..qubit_count { @play(:submit(:state(wire))) }
+}
+
+test "a version stands for one table, and only a change to its group moves it" (
+  events: List<Event>,
+  has_ballast: Bool,
+) {
+  var comparison = Comparison(has_ballast)
+  comparison.ask_every_state()
+  for event in events {
+    comparison.play(event)
+    if event is :submit(_) { comparison.ask_every_state() }
+  }
+
   comparison.check_the_end()
 }
 

@@ -24,6 +24,15 @@ pub spec fn Register.has(self, qubit: Uuid) -> Bool {
   any group in @groups { group.qubits.has(qubit) }
 }
 
+// Whether each qubit of these groups has a table that it has here, or one with a higher version.
+pub spec fn Register.leads_to(self, later: [Frozen<Group>]) -> Bool {
+  every now in later {
+    every qubit in now.qubits {
+      any was in @groups { was.qubits.has(qubit) and now.is_same_or_newer(was) }
+    }
+  }
+}
+
 pub fn Register.apply(edit self, gate: Gate) {
   claim every qubit: Uuid {
     if @has(qubit) { (old self).has(qubit) }

@@ -15,7 +15,8 @@ pub const ballast_count = 20
 
 pub type Expected =
   | exactly(Answer)
-  | state(group: Set<Uuid>, OneTable)
+  // `changes` counts the gates, measurements and frees that the qubit's groups have had.
+  | state(group: Set<Uuid>, OneTable, changes: Int)
   // A run's tally before its first batch, and after each.
   | tallies(List<Tally>)
 
@@ -23,7 +24,7 @@ pub type Expected =
 pub fn Expected.allows(self, answer: Answer) -> Bool {
   match self {
     :exactly(it) => answer == it
-    :state(group, table) =>
+    :state(group, table, _) =>
       answer is :state(page) and Set.of(page.qubits) == group and table.has_factor(page)
     :tallies(all) => match answer {
       :tally(tally, :finished) => all.last() == tally
@@ -43,6 +44,7 @@ pub type Serial {
   state: OneTable = OneTable {},
   freed: Map<Uuid, Bool> = Map(),
   groups: List<List<Uuid>> = List.filled_by(qubit_count + ballast_count, at => [handle(at)]),
+  changes: Map<Uuid, Int> = Map(),
   // The wires again, for runs to draw from. trials.tests compares those draws with the Born rule.
   wires: Register,
 }
@@ -58,6 +60,10 @@ pub fn Serial.perform(edit self, operation: Operation, seed: u64) -> Expected {
   touched = @groups.filter(group => named.any(qubit => group.has(qubit))).flatten()
   if touched.size > 20 { return :exactly(:refused(:too_large(touched.size))) }
 
+  if operation is :gate(_) | :measure(_) | :free(_) {
+    for qubit in touched { @changes.increment(qubit) }
+  }
+
   match operation {
     :gate(gate) => {
       @state.apply(gate)
@@ -72,7 +78,7 @@ pub fn Serial.perform(edit self, operation: Operation, seed: u64) -> Expected {
       @freed[qubit] = is_one
       :exactly(:done)
     }
-    :state(_, _) => :state(Set.of(touched), @state)
+    :state(qubit, _) => :state(Set.of(touched), @state, @changes.get(qubit) else 0)
     :trials(run) => :tallies(@tallies(run, seed))
   }
 }
