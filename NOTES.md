@@ -6,7 +6,6 @@
 - **How large is "oversized"?** Taken as more than 20 qubits in one group, which is a table of 16 MiB.
 - **What gives way when more calls wait for a long run than the server will hold?** It has to refuse some, or stop reading, which would hold up calls on unrelated groups and break rule 2. Taken as refusing, with `too_many_calls`. So a client that sends over 16,000 gates behind a long run has to read their replies, since later gates still run.
 - **Should `stop` go by the groups that earlier calls will leave?** Taken as no: it goes by the groups as they are when it arrives, since those calls may be waiting for the run. So after an unfinished CNOT of `a` and `b`, a stop on `b` misses a run on `a`. And after an unfinished measurement of `b`, it ends a run on its old partner. A stop on a qubit that the run names always ends it.
-- **Should a listing of over 256 amplitudes be one snapshot?** Taken as no: each page of `state` is a call of its own. If another notebook or thread changes the group meanwhile, the Python client's `state()` mixes two states without warning. A version number on each page would let it notice.
 - **May a run touch over 20 qubits if it never merges that many?** Taken as no. So measuring one qubit from each of two groups of 11 in a trial is `too_large`.
 
 ## Rules that must always hold
@@ -18,6 +17,7 @@
 6. Keeping groups apart never changes the physics: I get what one big table of amplitudes would give.
 7. If memory runs low, some of my calls may be refused, but I keep my connection and my qubits.
 8. A request that is too long is refused, and costs me nothing else.
+9. The state that I'm shown is one that my qubits really had.
 
 ## Other rules
 - Between connections, "the order sent" is the order in which the server reads the requests.
@@ -28,6 +28,7 @@
 - Freeing an entangled qubit measures it unseen, which collapses its partners.
 - A measurement never gives a result whose chance is under 1e-24.
 - `state` leaves out amplitudes under 1e-12.
+- Every gate, measurement or free on a group changes its `version`, even one that leaves the amplitudes as they were. Unrelated groups may have the same `version`.
 - A client that closes only its sending side still gets its replies. One that closes both looks the same until a reply to it fails, so its calls go on until then. Once a connection is gone, its unfinished calls are dropped, and its qubits are freed after other clients' calls on them, as soon as there's memory to do it.
 - A connection may be idle forever, but is closed if it stalls for 60 s in the middle of a line, or in reading replies.
 - A line that's too long is refused as soon as it passes the limit, and other replies keep coming while the rest of it arrives. In the Python client, the refusal is raised when the call's reply is read, like any other.

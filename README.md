@@ -41,13 +41,14 @@ Each request and each reply is a JSON object on one line. A request has an `op`,
 | `x` `y` `z` `h` `s` `t` | `qubit`, `controls`? | `ok` |
 | `rx` `ry` `rz` `phase` | `qubit`, any finite `angle` in radians, `controls`? | `ok` |
 | `measure` | `qubit` | `bit` |
-| `state` | `qubit`, `from`? | the `qubits` of its group, and up to 256 nonzero `amplitudes`, as in `{"01":[re,im]}` with a digit for each qubit. Unless `next` is null, send it as `from` for the rest |
+| `state` | `qubit`, `from`? | the `qubits` of its group, its `version`, and up to 256 nonzero `amplitudes`, as in `{"01":[re,im]}` with a digit for each qubit. Unless `next` is null, send it as `from` for the rest |
 | `trials` | `count`, `steps` | `status`, `completed`, and a `tally` such as `{"00":489,"11":511}`, with a digit for each measurement |
 | `stop` | `qubit` | `stopped`: how many runs on that qubit's group it ended, including any that hadn't begun |
 | `free` | `qubit` | `ok` |
 
 - **Joint operations** are gates with `controls`, a list of handles. The gate acts where they're all 1, so `x` with one control is a CNOT, and with two a Toffoli. Their groups are merged.
 - **A trial** does its `steps`, which are gates and measurements written as requests are, on a fresh copy of the qubits' state. The qubits themselves don't change, and later calls on their groups wait for the run. Cumulative tallies come up to ten times a second with the status `running`, and the last is `finished` or `stopped`.
+- **A `version`** is only for comparing. Two replies to `state` about one qubit that have the same `version` list the same qubits in the same order, and are pages of one table. It stays the same across `state`, runs, `stop`, refused calls and calls on other groups. Each page is a call of its own, so a slow reader holds nobody up. The Python client's `state()` returns the group as it was at one moment: it starts again if the version changes between pages, and raises `KeptChanging` after three spoiled tries.
 - **A connection's backlog** of unfinished calls is full at 16 MiB, which is about 16,000 gates, or 32 runs of 16 measurements. Near the memory limit, it's full at 64 KiB. The server then reads only as fast as the calls finish. But if none has finished for a second, it refuses each further call that is a run or waits for one, so that `stop` and calls on unrelated groups still get through.
 - **A line** may have 65,536 bytes, not counting its ending, which is a run of about 550 CNOTs. A longer one gets one `bad_request` with `"id":null`. None of it is carried out, and the connection goes on with the next line. The Python client doesn't send such a request, and that call alone raises `Refused`.
 - **A refusal** has an `error` and a `message`, and changes nothing. Calls that were sent after it still run.
@@ -85,6 +86,11 @@ The proofs hold for every input on which the code returns. They stop at the lab 
 **Oversized merges**
 - Proved: groups are refused as `too_large` exactly when they have more than 20 qubits in all. Starting or refusing a call changes no qubit, and nor does a run of trials or `state`.
 - Tested: finding the groups of a call that names several qubits.
+
+**Listing one state**
+- Proved: if a job changes a qubit's table, the new one has a higher version. A page's version, qubits and amplitudes all come from the one table that its qubit had when its job began.
+- Checked at run time: the lab only stores a table with a higher version than its qubits have, and never makes a qubit with a handle that's in use. It's proved that none of the lab's methods gets around those checks, so a qubit never has two tables with one version.
+- Tested: that the version stays the same while nothing changes the group, that the pages cover the table, and the Python client's tries.
 
 **The physics** isn't proved.
 - Checked at run time: every table has 20 qubits at most, and one amplitude for each of their outcomes. Every gate's matrix is unitary. A table is scaled so that its chances add up to 1 after each measurement, and after a gate if rounding has moved their total by over 1e-10. If a gate leaves them off by over 1e-6, or with a NaN or an infinity, its call fails with `internal_error` and changes nothing.

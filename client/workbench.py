@@ -5,6 +5,7 @@ import socket
 import threading
 
 MAX_LINE_SIZE = 65_536
+MAX_LISTING_TRIES = 3
 
 
 class Refused(Exception):
@@ -13,6 +14,10 @@ class Refused(Exception):
     def __init__(self, code, message):
         super().__init__(f"{code}: {message}")
         self.code = code
+
+
+class KeptChanging(RuntimeError):
+    """`state()` gave up, since the group changed during each try at listing it."""
 
 
 class Call:
@@ -150,13 +155,19 @@ class Qubit:
         return self._call("measure")["bit"]
 
     def state(self):
-        """Returns the qubits of this one's group, and the amplitude of each possible outcome."""
-        amplitudes, start = {}, 0
-        while start is not None:
-            page = self._call("state", **{"from": start})
-            amplitudes.update((key, complex(*parts)) for key, parts in page["amplitudes"].items())
-            start = page["next"]
-        return [Qubit(self.bench, handle) for handle in page["qubits"]], amplitudes
+        """Returns the qubits of this one's group, and the amplitude of each possible outcome.
+
+        They're from one moment. If the group changes between two pages, the listing starts again.
+        """
+        for _ in range(MAX_LISTING_TRIES):
+            amplitudes = {}
+            first = page = self._call("state", **{"from": 0})
+            while page["version"] == first["version"]:
+                amplitudes.update((key, complex(*parts)) for key, parts in page["amplitudes"].items())
+                if page["next"] is None:
+                    return [Qubit(self.bench, handle) for handle in page["qubits"]], amplitudes
+                page = self._call("state", **{"from": page["next"]})
+        raise KeptChanging(f"the group kept changing, in {MAX_LISTING_TRIES} tries at listing it")
 
     def stop_trials(self):
         return self._call("stop")["stopped"]

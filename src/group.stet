@@ -11,14 +11,13 @@ pub type Group {
   // This is higher than that of any table that it was made from. So a qubit's version only ever
   // rises, through merges and splits too, though unrelated groups may have the same one.
   pub readonly version: Int = 0,
-}
-  where qubits.size <= max_group_size and amplitudes.size == 1 << qubits.size
+} where qubits.size <= max_group_size and amplitudes.size == 1 << qubits.size
 
 pub fn table_bytes(qubit_count: Int) -> Int { 16 << qubit_count }
 
 // Returns a qubit by itself, which is certain to be measured as `is_one` says.
-pub fn Group.certain(qubit: Uuid, is_one: Bool) -> Group {
-  Group { qubits: [qubit], amplitudes: if is_one { [zero, one] } else { [one, zero] } }
+pub fn Group.certain(qubit: Uuid, is_one: Bool, version: Int = 0) -> Group {
+  Group { qubits: [qubit], amplitudes: if is_one { [zero, one] } else { [one, zero] }, version }
 }
 
 // Whether this is the qubit as a measurement leaves it.
@@ -45,7 +44,11 @@ pub fn Group.merged_with(self, other: Group) -> Group {
     for right in other.amplitudes { amplitudes.push(left * right) }
   }
 
-  Group { qubits: @qubits + copy other.qubits, amplitudes }
+  Group {
+    qubits: @qubits + copy other.qubits,
+    amplitudes,
+    version: max(@version, other.version) + 1,
+  }
 }
 
 // All of the gate's qubits have to be in this group. The chances are added up on the way, since a
@@ -73,6 +76,7 @@ pub fn Group.apply(edit self, gate: Gate) {
   error = (total - 1.0).abs()
   if error.is_nan() or error > 1e-6 { panic("a gate has spoiled a table") }
   if error > 1e-10 { normalize(edit @amplitudes, total) }
+  @version += 1
 }
 
 // Scales amplitudes whose chances add up to `total`, so that they add up to 1.
@@ -124,7 +128,7 @@ pub fn Group.without(self, qubit: Uuid, is_one: Bool) -> Group {
   for amplitude in amplitudes { chance += amplitude.squared_length() }
   normalize(edit amplitudes, chance)
 
-  Group { qubits: @qubits.filter(other => other != qubit), amplitudes }
+  Group { qubits: @qubits.filter(other => other != qubit), amplitudes, version: @version + 1 }
 }
 
 // Part of a group's table. If there's more, `next` is the index at which it goes on.

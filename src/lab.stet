@@ -198,6 +198,8 @@ pub fn Lab.tell(edit self, edit tx: Tx, caller: Caller, take answer: Answer) {
 
 // Makes a qubit for each handle, or none if they don't all fit in the client's quota.
 pub fn Lab.create(edit self, owner: ClientId, handles: [Uuid]) -> Answer {
+  require every handle in handles { not @qubits.has(handle) }
+
   edit client = @clients.at_to_edit(owner)
   if client.qubit_count + handles.size > max_qubits_per_client { return :refused(:too_many_qubits) }
   client.qubit_count += handles.size
@@ -242,6 +244,8 @@ fn Lab.store_group(edit self, group: Frozen<Group>) {
   require every handle in group.qubits {
     not (@lines.first(handle) is some(first) and @calls.at(first).has_turn)
   }
+
+  require every handle in group.qubits { group.version > @qubits.at(handle).group.version }
 
   claim every handle in group.qubits {
     @qubits.get(handle) is some(it) and identical(it.group, group)

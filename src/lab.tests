@@ -312,13 +312,13 @@ test "a call waits for a merge that is itself still waiting" {
   expect bench.running.map(((ticket, _)) => Int(ticket)) == [1, 4]
 }
 
-test "an outcome isn't stored out of turn, or over a group that another call has" {
+test "an outcome isn't stored out of turn, over another call's group, or with an old version" {
   sim.allow_panics(1)
-  (number, wire) = each((2, 0), (1, 1))
+  (number, wire, version) = each((2, 0, 1), (1, 1, 1), (1, 0, 0))
   expect tasks.isolated(() => {
     var bench = Bench()
     for named in [0, 0, 1] { bench.submit(:measure(handle(named))) }
-    flipped = Frozen.of(Group.certain(handle(wire), true))
+    flipped = Frozen.of(Group.certain(handle(wire), true, version))
     bench.lab.finish(edit bench.tx, Ticket(number), :changed(:done, [flipped], freed: none))
   }) fails tasks.StopReport { .. }
 }

@@ -90,7 +90,7 @@ test "gates change the amplitudes that `state` shows" with scenarios {
     [a, b] = new_qubits("ann", 2) else panic("no qubits")
     _ = send("ann", ["{call("ry", a)},'angle':3.141592653589793", cnot(a, b), call("x", a)])
     expect ask("ann", call("state", b))
-      == "'id':0,'qubits':['{a}','{b}'],'amplitudes':\{'01':[1,0]},'next':null"
+      == "'id':0,'qubits':['{a}','{b}'],'amplitudes':\{'01':[1,0]},'next':null,'version':4"
   })
 }
 

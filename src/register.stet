@@ -38,11 +38,15 @@ pub fn Register.apply(edit self, gate: Gate) {
     if @has(qubit) { (old self).has(qubit) }
   }
 
+  claim (old self).leads_to(@groups)
+
   var joined = @groups.remove(@position_of(gate.target))
   for control in gate.controls {
     invariant every qubit: Uuid {
       if @has(qubit) or joined.qubits.has(qubit) { (old self).has(qubit) }
     }
+
+    invariant (old self).leads_to(@groups) and (old self).leads_to([joined])
 
     if joined.qubits.has(control) { continue }
     joined = Frozen.of(@groups.remove(@position_of(control)).merged_with(joined))
@@ -64,6 +68,7 @@ pub fn Register.measure(edit self, qubit: Uuid, draw: F64) -> Bool {
   claim @is_settled(qubit, result)
   claim if (old self).is_settled(qubit, true) { result }
   claim if (old self).is_settled(qubit, false) { not result }
+  claim (old self).leads_to(@groups)
 
   is_one = draw < @chance_of_one(qubit)
   @collapse(qubit, is_one)
@@ -78,7 +83,7 @@ pub fn Register.group_of(self, qubit: Uuid) -> read Frozen<Group> { @groups[@pos
 pub fn Register.collapse(edit self, qubit: Uuid, is_one: Bool) {
   group = @groups.remove(@position_of(qubit))
   if group.qubits.size > 1 { @groups.push(Frozen.of(group.without(qubit, is_one))) }
-  @groups.insert(0, Frozen.of(Group.certain(qubit, is_one)))
+  @groups.insert(0, Frozen.of(Group.certain(qubit, is_one, group.version + 1)))
 }
 
 fn Register.position_of(self, qubit: Uuid) -> Size {

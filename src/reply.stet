@@ -54,7 +54,11 @@ fn put_page(take start: json.Writer, page: Page) -> json.Writer {
     (index.to_radix(2, page.qubits.size), [amplitude.re, amplitude.im])
   })
 
-  start.put("qubits", page.qubits).put("amplitudes", amplitudes).put("next", page.next)
+  start
+    .put("qubits", page.qubits)
+    .put("amplitudes", amplitudes)
+    .put("next", page.next)
+    .int("version", page.version)
 }
 
 fn put_tally(take start: json.Writer, tally: Tally) -> json.Writer {

@@ -10,7 +10,7 @@ from pathlib import Path
 
 CLIENT = Path(__file__).resolve().parent.parent / "client"
 sys.path.insert(0, str(CLIENT))
-from workbench import Qubit, Refused, Workbench, step
+from workbench import KeptChanging, Qubit, Refused, Workbench, step
 
 PORT = int(os.environ["PORT"])
 ENDLESS = 10**15
@@ -124,11 +124,41 @@ def a_listing_gives_up_after_three_spoiled_tries(bench):
     with Interrupted(lambda: gates.append(qubits[1].ry(0.3))) as reader:
         try:
             Qubit(reader, qubits[0].handle).state()
-        except RuntimeError as error:
+        except KeptChanging as error:
             assert "kept changing" in str(error) and len(gates) == 3
         else:
             assert False, "it returned a state"
         assert reader.qubits(1)[0].state()[1] == {"0": 1}
+
+
+def a_listing_starts_again_if_its_group_shrinks_or_grows(bench):
+    for change in (
+        lambda qubits: [qubit.measure() for qubit in qubits[1:]],
+        lambda qubits: qubits[0].measure(),
+        lambda qubits: qubits[1].free(),
+        lambda qubits: bench.qubits(1)[0].x(qubits[1]),
+    ):
+        qubits, changes = spread(bench, 10), [change]
+        with Interrupted(lambda: changes and changes.pop()(qubits)) as reader:
+            assert listing(Qubit(reader, qubits[0].handle)) == listing(qubits[0])
+
+
+def listings_beside_a_busy_notebook_add_up(bench):
+    def turn(qubit):
+        for _ in range(40):
+            qubit.ry(0.3)
+            time.sleep(0.05)
+
+    for count in (8, 12):  # The first has one page, so it can't be spoiled.
+        qubit = spread(bench, count)[0]
+        with Workbench(port=PORT) as other, ThreadPoolExecutor(1) as pool:
+            turning = pool.submit(turn, Qubit(other, qubit.state()[0][0].handle))
+            while not turning.done():
+                try:
+                    assert abs(sum(abs(each) ** 2 for each in qubit.state()[1].values()) - 1) < 1e-9
+                except KeptChanging:
+                    assert count == 12
+            turning.result()
 
 
 def the_largest_tally_adds_up(bench):
@@ -217,6 +247,8 @@ run_checks(
     the_client_and_the_server_agree_on_the_longest_request,
     a_listing_starts_again_if_its_group_changes,
     a_listing_gives_up_after_three_spoiled_tries,
+    a_listing_starts_again_if_its_group_shrinks_or_grows,
+    listings_beside_a_busy_notebook_add_up,
     the_largest_tally_adds_up,
     calls_overtake_more_runs_than_there_are_workers,
     short_runs_overtake_runs_whose_one_trial_takes_seconds,
