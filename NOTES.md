@@ -1,12 +1,7 @@
 # Notes
 
 ## Open questions about the spec
-- **Can two notebooks work on the same qubits?** Taken as yes. A handle works on any connection that knows it, and can't be guessed. A qubit lasts until it's freed, or the connection that made it closes.
-- **What does a trial repeat, and does it disturb the qubits?** Taken as a list of gates and measurements, run on a fresh copy of the qubits' state each time. The qubits stay as they were.
-- **How large is "oversized"?** Taken as more than 20 qubits in one group, which is a table of 16 MiB.
-- **What gives way when more calls wait for a long run than the server will hold?** It has to refuse some, or stop reading, which would hold up calls on unrelated groups and break rule 2. Taken as refusing, with `too_many_calls`. So a client that sends over 16,000 gates behind a long run has to read their replies, since later gates still run.
-- **Should `stop` go by the groups that earlier calls will leave?** Taken as no: it goes by the groups as they are when it arrives, since those calls may be waiting for the run. So after an unfinished CNOT of `a` and `b`, a stop on `b` misses a run on `a`. And after an unfinished measurement of `b`, it ends a run on its old partner. A stop on a qubit that the run names always ends it.
-- **May a run touch over 20 qubits if it never merges that many?** Taken as no. So measuring one qubit from each of two groups of 11 in a trial is `too_large`.
+None.
 
 ## Rules that must always hold
 1. My calls on one group take effect in the order that I sent them.
@@ -20,6 +15,13 @@
 9. The state that I'm shown is one that my qubits really had.
 
 ## Other rules
+The owner has settled the first six.
+- Notebooks may share qubits. A handle works on any connection that knows it, and can't be guessed. A qubit lasts until it's freed, or the connection that made it closes.
+- A trial works on a fresh copy of the qubits' state, and the qubits stay as they were.
+- A group has 20 qubits at most, which is a table of 16 MiB.
+- When more calls wait for a long run than the server will hold, it refuses them with `too_many_calls`, since stalling would hold up unrelated groups. So a client that sends over 16,000 gates behind a long run has to read their replies, as later gates still run.
+- `stop` goes by the groups as they are when it arrives. So after an unfinished CNOT of `a` and `b`, a stop on `b` misses a run on `a`. And after an unfinished measurement of `b`, it ends a run on its old partner. A stop on a qubit that the run names always ends it.
+- A run may touch 20 qubits at most, even if it never merges that many. So measuring one qubit from each of two groups of 11 in a trial is `too_large`.
 - Between connections, "the order sent" is the order in which the server reads the requests.
 - `new`, `stop` and a `bad_request` are answered at once, without waiting for earlier calls.
 - A call that waits holds up later calls on all of its groups, even if it's then refused.
