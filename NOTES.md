@@ -1,7 +1,7 @@
 # Notes
 
 ## Open questions about the spec
-None.
+- What should happen when heavy predictions alone fill a connection's backlog? That takes 32 `chances` of 16 qubits, or over a hundred predictions with 1,000 steps each. The ticket says that calls on unrelated groups don't wait for predictions, but also that predictions count toward the backlog, and that they get `too_many_calls` as a gate would. For now they're held back like gates, and none is refused. So if she sends yet another, what she sends after it on that connection is read only once one of them has ended. Other connections don't wait. The alternative is to refuse that prediction after a second, as a run is, which would cut a long sweep short.
 
 ## Rules that must always hold
 1. My calls on one group take effect in the order that I sent them.
@@ -13,6 +13,8 @@ None.
 7. If memory runs low, some of my calls may be refused, but I keep my connection and my qubits.
 8. A request that is too long is refused, and costs me nothing else.
 9. The state that I'm shown is one that my qubits really had.
+10. Asking for a prediction never disturbs my qubits, even if it has steps or is refused.
+11. A prediction is what one big table of amplitudes would give at its turn, however my qubits are grouped.
 
 ## Other rules
 The owner has settled the first six.
@@ -36,8 +38,10 @@ The owner has settled the first six.
 - A line that's too long is refused as soon as it passes the limit, and other replies keep coming while the rest of it arrives. In the Python client, the refusal is raised when the call's reply is read, like any other.
 - A connection whose first line looks like HTTP or TLS is closed, however long that line is, since a web page could have sent it.
 - While a connection's backlog is full, its further calls go through one at a time. The second before a `too_many_calls` is counted from when the backlog last moved, so a flood of them takes one second in all.
-- Runs take turns at eight workers, for about 0.1 s at a time. So among many runs, a new one can be slow to start.
+- Runs and heavy predictions take turns at eight workers, for about 0.1 s at a time. So among many of them, a new one can be slow to start.
+- A prediction is `too_large` even if the group that its steps would make has none of its `qubits`.
+- Only a prediction's `qubits` have to be different. A step may repeat a control, as any gate may.
 - Trials are done in batches, and a tally only counts whole batches. So a run whose trials are slow sends its tallies seldom.
 - A client that is behind with its reading skips some `running` tallies, but never the last.
-- Near the memory limit, large calls wait for each other's working memory, in order. A merge or a run whose worst case doesn't fit even alone gets `out_of_memory`. A run may get that after it has begun, in place of a last tally.
-- SIGTERM stops every run with its last tally, and leaves up to 4 s to answer the other calls that have arrived.
+- Near the memory limit, large calls wait for each other's working memory, in order. A merge, a run or a prediction whose worst case doesn't fit even alone gets `out_of_memory`. A run or a prediction may get that after it has begun, in place of its last reply.
+- SIGTERM stops every run with its last tally, and leaves up to 4 s to answer the other calls that have arrived. A prediction that needs longer gets no reply.
