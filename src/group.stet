@@ -88,7 +88,7 @@ fn normalize(edit amplitudes: [Complex], total: F64) {
 }
 
 // Anything less likely than this is what rounding left of an amplitude that canceled out.
-const least_chance = 1e-24
+pub const least_chance = 1e-24
 
 // This is a ratio, so rounding in earlier gates can't make an impossible outcome possible.
 pub fn Group.chance_of_one(self, qubit: Uuid) -> F64 {
@@ -161,7 +161,7 @@ pub fn Group.page(self, from: Size) -> Page {
 }
 
 // Returns the bit of an amplitude's index that stands for this qubit.
-fn Group.mask(self, qubit: Uuid) -> Int {
+pub fn Group.mask(self, qubit: Uuid) -> Int {
   position = @qubits.find(qubit) else panic("the qubit isn't in this group")
   1 << (@qubits.size - 1 - position)
 }

@@ -3,6 +3,7 @@ import uuid { Uuid }
 import ./complex { Complex, one, zero }
 import ./gate { Fixed, Gate, Rotation }
 import ./group { Group, Page }
+import ./question { Forecast, Question }
 
 pub const qubit_count = 5
 
@@ -108,4 +109,40 @@ fn index_in(qubits: [Uuid], outcome: Int) -> Int {
   var index = 0
   for qubit in qubits { index = 2 * index + digit(outcome, qubit) }
   index
+}
+
+// Whether the forecast answers the question about these qubits of this state.
+pub fn OneTable.allows(self, question: Question, qubits: [Uuid], forecast: Forecast) -> Bool {
+  match (question, forecast) {
+    (:chances, :chances(digits, chances)) =>
+      digits == qubits.size and are_close(chances.map(it => F64(it)), @chances(qubits))
+  }
+}
+
+pub fn are_close(found: [F64], expected: [F64]) -> Bool {
+  found.size == expected.size
+    and found.size.all_below(at => (found[at] - expected[at]).abs() < 1e-9)
+}
+
+fn OneTable.chances(self, qubits: [Uuid]) -> List<F64> {
+  var chances = List.filled(1 << qubits.size, 0.0)
+  for outcome, amplitude in @amplitudes {
+    chances[index_in(qubits, outcome)] += amplitude.squared_length()
+  }
+
+  chances
+}
+
+// A question that a test can generate.
+pub data Asking { kind: AskingKind, first: Wire, others: List<Wire> }
+pub type AskingKind = chances
+
+pub fn Asking.qubits(self) -> List<Uuid> {
+  Set.of([@first] + @others).keys().map(wire => handle(wire))
+}
+
+pub fn Asking.question(self) -> Question {
+  match @kind {
+    :chances => :chances
+  }
 }

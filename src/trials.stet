@@ -14,7 +14,7 @@ pub type TrialCount = Int where 1 <= it <= max_trials
 // one costs this much, which takes about a tenth of a second. That's enough to follow every outcome
 // of the largest table at once, so its trials needn't be done a few at a time.
 pub const batch_cost = 1 << 25
-const step_overhead = 64
+pub const step_overhead = 64
 
 pub type Run {
   pub readonly steps: Frozen<List<Step>>,

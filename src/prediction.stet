@@ -1,0 +1,84 @@
+// An exact answer about some qubits, as they would be after some gates, worked out a step at a
+// time.
+//
+// It takes one cluster at a time: it does that cluster's gates on a copy, reads the table that they
+// leave, and drops it. So however many groups it touches, it only holds a copy of one.
+import uuid { Uuid }
+import ./cluster { Cluster }
+import ./complex { Complex, one }
+import ./gate { Gate }
+import ./question { Forecast, Question }
+import ./trials { batch_cost, step_overhead }
+
+pub type Prediction {
+  pub readonly question: Question,
+  pub readonly qubits: List<Uuid>,
+  pub readonly steps: Frozen<List<Gate>>,
+  progress: Progress? = none,
+}
+
+// `steps_done` is about the last of the clusters, which is the one that's under way.
+type Progress { clusters: List<Cluster>, products: List<Complex>, steps_done: Size = 0 }
+
+pub fn Prediction.new(
+  take question: Question,
+  take qubits: List<Uuid>,
+  take steps: List<Gate>,
+) -> Prediction {
+  Prediction { question, qubits, steps: Frozen.of(steps) }
+}
+
+// Returns the qubits that it asks about, and then those that its steps name.
+pub fn Prediction.mentions(self) -> List<Uuid> { @qubits + @steps.flat_map(step => step.qubits()) }
+
+// Returns the forecast, or none if there's still work to do.
+pub fn Prediction.forecast(self) -> Forecast? {
+  progress = try @progress
+  if not progress.clusters.is_empty() { return none }
+  @question.forecast(@qubits.size, progress.products)
+}
+
+// Does one step, and then more until they have cost `budget`, and returns the cost. The next call
+// goes on from there, and has to be given the same clusters.
+pub fn Prediction.advance(edit self, clusters: [Cluster], budget: Size) -> Int {
+  // No prediction keeps a worker from other calls for long.
+  claim result <= budget + batch_cost
+
+  var progress = @progress.take() else @begin(clusters)
+  var spent = progress.do_step(@question, @qubits)
+  while spent < budget and not progress.clusters.is_empty() {
+    spent += progress.do_step(@question, @qubits)
+  }
+
+  @progress = progress
+  spent
+}
+
+fn Prediction.begin(self, clusters: [Cluster]) -> Progress {
+  Progress {
+    clusters: clusters.filter(cluster => @depends_on(cluster)),
+    products: List.filled(@question.product_count(@qubits.size), one),
+  }
+}
+
+fn Prediction.depends_on(self, cluster: Cluster) -> Bool {
+  cluster.register.groups.any(group => @qubits.any(qubit => group.qubits.has(qubit)))
+}
+
+// Does the next gate, or else reads the table that the gates have left, and returns the cost.
+fn Progress.do_step(edit self, question: Question, qubits: [Uuid]) -> Int {
+  claim result <= batch_cost
+
+  edit cluster = @clusters.last() else panic("the prediction has ended")
+  if cluster.steps.get(@steps_done) is some(gate) {
+    cluster.register.apply(gate)
+    @steps_done += 1
+    return step_overhead + cluster.register.group_of(gate.target).amplitudes.size
+  }
+
+  [group] = cluster.register.groups else panic("the steps haven't joined their cluster")
+  cost = question.read(group, qubits, edit @products)
+  _ = @clusters.pop()
+  @steps_done = 0
+  step_overhead + cost
+}

@@ -1,0 +1,74 @@
+import ./complex { zero }
+import ./gate { Fixed, Rotation }
+import ./group { Group }
+import ./one_table { Asking, Move, OneTable, Wire, are_close, fresh_groups, handle }
+import ./register { Register }
+
+fn finished(take prediction: Prediction, groups: [Frozen<Group>], budget: Size = 0) -> Forecast {
+  clusters = cluster.split(groups, prediction.steps)
+  loop {
+    _ = prediction.advance(clusters, budget)
+    if prediction.forecast() is some(forecast) { return forecast }
+  }
+}
+
+// Gives every qubit a state of its own, so that a mix-up of qubits, or of x and y, shows.
+fn spreading_moves() -> List<Move> {
+  [Rotation.ry, :rz].flat_map(gate => List.filled_by(one_table.qubit_count, wire => {
+    Move { kind: :rotation(gate, i8(5 + 4 * wire)), target: wire, controls: [] }
+  }))
+}
+
+// Few moves come first, or they would nearly always leave just one group.
+test "a prediction is what one big table gives, however its qubits are grouped" (
+  before: List<Move>,
+  asking: Asking,
+  moves: List<Move>,
+  is_spread: Bool,
+  budget: u8,
+) {
+  var register = Register(fresh_groups()), model = OneTable {}
+  if is_spread {
+    for move in spreading_moves() {
+      register.apply(move.gate())
+      model.apply(move.gate())
+    }
+  }
+
+  for move in before.first_items(each(1, 3, 20)) {
+    register.apply(move.gate())
+    model.apply(move.gate())
+  }
+
+  steps = moves.first_items(each(0, 2, 20)).map(move => move.gate())
+  for step in steps { model.apply(step) }
+  prediction = Prediction(asking.question(), asking.qubits(), steps)
+  forecast = finished(prediction, register.groups, budget)
+  expect model.allows(asking.question(), asking.qubits(), forecast)
+  expect forecast == finished(prediction, register.groups, batch_cost)
+}
+
+fn handles(count: Int) -> List<Uuid> { List.filled_by(count, wire => handle(wire)) }
+
+// Each is certain to be 0, but rounding has moved its total chance by almost 1e-10.
+fn drifted_groups(count: Int, sign: F64) -> List<Frozen<Group>> {
+  handles(count).map(target => {
+    var group = Group.certain(target, false)
+    gate = Gate { matrix: [[one * (1.0 + sign * 4.5e-15), zero], [zero, one]], target }
+    for _ in 0..10_000 { group.apply(gate) }
+    expect (group.amplitudes[0].squared_length() - 1.0).abs() > 8e-11
+    Frozen.of(group)
+  })
+}
+
+test "the rounding in many tables doesn't add up" {
+  groups = drifted_groups(16, each(1.0, -1.0))
+  expect finished(Prediction(:chances, handles(16), []), groups) is :chances(_, chances)
+    and chances[0] == 1.0
+}
+
+test "a chance under 1e-24 counts as none, even if its factors are larger" {
+  steps = handles(2).map(target => Gate { matrix: Rotation.ry.matrix(2e-10), target })
+  :chances(_, chances) = finished(Prediction(:chances, handles(2), steps), fresh_groups(2))
+  expect chances.map(chance => chance > 0.0) == [true, true, true, false]
+}
