@@ -2,14 +2,22 @@
 // else, so it can be dropped halfway.
 import random
 import uuid { Uuid }
+import ./cluster { Cluster }
 import ./group { Group }
+import ./limits { max_group_size }
 import ./memory
 import ./register { Register }
 import ./reply { Answer }
 import ./request { Operation }
-import ./trials { Run }
+import ./trials
 
-pub data Job { operation: Frozen<Operation>, register: Register, seed: u64 }
+// A prediction's groups needn't fit in one register, so they're in `clusters` instead.
+pub data Job {
+  operation: Frozen<Operation>,
+  register: Register,
+  clusters: List<Cluster> = [],
+  seed: u64,
+}
 
 pub fn new_seed() -> u64 { Random.bytes(8).load_le64(0) }
 
@@ -17,8 +25,8 @@ pub type Outcome =
   // `groups` replace the ones that their qubits were in.
   | changed(Answer, groups: List<Frozen<Group>>, freed: Uuid?)
   | unchanged(Answer)
-  // A run has used up its budget, and needs another job to go on.
-  | unfinished(Run)
+  // A run or a prediction has used up its budget, and needs another job to go on from here.
+  | unfinished(Operation)
 
 // Each lane has its own workers, so a short job never waits behind a long one. Quick jobs run on
 // the server's own thread, and the rest on helper threads.
@@ -32,8 +40,25 @@ const max_quick_reach = 12  // A gate on this many qubits takes some microsecond
 
 // `reach` counts the qubits in all the groups that the call touches.
 pub fn lane_for(operation: Operation, reach: Int) -> Lane {
-  if operation is :trials(_) { return :batches }
-  if reach <= max_quick_reach { :quick } else { :large }
+  match operation {
+    :gate(_) | :measure(_) | :state(_, _) | :free(_) => if reach <= max_quick_reach {
+      :quick
+    } else {
+      :large
+    }
+    :trials(_) => :batches
+    :predict(prediction) => if reach > max_group_size {
+      :batches
+    } else {
+      lane_by_cost(prediction.estimated_cost(reach))
+    }
+  }
+}
+
+// A prediction only shares a lane with gates if it takes no longer than a few of them may.
+fn lane_by_cost(cost: Int) -> Lane {
+  if cost <= 8 << max_quick_reach { return :quick }
+  if cost <= 8 << max_group_size { :large } else { :batches }
 }
 
 // The most bytes that the job holds at once, beyond what it was given.
@@ -43,6 +68,7 @@ pub fn Job.working_memory(self) -> Int {
       2 * group.table_bytes(@register.groups.sum(it => it.qubits.size))
     :state(_, _) => 0
     :trials(run) => run.working_memory(@register)
+    :predict(prediction) => prediction.working_memory(@clusters)
   }
 }
 
@@ -51,7 +77,7 @@ pub fn Job.may_grow(self) -> Bool {
   match @operation {
     :gate(_) => @register.groups.size > 1
     :measure(_) | :free(_) | :state(_, _) => false
-    :trials(_) => @working_memory() > memory.small
+    :trials(_) | :predict(_) => @working_memory() > memory.small
   }
 }
 
@@ -62,9 +88,9 @@ pub spec fn leaves_settled(groups: [Frozen<Group>], qubit: Uuid, is_one: Bool) -
     and every at in 1..groups.size { not groups[at].qubits.has(qubit) }
 }
 
-// `budget` is how much of a run of trials to do.
+// `budget` is how much of a run or a prediction to do.
 pub fn Job.run(self, budget: Size = trials.batch_cost) -> Outcome {
-  claim if @operation is :trials(_) | :state(_, _) { result is not :changed(_, _, _) }
+  claim if @operation is :trials(_) | :state(_, _) | :predict(_) { result is not :changed(_, _, _) }
   claim if @operation is :trials(run) and result is :unchanged(:tally(tally, _)) {
     tally.completed == run.wanted
   }
@@ -108,7 +134,17 @@ pub fn Job.run(self, budget: Size = trials.batch_cost) -> Outcome {
     :trials(run) => {
       var next = run
       _ = next.advance(register, @seed, budget)
-      if next.is_done() { :unchanged(:tally(next.tally, :finished)) } else { :unfinished(next) }
+      if next.is_done() {
+        :unchanged(:tally(next.tally, :finished))
+      } else {
+        :unfinished(:trials(next))
+      }
+    }
+    :predict(prediction) => {
+      var next = prediction
+      _ = next.advance(@clusters, budget)
+      forecast = next.forecast() else return :unfinished(:predict(next))
+      :unchanged(:predicted(forecast))
     }
   }
 }

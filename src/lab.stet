@@ -8,6 +8,7 @@
 import shared_state { KeyQueue, Queue, SharedState, Table, Tx, Visitor }
 import tasks
 import uuid { Uuid }
+import ./cluster
 import ./group { Group }
 import ./job { Job, Lane, Outcome }
 import ./limits { max_backlog, max_backlog_in_low_memory, max_pause, max_qubits_per_client }
@@ -287,10 +288,10 @@ fn Lab.reach(self, handles: [Uuid]) -> List<Uuid> {
   reached.keys()
 }
 
-// Returns a working copy of the groups that these qubits are in.
-fn Lab.gather(self, handles: [Uuid]) -> Register fails Refusal {
+// Returns the groups that these qubits are in.
+fn Lab.gather(self, handles: [Uuid]) -> List<Frozen<Group>> fails Refusal {
   claim if handles.size == 1 and @qubits.get(handles[0]) is some(qubit) {
-    succeeds and result.groups.size == 1 and identical(result.groups[0], qubit.group)
+    succeeds and result.size == 1 and identical(result[0], qubit.group)
   }
 
   var groups = List<Frozen<Group>>(), seen = Set<Uuid>()
@@ -301,7 +302,7 @@ fn Lab.gather(self, handles: [Uuid]) -> Register fails Refusal {
     groups.push(qubit.group)
   }
 
-  Register(groups) catch e { fail Refusal.too_large(e.qubit_count) }
+  groups
 }
 
 // Calls
@@ -368,7 +369,19 @@ fn Lab.job_for(self, ticket: Ticket) -> Job fails Refusal {
   }
 
   Call { operation, seed, .. } = @calls.at(ticket)
-  Job { operation, register: @gather(operation.qubits()), seed }
+  groups = @gather(operation.qubits())
+  (if operation is :predict(prediction) {
+    Job {
+      operation,
+      register: Register([]),
+      clusters: cluster.split(groups, prediction.steps),
+      seed,
+    }
+  } else {
+    Job { operation, register: Register(groups), seed }
+  }) catch e {
+    fail Refusal.too_large(e.qubit_count)
+  }
 }
 
 pub fn Lab.finish(edit self, edit tx: Tx, ticket: Ticket, outcome: Outcome) {
@@ -396,7 +409,7 @@ pub fn Lab.finish(edit self, edit tx: Tx, ticket: Ticket, outcome: Outcome) {
     :unchanged(:refused(:out_of_memory)) if call.caller is none =>
       return @make_ready(edit tx, ticket)
     :changed(answer, _, _) | :unchanged(answer) => answer
-    :unfinished(run) => return @continue_run(edit tx, ticket, run)
+    :unfinished(operation) => return @continue_call(edit tx, ticket, operation)
   }
 
   if call.caller is some(caller) {
@@ -411,8 +424,14 @@ pub fn Lab.finish(edit self, edit tx: Tx, ticket: Ticket, outcome: Outcome) {
   @give_turns(edit tx, released)
 }
 
-// The run keeps its turn on its groups, but its next job goes behind those of other runs.
-fn Lab.continue_run(edit self, edit tx: Tx, ticket: Ticket, run: Run) {
+// The call keeps its turn on its groups, but its next job goes behind the others in its lane.
+fn Lab.continue_call(edit self, edit tx: Tx, ticket: Ticket, operation: Operation) {
+  if operation is :trials(run) { @stream_tally(edit tx, ticket, run) }
+  @calls.at_to_edit(ticket).operation = Frozen.of(operation)
+  @make_ready(edit tx, ticket)
+}
+
+fn Lab.stream_tally(edit self, edit tx: Tx, ticket: Ticket, run: Run) {
   call = @calls.at(ticket)
   now = Clock.monotonic()
   has_news = call.operation is :trials(before) and before.tally.completed < run.tally.completed
@@ -423,9 +442,6 @@ fn Lab.continue_run(edit self, edit tx: Tx, ticket: Ticket, run: Run) {
     @tell(edit tx, caller, :tally(run.tally, :running))
     @calls.at_to_edit(ticket).next_tally_at = now + tally_interval
   }
-
-  @calls.at_to_edit(ticket).operation = Frozen.of(Operation.trials(run))
-  @make_ready(edit tx, ticket)
 }
 
 // Stops every run that touches this qubit's group, whoever sent it and whether or not it has begun.

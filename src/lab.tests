@@ -2,7 +2,8 @@ import sim
 import ./limits
 import ./trials
 import ./gate { Fixed, Gate }
-import ./one_table { Move, Wire, handle, qubit_count }
+import ./prediction { Prediction }
+import ./one_table { Asking, Move, Wire, handle, qubit_count }
 import ./serial { Expected, Serial, ballast_count, named_by }
 
 // The ballast forms two groups. With one wire, a merge of both has 21 qubits. With two wires, the
@@ -20,6 +21,7 @@ type Order =
   | trials(Move, also_measured: Wire, count: u8)
   // This joins the two groups, and changes no amplitude, since its control is 0.
   | load(Wire, Ballast)
+  | predict(Asking, moves: List<Move>)
 
 // What a client, a worker or the clock does next. Jobs start and finish in any order.
 type Event =
@@ -42,6 +44,9 @@ fn Order.operation(self) -> Operation {
       Int(count) + 1,
     )
     :load(wire, ballast) => controlled_x(ballast.first, wire)
+    :predict(asking, moves) => :predict(
+      Prediction(asking.question(), asking.qubits(), moves.first_items(3).map(move => move.gate()))
+    )
   }
 }
 
@@ -86,7 +91,8 @@ fn Bench.start(edit self, lane: Lane) {
   if @lab.start(edit @tx, lane) is some(started) { @running.push(started) }
 }
 
-// A run's job goes on to the end of a batch, unless `is_one_step` is set.
+// A run's job goes on to the end of a batch, and a prediction's to its end, unless `is_one_step` is
+// set.
 fn Bench.finish(edit self, choice: Int, is_one_step: Bool = false) {
   if @running.is_empty() { return }
   (ticket, job) = @running.remove(choice % @running.size)
@@ -94,9 +100,10 @@ fn Bench.finish(edit self, choice: Int, is_one_step: Bool = false) {
 }
 
 fn one_batch_of(take job: Job) -> Outcome {
+  if job.operation is :predict(_) { return job.run() }
   loop {
     outcome = job.run(budget: 0)
-    :unfinished(run) = outcome else return outcome
+    :unfinished(:trials(run)) = outcome else return outcome
     if job.operation is :trials(before) and before.tally != run.tally { return outcome }
     job.operation = Frozen.of(Operation.trials(run))
   }
@@ -496,8 +503,11 @@ test "a call that finds the backlog stuck behind a run is refused after a second
   bench.submit(controlled_x(0, 1), guest)
   full = bench.lab.backlog(bench.client)
 
-  // These are behind a run, behind a call that's behind one, and a run itself.
-  bench.submit(each(Operation.measure(handle(0)), :measure(handle(1)), wide_endless_run(2)))
+  // These are behind a run, behind a call that's behind one, a run itself, and a prediction.
+  bench.submit(
+    each(Operation.measure(handle(0)), :measure(handle(1)), wide_endless_run(2), chances_of(1))
+  )
+
   expect not bench.has_room_after(999ms)
   expect bench.has_room_after(1ms)
 
@@ -558,4 +568,59 @@ test "a flood of short runs is held back, and none is refused" {
 
   bench.finish_all()
   expect bench.answers().count(answer => answer is :tally(_, :finished)) == 40
+}
+
+// Asks for the chances of the first wires.
+fn chances_of(wires: Int, steps: List<Gate> = []) -> Operation {
+  :predict(Prediction(:chances, List.filled_by(wires, wire => handle(wire)), steps))
+}
+
+fn flips(wire: Int, count: Int, controls: List<Uuid> = []) -> List<Gate> {
+  List.filled(count, Gate { matrix: Fixed.x.matrix(), target: handle(wire), controls })
+}
+
+test "a prediction on over 20 qubits is only too large if its steps join them" (
+  events: List<Event>,
+) {
+  var comparison = Comparison(has_ballast: true)
+  for steps in [flips(2, 1, [handle(0)]), flips(1, 1, [handle(0)]), []] {
+    comparison.submit(chances_of(3, steps))
+  }
+
+  expect comparison.unanswered.count((_, (_, it)) => it is :forecast(_, _)) == 2
+  expect comparison.unanswered.count((_, (_, it)) => it == :exactly(:refused(:too_large(22)))) == 1
+  for event in events { comparison.play(event) }
+  comparison.check_the_end()
+}
+
+test "a paused prediction holds up the groups that its steps name, and a stop leaves it" {
+  var bench = Bench()
+  bench.submit(chances_of(1, flips(1, 2) + flips(0, 1, [handle(1)])))
+  bench.submit(:gate(flips(1, 1)[0]))
+  for _ in 0..3 {
+    bench.start_all()
+    bench.finish(0, is_one_step: true)
+    expect bench.lab.stop_runs(edit bench.tx, handle(each(0, 1))) == :stopped(0)
+    expect bench.answers() == []
+  }
+
+  bench.finish_all()
+  expect bench.answers() == [:predicted(:chances(1, [1.0, 0.0])), :done]
+}
+
+test "a heavy prediction takes turns with runs, and leaves the other lanes to short calls" {
+  var bench = Bench()
+  for at in 1..14 { bench.submit(controlled_x(0, at)) }
+  bench.finish_all()
+  (wire, steps, lane) = each((14, 10, Lane.quick), (0, 10, :large), (0, 1000, :batches))
+  bench.submit(:predict(Prediction(:chances, [handle(wire)], flips(wire, steps))))
+  expect bench.lab.ready[Int(lane)].size() == 1
+}
+
+test "replies to predictions fill a backlog, which holds the next back without refusing it" {
+  var bench = Bench()
+  for _ in 0..32 { bench.submit(chances_of(16)) }
+  expect bench.lab.backlog(bench.client) >= max_backlog
+  bench.submit(chances_of(16))
+  expect not bench.has_room_after(1h) and bench.answers() == []
 }

@@ -384,3 +384,103 @@ test "a notebook can sit idle for hours" with scenarios {
     expect outcomes("ann", qubit) == ["0", "1"]
   })
 }
+
+// Predictions
+
+fn predict(op: Str, qubits: [Text], steps: [Text] = [], id: Int = 0) -> Text {
+  handles = qubits.map(qubit => "'{qubit}'").join(",")
+  listed = steps.map(step => "\{{step}}").join(",")
+  "'id':{id},'op':'{op}','qubits':[{handles}]"
+    + if steps.is_empty() { "" } else { ",'steps':[{listed}]" }
+}
+
+fn rotation(op: Str, qubit: Str, angle: F64) -> Text { "{call(op, qubit)},'angle':{angle}" }
+
+// Writes the reply's numbers with six decimal places at most, and leaves out its id.
+fn rounded(reply: Str) -> Text {
+  fields = parsed(reply).root().entries().filter_map(field => {
+    if field.name == "id" { none } else { "{field.name}:{rounded_value(field.value)}" }
+  })
+
+  fields.join(" ")
+}
+
+fn rounded_value(node: json.Node) -> Text {
+  if node.as_float() is some(number) { return "{(number * 1e6).round() / 1e6 + 0.0}" }
+  if node.as_list() is some(items) {
+    return "[{items.map(item => rounded_value(item)).join(",")}]"
+  }
+
+  if node.as_object() is some(members) {
+    return "({members.map(it => "{it.name}:{rounded_value(it.value)}").join(",")})"
+  }
+
+  node.text()
+}
+
+fn forecast(request: Str) -> Text { rounded(ask("ann", request)) }
+
+test "chances follow the order of their qubits, and merge no groups" with scenarios {
+  with_server(() => {
+    [a, b, c] = new_qubits("ann", 3) else panic("no qubits")
+    _ = send("ann", [call("x", a), rotation("ry", b, math.pi / 3.0), cnot(b, c)])
+    expect forecast(predict("chances", [c, a])) == "chances:(01:0.75,11:0.25)"
+    expect forecast(predict("chances", [a, c])) == "chances:(10:0.75,11:0.25)"
+    expect forecast(predict("chances", [b, a, c])) == "chances:(010:0.75,111:0.25)"
+    expect forecast("{predict("chances", [a])},'steps':[]") == "chances:(1:1)"
+    expect page("ann", a, 0).at("qubits").decode<List<Text>>() == [a]
+  })
+}
+
+test "a prediction waits for a run on any of its groups, and later calls wait for it"
+    with scenarios {
+  with_server(() => {
+    [a, b, c] = new_qubits("ann", 3) else panic("no qubits")
+    lines = [
+      trials(endless, [a], id: 1),
+      call("x", b, 2),
+      predict("chances", [a, b], id: 3),
+      call("x", b, 4),
+      call("h", c, 5),
+      call("stop", a, 6),
+    ]
+
+    replies = send("ann", lines).filter(reply => not reply.contains("'tally'"))
+    expect replies.has("'id':2,'ok':true") and replies.has("'id':5,'ok':true")
+    expect replies.filter(reply => parsed(reply).at("id").int() is 3 | 4 | 6)
+      == ["'id':6,'stopped':1", "'id':3,'chances':\{'01':1}", "'id':4,'ok':true"]
+    expect ask("ann", call("measure", b)) == "'id':0,'bit':0"
+  })
+}
+
+test "a prediction's freed qubit is reported before its size, and a refusal changes nothing"
+    with scenarios {
+  with_server(() => {
+    (a, b, freed) = (entangled("ann", 11)[0], entangled("ann", 10)[0], new_qubits("ann", 1)[0])
+    _ = ask("ann", call("free", freed))
+    before = send("ann", [call("state", a), call("state", b)])
+    for (request, error) in [
+      (predict("chances", [a], [call("x", freed)]), "unknown_qubit"),
+      (predict("chances", [a], [cnot(a, b), cnot(freed, b)]), "unknown_qubit"),
+      (predict("chances", [a, freed], [cnot(a, b)]), "unknown_qubit"),
+      (predict("chances", [a], [call("x", a), cnot(a, b)]), "too_large"),
+      (predict("chances", new_qubits("ann", 1), [cnot(a, b)]), "too_large"),
+    ] {
+      expect ask("ann", request).starts_with("'id':0,'error':'{error}'")
+    }
+
+    expect send("ann", [call("state", a), call("state", b)]) == before
+  })
+}
+
+test "notebooks that predict on a shared pair at once don't see each other's steps" with scenarios {
+  with_server(() => {
+    [a, b] = entangled("ann", 2) else panic("no qubits")
+    lines = [predict("chances", [a, b], [cnot(a, b)]), call("z", b), predict("chances", [a, b])]
+    for replies in simulate(only: [], () => tasks.map_index(3, i => send("client-{i}", lines))) {
+      expect replies.size == 3 and replies[1] == "'id':0,'ok':true"
+      expect rounded(replies[0]) == "chances:(00:0.5,10:0.5)"
+      expect rounded(replies[2]) == "chances:(00:0.5,11:0.5)"
+    }
+  })
+}

@@ -7,6 +7,8 @@ import uuid { Uuid }
 import ./cluster { Cluster }
 import ./complex { Complex, one }
 import ./gate { Gate }
+import ./group { table_bytes }
+import ./limits { max_group_size }
 import ./question { Forecast, Question }
 import ./trials { batch_cost, step_overhead }
 
@@ -30,6 +32,26 @@ pub fn Prediction.new(
 
 // Returns the qubits that it asks about, and then those that its steps name.
 pub fn Prediction.mentions(self) -> List<Uuid> { @qubits + @steps.flat_map(step => step.qubits()) }
+
+// These two estimate the bytes that the server holds for it.
+pub fn Prediction.request_size(self) -> Size { 128 * @mentions().size }
+pub fn Prediction.reply_size(self) -> Size { @question.reply_size(@qubits.size) }
+
+// The most bytes that `advance` holds at once: the steps, the tables that a gate reads and makes,
+// and the products, a group's factors and the forecast.
+pub fn Prediction.working_memory(self, clusters: [Cluster]) -> Int {
+  copied = clusters.filter(cluster => not cluster.steps.is_empty() and @depends_on(cluster))
+  largest = copied.map(cluster => cluster.register.groups.sum(group => group.qubits.size)).max()
+  @request_size() + 2 * table_bytes(largest else 0) + 48 * @question.product_count(@qubits.size)
+}
+
+// Estimates the cost of all its steps, if its groups have `reach` qubits in all. It's never far too
+// low, but is high if they stay apart.
+pub fn Prediction.estimated_cost(self, reach: Int) -> Int {
+  require 0 <= reach <= max_group_size
+
+  (@steps.size + @question.cost_per_amplitude(@qubits.size)) * (step_overhead + (1 << reach))
+}
 
 // Returns the forecast, or none if there's still work to do.
 pub fn Prediction.forecast(self) -> Forecast? {

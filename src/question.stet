@@ -22,6 +22,8 @@ pub fn Question.product_count(self, qubit_count: Size) -> Size {
   }
 }
 
+pub fn Question.reply_size(self, qubit_count: Size) -> Size { 8 * @product_count(qubit_count) }
+
 // Multiplies the products by a group's factors, and returns the cost.
 pub fn Question.read(self, group: Group, qubits: [Uuid], edit products: [Complex]) -> Int {
   match self {
@@ -36,7 +38,7 @@ fn multiply(edit products: [Complex], factors: [Complex]) {
 }
 
 // What reading a table costs, where a gate on it costs 1.
-pub fn Question.cost_per_amplitude(self, qubit_count: Size) -> Int {
+pub fn Question.cost_per_amplitude(self, _qubit_count: Size) -> Int {
   claim 1 <= result <= 16
 
   match self {

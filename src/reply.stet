@@ -3,6 +3,7 @@ import json
 import uuid { Uuid }
 import ./group { Page }
 import ./limits { max_group_size, max_qubits_per_client }
+import ./question { Forecast }
 import ./request { RequestId }
 import ./tally { Tally }
 
@@ -14,6 +15,7 @@ pub type Answer =
   | measured(is_one: Bool)
   | state(Page)
   | tally(Tally, RunStatus)
+  | predicted(Forecast)
   | stopped(runs: Size)
   | refused(Refusal)
 
@@ -39,6 +41,7 @@ pub fn Reply.line(self) -> Text {
     :measured(is_one) => start.int("bit", Int(is_one))
     :state(page) => put_page(start, page)
     :tally(tally, status) => put_tally(start.text("status", status.name), tally)
+    :predicted(forecast) => put_forecast(start, forecast)
     :stopped(runs) => start.int("stopped", runs)
     :refused(refusal) => {
       (code, message) = refusal.code_and_message()
@@ -64,6 +67,19 @@ fn put_page(take start: json.Writer, page: Page) -> json.Writer {
 fn put_tally(take start: json.Writer, tally: Tally) -> json.Writer {
   counts = Map.of(tally.rows(), row => (row.outcome.to_radix(2, tally.digits), row.count))
   start.int("completed", tally.completed).put("tally", counts)
+}
+
+fn put_forecast(take start: json.Writer, forecast: Forecast) -> json.Writer {
+  match forecast {
+    :chances(digits, chances) => {
+      var listed = Map<Text, F64>()
+      for outcome, chance in chances {
+        if chance > 0.0 { listed[outcome.to_radix(2, digits)] = chance }
+      }
+
+      start.put("chances", listed)
+    }
+  }
 }
 
 fn Refusal.code_and_message(self) -> (Str, Text) {

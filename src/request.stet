@@ -3,9 +3,11 @@ import json
 import uuid { Uuid }
 import ./gate { Fixed, Gate, Rotation }
 import ./limits {
-  max_amplitudes_per_reply, max_group_size, max_measurements_per_trial, max_qubits_per_client,
-  max_trials,
+  max_amplitudes_per_reply, max_group_size, max_measurements_per_trial, max_qubits_in_chances,
+  max_qubits_per_client, max_trials,
 }
+import ./prediction { Prediction }
+import ./question { Question }
 import ./trials { Run, Step }
 
 // The client chooses this number, and each reply to the request repeats it.
@@ -14,7 +16,13 @@ pub type RequestId = distinct Int
 pub type Request = new(count: Size) | operate(Operation) | stop(Uuid)
 
 // Something to do with the groups of qubits that already exist.
-pub type Operation = gate(Gate) | measure(Uuid) | state(Uuid, from: Size) | free(Uuid) | trials(Run)
+pub type Operation =
+  | gate(Gate)
+  | measure(Uuid)
+  | state(Uuid, from: Size)
+  | free(Uuid)
+  | trials(Run)
+  | predict(Prediction)
 
 pub spec fn Operation.names(self, qubit: Uuid) -> Bool {
   match self {
@@ -26,6 +34,8 @@ pub spec fn Operation.names(self, qubit: Uuid) -> Bool {
         :measure(it) => it == qubit
       }
     }
+    :predict(prediction) => prediction.qubits.has(qubit)
+      or any gate in prediction.steps { gate.target == qubit or gate.controls.has(qubit) }
   }
 }
 
@@ -37,19 +47,21 @@ pub fn Operation.qubits(self) -> List<Uuid> {
     :gate(gate) => Set.of(gate.qubits()).keys()
     :measure(qubit) | :state(qubit, _) | :free(qubit) => [qubit]
     :trials(run) => Set.of(run.qubits()).keys()
+    :predict(prediction) => Set.of(prediction.mentions()).keys()
   }
 }
 
 // Estimates the bytes that the server holds for this operation, until its reply has been sent.
 pub fn Operation.footprint(self) -> Size {
-  (mentions, reply_size) = match self {
+  (mentions, other_bytes) = match self {
     :gate(gate) => (gate.qubits().size, 0)
     :measure(_) | :free(_) => (1, 0)
     :state(_, _) => (1, 24 * max_amplitudes_per_reply)
     :trials(run) => (run.qubits().size, 8 << run.tally.digits)
+    :predict(prediction) => (@qubits().size, prediction.request_size() + prediction.reply_size())
   }
 
-  512 * (1 + mentions) + reply_size
+  512 * (1 + mentions) + other_bytes
 }
 
 // A line that isn't a request still has an `id` if it's a JSON object with one.
@@ -74,6 +86,10 @@ fn read_request(node: json.Node) -> Request {
     "measure" => :operate(:measure(read_only_qubit(node)))
     "free" => :operate(:free(read_only_qubit(node)))
     "trials" => :operate(:trials(read_run(node)))
+    "chances" => {
+      node.deny_unknown_names(["id", "op", "qubits", "steps"])
+      read_prediction(node, :chances, read_qubits(node, max_qubits_in_chances))
+    }
     "stop" => :stop(read_only_qubit(node))
     "state" => {
       node.deny_unknown_names(["id", "op", "qubit", "from"])
@@ -100,6 +116,21 @@ fn read_step(node: json.Node) -> Step {
   } else {
     :gate(read_gate(node))
   }
+}
+
+fn read_prediction(node: json.Node, take question: Question, take qubits: List<Uuid>) -> Request {
+  steps = node.at("steps").opt_list(f: step => {
+    :gate(gate) = read_step(step) else fail step.error("can't be a measurement")
+    gate
+  })
+
+  :operate(:predict(Prediction(question, qubits, steps else [])))
+}
+
+fn read_qubits(node: json.Node, most: Int) -> List<Uuid> {
+  qubits = node.at("qubits").list(1, most, read_handle)
+  if Set.of(qubits).size < qubits.size { fail node.at("qubits").error("can't repeat a qubit") }
+  qubits
 }
 
 fn read_gate(node: json.Node) -> Gate {

@@ -3,6 +3,7 @@ import random
 import uuid { Uuid }
 import ./group { Group, Page }
 import ./one_table { OneTable, fresh_groups, handle, qubit_count }
+import ./prediction { Prediction }
 import ./register { Register }
 import ./reply { Answer }
 import ./request { Operation }
@@ -19,6 +20,8 @@ pub type Expected =
   | state(group: Set<Uuid>, OneTable, changes: Int)
   // A run's tally before its first batch, and after each.
   | tallies(List<Tally>)
+  // The table is as the prediction's steps would leave it.
+  | forecast(Prediction, OneTable)
 
 // Whether this may be the call's reply, if nobody stops it.
 pub fn Expected.allows(self, answer: Answer) -> Bool {
@@ -31,6 +34,8 @@ pub fn Expected.allows(self, answer: Answer) -> Bool {
       :tally(tally, :running) => all[1..all.size - 1].has(tally)
       else => false
     }
+    :forecast(asked, table) =>
+      answer is :predicted(forecast) and table.allows(asked.question, asked.qubits, forecast)
   }
 }
 
@@ -58,7 +63,9 @@ pub fn Serial.perform(edit self, operation: Operation, seed: u64) -> Expected {
   }
 
   touched = @groups.filter(group => named.any(qubit => group.has(qubit))).flatten()
-  if touched.size > 20 { return :exactly(:refused(:too_large(touched.size))) }
+  if touched.size > 20 and operation is not :predict(_) {
+    return :exactly(:refused(:too_large(touched.size)))
+  }
 
   if operation is :gate(_) | :measure(_) | :free(_) {
     for qubit in touched { @changes.increment(qubit) }
@@ -80,7 +87,23 @@ pub fn Serial.perform(edit self, operation: Operation, seed: u64) -> Expected {
     }
     :state(qubit, _) => :state(Set.of(touched), @state, @changes.get(qubit) else 0)
     :trials(run) => :tallies(@tallies(run, seed))
+    :predict(prediction) => @predict(prediction)
   }
+}
+
+// Does the steps as ordinary gates, on copies. Only one group can be too large, as there are 25
+// qubits in all.
+fn Serial.predict(self, prediction: Prediction) -> Expected {
+  var table = @state, groups = copy @groups
+  for gate in prediction.steps {
+    table.apply(gate)
+    touched = groups.filter(group => named_by(:gate(gate)).any(qubit => group.has(qubit))).flatten()
+    groups.retain(group => not touched.has(group[0]))
+    groups.push(touched)
+  }
+
+  oversized = groups.first_where(group => group.size > 20) else return :forecast(prediction, table)
+  :exactly(:refused(:too_large(oversized.size)))
 }
 
 // This doesn't use `Operation.qubits`, so a qubit that's missing there shows.
@@ -92,6 +115,8 @@ pub fn named_by(operation: Operation) -> List<Uuid> {
       :gate(gate) => gate.controls + [gate.target]
       :measure(qubit) => [qubit]
     })
+    :predict(prediction) =>
+      prediction.qubits + prediction.steps.flat_map(gate => gate.controls + [gate.target])
   }
 }
 
