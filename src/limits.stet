@@ -6,7 +6,11 @@ pub const max_group_size = 20  // qubits, whose table then takes 16 MiB
 pub const max_amplitudes_per_reply = 256
 pub const max_measurements_per_trial = 16     // A tally then has up to 65,536 outcomes.
 pub const max_trials = 1_000_000_000_000_000  // Any JSON reader can hold this exactly.
+
 pub const max_qubits_in_chances = 16
+pub const max_qubits_in_expect = 64
+pub const max_terms = 256
+pub const max_weight = 1e9
 
 // A client's backlog is full while its unfinished calls take this many bytes.
 pub const max_backlog = 16 << 20

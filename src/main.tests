@@ -484,3 +484,36 @@ test "notebooks that predict on a shared pair at once don't see each other's ste
     }
   })
 }
+
+fn expectation(qubits: [Text], paulis: [Text], steps: [Text] = []) -> Text {
+  terms = paulis.map(pauli => "\{'pauli':'{pauli}'}").join(",")
+  forecast("{predict("expect", qubits, steps)},'terms':[{terms}]")
+}
+
+test "a Bell pair has its expectation values, and steps leave it as it was" with scenarios {
+  with_server(() => {
+    [a, b] = entangled("ann", 2) else panic("no qubits")
+    before = ask("ann", call("state", a))
+    terms = `{'pauli':'zz','weight':2},{'pauli':'yy','weight':0.5},{'pauli':'xx'},`
+      + `{'pauli':'zi','weight':3},{'pauli':'ii','weight':-4}`
+    expect forecast("{predict("expect", [a, b])},'terms':[{terms}]")
+      == "values:[1,-1,1,0,1] value:-1.5"
+    expect expectation([a, b], ["zz", "zx", "xz"], [rotation("ry", b, math.pi / 3.0)])
+      == "values:[0.5,0.866025,-0.866025] value:0.5"
+    expect forecast(predict("chances", [b], [cnot(a, b)])) == "chances:(0:1)"
+    expect ask("ann", call("state", a)) == before
+  })
+}
+
+test "a prediction may span 22 qubits, unless its steps would join them" with scenarios {
+  with_server(() => {
+    (left, right) = (entangled("ann", 11), entangled("ann", 11))
+    (all, xs) = (left + right, "x".repeat(22))
+    expect forecast(predict("chances", [left[0], right[0]]))
+      == "chances:(00:0.25,01:0.25,10:0.25,11:0.25)"
+    expect expectation(all, [xs, "z".repeat(22)]) == "values:[1,0] value:1"
+    expect expectation(all, [xs], [call("z", left[3]), call("z", right[7])]) == "values:[1] value:1"
+    expect expectation(all, [xs], [call("z", right[7])]) == "values:[-1] value:-1"
+    expect expectation(all, [xs], [cnot(left[0], right[0])]).starts_with("error:too_large")
+  })
+}

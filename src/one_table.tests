@@ -3,7 +3,8 @@ import uuid { Uuid }
 import ./complex { Complex, one, zero }
 import ./gate { Fixed, Gate, Rotation }
 import ./group { Group, Page }
-import ./question { Forecast, Question }
+import ./question { Forecast, Question, Term }
+import ./readout { Pauli }
 
 pub const qubit_count = 5
 
@@ -116,6 +117,12 @@ pub fn OneTable.allows(self, question: Question, qubits: [Uuid], forecast: Forec
   match (question, forecast) {
     (:chances, :chances(digits, chances)) =>
       digits == qubits.size and are_close(chances.map(it => F64(it)), @chances(qubits))
+    (:expectation(terms), :expectation(values, weighted_sum)) => {
+      expected = terms.sum(term => term.weight * @expectation(qubits, term))
+      are_close(values.map(it => F64(it)), terms.map(term => @expectation(qubits, term)))
+        and (weighted_sum - expected).abs() <= 1e-9 * terms.sum(term => term.weight.abs())
+    }
+    else => false
   }
 }
 
@@ -133,9 +140,27 @@ fn OneTable.chances(self, qubits: [Uuid]) -> List<F64> {
   chances
 }
 
+// Does the term's matrices as gates, and returns the overlap with the state as it was.
+fn OneTable.expectation(self, qubits: [Uuid], term: Term) -> F64 {
+  var after = copy self
+  for at, target in qubits {
+    if Fixed.from_name(term.paulis[at].name) is some(gate) {
+      after.apply(Gate { matrix: gate.matrix(), target })
+    }
+  }
+
+  var overlap = zero
+  for outcome, amplitude in @amplitudes {
+    overlap = overlap + amplitude.conjugate() * after.amplitudes[outcome]
+  }
+
+  overlap.re
+}
+
 // A question that a test can generate.
 pub data Asking { kind: AskingKind, first: Wire, others: List<Wire> }
-pub type AskingKind = chances
+pub type AskingKind = chances | expectation(first: DrawnTerm, others: List<DrawnTerm>)
+pub data DrawnTerm { paulis: [Pauli; qubit_count], tenths: i16 }
 
 pub fn Asking.qubits(self) -> List<Uuid> {
   Set.of([@first] + @others).keys().map(wire => handle(wire))
@@ -144,5 +169,8 @@ pub fn Asking.qubits(self) -> List<Uuid> {
 pub fn Asking.question(self) -> Question {
   match @kind {
     :chances => :chances
+    :expectation(first, others) => :expectation(([first] + others.first_items(4)).map(it => {
+      Term { paulis: copy it.paulis[..@qubits().size], weight: F64(it.tenths) / 10.0 }
+    }))
   }
 }

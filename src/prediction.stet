@@ -19,7 +19,8 @@ pub type Prediction {
   progress: Progress? = none,
 }
 
-// `steps_done` is about the last of the clusters, which is the one that's under way.
+// The last of the clusters is under way. `steps_done` counts its gates, and then the passes over
+// it.
 type Progress { clusters: List<Cluster>, products: List<Complex>, steps_done: Size = 0 }
 
 pub fn Prediction.new(
@@ -34,7 +35,7 @@ pub fn Prediction.new(
 pub fn Prediction.mentions(self) -> List<Uuid> { @qubits + @steps.flat_map(step => step.qubits()) }
 
 // These two estimate the bytes that the server holds for it.
-pub fn Prediction.request_size(self) -> Size { 128 * @mentions().size }
+pub fn Prediction.request_size(self) -> Size { 128 * @mentions().size + @question.size() }
 pub fn Prediction.reply_size(self) -> Size { @question.reply_size(@qubits.size) }
 
 // The most bytes that `advance` holds at once: the steps, the tables that a gate reads and makes,
@@ -50,7 +51,8 @@ pub fn Prediction.working_memory(self, clusters: [Cluster]) -> Int {
 pub fn Prediction.estimated_cost(self, reach: Int) -> Int {
   require 0 <= reach <= max_group_size
 
-  (@steps.size + @question.cost_per_amplitude(@qubits.size)) * (step_overhead + (1 << reach))
+  reading = @question.passes() * @question.cost_per_amplitude(@qubits.size)
+  (@steps.size + reading) * (step_overhead + (1 << reach))
 }
 
 // Returns the forecast, or none if there's still work to do.
@@ -87,7 +89,8 @@ fn Prediction.depends_on(self, cluster: Cluster) -> Bool {
   cluster.register.groups.any(group => @qubits.any(qubit => group.qubits.has(qubit)))
 }
 
-// Does the next gate, or else reads the table that the gates have left, and returns the cost.
+// Does the next gate, or else the next pass over the table that the gates have left, and returns
+// the cost.
 fn Progress.do_step(edit self, question: Question, qubits: [Uuid]) -> Int {
   claim result <= batch_cost
 
@@ -99,8 +102,13 @@ fn Progress.do_step(edit self, question: Question, qubits: [Uuid]) -> Int {
   }
 
   [group] = cluster.register.groups else panic("the steps haven't joined their cluster")
-  cost = question.read(group, qubits, edit @products)
-  _ = @clusters.pop()
-  @steps_done = 0
+  pass = @steps_done - cluster.steps.size
+  cost = question.read(pass, group, qubits, edit @products)
+  @steps_done += 1
+  if pass + 1 == question.passes() {
+    _ = @clusters.pop()
+    @steps_done = 0
+  }
+
   step_overhead + cost
 }

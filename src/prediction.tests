@@ -2,6 +2,8 @@ import ./complex { zero }
 import ./gate { Fixed, Rotation }
 import ./group { Group }
 import ./one_table { Asking, Move, OneTable, Wire, are_close, fresh_groups, handle }
+import ./question { Term }
+import ./readout { Pauli }
 import ./register { Register }
 
 fn finished(take prediction: Prediction, groups: [Frozen<Group>], budget: Size = 0) -> Forecast {
@@ -50,6 +52,14 @@ test "a prediction is what one big table gives, however its qubits are grouped" 
 
 fn handles(count: Int) -> List<Uuid> { List.filled_by(count, wire => handle(wire)) }
 
+// Returns the expectation value of the same matrix on each of the first qubits.
+fn expectation_of(pauli: Pauli, count: Int, steps: List<Gate>, groups: [Frozen<Group>]) -> F64 {
+  term = Term { paulis: List.filled(count, pauli), weight: 1.0 }
+  :expectation(_, value) = finished(Prediction(:expectation([term]), handles(count), steps), groups)
+    else panic("that's another forecast")
+  value
+}
+
 // Each is certain to be 0, but rounding has moved its total chance by almost 1e-10.
 fn drifted_groups(count: Int, sign: F64) -> List<Frozen<Group>> {
   handles(count).map(target => {
@@ -62,13 +72,23 @@ fn drifted_groups(count: Int, sign: F64) -> List<Frozen<Group>> {
 }
 
 test "the rounding in many tables doesn't add up" {
-  groups = drifted_groups(16, each(1.0, -1.0))
+  groups = drifted_groups(64, each(1.0, -1.0))
   expect finished(Prediction(:chances, handles(16), []), groups) is :chances(_, chances)
     and chances[0] == 1.0
+  expect expectation_of(:z, 64, [], groups) == 1.0
 }
 
 test "a chance under 1e-24 counts as none, even if its factors are larger" {
   steps = handles(2).map(target => Gate { matrix: Rotation.ry.matrix(2e-10), target })
   :chances(_, chances) = finished(Prediction(:chances, handles(2), steps), fresh_groups(2))
+    else panic("that's another forecast")
   expect chances.map(chance => chance > 0.0) == [true, true, true, false]
+}
+
+// The first amplitude is nearly 1, and each of half a million others is too small to add to it.
+test "the smallest amplitudes of the largest table still count" {
+  (first, others) = (handle(0), copy handles(20)[1..])
+  tilt = Gate { matrix: Rotation.ry.matrix(1e-5), target: first }
+  spread = others.map(target => Gate { matrix: Fixed.h.matrix(), target, controls: [first] })
+  expect (expectation_of(:z, 1, [tilt] + spread, fresh_groups(20)) - F64(1e-5).cos()).abs() < 1e-12
 }

@@ -5,29 +5,56 @@
 import uuid { Uuid }
 import ./complex { Complex }
 import ./group { Group, least_chance }
-import ./readout
+import ./limits { max_weight }
+import ./readout { Pauli }
 
-pub type Question = chances
+pub type Question = chances | expectation(List<Term>)
+
+// It has a Pauli matrix for each of the question's qubits.
+pub data Term { paulis: List<Pauli>, weight: Weight }
+pub type Weight = F64 where -max_weight <= it <= max_weight
 
 pub type Chance = F64 where 0.0 <= it <= 1.0
+pub type Mean = F64 where -1.0 <= it <= 1.0
 
 pub type Forecast =
   // There's one for each outcome, in binary order. It's 0 if the outcome is too unlikely to list.
   | chances(digits: Size, List<Chance>)
+  | expectation(values: List<Mean>, weighted_sum: F64)
 
 // How many numbers the question has to work out.
 pub fn Question.product_count(self, qubit_count: Size) -> Size {
   match self {
     :chances => 1 << qubit_count
+    :expectation(terms) => terms.size
   }
+}
+
+// Estimates the bytes that its terms take.
+pub fn Question.size(self) -> Size {
+  if self is :expectation(terms) { terms.sum(term => 64 + term.paulis.size) } else { 0 }
 }
 
 pub fn Question.reply_size(self, qubit_count: Size) -> Size { 8 * @product_count(qubit_count) }
 
-// Multiplies the products by a group's factors, and returns the cost.
-pub fn Question.read(self, group: Group, qubits: [Uuid], edit products: [Complex]) -> Int {
+// How many times it reads each table.
+pub fn Question.passes(self) -> Size {
+  if self is :expectation(terms) { terms.size } else { 1 }
+}
+
+// Does one pass over a group's table, multiplies the products by the factors that it finds, and
+// returns the cost.
+pub fn Question.read(
+  self,
+  pass: Size,
+  group: Group,
+  qubits: [Uuid],
+  edit products: [Complex],
+) -> Int {
   match self {
     :chances => multiply(edit products, readout.chances(group, qubits))
+    :expectation(terms) =>
+      products[pass] = products[pass] * readout.expectation(group, qubits, terms[pass].paulis)
   }
 
   @cost_per_amplitude(qubits.size) * group.amplitudes.size + products.size
@@ -37,12 +64,13 @@ fn multiply(edit products: [Complex], factors: [Complex]) {
   for at, edit product in products { product = product * factors[at] }
 }
 
-// What reading a table costs, where a gate on it costs 1.
+// What a pass over a table costs, where a gate on it costs 1.
 pub fn Question.cost_per_amplitude(self, _qubit_count: Size) -> Int {
   claim 1 <= result <= 16
 
   match self {
     :chances => 4
+    :expectation(_) => 1
   }
 }
 
@@ -50,6 +78,12 @@ pub fn Question.cost_per_amplitude(self, _qubit_count: Size) -> Int {
 pub fn Question.forecast(self, qubit_count: Size, products: [Complex]) -> Forecast {
   match self {
     :chances => :chances(qubit_count, products.map(product => listed_chance(product.re)))
+    :expectation(terms) => {
+      values = products.map(product => mean(product.re))
+      var weighted_sum = 0.0
+      for at, term in terms { weighted_sum += term.weight * values[at] }
+      :expectation(values, weighted_sum)
+    }
   }
 }
 
@@ -57,3 +91,6 @@ pub fn Question.forecast(self, qubit_count: Size, products: [Complex]) -> Foreca
 fn listed_chance(chance: F64) -> Chance {
   if chance < least_chance { 0.0 } else { chance }
 }
+
+// Rounding may take a value just out of its range. Adding 0 turns -0 into 0.
+fn mean(value: F64) -> Mean { (value + 0.0).clamp(-1.0, 1.0) }

@@ -4,8 +4,10 @@
 // groups, and the right answer is the product of all the groups' factors. Every sum is divided by
 // the table's total chance, since the rounding that a table may have would add up over many groups.
 import uuid { Uuid }
-import ./complex { Complex, one }
+import ./complex { Complex, one, zero }
 import ./group { Group }
+
+pub type Pauli = i | x | y | z
 
 // Returns this group's factor in the chance of each outcome of `qubits`.
 pub fn chances(group: Group, qubits: [Uuid]) -> List<Complex> {
@@ -18,6 +20,38 @@ pub fn chances(group: Group, qubits: [Uuid]) -> List<Complex> {
   total = sums.sum()
   own_digits = outcome_at(group.amplitudes.size - 1, masks)
   List.filled_by(sums.size, outcome => one * (sums[outcome & own_digits] / total))
+}
+
+// Adding up 2^20 numbers in one go can be off by 5e-11, which is too much for each of 64 groups.
+const block_size = 1024
+
+// Returns this group's factor in the expectation value of a Pauli matrix on each of `qubits`.
+pub fn expectation(group: Group, qubits: [Uuid], paulis: [Pauli]) -> F64 {
+  // X flips a bit, Z negates the amplitudes in which it's 1, and Y is i times X times Z.
+  var flipped = 0, negated = 0, phase = one
+  for at, mask in masks_in(group, qubits) {
+    if paulis[at] is :x | :y { flipped |= mask }
+    if paulis[at] is :y | :z { negated |= mask }
+    if paulis[at] is :y and mask != 0 { phase = phase * Complex { re: 0.0, im: 1.0 } }
+  }
+
+  if flipped == 0 and negated == 0 { return 1.0 }
+
+  amplitudes = group.amplitudes
+  var sum = zero, total = 0.0
+  for start in 0..amplitudes.size by block_size {
+    var block_sum = zero, block_total = 0.0
+    for index in start..min(start + block_size, amplitudes.size) {
+      sign = F64(1 - 2 * ((index & negated).count_ones() & 1))
+      block_sum = block_sum + amplitudes[index ^ flipped].conjugate() * amplitudes[index] * sign
+      block_total += amplitudes[index].squared_length()
+    }
+
+    sum = sum + block_sum
+    total += block_total
+  }
+
+  (phase * sum).re / total
 }
 
 // Returns each qubit's bit in an amplitude's index, or 0 if it's in some other group.

@@ -79,6 +79,7 @@ fn put_forecast(take start: json.Writer, forecast: Forecast) -> json.Writer {
 
       start.put("chances", listed)
     }
+    :expectation(values, weighted_sum) => start.put("values", values).float("value", weighted_sum)
   }
 }
 

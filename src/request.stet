@@ -4,10 +4,11 @@ import uuid { Uuid }
 import ./gate { Fixed, Gate, Rotation }
 import ./limits {
   max_amplitudes_per_reply, max_group_size, max_measurements_per_trial, max_qubits_in_chances,
-  max_qubits_per_client, max_trials,
+  max_qubits_in_expect, max_terms, max_qubits_per_client, max_trials,
 }
 import ./prediction { Prediction }
-import ./question { Question }
+import ./question { Question, Term, Weight }
+import ./readout { Pauli }
 import ./trials { Run, Step }
 
 // The client chooses this number, and each reply to the request repeats it.
@@ -90,6 +91,12 @@ fn read_request(node: json.Node) -> Request {
       node.deny_unknown_names(["id", "op", "qubits", "steps"])
       read_prediction(node, :chances, read_qubits(node, max_qubits_in_chances))
     }
+    "expect" => {
+      node.deny_unknown_names(["id", "op", "qubits", "steps", "terms"])
+      qubits = read_qubits(node, max_qubits_in_expect)
+      terms = node.at("terms").list(1, max_terms, term => read_term(term, qubits.size))
+      read_prediction(node, :expectation(terms), qubits)
+    }
     "stop" => :stop(read_only_qubit(node))
     "state" => {
       node.deny_unknown_names(["id", "op", "qubit", "from"])
@@ -131,6 +138,19 @@ fn read_qubits(node: json.Node, most: Int) -> List<Uuid> {
   qubits = node.at("qubits").list(1, most, read_handle)
   if Set.of(qubits).size < qubits.size { fail node.at("qubits").error("can't repeat a qubit") }
   qubits
+}
+
+fn read_term(node: json.Node, qubit_count: Size) -> Term {
+  node.deny_unknown_names(["pauli", "weight"])
+  letters = node.at("pauli").text()
+  paulis = letters.char_list().filter_map(letter => Pauli.from_name("{letter}"))
+  if letters.size != qubit_count or paulis.size != qubit_count {
+    fail node.at("pauli").error("must have one of i, x, y or z for each qubit")
+  }
+
+  weight = Weight.of(node.at("weight").opt_float() else 1.0)
+    else fail node.at("weight").error("must be from -1e9 to 1e9")
+  Term { paulis, weight }
 }
 
 fn read_gate(node: json.Node) -> Gate {

@@ -59,3 +59,40 @@ test "a prediction has no unknown field, and only gates as steps" {
   expect complaint("chances", handles(1) + "," + field) is some(message)
     and message.contains(at_fault)
 }
+
+fn terms(count: Int, term: Text) -> Text { `"terms":[` + List.filled(count, term).join(",") + "]" }
+
+fn complaint_about_size(qubits: Int, term_count: Int) -> Text? {
+  term = `{"pauli":"` + "x".repeat(qubits) + `"}`
+  complaint("expect", handles(qubits) + "," + terms(term_count, term))
+}
+
+test "`expect` takes 1 to 64 qubits, and 1 to 256 terms" {
+  (qubits, count) = (each(0, 1, 64, 65), each(0, 1, 256, 257))
+  expect (complaint_about_size(qubits, count) is none) == (qubits is 1 | 64 and count is 1 | 256)
+}
+
+test "a term has a letter for each qubit, and a weight of 1e9 at most" {
+  (term, at_fault) = each(
+    (`{"pauli":"z"}`, "pauli"),
+    (`{"pauli":"ZZ"}`, "pauli"),
+    (`{"pauli":"zzz"}`, "pauli"),
+    (`{"pauli":"z z"}`, "pauli"),
+    (`{"pauli":"é"}`, "pauli"),
+    (`{"weight":1}`, "pauli"),
+    (`{"pauli":"zz","weight":2e9}`, "weight"),
+    (`{"pauli":"zz","weight":-1000000000.001}`, "weight"),
+    (`{"pauli":"zz","weight":"1"}`, "weight"),
+    (`{"pauli":"zz","wieght":1}`, "wieght"),
+  )
+
+  expect complaint("expect", handles(2) + "," + terms(1, term)) is some(it)
+    and it.contains(at_fault)
+  expect complaint("expect", handles(2)) is some(message) and message.contains("terms")
+  for weight in ["1e9", "-1e9", "0"] {
+    expect complaint(
+      "expect",
+      handles(2) + "," + terms(1, `{"pauli":"iy","weight":` + weight + "}"),
+    ) is none
+  }
+}
