@@ -9,6 +9,7 @@ pub const max_trials = 1_000_000_000_000_000  // Any JSON reader can hold this e
 
 pub const max_qubits_in_chances = 16
 pub const max_qubits_in_expect = 64
+pub const max_qubits_in_density = 4
 pub const max_terms = 256
 pub const max_weight = 1e9
 

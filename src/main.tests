@@ -517,3 +517,16 @@ test "a prediction may span 22 qubits, unless its steps would join them" with sc
     expect expectation(all, [xs], [cnot(left[0], right[0])]).starts_with("error:too_large")
   })
 }
+
+test "a density matrix has its purity, and for one qubit its Bloch vector" with scenarios {
+  with_server(() => {
+    (a, p) = (entangled("ann", 2)[0], new_qubits("ann", 1)[0])
+    _ = send("ann", [call("h", p), call("s", p)])
+    expect forecast(predict("density", [p]))
+      == "matrix:[[[0.5,0],[0,-0.5]],[[0,0.5],[0.5,0]]] purity:1 bloch:[0,1,0]"
+    expect forecast(predict("density", [a])).ends_with("] purity:0.5 bloch:[0,0,0]")
+    both = forecast(predict("density", [a, p]))
+    expect both.starts_with("matrix:[[[0.25,0],[0,-0.25],[0,0],[0,0]],")
+    expect both.ends_with("] purity:0.5")
+  })
+}

@@ -122,6 +122,17 @@ pub fn OneTable.allows(self, question: Question, qubits: [Uuid], forecast: Forec
       are_close(values.map(it => F64(it)), terms.map(term => @expectation(qubits, term)))
         and (weighted_sum - expected).abs() <= 1e-9 * terms.sum(term => term.weight.abs())
     }
+    (:density, :density(rows, purity, bloch)) => {
+      expected = @density(qubits)
+      axes = if qubits.size == 1 { Pauli.all[1..] } else { [] }
+      rows.size == expected.size
+        and rows.size.all_below(at => are_close(parts_of(rows[at]), parts_of(expected[at])))
+        and are_close([purity], [trace_of_square(expected)])
+        and are_close(
+          bloch.map(vector => vector.map(it => F64(it))) else [],
+          axes.map(axis => @expectation(qubits, Term { paulis: [axis], weight: 1.0 })),
+        )
+    }
     else => false
   }
 }
@@ -157,18 +168,46 @@ fn OneTable.expectation(self, qubits: [Uuid], term: Term) -> F64 {
   overlap.re
 }
 
+// Adds up the pairs of outcomes in which all the other qubits agree.
+fn OneTable.density(self, qubits: [Uuid]) -> List<List<Complex>> {
+  others = List.filled_by(qubit_count, wire => handle(wire)).filter(it => not qubits.has(it))
+  var rows = List.filled(1 << qubits.size, List.filled(1 << qubits.size, zero))
+  for left, ket in @amplitudes {
+    for right, bra in @amplitudes {
+      if index_in(others, left) != index_in(others, right) { continue }
+      edit entry = rows[index_in(qubits, left)][index_in(qubits, right)]
+      entry = entry + ket * bra.conjugate()
+    }
+  }
+
+  rows
+}
+
+fn trace_of_square(rows: [List<Complex>]) -> F64 {
+  var sum = zero
+  for down, row in rows {
+    for across, entry in row { sum = sum + entry * rows[across][down] }
+  }
+
+  sum.re
+}
+
+fn parts_of(row: [Complex]) -> List<F64> { row.map(it => it.re) + row.map(it => it.im) }
+
 // A question that a test can generate.
 pub data Asking { kind: AskingKind, first: Wire, others: List<Wire> }
-pub type AskingKind = chances | expectation(first: DrawnTerm, others: List<DrawnTerm>)
+pub type AskingKind = chances | expectation(first: DrawnTerm, others: List<DrawnTerm>) | density
 pub data DrawnTerm { paulis: [Pauli; qubit_count], tenths: i16 }
 
 pub fn Asking.qubits(self) -> List<Uuid> {
-  Set.of([@first] + @others).keys().map(wire => handle(wire))
+  wires = Set.of([@first] + @others).keys()
+  wires.first_items(if @kind is :density { 4 } else { qubit_count }).map(wire => handle(wire))
 }
 
 pub fn Asking.question(self) -> Question {
   match @kind {
     :chances => :chances
+    :density => :density
     :expectation(first, others) => :expectation(([first] + others.first_items(4)).map(it => {
       Term { paulis: copy it.paulis[..@qubits().size], weight: F64(it.tenths) / 10.0 }
     }))

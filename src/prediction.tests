@@ -1,3 +1,4 @@
+import math { pi }
 import ./complex { zero }
 import ./gate { Fixed, Rotation }
 import ./group { Group }
@@ -76,6 +77,9 @@ test "the rounding in many tables doesn't add up" {
   expect finished(Prediction(:chances, handles(16), []), groups) is :chances(_, chances)
     and chances[0] == 1.0
   expect expectation_of(:z, 64, [], groups) == 1.0
+  expect finished(Prediction(:density, handles(4), []), groups) is :density(rows, purity, none)
+    and rows[0][0] == one
+    and purity == 1.0
 }
 
 test "a chance under 1e-24 counts as none, even if its factors are larger" {
@@ -91,4 +95,20 @@ test "the smallest amplitudes of the largest table still count" {
   tilt = Gate { matrix: Rotation.ry.matrix(1e-5), target: first }
   spread = others.map(target => Gate { matrix: Fixed.h.matrix(), target, controls: [first] })
   expect (expectation_of(:z, 1, [tilt] + spread, fresh_groups(20)) - F64(1e-5).cos()).abs() < 1e-12
+}
+
+// A number that's out of its range would panic. These states are pure, and lie along an axis, so
+// their numbers are at the very ends of those ranges.
+test "rounding takes no number out of its range" {
+  (angle, axis) = (F64(each(1..100)) / 7.0, each(Rotation.rx, :ry))
+  turns = [angle, each(0.0, pi / 2.0, pi) - angle]
+  steps = handles(2).flat_map(target => turns.map(it => Gate { matrix: axis.matrix(it), target }))
+  terms = Pauli.all.map(pauli => Term { paulis: [pauli, pauli], weight: 1.0 })
+  for question in [Question.chances, :expectation(terms), :density] {
+    _ = finished(Prediction(question, handles(2), steps), fresh_groups(2))
+  }
+
+  expect finished(Prediction(:density, handles(1), steps), fresh_groups(2))
+      is :density(_, purity, some(bloch))
+    and are_close([purity, bloch.sum(it => it * it)], [1.0, 1.0])
 }

@@ -3,12 +3,12 @@
 // Groups aren't entangled with each other. So each of a question's numbers is a product, with one
 // factor from each group, and no table has to be merged to find it.
 import uuid { Uuid }
-import ./complex { Complex }
+import ./complex { Complex, zero }
 import ./group { Group, least_chance }
-import ./limits { max_weight }
+import ./limits { max_qubits_in_density, max_weight }
 import ./readout { Pauli }
 
-pub type Question = chances | expectation(List<Term>)
+pub type Question = chances | expectation(List<Term>) | density
 
 // It has a Pauli matrix for each of the question's qubits.
 pub data Term { paulis: List<Pauli>, weight: Weight }
@@ -21,12 +21,14 @@ pub type Forecast =
   // There's one for each outcome, in binary order. It's 0 if the outcome is too unlikely to list.
   | chances(digits: Size, List<Chance>)
   | expectation(values: List<Mean>, weighted_sum: F64)
+  | density(rows: List<List<Complex>>, purity: Chance, bloch: [Mean; 3]?)
 
 // How many numbers the question has to work out.
 pub fn Question.product_count(self, qubit_count: Size) -> Size {
   match self {
     :chances => 1 << qubit_count
     :expectation(terms) => terms.size
+    :density => 1 << (2 * qubit_count)
   }
 }
 
@@ -35,7 +37,9 @@ pub fn Question.size(self) -> Size {
   if self is :expectation(terms) { terms.sum(term => 64 + term.paulis.size) } else { 0 }
 }
 
-pub fn Question.reply_size(self, qubit_count: Size) -> Size { 8 * @product_count(qubit_count) }
+pub fn Question.reply_size(self, qubit_count: Size) -> Size {
+  @product_count(qubit_count) * if self is :density { 16 } else { 8 }
+}
 
 // How many times it reads each table.
 pub fn Question.passes(self) -> Size {
@@ -55,6 +59,7 @@ pub fn Question.read(
     :chances => multiply(edit products, readout.chances(group, qubits))
     :expectation(terms) =>
       products[pass] = products[pass] * readout.expectation(group, qubits, terms[pass].paulis)
+    :density => multiply(edit products, readout.density(group, qubits))
   }
 
   @cost_per_amplitude(qubits.size) * group.amplitudes.size + products.size
@@ -65,12 +70,14 @@ fn multiply(edit products: [Complex], factors: [Complex]) {
 }
 
 // What a pass over a table costs, where a gate on it costs 1.
-pub fn Question.cost_per_amplitude(self, _qubit_count: Size) -> Int {
+pub fn Question.cost_per_amplitude(self, qubit_count: Size) -> Int {
+  require self is not :density or qubit_count <= max_qubits_in_density
   claim 1 <= result <= 16
 
   match self {
     :chances => 4
     :expectation(_) => 1
+    :density => 1 << qubit_count
   }
 }
 
@@ -84,7 +91,21 @@ pub fn Question.forecast(self, qubit_count: Size, products: [Complex]) -> Foreca
       for at, term in terms { weighted_sum += term.weight * values[at] }
       :expectation(values, weighted_sum)
     }
+    :density => :density(
+      // That turns -0 into 0.
+      products.chunks(1 << qubit_count).map(row => row.map(it => it + zero)),
+      purity(products),
+      if qubit_count == 1 { bloch_vector(products) } else { none },
+    )
   }
+}
+
+// The matrix is Hermitian, so this is the trace of its square. Rounding may take that just past 1.
+fn purity(entries: [Complex]) -> Chance { min(entries.sum(entry => entry.squared_length()), 1.0) }
+
+fn bloch_vector(entries: [Complex]) -> [Mean; 3] {
+  [top, _, below, bottom] = entries else panic("the matrix isn't of one qubit")
+  [mean(2.0 * below.re), mean(2.0 * below.im), mean(top.re - bottom.re)]
 }
 
 // Each factor is a share of a total, so rounding can't take a chance past 1.

@@ -54,6 +54,30 @@ pub fn expectation(group: Group, qubits: [Uuid], paulis: [Pauli]) -> F64 {
   (phase * sum).re / total
 }
 
+// Returns this group's factor in each entry of the density matrix of `qubits`, row after row.
+pub fn density(group: Group, qubits: [Uuid]) -> List<Complex> {
+  (masks, side) = (masks_in(group, qubits), 1 << qubits.size)
+
+  // These are all the ways to set the chosen bits of an index, and the last sets all of them.
+  var settings: List<Int> = [0]
+  for mask in masks.filter(it => it != 0) { settings += settings.map(bits => bits | mask) }
+  columns = settings.map(bits => outcome_at(bits, masks))
+  chosen = settings[settings.size - 1]
+
+  var sums = List.filled(side * side, zero)
+  for index, amplitude in group.amplitudes {
+    row = outcome_at(index, masks)
+    for at, bits in settings {
+      edit sum = sums[row * side + columns[at]]
+      sum = sum + amplitude * group.amplitudes[(index & ~chosen) | bits].conjugate()
+    }
+  }
+
+  total = columns.sum(column => sums[column * side + column].re)
+  own_digits = outcome_at(chosen, masks)
+  List.filled_by(sums.size, entry => sums[entry & (own_digits * side + own_digits)] / total)
+}
+
 // Returns each qubit's bit in an amplitude's index, or 0 if it's in some other group.
 fn masks_in(group: Group, qubits: [Uuid]) -> List<Int> {
   qubits.map(qubit => if group.qubits.has(qubit) { group.mask(qubit) } else { 0 })

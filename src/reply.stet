@@ -80,6 +80,11 @@ fn put_forecast(take start: json.Writer, forecast: Forecast) -> json.Writer {
       start.put("chances", listed)
     }
     :expectation(values, weighted_sum) => start.put("values", values).float("value", weighted_sum)
+    :density(rows, purity, bloch) => {
+      matrix = rows.map(row => row.map(entry => [entry.re, entry.im]))
+      object = start.put("matrix", matrix).float("purity", purity)
+      if bloch is some(vector) { object.put("bloch", vector) } else { object }
+    }
   }
 }
 

@@ -4,7 +4,7 @@ import uuid { Uuid }
 import ./gate { Fixed, Gate, Rotation }
 import ./limits {
   max_amplitudes_per_reply, max_group_size, max_measurements_per_trial, max_qubits_in_chances,
-  max_qubits_in_expect, max_terms, max_qubits_per_client, max_trials,
+  max_qubits_in_density, max_qubits_in_expect, max_terms, max_qubits_per_client, max_trials,
 }
 import ./prediction { Prediction }
 import ./question { Question, Term, Weight }
@@ -96,6 +96,10 @@ fn read_request(node: json.Node) -> Request {
       qubits = read_qubits(node, max_qubits_in_expect)
       terms = node.at("terms").list(1, max_terms, term => read_term(term, qubits.size))
       read_prediction(node, :expectation(terms), qubits)
+    }
+    "density" => {
+      node.deny_unknown_names(["id", "op", "qubits", "steps"])
+      read_prediction(node, :density, read_qubits(node, max_qubits_in_density))
     }
     "stop" => :stop(read_only_qubit(node))
     "state" => {

@@ -41,7 +41,7 @@ fn complaint(op: Str, fields: Str) -> Text? {
 }
 
 test "a prediction takes from one qubit up to its limit, all different" {
-  (op, most) = ("chances", 16)
+  (op, most) = each(("chances", 16), ("density", 4))
   expect complaint(op, handles(each(1, most))) is none
   bad = each(handles(0), handles(most + 1), `"qubits":["` + q + `","` + q + `"]`, `"steps":[]`)
   expect complaint(op, bad) is some(message) and message.contains("qubits")
@@ -56,7 +56,7 @@ test "a prediction has no unknown field, and only gates as steps" {
     (`"terms":[{"pauli":"z"}]`, "terms"),
   )
 
-  expect complaint("chances", handles(1) + "," + field) is some(message)
+  expect complaint(each("chances", "density"), handles(1) + "," + field) is some(message)
     and message.contains(at_fault)
 }
 
