@@ -27,6 +27,24 @@ for reply in run:
 print(a.measure(), a.measure(), b.measure())    # 0 0 0 or 1 1 1
 ```
 
+A *prediction* gives the exact numbers that trials only estimate, and leaves the qubits as they are. This works out the Bell test's S, which local hidden variables would keep to 2 at most:
+
+```python
+from math import pi
+
+a, b = bench.qubits(2)
+b.x(a.h())              # a Bell pair
+
+def correlation(left, right):
+    turns = step("ry", a, angle=left), step("ry", b, angle=right)   # These are done on a copy.
+    return bench.expect([a, b], ["zz"], *turns)["value"]
+
+S = correlation(0, pi/4) + correlation(pi/2, pi/4) + correlation(pi/2, 3*pi/4) - correlation(0, 3*pi/4)
+print(round(S, 9))      # 2.828427125, which is 2√2
+```
+
+A term with a weight is a pair, such as `("zz", -0.5)`. `bench.chances([a, b])`, `bench.density([a, b])` and `a.bloch()` take steps too.
+
 ## The protocol
 Each request and each reply is a JSON object on one line. A request has an `op`, and an integer `id` that its replies repeat. Send as many as you like without waiting, and match the replies by `id`.
 

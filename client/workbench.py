@@ -100,6 +100,31 @@ class Workbench:
         """Starts a run of `step(...)`s. The Call that it returns yields the tallies."""
         return self.submit("trials", count=count, steps=steps)
 
+    def chances(self, qubits, *steps):
+        """Returns the chance of each possible outcome, with a digit for each qubit, in order.
+
+        Like `expect` and `density`, it does any `step(...)`s first, on a copy, and changes nothing.
+        """
+        return self._predict("chances", qubits, steps)["chances"]
+
+    def expect(self, qubits, terms, *steps):
+        """Returns a dict of the terms' expectation `values`, and their weighted sum as `value`.
+
+        A term has a letter for each qubit and may have a weight, as in `["xx", ("zi", -0.5)]`.
+        """
+        pairs = ((term, 1) if isinstance(term, str) else term for term in terms)
+        listed = [{"pauli": pauli, "weight": weight} for pauli, weight in pairs]
+        return self._predict("expect", qubits, steps, terms=listed)
+
+    def density(self, qubits, *steps):
+        """Returns a dict of the reduced density `matrix`, its `purity`, and for one qubit `bloch`."""
+        reply = self._predict("density", qubits, steps)
+        return {**reply, "matrix": [[complex(*parts) for parts in row] for row in reply["matrix"]]}
+
+    def _predict(self, op, qubits, steps, **fields):
+        reply = self.submit(op, qubits=list(qubits), steps=steps, **fields).result()
+        return {name: value for name, value in reply.items() if name != "id"}
+
     def _read_replies(self):
         reason = "the connection has closed"
         try:
@@ -120,7 +145,7 @@ class Workbench:
 
 
 def step(op, qubit, **fields):
-    """One step of a trial, such as `step("ry", a, angle=0.3)` or `step("measure", a)`."""
+    """A step of a trial or a prediction, such as `step("ry", a, angle=0.3)` or `step("measure", a)`."""
     return {"op": op, "qubit": qubit, **fields}
 
 
@@ -168,6 +193,10 @@ class Qubit:
                     return [Qubit(self.bench, handle) for handle in page["qubits"]], amplitudes
                 page = self._call("state", **{"from": page["next"]})
         raise KeptChanging(f"the group kept changing, in {MAX_LISTING_TRIES} tries at listing it")
+
+    def bloch(self, *steps):
+        """Returns the Bloch vector [x, y, z], as it would be after any `step(...)`s."""
+        return self.bench.density([self], *steps)["bloch"]
 
     def stop_trials(self):
         return self._call("stop")["stopped"]
