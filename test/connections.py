@@ -111,6 +111,52 @@ def a_backlog_full_of_endless_runs_holds_up_no_other_group():
         assert ann.last_reply()["stopped"] == 1
 
 
+def heavy_prediction(id, qubits, step_count):
+    return {"id": id, "op": "chances", "qubits": qubits, "steps": [{"op": "h", "qubit": qubits[0]}] * step_count}
+
+
+def a_gate_overtakes_six_heavy_predictions():
+    ann = Connection()
+    qubits = [ann.new_largest_group()[0] for _ in range(6)]
+    target, *controls = ann.ask("new", count=14)["qubits"]
+    assert ann.ask("x", qubit=target, controls=controls)["ok"]
+    predictions = [heavy_prediction(id, [qubit], 200) for id, qubit in enumerate(qubits)]
+    ann.send(*predictions, {"id": 6, "op": "h", "qubit": target})
+    assert ann.receive() == {"id": 6, "ok": True}
+    replies = sorted((ann.receive() for _ in qubits), key=lambda reply: reply["id"])
+    assert replies == [{"id": id, "chances": {"0": 1}} for id in range(6)]
+    ann.close()
+
+
+def every_kind_of_call_overtakes_more_predictions_than_there_are_workers():
+    ann, bo = Connection(), Connection()
+    other, *qubits = [bo.new_largest_group()[0] for _ in range(14)]
+    ann.send(*(heavy_prediction(id, [qubit], 1000) for id, qubit in enumerate(qubits, 1)))
+    assert ann.ask("stop", qubit=qubits[0]) == {"id": 0, "stopped": 0}
+    assert ann.ask("x", qubit=other) == {"id": 0, "ok": True}
+    assert ann.ask(**heavy_prediction(0, [other], 10)) == {"id": 0, "chances": {"1": 1}}
+    assert ann.ask("trials", count=5, steps=[{"op": "measure", "qubit": other}])["tally"] == {"1": 5}
+
+    # Ann vanishes, which the server notices when a tally fails. Her predictions go with her.
+    ann.start_endless_run(other)
+    ann.close()
+    assert [bo.ask("measure", qubit=qubit)["bit"] for qubit in qubits] == [0] * 13
+    bo.close()
+
+
+def predictions_that_are_not_read_are_held_back():
+    ann, bo = Connection(), Connection()
+    flag, *qubits = ann.ask("new", count=17)["qubits"]
+    assert all(ann.ask("h", qubit=qubit)["ok"] for qubit in qubits)
+    count = 100
+    flood = [{"id": id, "op": "chances", "qubits": qubits} for id in range(count)] + flips(flag, 1)
+    threading.Thread(target=ann.send, args=flood, daemon=True).start()
+    time.sleep(2)
+    assert bo.ask("measure", qubit=flag)["bit"] == 0  # The end of the flood hasn't been read.
+    assert sorted(ann.lines.readline().count(b":") for _ in flood) == [2] + [2 + 65_536] * count
+    assert bo.ask("measure", qubit=flag)["bit"] == 1
+
+
 def assert_too_long(reply):
     assert reply == {"id": None, "error": "bad_request", "message": "a line may have 65536 bytes"}
 
@@ -209,6 +255,9 @@ try:
         a_flood_is_held_back_and_none_of_it_is_lost,
         a_flood_behind_an_endless_run_holds_up_no_other_group,
         a_backlog_full_of_endless_runs_holds_up_no_other_group,
+        a_gate_overtakes_six_heavy_predictions,
+        every_kind_of_call_overtakes_more_predictions_than_there_are_workers,
+        predictions_that_are_not_read_are_held_back,
         no_part_of_a_long_line_is_carried_out,
         a_run_goes_on_after_a_long_line,
         a_line_takes_no_memory_and_holds_up_no_tally,

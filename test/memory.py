@@ -102,13 +102,49 @@ def floods_on_a_full_server_cut_nobody_off():
                 assert refused.code == "too_many_calls", refused
 
 
+def predictions_that_copy_many_tables_cut_nobody_off():
+    with server_with_bystander("256M"), Workbench(port=PORT) as bench:
+        groups = fill(bench, 20)
+        before = [group[0].state()[1] for group in groups]
+
+        def ask(chosen, step_count):
+            qubits = [group[0] for group in chosen]
+            return bench.submit("chances", qubits=qubits, steps=[step("x", each) for each in qubits] * step_count)
+
+        for room in range(4):
+            calls = [ask([group], 101) for group in groups]
+            assert all(call.result()["chances"] == {"1": 1} for call in calls if has_fitted(call))
+            assert [group[0].state()[1] for group in groups] == before[room:]
+            assert groups[0][0].bloch() == [0, 0, 1]  # Without steps, it copies no table.
+            for qubit in groups.pop(0):
+                qubit.free()
+
+        # There's no room to copy all of these at once.
+        assert len(groups) >= 4
+        assert ask(groups, 1).result()["chances"] == {"1" * len(groups): 1}
+
+
+def floods_of_predictions_on_a_full_server_cut_nobody_off():
+    with server_with_bystander("256M"), Workbench(port=PORT) as bench:
+        qubits, flooders = bench.qubits(16), [Workbench(port=PORT) for _ in range(2)]
+        fill(bench, 20)
+        steps = [step("h", qubit) for qubit in qubits]
+        calls = [flooder.submit("chances", qubits=qubits, steps=steps) for _ in range(20) for flooder in flooders]
+        fill(bench, 16)
+        assert all(len(call.result()["chances"]) == 65_536 for call in calls if has_fitted(call))
+
+
 def random_step(rng, group):
     target, *controls = rng.sample(group, rng.choice((1, 2)))
     return step(rng.choice("hxt"), target, controls=controls)
 
 
 def random_call(rng, bench, group):
-    kind = rng.choice(("gate", "gate", "measure", "state", "run", "run"))
+    kind = rng.choice(("gate", "gate", "measure", "state", "run", "run", "prediction"))
+    if kind == "prediction":
+        op, count = rng.choice((("chances", 16), ("density", 4)))
+        steps = [random_step(rng, group) for _ in range(rng.choice((0, 1, 60)))]
+        return bench.submit(op, qubits=group[:count], steps=steps)
     if kind == "gate":
         return bench.submit(**random_step(rng, group))
     if kind != "run":
@@ -146,6 +182,8 @@ def no_mix_of_heavy_calls_cuts_anybody_off():
 for check in (
     runs_that_need_many_tables_cut_nobody_off,
     floods_on_a_full_server_cut_nobody_off,
+    predictions_that_copy_many_tables_cut_nobody_off,
+    floods_of_predictions_on_a_full_server_cut_nobody_off,
     no_mix_of_heavy_calls_cuts_anybody_off,
 ):
     start = time.monotonic()
