@@ -605,7 +605,7 @@ test "a paused prediction holds up the groups that its steps name, and a stop le
   }
 
   bench.finish_all()
-  expect bench.answers() == [:predicted(:chances(1, [1.0, 0.0])), :done]
+  expect bench.answers() == [:predicted(:chances(1, Frozen.of([1.0, 0.0]))), :done]
 }
 
 test "a heavy prediction takes turns with runs, and leaves the other lanes to short calls" {

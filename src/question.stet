@@ -19,7 +19,8 @@ pub type Mean = F64 where -1.0 <= it <= 1.0
 
 pub type Forecast =
   // There's one for each outcome, in binary order. It's 0 if the outcome is too unlikely to list.
-  | chances(digits: Size, List<Chance>)
+  // Being Frozen, the list counts as long-lived memory until it's sent, so jobs leave room for it.
+  | chances(digits: Size, Frozen<List<Chance>>)
   | expectation(values: List<Mean>, weighted_sum: F64)
   | density(rows: List<List<Complex>>, purity: Chance, bloch: [Mean; 3]?)
 
@@ -84,7 +85,7 @@ pub fn Question.cost_per_amplitude(self, qubit_count: Size) -> Int {
 // The products have to have the factors of all the groups.
 pub fn Question.forecast(self, qubit_count: Size, products: [Complex]) -> Forecast {
   match self {
-    :chances => :chances(qubit_count, products.map(product => listed_chance(product.re)))
+    :chances => :chances(qubit_count, Frozen.of(products.map(product => listed_chance(product.re))))
     :expectation(terms) => {
       values = products.map(product => mean(product.re))
       var weighted_sum = 0.0

@@ -3,7 +3,7 @@ import json
 import uuid { Uuid }
 import ./group { Page }
 import ./limits { max_group_size, max_qubits_per_client }
-import ./question { Forecast }
+import ./question { Chance, Forecast }
 import ./request { RequestId }
 import ./tally { Tally }
 
@@ -34,14 +34,28 @@ pub type Refusal =
   | internal_error
 
 pub fn Reply.line(self) -> Text {
-  start = json.object().put("id", @id.map(id => Int(id)))
+  var line = ""
+  @write(piece => line.add(piece))
+  line
+}
+
+// Passes the reply's line to `send`, in one piece or several.
+pub fn Reply.write<E>(self, send: fn(Str) fails E) {
+  id = @id.map(it => Int(it))
+  start = json.object().put("id", id)
   object = match @answer {
     :created(qubits) => start.put("qubits", qubits)
     :done => start.bool("ok", true)
     :measured(is_one) => start.int("bit", Int(is_one))
     :state(page) => put_page(start, page)
     :tally(tally, status) => put_tally(start.text("status", status.name), tally)
-    :predicted(forecast) => put_forecast(start, forecast)
+    :predicted(:chances(digits, chances)) => return write_chances(id, digits, chances, send)
+    :predicted(:expectation(values, sum)) => start.put("values", values).float("value", sum)
+    :predicted(:density(rows, purity, bloch)) => {
+      matrix = rows.map(row => row.map(entry => [entry.re, entry.im]))
+      most = start.put("matrix", matrix).float("purity", purity)
+      if bloch is some(vector) { most.put("bloch", vector) } else { most }
+    }
     :stopped(runs) => start.int("stopped", runs)
     :refused(refusal) => {
       (code, message) = refusal.code_and_message()
@@ -49,7 +63,7 @@ pub fn Reply.line(self) -> Text {
     }
   }
 
-  "{object.finish()}\n"
+  send("{object.finish()}\n")
 }
 
 fn put_page(take start: json.Writer, page: Page) -> json.Writer {
@@ -69,23 +83,20 @@ fn put_tally(take start: json.Writer, tally: Tally) -> json.Writer {
   start.int("completed", tally.completed).put("tally", counts)
 }
 
-fn put_forecast(take start: json.Writer, forecast: Forecast) -> json.Writer {
-  match forecast {
-    :chances(digits, chances) => {
-      var listed = Map<Text, F64>()
-      for outcome, chance in chances {
-        if chance > 0.0 { listed[outcome.to_radix(2, digits)] = chance }
-      }
+const piece_size = 64 << 10
 
-      start.put("chances", listed)
-    }
-    :expectation(values, weighted_sum) => start.put("values", values).float("value", weighted_sum)
-    :density(rows, purity, bloch) => {
-      matrix = rows.map(row => row.map(entry => [entry.re, entry.im]))
-      object = start.put("matrix", matrix).float("purity", purity)
-      if bloch is some(vector) { object.put("bloch", vector) } else { object }
-    }
+// The whole line may take 3 MB, and near the memory limit, asking for that would end the
+// connection.
+fn write_chances<E>(id: Int?, digits: Size, chances: [Chance], send: fn(Str) fails E) {
+  var piece: Text = `{"id":` + json.encode(id) + `,"chances":{`, separator = ""
+  for outcome, chance in chances {
+    if chance == 0.0 { continue }
+    if piece.size >= piece_size { send(replace(edit piece, "")) }
+    piece.add("{separator}\"{outcome.to_radix(2, digits)}\":{json.encode(chance)}")
+    separator = ","
   }
+
+  send(piece + "}}\n")
 }
 
 fn Refusal.code_and_message(self) -> (Str, Text) {

@@ -90,7 +90,7 @@ fn send_replies(edit connection: listener.Connection, client: ClientId) -> Size 
   (replies, backlog) =
     shared_state.change(Shared, (state, _) => (state.take_replies(client), state.backlog(client)))
 
-  for reply in replies { connection.send(reply.line()) }
+  for reply in replies { reply.write(piece => connection.send(piece)) }
   backlog
 }
 

@@ -1,7 +1,9 @@
 #!/usr/bin/env python3
 """Near its memory limit the built server may refuse calls, but it answers them all and drops nobody."""
+import json
 import os
 import random
+import socket
 import subprocess
 import sys
 import threading
@@ -134,6 +136,30 @@ def floods_of_predictions_on_a_full_server_cut_nobody_off():
         assert all(len(call.result()["chances"]) == 65_536 for call in calls if has_fitted(call))
 
 
+def slow_readers_of_chances_keep_their_connections_when_memory_fills():
+    with server_with_bystander("256M"), Workbench(port=PORT) as bench:
+        qubits = [qubit.ry(1.0) for qubit in bench.qubits(16)]
+        request = json.dumps({"id": 0, "op": "chances", "qubits": [qubit.handle for qubit in qubits]})
+        readers = [socket.create_connection(("127.0.0.1", PORT)).makefile("rw") for _ in range(2)]
+
+        # The run holds up all their calls, so that their replies pile up together.
+        next(iter(bench.trials(ENDLESS, step("measure", qubits[0]))))
+        for reader in readers:
+            print("\n".join([request] * 31 + ['{"id":1,"op":"new"}']), file=reader, flush=True)
+            assert json.loads(reader.readline())["id"] == 1
+        qubits[0].stop_trials()
+        qubits[0].state()
+
+        def read(count):
+            for reader in readers * count:
+                assert reader.readline().count(":") == 2 + 65_536
+
+        read(4)
+        for size in (20, 18, 16):
+            fill(bench, size)
+        read(27)
+
+
 def random_step(rng, group):
     target, *controls = rng.sample(group, rng.choice((1, 2)))
     return step(rng.choice("hxt"), target, controls=controls)
@@ -184,6 +210,7 @@ for check in (
     floods_on_a_full_server_cut_nobody_off,
     predictions_that_copy_many_tables_cut_nobody_off,
     floods_of_predictions_on_a_full_server_cut_nobody_off,
+    slow_readers_of_chances_keep_their_connections_when_memory_fills,
     no_mix_of_heavy_calls_cuts_anybody_off,
 ):
     start = time.monotonic()
