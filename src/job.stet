@@ -6,7 +6,7 @@ import ./cluster { Cluster }
 import ./group { Group }
 import ./limits { max_group_size }
 import ./memory
-import ./register { Register }
+import ./register { Oversized, Register }
 import ./reply { Answer }
 import ./request { Operation }
 import ./trials
@@ -17,6 +17,19 @@ pub data Job {
   register: Register,
   clusters: List<Cluster> = [],
   seed: u64,
+}
+
+pub fn Job.new(
+  take operation: Frozen<Operation>,
+  take groups: List<Frozen<Group>>,
+  seed: u64,
+) -> Job fails Oversized {
+  // Only a prediction may touch more than 20 qubits.
+  claim if operation is not :predict(_) { fails == (groups.sum(group => group.qubits.size) > 20) }
+
+  :predict(prediction) = operation else return Job { operation, register: Register(groups), seed }
+  clusters = cluster.split(groups, prediction.steps)
+  Job { operation, register: Register([]), clusters, seed }
 }
 
 pub fn new_seed() -> u64 { Random.bytes(8).load_le64(0) }

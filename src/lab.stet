@@ -8,12 +8,10 @@
 import shared_state { KeyQueue, Queue, SharedState, Table, Tx, Visitor }
 import tasks
 import uuid { Uuid }
-import ./cluster
 import ./group { Group }
 import ./job { Job, Lane, Outcome }
 import ./limits { max_backlog, max_backlog_in_low_memory, max_pause, max_qubits_per_client }
 import ./lines { Lines, Ticket }
-import ./register { Register }
 import ./reply { Answer, Refusal, Reply }
 import ./request { Operation, RequestId }
 import ./trials { Run }
@@ -370,18 +368,7 @@ fn Lab.job_for(self, ticket: Ticket) -> Job fails Refusal {
 
   Call { operation, seed, .. } = @calls.at(ticket)
   groups = @gather(operation.qubits())
-  (if operation is :predict(prediction) {
-    Job {
-      operation,
-      register: Register([]),
-      clusters: cluster.split(groups, prediction.steps),
-      seed,
-    }
-  } else {
-    Job { operation, register: Register(groups), seed }
-  }) catch e {
-    fail Refusal.too_large(e.qubit_count)
-  }
+  Job(operation, groups, seed) catch e { fail Refusal.too_large(e.qubit_count) }
 }
 
 pub fn Lab.finish(edit self, edit tx: Tx, ticket: Ticket, outcome: Outcome) {

@@ -63,7 +63,7 @@ pub fn Question.read(
     :density => multiply(edit products, readout.density(group, qubits))
   }
 
-  @cost_per_amplitude(qubits.size) * group.amplitudes.size + products.size
+  @cost_per_amplitude(qubits.size) * group.amplitudes.size
 }
 
 fn multiply(edit products: [Complex], factors: [Complex]) {
@@ -93,7 +93,7 @@ pub fn Question.forecast(self, qubit_count: Size, products: [Complex]) -> Foreca
       :expectation(values, weighted_sum)
     }
     :density => :density(
-      // That turns -0 into 0.
+      // Adding 0 turns -0 into 0.
       products.chunks(1 << qubit_count).map(row => row.map(it => it + zero)),
       purity(products),
       if qubit_count == 1 { bloch_vector(products) } else { none },
