@@ -6,6 +6,7 @@ import ./cluster { Cluster }
 import ./group { Group }
 import ./limits { max_group_size }
 import ./memory
+import ./prediction { Prediction }
 import ./register { Oversized, Register }
 import ./reply { Answer }
 import ./request { Operation }
@@ -47,6 +48,7 @@ pub table Lane | workers: Int {
   quick        | 1
   large        | 4
   batches      | 8
+  predictions  | 4
 }
 
 const max_quick_reach = 12  // A gate on this many qubits takes some microseconds.
@@ -60,18 +62,16 @@ pub fn lane_for(operation: Operation, reach: Int) -> Lane {
       :large
     }
     :trials(_) => :batches
-    :predict(prediction) => if reach > max_group_size {
-      :batches
-    } else {
-      lane_by_cost(prediction.estimated_cost(reach))
-    }
+    :predict(prediction) => lane_for_prediction(prediction, reach)
   }
 }
 
 // A prediction only shares a lane with gates if it takes no longer than a few of them may.
-fn lane_by_cost(cost: Int) -> Lane {
+fn lane_for_prediction(prediction: Prediction, reach: Int) -> Lane {
+  if reach > max_group_size { return :predictions }
+  cost = prediction.estimated_cost(reach)
   if cost <= 8 << max_quick_reach { return :quick }
-  if cost <= 8 << max_group_size { :large } else { :batches }
+  if cost <= 8 << max_group_size { :large } else { :predictions }
 }
 
 // The most bytes that the job holds at once, beyond what it was given.

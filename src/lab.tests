@@ -272,7 +272,7 @@ test "a version stands for one table, and only a change to its group moves it" (
   comparison.check_the_end()
 }
 
-// Generated events seldom line up like this, with a call in every lane and a refusal between them.
+// Generated events seldom line up like this, with calls in three lanes and a refusal between them.
 test "a refused merge and a large gate keep their places in the order" (events: List<Event>) {
   var comparison = Comparison(has_ballast: true)
   comparison.bench.finish_all()
@@ -289,7 +289,7 @@ test "a refused merge and a large gate keep their places in the order" (events: 
   ]
 
   for order in orders { comparison.play(:submit(order)) }
-  expect comparison.bench.lab.ready.map(queue => Int(queue.size())) == [1, 1, 1]
+  expect comparison.bench.lab.ready.map(queue => Int(queue.size())) == [1, 1, 1, 0]
   expect comparison.unanswered.count((_, (_, it)) => it == :exactly(:refused(:too_large(23)))) == 1
   for event in events { comparison.play(event) }
   comparison.check_the_end()
@@ -469,7 +469,8 @@ fn Bench.answers(edit self) -> List<Answer> { @lab.take_replies(@client).map(it 
 
 // Does all the work that doesn't need a run to end.
 fn Bench.finish_all_but_runs(edit self) {
-  while [Lane.quick, :large].first_where(it => not @lab.ready[Int(it)].is_empty()) is some(lane) {
+  while [Lane.quick, :large, :predictions].first_where(it => not @lab.ready[Int(it)].is_empty())
+      is some(lane) {
     @start(lane)
     @finish(0)
   }
@@ -608,11 +609,11 @@ test "a paused prediction holds up the groups that its steps name, and a stop le
   expect bench.answers() == [:predicted(:chances(1, Frozen.of([1.0, 0.0]))), :done]
 }
 
-test "a heavy prediction takes turns with runs, and leaves the other lanes to short calls" {
+test "only light predictions share a lane with other calls" {
   var bench = Bench()
   for at in 1..14 { bench.submit(controlled_x(0, at)) }
   bench.finish_all()
-  (wire, steps, lane) = each((14, 10, Lane.quick), (0, 10, :large), (0, 1000, :batches))
+  (wire, steps, lane) = each((14, 10, Lane.quick), (0, 10, :large), (0, 1000, :predictions))
   bench.submit(:predict(Prediction(:chances, [handle(wire)], flips(wire, steps))))
   expect bench.lab.ready[Int(lane)].size() == 1
 }
