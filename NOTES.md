@@ -1,7 +1,7 @@
 # Notes
 
 ## Open questions about the spec
-- What should happen when heavy predictions alone fill a connection's backlog? That takes 32 `chances` of 16 qubits, or over a hundred predictions with 1,000 steps each. The ticket says that calls on unrelated groups don't wait for predictions, but also that predictions count toward the backlog, and that they get `too_many_calls` as a gate would. For now they're held back like gates, and none is refused. So if she sends yet another, what she sends after it on that connection is read only once one of them has ended. Other connections don't wait. The alternative is to refuse that prediction after a second, as a run is, which would cut a long sweep short.
+- What should happen when a connection's backlog is full of heavy predictions, or of calls that wait for them? That takes 32 `chances` of 16 qubits, over a hundred predictions with 1,000 steps each, or 16,000 gates that wait for one. The ticket says that calls on unrelated groups don't wait for predictions, but also that predictions count toward the backlog, and that they get `too_many_calls` as a gate would. For now they're held back like gates, and none is refused. So if I send yet another, what I send after it on that connection is read only once a call has ended. Other connections don't wait. The alternative is to refuse that call after a second, as a run is, which would cut a long sweep short.
 
 ## Rules that must always hold
 1. My calls on one group take effect in the order that I sent them.

@@ -1,6 +1,6 @@
 # Remote Qubit Workbench
 
-A small quantum simulator that hands out qubits as remote handles, over TCP. It keeps a table of amplitudes for each independent group of qubits, merges tables when their qubits interact, and splits off a qubit once it's measured. Calls on one group take effect in the order sent, calls on unrelated groups overtake each other, and long runs of trials stream their tallies.
+A small quantum simulator that hands out qubits as remote handles, over TCP. It keeps a table of amplitudes for each independent group of qubits, merges tables when their qubits interact, and splits off a qubit once it's measured. Calls on one group take effect in the order sent, calls on unrelated groups overtake each other, long runs of trials stream their tallies, and predictions give exact chances, expectation values and density matrices.
 
     stet build
     tmp/main --listen 127.0.0.1:7000 &
@@ -61,23 +61,27 @@ Each request and each reply is a JSON object on one line. A request has an `op`,
 | `measure` | `qubit` | `bit` |
 | `state` | `qubit`, `from`? | the `qubits` of its group, its `version`, and up to 256 nonzero `amplitudes`, as in `{"01":[re,im]}` with a digit for each qubit. Unless `next` is null, send it as `from` for the rest |
 | `trials` | `count`, `steps` | `status`, `completed`, and a `tally` such as `{"00":489,"11":511}`, with a digit for each measurement |
+| `chances` | 1 to 16 `qubits`, `steps`? | `chances` of the outcomes of measuring them, such as `{"01":0.75,"11":0.25}`. Those under 1e-24 are left out |
+| `expect` | 1 to 64 `qubits`, 1 to 256 `terms` such as `{"pauli":"xzi","weight":-0.5}`, `steps`? | `values`, each term's unweighted expectation value, and `value`, their weighted sum. A `pauli` has `i`, `x`, `y` or `z` for each qubit. A `weight` is from -1e9 to 1e9, and is 1 if left out |
+| `density` | 1 to 4 `qubits`, `steps`? | their reduced density `matrix`, as rows of `[re,im]` in binary order, its `purity`, and for one qubit `bloch`, as `[x,y,z]` |
 | `stop` | `qubit` | `stopped`: how many runs on that qubit's group it ended, including any that hadn't begun |
 | `free` | `qubit` | `ok` |
 
 - **Joint operations** are gates with `controls`, a list of handles. The gate acts where they're all 1, so `x` with one control is a CNOT, and with two a Toffoli. Their groups are merged.
 - **A trial** does its `steps`, which are gates and measurements written as requests are, on a fresh copy of the qubits' state. The qubits themselves don't change, and later calls on their groups wait for the run. Cumulative tallies come up to ten times a second with the status `running`, and the last is `finished` or `stopped`.
-- **A `version`** is only for comparing. Two replies to `state` about one qubit that have the same `version` list the same qubits in the same order, and are pages of one table. It stays the same across `state`, runs, `stop`, refused calls and calls on other groups. Each page is a call of its own, so a slow reader holds nobody up. The Python client's `state()` returns the group as it was at one moment: it starts again if the version changes between pages, and raises `KeptChanging` after three spoiled tries.
-- **A connection's backlog** of unfinished calls is full at 16 MiB, which is about 16,000 gates, or 32 runs of 16 measurements. Near the memory limit, it's full at 64 KiB. The server then reads only as fast as the calls finish. But if none has finished for a second, it refuses each further call that is a run or waits for one, so that `stop` and calls on unrelated groups still get through.
+- **A prediction** is `chances`, `expect` or `density`. Its `qubits` are different handles from any groups, of any size in all, and digits and letters follow their order. Its `steps` are gates as in a trial, which may name other qubits too, and are done first, on a copy. It takes its turn on the groups of all the qubits that it names, and merges and changes nothing. It isn't a run, so `stop` leaves it alone. Numbers are right to within 1e-9, and `value` to within that times the sum of the weights' sizes.
+- **A `version`** is only for comparing. Two replies to `state` about one qubit that have the same `version` list the same qubits in the same order, and are pages of one table. It stays the same across `state`, runs, predictions, `stop`, refused calls and calls on other groups. Each page is a call of its own, so a slow reader holds nobody up. The Python client's `state()` returns the group as it was at one moment: it starts again if the version changes between pages, and raises `KeptChanging` after three spoiled tries.
+- **A connection's backlog** of unfinished calls is full at 16 MiB, which is about 16,000 gates, 32 runs of 16 measurements, or 32 `chances` of 16 qubits. Near the memory limit, it's full at 64 KiB. The server then reads only as fast as the calls finish. But if none has finished for a second, it refuses each further call that is a run or waits for one, so that `stop` and calls on unrelated groups still get through.
 - **A line** may have 65,536 bytes, not counting its ending, which is a run of about 550 CNOTs. A longer one gets one `bad_request` with `"id":null`. None of it is carried out, and the connection goes on with the next line. The Python client doesn't send such a request, and that call alone raises `Refused`.
 - **A refusal** has an `error` and a `message`, and changes nothing. Calls that were sent after it still run.
 
 | `error` | When |
 |-|-|
-| `too_large` | A gate or a run touches groups that have more than 20 qubits in all |
+| `too_large` | A gate or a run touches groups that have more than 20 qubits in all, or a prediction's steps would make a group of more than 20 |
 | `unknown_qubit` | The qubit was freed, or the connection that made it has closed |
 | `too_many_qubits` | The connection would have more than 1,024 qubits |
 | `too_many_calls` | The connection's backlog is full and stuck, and this call is a run or waits for one |
-| `bad_request` | A field is missing, unknown or out of range. A run has 1 to 10^15 trials, of 1 to 16 measurements. A line is over 65,536 bytes. A line within that limit that has no usable `id` also closes the connection |
+| `bad_request` | A field is missing, unknown or out of range. A prediction repeats one of its `qubits`, or has a measurement as a step. A run has 1 to 10^15 trials, of 1 to 16 measurements. A line is over 65,536 bytes. A line within that limit that has no usable `id` also closes the connection |
 | `out_of_memory`, `server_full` | The server is near its memory limit, which `STET_MEMORY=2G` sets |
 | `internal_error` | There's a bug in the server, and its log says where |
 
@@ -87,11 +91,11 @@ The proofs hold for every input on which the code returns. They stop at the lab 
 **The order sent**
 - Proved: a call joins the order behind all unfinished ones, and never has its turn while an earlier one names a qubit in its groups. A job returns no qubit that it wasn't given. `new` and `stop` aren't in this order, and take effect as they arrive.
 - Checked at run time, and relied on by that proof: a call only changes qubits while it has its turn, and none that another call with its turn names.
-- Tested: that a group's qubits all agree on their group, and that `state` and runs wait for their turn. Generated calls of every kind that names a qubit, with their work finishing in any order, give the same answers, tallies and state as doing them one at a time. They include refused merges and large groups.
+- Tested: that a group's qubits all agree on their group, and that `state`, runs and predictions wait for their turn. Generated calls of every kind that names a qubit, with their work finishing in any order, give the same answers, tallies and state as doing them one at a time. They include refused merges and large groups.
 
 **Overtaking**
-- Proved: a new call gets its turn at once, unless an earlier one names a qubit in its groups. However long its trials are, a run pauses after a bounded amount of work, by its own count.
-- Tested: that a waiting call gets its turn as soon as those have finished, and that neither a full backlog nor long runs hold up other groups or a shutdown.
+- Proved: a new call gets its turn at once, unless an earlier one names a qubit in its groups. However long its trials are, a run pauses after a bounded amount of work, by its own count, and so does a prediction.
+- Tested: that a waiting call gets its turn as soon as those have finished, and that neither a full backlog nor long runs hold up other groups or a shutdown. Gates, runs and light predictions overtake heavy predictions on other groups. But if predictions fill a connection's backlog, its further calls are read only as those finish (see NOTES.md).
 
 **Measuring twice**
 - Proved: two calls that measure a qubit one after the other give the same bit, for any amplitudes and random draws, despite rounding. That covers the first one's job, the groups that the lab then stores, the answer that it passes on, and the second one's job.
@@ -102,13 +106,18 @@ The proofs hold for every input on which the code returns. They stop at the lab 
 - Tested: that the counts follow the Born rule.
 
 **Oversized merges**
-- Proved: groups are refused as `too_large` exactly when they have more than 20 qubits in all. Starting or refusing a call changes no qubit, and nor does a run of trials or `state`.
-- Tested: finding the groups of a call that names several qubits.
+- Proved: the groups of any call but a prediction are refused as `too_large` exactly when they have more than 20 qubits in all. Starting or refusing a call changes no qubit, and nor does a run of trials or `state`.
+- Tested: finding the groups of a call that names several qubits, and that a prediction is `too_large` just when its steps would make too large a group.
 
 **Listing one state**
 - Proved: if a job changes a qubit's table, the new one has a higher version. A page's version, qubits and amplitudes all come from the one table that its qubit had when its job began.
 - Checked at run time: the lab only stores a table with a higher version than its qubits have, and never makes a qubit with a handle that's in use. It's proved that none of the lab's methods gets around those checks, so a qubit never has two tables with one version.
 - Tested: that the version stays the same while nothing changes the group, that the pages cover the table, and the Python client's tries.
+
+**Predictions**
+- Proved: a prediction changes no qubit, table or version, whether it's answered, paused or refused. It's in the order of calls under every qubit that it or its steps name.
+- Checked at run time: a listed chance or a purity is from 0 to 1, and an entry of `values` or `bloch` is from -1 to 1.
+- Tested: the numbers. For generated states, groupings, steps and pauses, they're compared with one big table of five qubits, and at the largest sizes with known answers.
 
 **The physics** isn't proved.
 - Checked at run time: every table has 20 qubits at most, and one amplitude for each of their outcomes. Every gate's matrix is unitary. A table is scaled so that its chances add up to 1 after each measurement, and after a gate if rounding has moved their total by over 1e-10. If a gate leaves them off by over 1e-6, or with a NaN or an infinity, its call fails with `internal_error` and changes nothing.
@@ -118,13 +127,14 @@ The proofs hold for every input on which the code returns. They stop at the lab 
 
 **Low memory** is only tested: every call is answered, no connection is cut off, and the qubits of a notebook that has left are freed.
 
-The protocol is tested on a simulated network. The scripts in test/ run the built server with the largest groups and tallies, floods, full backlogs, many clients, little memory and a shutdown.
+The protocol is tested on a simulated network. The scripts in test/ run the built server with the largest groups, tallies and predictions, floods, full backlogs, many clients, little memory and a shutdown.
 
 ## The source
 | In src/ | |
 |-|-|
 | complex, gate, group, register | Amplitudes, and how groups merge and split |
 | trials, tally | Runs of trials |
+| prediction, question, cluster, readout | Predictions: their steps, what they ask, the groups that their steps join, and the sums over one table |
 | job, workers, memory | One call's arithmetic, the tasks that do it, and the memory that they share |
 | lab, lines | The shared state, and whose turn it is |
 | request, reply, talk, limits, main | The protocol and the server |
