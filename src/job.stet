@@ -108,6 +108,12 @@ pub fn Job.run(self, budget: Size = trials.batch_cost) -> Outcome {
     tally.completed == run.wanted
   }
 
+  // A paused call goes on as the same kind of call, so its later jobs change nothing either.
+  claim if result is :unfinished(next) {
+    (@operation is :trials(_) and next is :trials(_))
+      or (@operation is :predict(_) and next is :predict(_))
+  }
+
   // A job can't change a qubit of some other group.
   claim if result is :changed(_, groups, _) {
     every group in groups {
