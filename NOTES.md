@@ -1,7 +1,7 @@
 # Notes
 
 ## Open questions about the spec
-- What should happen when a connection's backlog is full of heavy predictions, or of calls that wait for them? That takes 32 `chances` of 16 qubits, over a hundred predictions with 1,000 steps each, or 16,000 gates that wait for one. The ticket says that calls on unrelated groups don't wait for predictions, but also that predictions count toward the backlog, and that they get `too_many_calls` as a gate would. For now they're held back like gates, and none is refused. So if I send yet another, what I send after it on that connection is read only once a call has ended. Other connections don't wait. The alternative is to refuse that call after a second, as a run is, which would cut a long sweep short.
+- Should a look wait for a gate, `measure` or `free` that is itself waiting for a run? "I can look at my qubits while a run on them streams" says no, but rule 1 says that the look has to show what that call did. For now rule 1 wins. So after a run and then `x` on `a`, a look at `a` waits until the run ends, and so do later looks on any of that look's groups. If my backlog is full too, it gets `too_many_calls`, as rule 2 needs. The same goes for another connection's gate, and for the freeing of a closed connection's qubit. The alternative is to show the qubits as they are before the waiting call.
 
 ## Rules that must always hold
 1. My calls on one group take effect in the order that I sent them.
@@ -15,18 +15,21 @@
 9. The state that I'm shown is one that my qubits really had.
 10. Asking for a prediction never disturbs my qubits, even if it has steps or is refused.
 11. A prediction is what one big table of amplitudes would give at its turn, however my qubits are grouped.
+12. I can look at my qubits while a run on them streams, unless rule 1 puts the look behind a call that waits for the run.
+13. A look never ends a run, or changes the chances that its trials are drawn from.
 
 ## Other rules
-The owner has settled the first six.
+The owner has settled the first seven.
 - Notebooks may share qubits. A handle works on any connection that knows it, and can't be guessed. A qubit lasts until it's freed, or the connection that made it closes.
 - A trial works on a fresh copy of the qubits' state, and the qubits stay as they were.
 - A group has 20 qubits at most, which is a table of 16 MiB.
 - When more calls wait for a long run than the server will hold, it refuses them with `too_many_calls`, since stalling would hold up unrelated groups. So a client that sends over 16,000 gates behind a long run has to read their replies, as later gates still run.
 - `stop` goes by the groups as they are when it arrives. So after an unfinished CNOT of `a` and `b`, a stop on `b` misses a run on `a`. And after an unfinished measurement of `b`, it ends a run on its old partner. A stop on a qubit that the run names always ends it.
 - A run may touch 20 qubits at most, even if it never merges that many. So measuring one qubit from each of two groups of 11 in a trial is `too_large`.
+- A backlog that's full of gates or predictions that wait for no run holds its connection back, calls on unrelated groups included, and none is refused.
 - Between connections, "the order sent" is the order in which the server reads the requests.
 - `new`, `stop` and a `bad_request` are answered at once, without waiting for earlier calls.
-- A call that waits holds up later calls on all of its groups, even if it's then refused.
+- A call that waits holds up later calls on all of its groups, even if it's then refused. The one exception is that a run holds up no look. So a look may be answered before an earlier run's last tally, but a run still waits for an earlier look, and so does another look.
 - Only the measured qubit splits off. The rest stay one group even if they're no longer entangled, and may differ by an overall phase from a textbook's answer.
 - Anyone who has a handle may free its qubit, or stop the runs on its group.
 - Freeing an entangled qubit measures it unseen, which collapses its partners.
@@ -37,11 +40,11 @@ The owner has settled the first six.
 - A connection may be idle forever, but is closed if it stalls for 60 s in the middle of a line, or in reading replies.
 - A line that's too long is refused as soon as it passes the limit, and other replies keep coming while the rest of it arrives. In the Python client, the refusal is raised when the call's reply is read, like any other.
 - A connection whose first line looks like HTTP or TLS is closed, however long that line is, since a web page could have sent it.
-- While a connection's backlog is full, its further calls go through one at a time. The second before a `too_many_calls` is counted from when the backlog last moved, so a flood of them takes one second in all.
+- While a connection's backlog is full, its further calls go through one at a time. The second before a `too_many_calls` is counted from when the backlog last moved, so a flood of them takes one second in all. A look that's sent after more runs than the backlog holds is read once those have been let in or refused.
 - Runs take turns at eight workers, and heavy predictions at four others, for about 0.1 s at a time. So among many of its kind, a new one can be slow to start. A prediction on groups of over 20 qubits in all counts as heavy.
 - A prediction is `too_large` even if the group that its steps would make has none of its `qubits`.
 - Only a prediction's `qubits` have to be different. A step may repeat a control, as any gate may.
 - Trials are done in batches, and a tally only counts whole batches. So a run whose trials are slow sends its tallies seldom.
 - A client that is behind with its reading skips some `running` tallies, but never the last.
-- Near the memory limit, large calls wait for each other's working memory, in order. A merge, a run or a prediction whose worst case doesn't fit even alone gets `out_of_memory`. A run or a prediction may get that after it has begun, in place of its last reply.
+- Near the memory limit, large calls wait for each other's working memory, in order. A merge, a run or a prediction whose worst case doesn't fit even alone gets `out_of_memory`. A run or a prediction may get that after it has begun, in place of its last reply. But while looks are under way or their replies are unsent, a run that's short of memory pauses instead.
 - SIGTERM stops every run with its last tally, and leaves up to 4 s to answer the other calls that have arrived. A prediction that needs longer gets no reply.
