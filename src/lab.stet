@@ -49,7 +49,10 @@ pub type Lab {
   clients: Table<ClientId, Client> = Table(),
   qubits: Table<Uuid, Qubit> = Table(),
   calls: Table<Ticket, Call> = Table(),
+  newest: Ticket = Ticket(0),
+  // Runs stand in `run_lines`, and all other calls in `lines`.
   lines: Lines = Lines(),
+  run_lines: Lines = Lines(),
   // For each Lane, the calls whose turn has come and that no worker has.
   ready: List<KeyQueue<Ticket>> = Lane.all.map(_ => KeyQueue<Ticket>()),
   clients_seen: Int = 0,
@@ -62,10 +65,17 @@ pub type Lab {
   }
   // The lines hold just the unfinished calls, each under the qubits that it names.
   claim every ticket: Ticket {
-    every qubit: Uuid { @lines.has(qubit, ticket) == names(@calls, ticket, qubit) }
+    every qubit: Uuid {
+      @lines.has(qubit, ticket) == (names(@calls, ticket, qubit) and not is_run(@calls, ticket))
+    }
   }
   claim every ticket: Ticket {
-    if @calls.has(ticket) { ticket <= @lines.newest }
+    every qubit: Uuid {
+      @run_lines.has(qubit, ticket) == (names(@calls, ticket, qubit) and is_run(@calls, ticket))
+    }
+  }
+  claim every ticket: Ticket {
+    if @calls.has(ticket) { ticket <= @newest }
   }
   // A qubit never has two different tables with the same version.
   claim every method { keeps_versions(old @qubits, @qubits) }
@@ -80,6 +90,10 @@ spec fn keeps_versions(before: Table<Uuid, Qubit>, after: Table<Uuid, Qubit>) ->
 
 spec fn names(calls: Table<Ticket, Call>, ticket: Ticket, qubit: Uuid) -> Bool {
   calls.get(ticket) is some(call) and call.named.has(qubit)
+}
+
+spec fn is_run(calls: Table<Ticket, Call>, ticket: Ticket) -> Bool {
+  calls.get(ticket) is some(call) and call.operation is :trials(_)
 }
 
 spec fn is_grouped_with(qubits: Table<Uuid, Qubit>, mine: Uuid, other: Uuid) -> Bool {
@@ -105,6 +119,7 @@ fn Lab.visit_tables(edit self, edit visitor: Visitor) {
   @qubits.visit(edit visitor)
   @calls.visit(edit visitor)
   @lines.visit_tables(edit visitor)
+  @run_lines.visit_tables(edit visitor)
   for edit queue in @ready { queue.visit(edit visitor) }
 }
 
@@ -176,8 +191,7 @@ fn Lab.ends_after_a_run(self, ticket: Ticket) -> Bool {
     call = @calls.at(at)
     if call.operation is :trials(_) { return true }
     if call.has_turn { return false }
-    heads = @reach(call.named).filter_map(qubit => @lines.first(qubit))
-    at = heads.min() else panic("a waiting call isn't in line")
+    at = @heads(@reach(call.named)).min() else panic("a waiting call isn't in line")
   }
 }
 
@@ -244,6 +258,10 @@ fn Lab.store_group(edit self, group: Frozen<Group>) {
     not (@lines.first(handle) is some(first) and @calls.at(first).has_turn)
   }
 
+  require every handle in group.qubits {
+    not (@run_lines.first(handle) is some(first) and @calls.at(first).has_turn)
+  }
+
   require every handle in group.qubits { group.version > @qubits.at(handle).group.version }
 
   claim every handle in group.qubits {
@@ -308,18 +326,23 @@ fn Lab.gather(self, handles: [Uuid]) -> List<Frozen<Group>> fails Refusal {
 pub fn Lab.submit(edit self, edit tx: Tx, caller: Caller?, take operation: Operation, seed: u64) {
   // The call comes after all that are unfinished, and only waits if one of those is on its groups.
   claim every ticket: Ticket {
-    if (old @calls).has(ticket) { @calls.has(ticket) and ticket < @lines.newest }
+    if (old @calls).has(ticket) { @calls.has(ticket) and ticket < @newest }
   }
 
-  claim every qubit: Uuid {
-    names(@calls, @lines.newest, qubit) == operation.names(qubit)
-  }
+  claim every qubit: Uuid { names(@calls, @newest, qubit) == operation.names(qubit) }
 
-  claim @calls.get(@lines.newest) is some(call)
-    and call.has_turn == not is_held_up(@calls, @qubits, @lines.newest)
+  claim @calls.get(@newest) is some(call)
+    and call.has_turn == not is_held_up(@calls, @qubits, @newest)
 
   named = operation.qubits()
-  ticket = @lines.enter(named)
+  ticket = Ticket(Int(@newest) + 1)
+  @newest = ticket
+  if operation is :trials(_) {
+    @run_lines.enter(ticket, named)
+  } else {
+    @lines.enter(ticket, named)
+  }
+
   if caller is some(it) {
     edit client = @clients.at_to_edit(it.client)
     if client.backlog < client.full_backlog { client.moved_at = Clock.monotonic() }
@@ -413,6 +436,8 @@ pub fn Lab.finish(edit self, edit tx: Tx, ticket: Ticket, outcome: Outcome) {
 
 // The call keeps its turn on its groups, but its next job goes behind the others in its lane.
 fn Lab.continue_call(edit self, edit tx: Tx, ticket: Ticket, operation: Operation) {
+  require (operation is :trials(_)) == (@calls.at(ticket).operation is :trials(_))
+
   if operation is :trials(run) { @stream_tally(edit tx, ticket, run) }
   @calls.at_to_edit(ticket).operation = Frozen.of(operation)
   @make_ready(edit tx, ticket)
@@ -435,7 +460,7 @@ fn Lab.stream_tally(edit self, edit tx: Tx, ticket: Ticket, run: Run) {
 pub fn Lab.stop_runs(edit self, edit tx: Tx, handle: Uuid) -> Answer {
   qubit = @qubits.get(handle) else return :refused(:unknown_qubit(handle))
   var stopped = 0
-  for ticket in @lines.all(qubit.group.qubits) {
+  for ticket in @run_lines.all(qubit.group.qubits) {
     if @calls.at(ticket).operation is :trials(run) {
       @finish(edit tx, ticket, :unchanged(:tally(run.tally, :stopped)))
       stopped += 1
@@ -448,8 +473,9 @@ pub fn Lab.stop_runs(edit self, edit tx: Tx, handle: Uuid) -> Answer {
 // Forgets a call, and returns the qubits on which it may have held others up.
 fn Lab.withdraw(edit self, ticket: Ticket) -> List<Uuid> {
   named = @calls.at(ticket).named
+  was_run = @calls.at(ticket).operation is :trials(_)
   @calls.remove(ticket)
-  @lines.exit(ticket, named)
+  if was_run { @run_lines.exit(ticket, named) } else { @lines.exit(ticket, named) }
   for edit queue in @ready { queue.remove(ticket) }
   @reach(named)
 }
@@ -461,9 +487,13 @@ fn Lab.give_turns(edit self, edit tx: Tx, released: [Uuid]) {
     }
   }
 
-  for ticket in Set.of(released.filter_map(qubit => @lines.first(qubit))) {
-    @give_turn_if_due(edit tx, ticket)
-  }
+  for ticket in Set.of(@heads(released)) { @give_turn_if_due(edit tx, ticket) }
+}
+
+// Returns the calls that are first in any of these qubits' lines.
+fn Lab.heads(self, qubits: [Uuid]) -> List<Ticket> {
+  qubits.filter_map(qubit => @lines.first(qubit))
+    + qubits.filter_map(qubit => @run_lines.first(qubit))
 }
 
 fn Lab.give_turn_if_due(edit self, edit tx: Tx, ticket: Ticket) {
@@ -471,7 +501,9 @@ fn Lab.give_turn_if_due(edit self, edit tx: Tx, ticket: Ticket) {
     and call.has_turn == not is_held_up(@calls, @qubits, ticket)
 
   call = @calls.at(ticket)
-  if call.has_turn or @lines.is_behind(ticket, @reach(call.named)) { return }
+  if call.has_turn { return }
+  reached = @reach(call.named)
+  if @lines.is_behind(ticket, reached) or @run_lines.is_behind(ticket, reached) { return }
 
   @calls.at_to_edit(ticket).has_turn = true
   @make_ready(edit tx, ticket)

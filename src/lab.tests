@@ -344,7 +344,7 @@ test "a client that leaves mid-job holds nobody up, and leaves nothing behind" (
   bench.finish_all()
   expect bench.lab.take_replies(guest).map(reply => reply.answer) == [:measured(false)]
   expect bench.lab.qubits.is_empty() and bench.lab.calls.is_empty()
-  expect every wire in 0..qubit_count { bench.lab.lines.first(handle(wire)) is none }
+  expect every wire in 0..qubit_count { bench.lab.heads([handle(wire)]).is_empty() }
 }
 
 fn Bench.run_out_of_memory(edit self, choice: Int) {

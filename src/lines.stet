@@ -73,21 +73,20 @@ pub fn Lines.visit_tables(edit self, edit visitor: Visitor) {
 // Whether the call stands in this qubit's line.
 pub fn Lines.has(self, qubit: Uuid, ticket: Ticket) -> Bool { @places.has((qubit, ticket)) }
 
-pub fn Lines.enter(edit self, qubits: [Uuid]) -> Ticket {
-  claim result == @newest and result > old @newest
+pub fn Lines.enter(edit self, entering: Ticket, qubits: [Uuid]) {
+  require entering > @newest
+  claim @newest == entering
   claim every qubit: Uuid {
     every ticket: Ticket {
       @has(qubit, ticket)
-        == if ticket == result { qubits.has(qubit) } else { (old self).has(qubit, ticket) }
+        == if ticket == entering { qubits.has(qubit) } else { (old self).has(qubit, ticket) }
     }
   }
 
-  @newest = Ticket(Int(@newest) + 1)
+  @newest = entering
   for named in qubits {
     if not @has(named, @newest) { @link_newest(named) }
   }
-
-  @newest
 }
 
 fn Lines.link_newest(edit self, named: Uuid) {

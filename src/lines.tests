@@ -8,11 +8,12 @@ test "the lines agree with a plain list of calls, and leave nothing behind" (
 ) {
   var lines = Lines(), calls = List<(Ticket, List<Uuid>)>()
   qubits = asked.map(wire => handle(wire))
-  for step in steps {
+  for at, step in steps {
     match step {
       :enter(wires) => {
         named = wires.map(wire => handle(wire))
-        calls.push((lines.enter(named), named))
+        lines.enter(Ticket(at + 1), named)
+        calls.push((Ticket(at + 1), named))
       }
       :exit(choice) => if not calls.is_empty() {
         (ticket, named) = calls.remove(Int(choice) % calls.size)
