@@ -4,6 +4,9 @@
 // that job's outcome. Its turn comes when no earlier call touches any of its groups. Only a call
 // that touches a group can merge it with another, so no earlier call can come to touch them later.
 //
+// The exception is that a look doesn't wait for runs. Neither changes a qubit, so each gives the
+// answer that it would in the order sent.
+//
 // A change runs on a draft, so if it fails or panics, the state stays as it was.
 import shared_state { KeyQueue, Queue, SharedState, Table, Tx, Visitor }
 import tasks
@@ -50,14 +53,15 @@ pub type Lab {
   qubits: Table<Uuid, Qubit> = Table(),
   calls: Table<Ticket, Call> = Table(),
   newest: Ticket = Ticket(0),
-  // Runs stand in `run_lines`, and all other calls in `lines`.
+  // Runs stand in `run_lines`, which looks ignore, and all other calls in `lines`.
   lines: Lines = Lines(),
   run_lines: Lines = Lines(),
   // For each Lane, the calls whose turn has come and that no worker has.
   ready: List<KeyQueue<Ticket>> = Lane.all.map(_ => KeyQueue<Ticket>()),
   clients_seen: Int = 0,
 }
-  // No call has its turn while one that came earlier is unfinished on any of its groups.
+  // No call has its turn while one that came earlier is unfinished on any of its groups, except
+  // that a look may pass runs.
   claim every ticket: Ticket {
     if @calls.get(ticket) is some(call) and call.has_turn {
       not is_held_up(@calls, @qubits, ticket)
@@ -96,11 +100,16 @@ spec fn is_run(calls: Table<Ticket, Call>, ticket: Ticket) -> Bool {
   calls.get(ticket) is some(call) and call.operation is :trials(_)
 }
 
+spec fn is_look(calls: Table<Ticket, Call>, ticket: Ticket) -> Bool {
+  calls.get(ticket) is some(call) and call.operation is :state(_, _) | :predict(_)
+}
+
 spec fn is_grouped_with(qubits: Table<Uuid, Qubit>, mine: Uuid, other: Uuid) -> Bool {
   mine == other or (qubits.get(mine) is some(qubit) and qubit.group.qubits.has(other))
 }
 
-// Whether an earlier call that's unfinished names a qubit in one of this call's groups.
+// Whether an earlier call that's unfinished names a qubit in one of this call's groups. A run
+// doesn't count if this call is a look.
 spec fn is_held_up(calls: Table<Ticket, Call>, qubits: Table<Uuid, Qubit>, ticket: Ticket) -> Bool {
   any earlier: Ticket {
     any mine: Uuid {
@@ -109,6 +118,7 @@ spec fn is_held_up(calls: Table<Ticket, Call>, qubits: Table<Uuid, Qubit>, ticke
           and names(calls, ticket, mine)
           and names(calls, earlier, theirs)
           and is_grouped_with(qubits, mine, theirs)
+          and not (is_look(calls, ticket) and is_run(calls, earlier))
       }
     }
   }
@@ -191,7 +201,8 @@ fn Lab.ends_after_a_run(self, ticket: Ticket) -> Bool {
     call = @calls.at(at)
     if call.operation is :trials(_) { return true }
     if call.has_turn { return false }
-    at = @heads(@reach(call.named)).min() else panic("a waiting call isn't in line")
+    heads = @heads(@reach(call.named), with_runs: not call.operation.is_look())
+    at = heads.min() else panic("a waiting call isn't in line")
   }
 }
 
@@ -324,7 +335,7 @@ fn Lab.gather(self, handles: [Uuid]) -> List<Frozen<Group>> fails Refusal {
 // Calls
 
 pub fn Lab.submit(edit self, edit tx: Tx, caller: Caller?, take operation: Operation, seed: u64) {
-  // The call comes after all that are unfinished, and only waits if one of those is on its groups.
+  // The call comes after all that are unfinished, and only waits if one of those holds it up.
   claim every ticket: Ticket {
     if (old @calls).has(ticket) { @calls.has(ticket) and ticket < @newest }
   }
@@ -437,6 +448,7 @@ pub fn Lab.finish(edit self, edit tx: Tx, ticket: Ticket, outcome: Outcome) {
 // The call keeps its turn on its groups, but its next job goes behind the others in its lane.
 fn Lab.continue_call(edit self, edit tx: Tx, ticket: Ticket, operation: Operation) {
   require (operation is :trials(_)) == (@calls.at(ticket).operation is :trials(_))
+  require operation.is_look() == @calls.at(ticket).operation.is_look()
 
   if operation is :trials(run) { @stream_tally(edit tx, ticket, run) }
   @calls.at_to_edit(ticket).operation = Frozen.of(operation)
@@ -487,13 +499,13 @@ fn Lab.give_turns(edit self, edit tx: Tx, released: [Uuid]) {
     }
   }
 
-  for ticket in Set.of(@heads(released)) { @give_turn_if_due(edit tx, ticket) }
+  for ticket in Set.of(@heads(released, with_runs: true)) { @give_turn_if_due(edit tx, ticket) }
 }
 
 // Returns the calls that are first in any of these qubits' lines.
-fn Lab.heads(self, qubits: [Uuid]) -> List<Ticket> {
-  qubits.filter_map(qubit => @lines.first(qubit))
-    + qubits.filter_map(qubit => @run_lines.first(qubit))
+fn Lab.heads(self, qubits: [Uuid], with_runs: Bool) -> List<Ticket> {
+  heads = qubits.filter_map(qubit => @lines.first(qubit))
+  if with_runs { heads + qubits.filter_map(qubit => @run_lines.first(qubit)) } else { heads }
 }
 
 fn Lab.give_turn_if_due(edit self, edit tx: Tx, ticket: Ticket) {
@@ -503,7 +515,8 @@ fn Lab.give_turn_if_due(edit self, edit tx: Tx, ticket: Ticket) {
   call = @calls.at(ticket)
   if call.has_turn { return }
   reached = @reach(call.named)
-  if @lines.is_behind(ticket, reached) or @run_lines.is_behind(ticket, reached) { return }
+  if @lines.is_behind(ticket, reached) { return }
+  if not call.operation.is_look() and @run_lines.is_behind(ticket, reached) { return }
 
   @calls.at_to_edit(ticket).has_turn = true
   @make_ready(edit tx, ticket)

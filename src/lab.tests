@@ -120,7 +120,11 @@ fn Bench.finish_all(edit self) {
 // The rule for turns, from the spec's words.
 fn Lab.has_right_turns(self) -> Bool {
   not @calls.any((ticket, call) => {
-    is_held_up = @calls.any((other, earlier) => other < ticket and @share_a_group(call, earlier))
+    is_held_up = @calls.any((other, earlier) => {
+      passes = call.operation is :state(_, _) | :predict(_) and earlier.operation is :trials(_)
+      other < ticket and @share_a_group(call, earlier) and not passes
+    })
+
     call.has_turn == is_held_up
   })
 }
@@ -344,7 +348,9 @@ test "a client that leaves mid-job holds nobody up, and leaves nothing behind" (
   bench.finish_all()
   expect bench.lab.take_replies(guest).map(reply => reply.answer) == [:measured(false)]
   expect bench.lab.qubits.is_empty() and bench.lab.calls.is_empty()
-  expect every wire in 0..qubit_count { bench.lab.heads([handle(wire)]).is_empty() }
+  expect every wire in 0..qubit_count {
+    bench.lab.heads([handle(wire)], with_runs: true).is_empty()
+  }
 }
 
 fn Bench.run_out_of_memory(edit self, choice: Int) {
@@ -504,7 +510,8 @@ test "a call that finds the backlog stuck behind a run is refused after a second
   bench.submit(controlled_x(0, 1), guest)
   full = bench.lab.backlog(bench.client)
 
-  // These are behind a run, behind a call that's behind one, a run itself, and a prediction.
+  // These are behind a run, behind a call that's behind one, a run itself, and a prediction that's
+  // behind the guest's gate.
   bench.submit(
     each(Operation.measure(handle(0)), :measure(handle(1)), wide_endless_run(2), chances_of(1))
   )
@@ -624,4 +631,85 @@ test "replies to predictions fill a backlog, which holds the next back without r
   expect bench.lab.backlog(bench.client) >= max_backlog
   bench.submit(chances_of(16))
   expect not bench.has_room_after(1h) and bench.answers() == []
+}
+
+// Looks
+
+fn zero_on(wire: Int) -> Answer { :state(Group.certain(handle(wire), false).page(0)) }
+
+test "a look passes runs that have begun or are waiting, whoever sent them" {
+  var bench = Bench()
+  sender = each(bench.client, bench.lab.join())
+  bench.submit(wide_endless_run(0), sender)
+  bench.submit(run_of([:measure(handle(0)), :measure(handle(1))], 5), sender)
+  bench.submit(:state(handle(1), 0))
+  bench.submit(chances_of(1, flips(0, 1)))
+  bench.finish_all_but_runs()
+  expect bench.answers() == [zero_on(1), :predicted(:chances(1, Frozen.of([0.0, 1.0])))]
+  expect bench.lab.stop_runs(edit bench.tx, handle(0)) == :stopped(2)
+}
+
+test "a look waits for a change that waits for a run, and then passes later runs" {
+  var bench = Bench()
+  bench.submit(run_of([:measure(handle(0))], 1))
+  bench.submit(:gate(flips(0, 1)[0]))
+  bench.submit(wide_endless_run(0))
+  bench.submit(chances_of(1))
+  bench.finish_all_but_runs()
+  expect bench.answers() == []
+
+  bench.start(:batches)
+  bench.finish(0)
+  bench.finish_all_but_runs()
+  expect bench.answers()[1..] == [:done, :predicted(:chances(1, Frozen.of([0.0, 1.0])))]
+}
+
+test "a gate waits for a look that has passed a run, even once the run has ended" {
+  var bench = Bench()
+  bench.submit(wide_endless_run(0))
+  bench.submit(:state(handle(0), 0))
+  bench.submit(:gate(flips(0, 1)[0]))
+  expect bench.lab.stop_runs(edit bench.tx, handle(0)) == :stopped(1)
+  bench.start_all()
+  expect bench.running.map(((ticket, _)) => Int(ticket)) == [2]
+  bench.finish_all()
+  expect bench.answers()[1..] == [zero_on(0), :done]
+}
+
+test "a backlog that's full of runs gets no look refused, however long the look waits" {
+  var bench = Bench.full()
+  if each(false, true) { bench.submit(chances_of(1), bench.lab.join()) }
+  bench.submit(:state(handle(0), 0))
+  expect not bench.has_room_after(1h)
+  bench.finish_all_but_runs()
+  expect bench.has_room_after(0s) and bench.answers() == [zero_on(0)]
+}
+
+type Look = state(Wire) | predict(Asking, moves: List<Move>)
+
+// The model's tallies come from the run's seed and the qubits alone, so a look can't show in them.
+test "looks between a run's steps are answered, and leave its tallies as they would be" (
+  preparation: List<Move>,
+  step: Move,
+  looks: List<Look>,
+) {
+  var comparison = Comparison(has_ballast: true)
+  for move in preparation { comparison.play(:submit(:apply(move))) }
+  comparison.bench.finish_all()
+  comparison.play(:submit(:trials(step, step.target, 255)))
+  for look in looks {
+    comparison.play(:submit(match look {
+      :state(wire) => :state(wire)
+      :predict(asking, moves) => :predict(asking, moves)
+    }))
+
+    comparison.bench.finish_all_but_runs()
+    for event in [Event.pause, :start(:batches), :finish_after_one_step(0)] {
+      comparison.play(event)
+    }
+
+    expect comparison.unanswered.all((_, (operation, _)) => operation is :trials(_))
+  }
+
+  comparison.check_the_end()
 }

@@ -432,8 +432,7 @@ test "chances follow the order of their qubits, and merge no groups" with scenar
   })
 }
 
-test "a prediction waits for a run on any of its groups, and later calls wait for it"
-    with scenarios {
+test "a prediction passes a run, and keeps its place among the gates on its groups" with scenarios {
   with_server(() => {
     [a, b, c] = new_qubits("ann", 3) else panic("no qubits")
     lines = [
@@ -446,9 +445,9 @@ test "a prediction waits for a run on any of its groups, and later calls wait fo
     ]
 
     replies = send("ann", lines).filter(reply => not reply.contains("'tally'"))
-    expect replies.has("'id':2,'ok':true") and replies.has("'id':5,'ok':true")
-    expect replies.filter(reply => parsed(reply).at("id").int() is 3 | 4 | 6)
-      == ["'id':6,'stopped':1", "'id':3,'chances':\{'01':1}", "'id':4,'ok':true"]
+    expect replies.has("'id':6,'stopped':1") and replies.has("'id':5,'ok':true")
+    expect replies.filter(reply => parsed(reply).at("id").int() is 2 | 3 | 4)
+      == ["'id':2,'ok':true", "'id':3,'chances':\{'01':1}", "'id':4,'ok':true"]
     expect ask("ann", call("measure", b)) == "'id':0,'bit':0"
   })
 }

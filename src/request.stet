@@ -25,6 +25,9 @@ pub type Operation =
   | trials(Run)
   | predict(Prediction)
 
+// A look reads the qubits and changes nothing.
+pub fn Operation.is_look(self) -> Bool { self is :state(_, _) | :predict(_) }
+
 pub spec fn Operation.names(self, qubit: Uuid) -> Bool {
   match self {
     :gate(gate) => gate.target == qubit or gate.controls.has(qubit)

@@ -111,22 +111,20 @@ def a_backlog_full_of_endless_runs_holds_up_no_other_group():
         assert ann.last_reply()["stopped"] == 1
 
 
-def a_prediction_behind_a_run_holds_up_only_its_own_groups():
+def a_prediction_passes_a_run_and_keeps_its_place_among_gates():
     ann = Connection()
     a, b, c = ann.ask("new", count=3)["qubits"]
     ann.start_endless_run(a)
     flip = {"op": "x", "qubit": b}
     calls = flip, {"op": "chances", "qubits": [a, b]}, flip, {"op": "h", "qubit": c}
     ann.send(*({"id": id, **call} for id, call in enumerate(calls, 1)))
-    assert {ann.last_reply()["id"] for _ in range(2)} == {1, 4}
+    replies = [ann.last_reply() for _ in calls]
+    replies.remove({"id": 4, "ok": True})
+    assert replies == [{"id": 1, "ok": True}, {"id": 2, "chances": {"01": 1}}, {"id": 3, "ok": True}]
     assert [ann.receive()["status"] for _ in range(3)] == ["running"] * 3
-    assert ann.ask("stop", qubit=a)["status"] == "stopped"
-    assert [ann.receive() for _ in range(3)] == [
-        {"id": 0, "stopped": 1},
-        {"id": 2, "chances": {"01": 1}},
-        {"id": 3, "ok": True},
-    ]
     assert ann.ask("measure", qubit=b)["bit"] == 0
+    assert ann.ask("stop", qubit=a)["status"] == "stopped"
+    assert ann.receive() == {"id": 0, "stopped": 1}
 
 
 def heavy_prediction(id, qubits, step_count):
@@ -273,7 +271,7 @@ try:
         a_flood_is_held_back_and_none_of_it_is_lost,
         a_flood_behind_an_endless_run_holds_up_no_other_group,
         a_backlog_full_of_endless_runs_holds_up_no_other_group,
-        a_prediction_behind_a_run_holds_up_only_its_own_groups,
+        a_prediction_passes_a_run_and_keeps_its_place_among_gates,
         a_gate_overtakes_six_heavy_predictions,
         every_kind_of_call_overtakes_more_predictions_than_there_are_workers,
         predictions_that_are_not_read_are_held_back,

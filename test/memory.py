@@ -142,8 +142,10 @@ def slow_readers_of_chances_keep_their_connections_when_memory_fills():
         request = json.dumps({"id": 0, "op": "chances", "qubits": [qubit.handle for qubit in qubits]})
         readers = [socket.create_connection(("127.0.0.1", PORT)).makefile("rw") for _ in range(2)]
 
-        # The run holds up all their calls, so that their replies pile up together.
+        # A gate behind a run holds up all their calls, so that their replies pile up together.
         next(iter(bench.trials(ENDLESS, step("measure", qubits[0]))))
+        bench.submit("z", qubit=qubits[0])
+        bench.qubits(1)  # The gate has been read.
         for reader in readers:
             print("\n".join([request] * 31 + ['{"id":1,"op":"new"}']), file=reader, flush=True)
             assert json.loads(reader.readline())["id"] == 1
