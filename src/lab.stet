@@ -33,6 +33,7 @@ type Client {
   newest: Ticket? = none,
   moved_at: MonotonicTime,  // when its backlog last had room for a call, or lost an older one
   outbox: Queue<Reply> = Queue(),
+  unsent_looks: Size = 0,  // answers to looks, in the outbox or being sent
 }
 
 // All the qubits of a group point to the same table.
@@ -214,8 +215,20 @@ pub fn Lab.take_replies(edit self, client: ClientId) -> List<Reply> {
 }
 
 pub fn Lab.tell(edit self, edit tx: Tx, caller: Caller, take answer: Answer) {
-  @clients.at_to_edit(caller.client).outbox.push_back(Reply { id: caller.id, answer })
+  edit client = @clients.at_to_edit(caller.client)
+  if answer.is_to_a_look() { client.unsent_looks += 1 }
+  client.outbox.push_back(Reply { id: caller.id, answer })
   tx.wake_all(reply_added(caller.client))
+}
+
+pub fn Lab.mark_looks_sent(edit self, client: ClientId, count: Size) {
+  @clients.at_to_edit(client).unsent_looks -= count
+}
+
+// Whether looks hold memory that will come back without any run having to end.
+pub fn Lab.has_looks_under_way(self) -> Bool {
+  @calls.any((_, call) => call.has_turn and call.operation.is_look())
+    or @clients.any((_, client) => client.unsent_looks > 0)
 }
 
 // Qubits

@@ -685,6 +685,23 @@ test "a backlog that's full of runs gets no look refused, however long the look 
   expect bench.has_room_after(0s) and bench.answers() == [zero_on(0)]
 }
 
+test "a look is under way from its turn until its answer has been sent" {
+  var bench = Bench()
+  bench.submit(wide_endless_run(0))
+  bench.submit(:measure(handle(0)))
+  bench.submit(each(Operation.state(handle(0), 0), chances_of(1)))
+  expect not bench.lab.has_looks_under_way()  // A run that waited for this look would never go on.
+
+  _ = bench.lab.stop_runs(edit bench.tx, handle(0))
+  bench.start(:quick)
+  bench.finish(0)
+  expect bench.lab.has_looks_under_way()
+  bench.finish_all()
+  expect bench.answers().size == 3 and bench.lab.has_looks_under_way()
+  bench.lab.mark_looks_sent(bench.client, 1)
+  expect not bench.lab.has_looks_under_way()
+}
+
 type Look = state(Wire) | predict(Asking, moves: List<Move>)
 
 // The model's tallies come from the run's seed and the qubits alone, so a look can't show in them.

@@ -19,6 +19,8 @@ pub type Answer =
   | stopped(runs: Size)
   | refused(Refusal)
 
+pub fn Answer.is_to_a_look(self) -> Bool { self is :state(_) | :predicted(_) }
+
 // Every request gets exactly one last reply. Only tallies that are `running` come before it.
 pub type RunStatus = running | finished | stopped
 

@@ -91,6 +91,11 @@ fn send_replies(edit connection: listener.Connection, client: ClientId) -> Size 
     shared_state.change(Shared, (state, _) => (state.take_replies(client), state.backlog(client)))
 
   for reply in replies { reply.write(piece => connection.send(piece)) }
+  looks = replies.count(reply => reply.answer.is_to_a_look())
+  if looks > 0 {
+    shared_state.change(Shared, (state, _) => state.mark_looks_sent(client, looks))
+  }
+
   backlog
 }
 

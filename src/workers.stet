@@ -10,6 +10,8 @@ import ./lines { Ticket }
 import ./memory
 import ./reply { Refusal }
 
+const memory_pause = 100ms
+
 pub fn serve() {
   _ = tasks.map(
     Lane.all,
@@ -30,8 +32,8 @@ fn take_on(lane: Lane, ticket: Ticket, job: Job) {
     Log.line("a job was stopped: {stop}")
 
     // The lab may retry a `free` at once, and memory needs time to come back.
-    if job.operation is :free(_) { _ = tasks.sleep(100ms) }
-    refuse(ticket, if stop.reason is :memory { :out_of_memory } else { :internal_error })
+    if job.operation is :free(_) { _ = tasks.sleep(memory_pause) }
+    if stop.reason is :memory { lack_memory(ticket, job) } else { refuse(ticket, :internal_error) }
   }
 }
 
@@ -42,7 +44,7 @@ fn work(lane: Lane, ticket: Ticket, job: Job) {
   }
 
   if job.may_grow() and not config.has_memory_for_growth(job.working_memory()) {
-    return refuse(ticket, :out_of_memory)
+    return lack_memory(ticket, job)
   }
 
   // `compute` only gives none when the workers are canceled, after the last client has gone.
@@ -50,6 +52,17 @@ fn work(lane: Lane, ticket: Ticket, job: Job) {
     ticket,
     if lane is :quick { job.run() } else { cores.compute(() => job.run()) else return },
   )
+}
+
+// A look mustn't end a run. So if looks may have taken a run's memory, it tries again later.
+fn lack_memory(ticket: Ticket, job: Job) {
+  if job.operation is :trials(run)
+      and shared_state.read(Shared, state => state.has_looks_under_way()) {
+    _ = tasks.sleep(memory_pause)
+    return finish(ticket, :unfinished(:trials(run)))
+  }
+
+  refuse(ticket, :out_of_memory)
 }
 
 fn refuse(ticket: Ticket, refusal: Refusal) { finish(ticket, :unchanged(:refused(refusal))) }

@@ -136,21 +136,24 @@ def floods_of_predictions_on_a_full_server_cut_nobody_off():
         assert all(len(call.result()["chances"]) == 65_536 for call in calls if has_fitted(call))
 
 
+def pile_up_replies(qubit, readers, request):
+    """A gate behind a run holds up 31 looks from each reader, so that they're answered together."""
+    next(iter(qubit.bench.trials(ENDLESS, step("measure", qubit))))
+    qubit.bench.submit("z", qubit=qubit)
+    qubit.bench.qubits(1)  # The gate has been read.
+    for reader in readers:
+        print("\n".join([request] * 31 + ['{"id":1,"op":"new"}']), file=reader, flush=True)
+        assert json.loads(reader.readline())["id"] == 1
+    qubit.stop_trials()
+    qubit.state()
+
+
 def slow_readers_of_chances_keep_their_connections_when_memory_fills():
     with server_with_bystander("256M"), Workbench(port=PORT) as bench:
         qubits = [qubit.ry(1.0) for qubit in bench.qubits(16)]
         request = json.dumps({"id": 0, "op": "chances", "qubits": [qubit.handle for qubit in qubits]})
         readers = [socket.create_connection(("127.0.0.1", PORT)).makefile("rw") for _ in range(2)]
-
-        # A gate behind a run holds up all their calls, so that their replies pile up together.
-        next(iter(bench.trials(ENDLESS, step("measure", qubits[0]))))
-        bench.submit("z", qubit=qubits[0])
-        bench.qubits(1)  # The gate has been read.
-        for reader in readers:
-            print("\n".join([request] * 31 + ['{"id":1,"op":"new"}']), file=reader, flush=True)
-            assert json.loads(reader.readline())["id"] == 1
-        qubits[0].stop_trials()
-        qubits[0].state()
+        pile_up_replies(qubits[0], readers, request)
 
         def read(count):
             for reader in readers * count:
@@ -160,6 +163,48 @@ def slow_readers_of_chances_keep_their_connections_when_memory_fills():
         for size in (20, 18, 16):
             fill(bench, size)
         read(27)
+
+
+def tightest_run(bench):
+    """Fills the server, makes just enough room for a run on 20 qubits, and returns its qubit and it."""
+    (qubit, *_), *spare = fill(bench, 20)
+    while True:
+        for each in spare.pop():
+            each.free()
+        run = bench.trials(ENDLESS, step("measure", qubit))
+        try:
+            for _ in zip(range(5), run):
+                pass
+            return qubit, run
+        except Refused as refused:
+            assert refused.code == "out_of_memory", refused
+
+
+def assert_streams_until_stopped(qubit, run):
+    assert [reply["status"] for _, reply in zip(range(3), run)] == ["running"] * 3
+    assert qubit.stop_trials() == 1 and run.result()["status"] == "stopped"
+
+
+def a_look_that_takes_the_memory_of_a_run_does_not_end_it():
+    with server_with_bystander("256M"), Workbench(port=PORT) as bench:
+        qubit, run = tightest_run(bench)
+        for _ in range(3):
+            look = bench.submit("chances", qubits=[qubit], steps=[step("x", qubit)] * 101)
+            assert not has_fitted(look) or look.result()["chances"] == {"1": 1}
+        assert_streams_until_stopped(qubit, run)
+
+
+def unread_looks_that_take_the_memory_of_a_run_do_not_end_it():
+    with server_with_bystander("256M"), Workbench(port=PORT) as bench:
+        watched = [qubit.ry(1.0) for qubit in bench.qubits(16)]
+        request = json.dumps({"id": 0, "op": "chances", "qubits": [qubit.handle for qubit in watched]})
+        qubit, run = tightest_run(bench)
+        readers = [socket.create_connection(("127.0.0.1", PORT)).makefile("rw") for _ in range(2)]
+        pile_up_replies(watched[0], readers, request)
+        time.sleep(1)
+        for reader in readers * 31:
+            assert reader.readline().count(":") == 2 + 65_536
+        assert_streams_until_stopped(qubit, run)
 
 
 def random_step(rng, group):
@@ -213,6 +258,8 @@ for check in (
     predictions_that_copy_many_tables_cut_nobody_off,
     floods_of_predictions_on_a_full_server_cut_nobody_off,
     slow_readers_of_chances_keep_their_connections_when_memory_fills,
+    a_look_that_takes_the_memory_of_a_run_does_not_end_it,
+    unread_looks_that_take_the_memory_of_a_run_do_not_end_it,
     no_mix_of_heavy_calls_cuts_anybody_off,
 ):
     start = time.monotonic()
