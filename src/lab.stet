@@ -125,6 +125,25 @@ spec fn is_held_up(calls: Table<Ticket, Call>, qubits: Table<Uuid, Qubit>, ticke
   }
 }
 
+// Whether every unfinished call on this operation's groups is a run.
+spec fn has_only_runs(
+  calls: Table<Ticket, Call>,
+  qubits: Table<Uuid, Qubit>,
+  operation: Operation,
+) -> Bool {
+  every ticket: Ticket {
+    every mine: Uuid {
+      every theirs: Uuid {
+        if operation.names(mine)
+            and names(calls, ticket, theirs)
+            and is_grouped_with(qubits, mine, theirs) {
+          is_run(calls, ticket)
+        }
+      }
+    }
+  }
+}
+
 fn Lab.visit_tables(edit self, edit visitor: Visitor) {
   @clients.visit_with_rows(edit visitor, Client.visit_tables)
   @qubits.visit(edit visitor)
@@ -357,6 +376,20 @@ pub fn Lab.submit(edit self, edit tx: Tx, caller: Caller?, take operation: Opera
 
   claim @calls.get(@newest) is some(call)
     and call.has_turn == not is_held_up(@calls, @qubits, @newest)
+
+  // A look has its turn at once if there's nothing but runs on its groups, however many.
+  claim if operation is :state(_, _) | :predict(_)
+      and has_only_runs(old @calls, @qubits, operation) {
+    @calls.get(@newest)?.has_turn == true
+  }
+
+  // Its arrival changes no qubit, and no other call's steps or progress.
+  claim identical(@qubits, old @qubits)
+  claim every ticket: Ticket {
+    if (old @calls).get(ticket) is some(was) {
+      @calls.get(ticket) is some(now) and identical(now.operation, was.operation)
+    }
+  }
 
   named = operation.qubits()
   ticket = Ticket(Int(@newest) + 1)
