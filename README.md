@@ -1,6 +1,6 @@
 # Remote Qubit Workbench
 
-A small quantum simulator that hands out qubits as remote handles, over TCP. It keeps a table of amplitudes for each independent group of qubits, merges tables when their qubits interact, and splits off a qubit once it's measured. Calls on one group take effect in the order sent, calls on unrelated groups overtake each other, long runs of trials stream their tallies, and predictions give exact chances, expectation values and density matrices.
+A small quantum simulator that hands out qubits as remote handles, over TCP. It keeps a table of amplitudes for each independent group of qubits, merges tables when their qubits interact, and splits off a qubit once it's measured. Calls on one group take effect in the order sent, calls on unrelated groups overtake each other, long runs of trials stream their tallies, and predictions give exact chances, expectation values and density matrices, even while a run streams.
 
     stet build
     tmp/main --listen 127.0.0.1:7000 &
@@ -45,6 +45,16 @@ print(round(S, 9))      # 2.828427125, which is 2√2
 
 A term with a weight is a pair, such as `("zz", -0.5)`. `bench.chances([a, b])`, `bench.density([a, b])` and `a.bloch()` take steps too.
 
+`state` and the predictions are *looks*, which don't wait for runs. So you can watch a tally close in on the exact chances:
+
+```python
+a = bench.qubits(1)[0].ry(1.0)
+for reply in bench.trials(1_000_000_000, step("measure", a)):
+    print(reply["tally"], a.bloch(), bench.chances([a]))
+```
+
+A gate in that loop would wait for the run to end.
+
 ## The protocol
 Each request and each reply is a JSON object on one line. A request has an `op`, and an integer `id` that its replies repeat. Send as many as you like without waiting, and match the replies by `id`.
 
@@ -68,10 +78,13 @@ Each request and each reply is a JSON object on one line. A request has an `op`,
 | `free` | `qubit` | `ok` |
 
 - **Joint operations** are gates with `controls`, a list of handles. The gate acts where they're all 1, so `x` with one control is a CNOT, and with two a Toffoli. Their groups are merged.
-- **A trial** does its `steps`, which are gates and measurements written as requests are, on a fresh copy of the qubits' state. The qubits themselves don't change, and later calls on their groups wait for the run. Cumulative tallies come up to ten times a second with the status `running`, and the last is `finished` or `stopped`.
+- **A trial** does its `steps`, which are gates and measurements written as requests are, on a fresh copy of the qubits' state. The qubits themselves don't change, and later gates, measurements, frees and runs on their groups wait for the run. Cumulative tallies come up to ten times a second with the status `running`, and the last is `finished` or `stopped`.
 - **A prediction** is `chances`, `expect` or `density`. Its `qubits` are different handles from any groups, of any size in all, and digits and letters follow their order. Its `steps` are gates as in a trial, which may name other qubits too, and are done first, on a copy. It takes its turn on the groups of all the qubits that it names, and merges and changes nothing. It isn't a run, so `stop` leaves it alone. Numbers are right to within 1e-9, and `value` to within that times the sum of the weights' sizes.
+- **A look** is `state` or a prediction. It doesn't wait for runs, whether they're streaming or haven't begun, and whoever sent them. It does wait for every other earlier call on its groups. So if you send a gate behind a run, a look that follows it waits too, and shows what the gate did.
 - **A `version`** is only for comparing. Two replies to `state` about one qubit that have the same `version` list the same qubits in the same order, and are pages of one table. It stays the same across `state`, runs, predictions, `stop`, refused calls and calls on other groups. Each page is a call of its own, so a slow reader holds nobody up. The Python client's `state()` returns the group as it was at one moment: it starts again if the version changes between pages, and raises `KeptChanging` after three spoiled tries.
-- **A connection's backlog** of unfinished calls is full at 16 MiB, which is about 16,000 gates, 32 runs of 16 measurements, or 32 `chances` of 16 qubits. Near the memory limit, it's full at 64 KiB. The server then reads only as fast as the calls finish. But if none has finished for a second, it refuses each further call that is a run or waits for one, so that `stop` and calls on unrelated groups still get through.
+- **A connection's backlog** of unfinished calls is full at 16 MiB, which is about 16,000 gates, 32 runs of 16 measurements, or 32 `chances` of 16 qubits. Near the memory limit, it's full at 64 KiB. The server then reads only as fast as the calls finish.
+  - If it's full of gates or predictions that wait for no run, none is refused, and that connection's calls on unrelated groups are late too. A second connection avoids that.
+  - If no call has finished for a second, the server refuses each further call that is a run or waits for one, so that `stop`, looks and calls on unrelated groups still get through.
 - **A line** may have 65,536 bytes, not counting its ending, which is a run of about 550 CNOTs. A longer one gets one `bad_request` with `"id":null`. None of it is carried out, and the connection goes on with the next line. The Python client doesn't send such a request, and that call alone raises `Refused`.
 - **A refusal** has an `error` and a `message`, and changes nothing. Calls that were sent after it still run.
 
@@ -80,7 +93,7 @@ Each request and each reply is a JSON object on one line. A request has an `op`,
 | `too_large` | A gate or a run touches groups that have more than 20 qubits in all, or a prediction's steps would make a group of more than 20 |
 | `unknown_qubit` | The qubit was freed, or the connection that made it has closed |
 | `too_many_qubits` | The connection would have more than 1,024 qubits |
-| `too_many_calls` | The connection's backlog is full and stuck, and this call is a run or waits for one |
+| `too_many_calls` | The connection's backlog is full and stuck, and this call is a run or waits for one. A look only gets this behind a gate, measurement or free that waits for a run |
 | `bad_request` | A field is missing, unknown or out of range. A prediction repeats one of its `qubits`, or has a measurement as a step. A run has 1 to 10^15 trials, of 1 to 16 measurements. A line is over 65,536 bytes. A line within that limit that has no usable `id` also closes the connection |
 | `out_of_memory`, `server_full` | The server is near its memory limit, which `STET_MEMORY=2G` sets |
 | `internal_error` | There's a bug in the server, and its log says where |
@@ -89,13 +102,13 @@ Each request and each reply is a JSON object on one line. A request has an `op`,
 The proofs hold for every input on which the code returns. They stop at the lab and its jobs. Reading requests, queuing and writing replies, and handing jobs to workers are only tested.
 
 **The order sent**
-- Proved: a call joins the order behind all unfinished ones, and never has its turn while an earlier one names a qubit in its groups. A job returns no qubit that it wasn't given. `new` and `stop` aren't in this order, and take effect as they arrive.
-- Checked at run time, and relied on by that proof: a call only changes qubits while it has its turn, and none that another call with its turn names.
-- Tested: that a group's qubits all agree on their group, and that `state`, runs and predictions wait for their turn. Generated calls of every kind that names a qubit, with their work finishing in any order, give the same answers, tallies and state as doing them one at a time. They include refused merges and large groups.
+- Proved: a call joins the order behind all unfinished ones, and never has its turn while an earlier one names a qubit in its groups, except that a look may pass runs. A job returns no qubit that it wasn't given. `new` and `stop` aren't in this order, and take effect as they arrive.
+- Checked at run time, and relied on by that proof: a call only changes qubits while it has its turn, and none that another call with its turn names. A paused run or prediction goes on as one.
+- Tested: that a group's qubits all agree on their group, and that `state`, runs and predictions wait for their turn. Generated calls of every kind that names a qubit, with their work finishing in any order, give the same answers, tallies and state as doing them one at a time. They include refused merges, large groups and looks that pass runs.
 
 **Overtaking**
 - Proved: a new call gets its turn at once, unless an earlier one names a qubit in its groups. However long its trials are, a run pauses after a bounded amount of work, by its own count, and so does a prediction.
-- Tested: that a waiting call gets its turn as soon as those have finished, and that neither a full backlog nor long runs hold up other groups or a shutdown. Gates, runs and light predictions overtake heavy predictions on other groups. But if predictions fill a connection's backlog, its further calls are read only as those finish (see NOTES.md).
+- Tested: that a waiting call gets its turn as soon as those have finished, and that neither a full backlog nor long runs hold up other groups or a shutdown. Gates, runs and light predictions overtake heavy predictions on other groups. But if gates or predictions fill a connection's backlog, its further calls are read only as those finish.
 
 **Measuring twice**
 - Proved: two calls that measure a qubit one after the other give the same bit, for any amplitudes and random draws, despite rounding. That covers the first one's job, the groups that the lab then stores, the answer that it passes on, and the second one's job.
@@ -118,6 +131,10 @@ The proofs hold for every input on which the code returns. They stop at the lab 
 - Proved: a prediction changes no qubit, table or version, whether it's answered, paused or refused. It's in the order of calls under every qubit that it or its steps name.
 - Checked at run time: a listed chance or a purity is from 0 to 1, and an entry of `values` or `bloch` is from -1 to 1.
 - Tested: the numbers. For generated states, groupings, steps and pauses, they're compared with one big table of five qubits, and at the largest sizes with known answers.
+
+**Looks during a run**
+- Proved: a look gets its turn as it arrives if the only unfinished calls on its groups are runs. Its arrival and its finishing change no qubit, and leave every other call in place with its steps and its tally.
+- Tested: that it's then answered or refused while the runs stream, even with a full backlog, and that their tallies are what they would be without it. A run that's short of memory pauses while looks are under way or unread, and then goes on.
 
 **The physics** isn't proved.
 - Checked at run time: every table has 20 qubits at most, and one amplitude for each of their outcomes. Every gate's matrix is unitary. A table is scaled so that its chances add up to 1 after each measurement, and after a gate if rounding has moved their total by over 1e-10. If a gate leaves them off by over 1e-6, or with a NaN or an infinity, its call fails with `internal_error` and changes nothing.

@@ -1,6 +1,7 @@
 #!/usr/bin/env python3
 """Looks at qubits on the built server while runs on them stream."""
 import os
+import re
 import subprocess
 import sys
 import threading
@@ -9,7 +10,8 @@ from concurrent.futures import ThreadPoolExecutor
 from math import pi, sqrt
 from pathlib import Path
 
-sys.path.insert(0, str(Path(__file__).resolve().parent.parent / "client"))
+PROJECT = Path(__file__).resolve().parent.parent
+sys.path.insert(0, str(PROJECT / "client"))
 from workbench import Qubit, Refused, Workbench, step
 
 PORT = int(os.environ["PORT"])
@@ -107,6 +109,15 @@ def a_loop_over_tallies_can_ask_for_a_bloch_vector(bench):
     assert a.stop_trials() == 3
 
 
+def the_readme_watches_a_tally(bench):
+    examples = re.findall(r"```python\n(.*?)```", (PROJECT / "README.md").read_text("utf-8"), re.DOTALL)
+    printed = []
+    names = {"bench": bench, "step": step, "print": lambda *line: printed.append(line)}
+    exec(next(example for example in examples if "a.bloch()" in example), names)
+    tally, _, chances = printed[-1]
+    assert len(printed) > 2 and abs(tally["1"] / 10**9 - chances["1"]) < 1e-3
+
+
 def a_gate_still_waits_for_the_run_and_so_does_a_look_behind_it(bench):
     [a] = bench.qubits(1)
     run = bench.trials(ENDLESS, step("measure", a))
@@ -173,6 +184,7 @@ with subprocess.Popen(command, stdout=subprocess.PIPE, env={**os.environ, "STET_
             a_tally_closes_in_on_the_chances_that_a_look_gives,
             other_connections_look_at_once_and_the_run_keeps_its_chances,
             a_loop_over_tallies_can_ask_for_a_bloch_vector,
+            the_readme_watches_a_tally,
             a_gate_still_waits_for_the_run_and_so_does_a_look_behind_it,
             a_look_is_refused_while_the_run_goes_on,
             a_look_gets_through_a_backlog_that_is_full_of_runs,
