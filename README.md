@@ -99,16 +99,19 @@ Each request and each reply is a JSON object on one line. A request has an `op`,
 | `internal_error` | There's a bug in the server, and its log says where |
 
 ## What's proved, and what's tested
-The proofs hold for every input on which the code returns. They stop at the lab and its jobs. Reading requests, queuing and writing replies, and handing jobs to workers are only tested.
+The proofs cover the *lab*, which holds the qubits and gives each call its *turn* to begin, and the *jobs* that do a call's arithmetic. They hold for every input on which the code returns.
+
+They don't say how soon a request is read or answered, or what happens when memory runs out. Reading requests, queuing and writing replies, and handing jobs to workers are only tested. REVIEWS.md has the known bugs that are named below.
 
 **The order sent**
-- Proved: a call joins the order behind all unfinished ones, and never has its turn while an earlier one names a qubit in its groups, except that a look may pass runs. A job returns no qubit that it wasn't given. `new` and `stop` aren't in this order, and take effect as they arrive.
-- Checked at run time, and relied on by that proof: a call only changes qubits while it has its turn, and none that another call with its turn names. A paused run or prediction goes on as one.
+- Proved: a call joins the order behind all unfinished ones, and never has its turn while an earlier one names a qubit in its groups, except that a look may pass runs. A job makes no table for a qubit that it wasn't given. `new` and `stop` aren't in this order, and take effect as they arrive.
+- Checked at run time, and relied on by that proof: a call only changes qubits while it has its turn, and none that another call with its turn names. A run is still a run after a pause, and a look is still a look.
 - Tested: that a group's qubits all agree on their group, and that `state`, runs and predictions wait for their turn. Generated calls of every kind that names a qubit, with their work finishing in any order, give the same answers, tallies and state as doing them one at a time. They include refused merges, large groups and looks that pass runs.
 
 **Overtaking**
-- Proved: a new call gets its turn at once, unless an earlier one names a qubit in its groups. However long its trials are, a run pauses after a bounded amount of work, by its own count, and so does a prediction.
-- Tested: that a waiting call gets its turn as soon as those have finished, and that neither a full backlog nor long runs hold up other groups or a shutdown. Gates, runs and light predictions overtake heavy predictions on other groups. But if gates or predictions fill a connection's backlog, its further calls are read only as those finish.
+- Proved: a call gets its turn as soon as it's read, unless an earlier, unfinished one names a qubit in its groups. Every run and prediction pauses for others after a bounded amount of work, by its own estimate of that work.
+- Tested: that a waiting call gets its turn as soon as those have finished, and that other groups and a shutdown don't wait for long runs to end. Other groups also get past a full backlog that's stuck behind a run. Gates, runs and light predictions overtake heavy predictions on other groups.
+- Not covered: while a connection's backlog is full and its calls keep finishing, further ones are read only at that pace. Behind hundreds of short runs, even looks, `stop` and calls on other groups can wait for minutes, which is a known bug.
 
 **Measuring twice**
 - Proved: two calls that measure a qubit one after the other give the same bit, for any amplitudes and random draws, despite rounding. That covers the first one's job, the groups that the lab then stores, the answer that it passes on, and the second one's job.
@@ -116,7 +119,7 @@ The proofs hold for every input on which the code returns. They stop at the lab 
 
 **Tallies**
 - Proved: the counts listed for a tally add up to its completed trials. A batch adds exactly as many trials as it ran, a run never exceeds its count, and a finished one has reached it.
-- Tested: that the counts follow the Born rule.
+- Tested: that the counts follow the Born rule, and that a `running` or `stopped` reply has a tally that its run really reached.
 
 **Oversized merges**
 - Proved: the groups of any call but a prediction are refused as `too_large` exactly when they have more than 20 qubits in all. Starting or refusing a call changes no qubit, and nor does a run of trials or `state`.
@@ -133,8 +136,9 @@ The proofs hold for every input on which the code returns. They stop at the lab 
 - Tested: the numbers. For generated states, groupings, steps and pauses, they're compared with one big table of five qubits, and at the largest sizes with known answers.
 
 **Looks during a run**
-- Proved: a look gets its turn as it arrives if the only unfinished calls on its groups are runs. Its arrival and its finishing change no qubit, and leave every other call in place with its steps and its tally.
-- Tested: that it's then answered or refused while the runs stream, even with a full backlog, and that their tallies are what they would be without it. A run that's short of memory pauses while looks are under way or unread, and then goes on.
+- Proved: a look gets its turn as soon as it's read, if the only unfinished calls on its groups are runs. When the lab accepts or finishes a look, it changes no qubit, and no other call's steps or tally.
+- Tested: that it's then answered or refused while the runs stream, even if long runs fill the backlog, and that they go on, with the tallies that they would have had without it. A run that's short of memory pauses while looks are under way or unread, and then goes on.
+- Known bug: near the memory limit, looks that are still waiting for their turn can end a run with `out_of_memory`.
 
 **The physics** isn't proved.
 - Checked at run time: every table has 20 qubits at most, and one amplitude for each of their outcomes. Every gate's matrix is unitary. A table is scaled so that its chances add up to 1 after each measurement, and after a gate if rounding has moved their total by over 1e-10. If a gate leaves them off by over 1e-6, or with a NaN or an infinity, its call fails with `internal_error` and changes nothing.
@@ -142,7 +146,7 @@ The proofs hold for every input on which the code returns. They stop at the lab 
 
 **Long lines** are only tested: a line of any size, split anywhere, is done whole or refused once, and the calls, runs and qubits around it carry on.
 
-**Low memory** is only tested: every call is answered, no connection is cut off, and the qubits of a notebook that has left are freed.
+**Low memory** is only tested: every call is answered, no connection is cut off, and the qubits of a notebook that has left are freed. A known bug breaks this rule: a `stop` that ends many runs with large tallies can cost its sender the connection and its qubits. That takes about 30 runs of 16 measurements near the memory limit, or about 150 with memory to spare.
 
 The protocol is tested on a simulated network. The scripts in test/ run the built server with the largest groups, tallies and predictions, floods, full backlogs, many clients, little memory and a shutdown.
 
