@@ -10,7 +10,7 @@ from pathlib import Path
 
 PROJECT = Path(__file__).resolve().parent.parent
 sys.path.insert(0, str(PROJECT / "client"))
-from workbench import Workbench, step
+from workbench import Refused, Workbench, step
 
 PORT = int(os.environ["PORT"])
 
@@ -39,6 +39,23 @@ def the_client_offers_every_prediction_with_steps(bench):
     assert_close(b.bloch(), [0, 1, 0])
     assert_close(a.bloch(step("ry", a, angle=pi / 3)), [sin(pi / 3), 0, cos(pi / 3)])
     assert a.bloch() == [0, 0, 1]
+
+
+def terms_in_a_dictionary_keep_their_weights_and_their_order(bench):
+    a, b, c = bench.qubits(3)
+    reply = bench.expect([a, b.x(a.h())], {"zz": -1, "xx": 0.5})
+    assert_close([*reply["values"], reply["value"]], [1, 1, -0.5])
+
+    reply = bench.expect([c.ry(pi / 3)], {"x": 2, "z": -1})
+    assert_close([*reply["values"], reply["value"]], [0.866025, 0.5, 1.232051], within=1e-6)
+    assert_close([bench.expect([c], ["x", ("z", -1)])["value"]], [0.366025], within=1e-6)
+    for empty in ({}, []):
+        try:
+            bench.expect([c], empty)
+        except Refused as refused:
+            assert refused.code == "bad_request"
+        else:
+            assert False, "it was answered"
 
 
 def time_steps(chain):
@@ -109,6 +126,7 @@ run_checks(
     "4G",
     the_readme_works_out_bells_s,
     the_client_offers_every_prediction_with_steps,
+    terms_in_a_dictionary_keep_their_weights_and_their_order,
     a_chain_of_spins_has_its_energy_by_gates_or_by_steps,
     the_largest_predictions_are_right,
 )
