@@ -43,7 +43,7 @@ S = correlation(0, pi/4) + correlation(pi/2, pi/4) + correlation(pi/2, 3*pi/4) -
 print(round(S, 9))      # 2.828427125, which is 2√2
 ```
 
-A term with a weight is a pair, such as `("zz", -0.5)`. `bench.chances([a, b])`, `bench.density([a, b])` and `a.bloch()` take steps too.
+A term with a weight is a pair, such as `("zz", -0.5)`, or the terms can be a dictionary, such as `{"zz": -1, "xx": 0.5}`. `bench.chances([a, b])`, `bench.density([a, b])` and `a.bloch()` take steps too.
 
 `state` and the predictions are *looks*, which don't wait for runs. So you can watch a tally close in on the exact chances:
 

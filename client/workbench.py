@@ -3,6 +3,7 @@ import itertools
 import json
 import socket
 import threading
+from collections.abc import Mapping
 
 MAX_LINE_SIZE = 65_536
 MAX_LISTING_TRIES = 3
@@ -111,7 +112,10 @@ class Workbench:
         """Returns a dict of the terms' expectation `values`, and their weighted sum as `value`.
 
         A term has a letter for each qubit and may have a weight, as in `["xx", ("zi", -0.5)]`.
+        The terms may also be a dict of their weights, as in `{"xx": 1, "zi": -0.5}`.
         """
+        if isinstance(terms, Mapping):
+            terms = terms.items()
         pairs = ((term, 1) if isinstance(term, str) else term for term in terms)
         listed = [{"pauli": pauli, "weight": weight} for pauli, weight in pairs]
         return self._predict("expect", qubits, steps, terms=listed)
