@@ -1,0 +1,61 @@
+#!/usr/bin/env python3
+"""Interrupts a notebook's cells, as Ctrl-C does, while they use the built server."""
+import os
+import signal
+import subprocess
+import sys
+import threading
+import time
+from pathlib import Path
+
+sys.path.insert(0, str(Path(__file__).resolve().parent.parent / "client"))
+from workbench import Workbench, step
+
+PORT = int(os.environ["PORT"])
+
+signal.signal(signal.SIGALRM, signal.default_int_handler)
+
+
+def interrupt_after(seconds, cell):
+    start = time.monotonic()
+    try:
+        signal.setitimer(signal.ITIMER_REAL, seconds)
+        while True:
+            cell()
+    except KeyboardInterrupt:
+        assert time.monotonic() - start < seconds + 1, "the cell went on"
+
+
+def an_interrupt_while_the_server_holds_a_cell_back_costs_no_qubit(bench, idle_seconds=0):
+    b, *group = bench.qubits(15)
+    b.x()
+    group[0].z(*group[1:])
+    steps, calls = [step("h", qubit) for qubit in group] * 5, []
+    interrupt_after(2, lambda: calls.append(bench.submit("chances", qubits=group[:1], steps=steps)))
+    time.sleep(idle_seconds)
+    assert b.measure() == 1
+    for call in calls:
+        assert {key: round(it, 9) for key, it in call.result()["chances"].items()} == {"0": 0.5, "1": 0.5}
+
+
+def run_checks(*checks):
+    command = [os.environ["PROGRAM"], "--listen", f"127.0.0.1:{PORT}"]
+    with subprocess.Popen(command, stdout=subprocess.PIPE, env={**os.environ, "STET_MEMORY": "4G"}) as server:
+        watchdog = threading.Timer(150, server.kill)  # This ends the wait for a reply that was lost.
+        watchdog.start()
+        try:
+            assert server.stdout.readline().startswith(b"listening")
+            for check in checks:
+                start = time.monotonic()
+                with Workbench(port=PORT) as bench:
+                    check(bench)
+                print(f"{check.__name__}: {time.monotonic() - start:.2f} s")
+        finally:
+            watchdog.cancel()
+            server.kill()
+
+
+if __name__ == "__main__":
+    run_checks(
+        an_interrupt_while_the_server_holds_a_cell_back_costs_no_qubit,
+    )
