@@ -1,11 +1,14 @@
 #!/usr/bin/env python3
 """Interrupts a notebook's cells, as Ctrl-C does, while they use the built server."""
 import os
+import random
 import signal
+import socket
 import subprocess
 import sys
 import threading
 import time
+from math import atan2
 from pathlib import Path
 
 sys.path.insert(0, str(Path(__file__).resolve().parent.parent / "client"))
@@ -38,6 +41,30 @@ def an_interrupt_while_the_server_holds_a_cell_back_costs_no_qubit(bench, idle_s
         assert {key: round(it, 9) for key, it in call.result()["chances"].items()} == {"0": 0.5, "1": 0.5}
 
 
+def wherever_an_interrupt_lands_a_call_is_done_whole_or_not_at_all(bench):
+    """Each call turns a qubit a little further, so its angle counts the calls that were done."""
+    bench._socket.setsockopt(socket.SOL_SOCKET, socket.SO_SNDBUF, 4096)  # Long lines go in pieces.
+    dial, one, watched = bench.qubits(3)
+    one.x()
+    run = bench.trials(10**15, step("measure", watched))
+    rng, angle, done = random.Random(0), 1e-5, 0
+
+    def cell():
+        calls.append(bench.submit("ry", qubit=dial, angle=angle, controls=controls))
+        if waits:
+            calls[-1].result()
+            next(iter(run))
+
+    for _ in range(3000):
+        calls, controls, waits = [], [one] * rng.choices((1, 1500), (20, 1))[0], rng.random() < 0.8
+        interrupt_after(rng.uniform(1e-6, 1e-6 * (500 + len(controls))), cell)
+        x, _, z = dial.bloch()
+        before, done = done, round(atan2(x, z) / angle)
+        assert done - before in (len(calls), len(calls) + 1)
+        assert all(call.result()["ok"] for call in calls)
+    assert watched.stop_trials() == 1 and run.result()["status"] == "stopped"
+
+
 def run_checks(*checks):
     command = [os.environ["PROGRAM"], "--listen", f"127.0.0.1:{PORT}"]
     with subprocess.Popen(command, stdout=subprocess.PIPE, env={**os.environ, "STET_MEMORY": "4G"}) as server:
@@ -58,4 +85,5 @@ def run_checks(*checks):
 if __name__ == "__main__":
     run_checks(
         an_interrupt_while_the_server_holds_a_cell_back_costs_no_qubit,
+        wherever_an_interrupt_lands_a_call_is_done_whole_or_not_at_all,
     )
