@@ -17,6 +17,7 @@
 11. A prediction is what one big table of amplitudes would give at its turn, however my qubits are grouped.
 12. I can look at my qubits while a run on them streams, unless rule 1 puts the look behind a call that waits for the run.
 13. A look never ends a run, or changes the chances that its trials are drawn from.
+14. Neither an interrupt, nor a `stop`, nor low memory costs me my connection or my qubits.
 
 ## Other rules
 The owner has settled the first seven.

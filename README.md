@@ -55,6 +55,8 @@ for reply in bench.trials(1_000_000_000, step("measure", a)):
 
 A gate in that loop would wait for the run to end.
 
+You can interrupt a cell at any point, and keep your connection and your qubits. The call that was being sent is done whole or not at all. Earlier calls still get their replies, and runs go on until you stop them.
+
 ## The protocol
 Each request and each reply is a JSON object on one line. A request has an `op`, and an integer `id` that its replies repeat. Send as many as you like without waiting, and match the replies by `id`.
 
@@ -145,6 +147,8 @@ They don't say how soon a request is read or answered, or what happens when memo
 - Tested: gates by angles of any size, merges and splits are compared with one big table.
 
 **Long lines** are only tested: a line of any size, split anywhere, is done whole or refused once, and the calls, runs and qubits around it carry on.
+
+**Interrupts** are only tested, at thousands of random moments while the Python client sends a call or waits for a reply.
 
 **Low memory** is only tested: every call is answered, no connection is cut off, and the qubits of a notebook that has left are freed. A known bug breaks this rule: a `stop` that ends many runs with large tallies can cost its sender the connection and its qubits. That takes about 30 runs of 16 measurements near the memory limit, or about 150 with memory to spare.
 

@@ -1,9 +1,14 @@
-"""A client for notebooks. It needs only Python's standard library, and threads may share it."""
+"""A client for notebooks. It needs only Python's standard library, and threads may share it.
+
+An interrupt may end a caller's code at any point. So only the client's own threads read and write
+the socket, and callers hold no lock. They wait on `SimpleQueue`s, which an interrupt can't spoil.
+"""
 import itertools
 import json
 import socket
 import threading
 from collections.abc import Mapping
+from queue import SimpleQueue
 
 MAX_LINE_SIZE = 65_536
 MAX_LISTING_TRIES = 3
@@ -25,21 +30,27 @@ class Call:
     """A request that has been sent. Iterate over it for its replies, or wait for `result()`."""
 
     def __init__(self):
-        self._changed = threading.Condition()
         self._newest = None
+        self._waiters = []
 
     def _deliver(self, reply):
-        with self._changed:
-            self._newest = reply
-            self._changed.notify_all()
+        self._newest = reply
+        while self._waiters:
+            self._waiters.pop().put(None)
+
+    def _reply_after(self, seen):
+        while self._newest is seen:
+            waiter = SimpleQueue()
+            self._waiters.append(waiter)
+            if self._newest is seen:  # A reply may have come before the waiter was listed.
+                waiter.get()
+        return self._newest
 
     def __iter__(self):
         """Yields replies up to the last. A slow loop skips to the newest tally."""
         reply = None
         while reply is None or reply.get("status") == "running":
-            with self._changed:
-                self._changed.wait_for(lambda: self._newest is not reply)
-                reply = self._newest
+            reply = self._reply_after(reply)
             if isinstance(reply, Exception):
                 raise reply
             if "error" in reply:
@@ -59,9 +70,10 @@ class Workbench:
         self._socket = socket.create_connection((host, port))
         self._socket.setsockopt(socket.IPPROTO_TCP, socket.TCP_NODELAY, 1)
         self._ids = itertools.count(1)
-        self._sending = threading.Lock()
         self._calls = {}
         self._ended = None
+        self._unsent = SimpleQueue()
+        threading.Thread(target=self._write_requests, daemon=True).start()
         threading.Thread(target=self._read_replies, daemon=True).start()
 
     def __enter__(self):
@@ -78,20 +90,22 @@ class Workbench:
         self._socket.close()
 
     def submit(self, op, **fields):
-        """Sends any request without waiting for its reply."""
-        with self._sending:
-            if self._ended:
-                raise self._ended
-            id, call = next(self._ids), Call()
-            request = {"id": id, "op": op, **fields}
-            line = json.dumps(request, default=lambda qubit: qubit.handle, allow_nan=False).encode()
-            if len(line) > MAX_LINE_SIZE:
-                # The server's refusal would have no id, so it couldn't be matched with this call.
-                message = f"the request has {len(line)} bytes, and a line may have {MAX_LINE_SIZE}"
-                call._deliver({"id": id, "error": "bad_request", "message": message})
-            else:
-                self._calls[id] = call
-                self._socket.sendall(line + b"\n")
+        """Sends any request without waiting for its reply. If interrupted, it sends all or none."""
+        if self._ended:
+            raise self._ended
+        id, call = next(self._ids), Call()
+        request = {"id": id, "op": op, **fields}
+        line = json.dumps(request, default=lambda qubit: qubit.handle, allow_nan=False).encode()
+        if len(line) > MAX_LINE_SIZE:
+            # The server's refusal would have no id, so it couldn't be matched with this call.
+            message = f"the request has {len(line)} bytes, and a line may have {MAX_LINE_SIZE}"
+            call._deliver({"id": id, "error": "bad_request", "message": message})
+            return call
+
+        sent = SimpleQueue()
+        self._unsent.put((id, call, line, sent))
+        if error := self._ended or sent.get():  # Once it has ended, the writer may be gone.
+            raise error
         return call
 
     def qubits(self, count):
@@ -129,6 +143,18 @@ class Workbench:
         reply = self.submit(op, qubits=list(qubits), steps=steps, **fields).result()
         return {name: value for name, value in reply.items() if name != "id"}
 
+    def _write_requests(self):
+        for id, call, line, sent in iter(self._unsent.get, None):
+            self._calls[id] = call
+            try:
+                self._socket.sendall(line + b"\n")
+            except OSError as error:
+                sent.put(error)
+            else:
+                sent.put(None)
+        for call in self._calls.values():
+            call._deliver(self._ended)
+
     def _read_replies(self):
         reason = "the connection has closed"
         try:
@@ -142,10 +168,8 @@ class Workbench:
                         self._calls.pop(reply["id"])._deliver(reply)
         except (OSError, ValueError) as error:
             reason = str(error)
-        with self._sending:
-            self._ended = ConnectionError(reason)
-            for call in self._calls.values():
-                call._deliver(self._ended)
+        self._ended = ConnectionError(reason)
+        self._unsent.put(None)
 
 
 def step(op, qubit, **fields):

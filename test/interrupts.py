@@ -65,6 +65,24 @@ def wherever_an_interrupt_lands_a_call_is_done_whole_or_not_at_all(bench):
     assert watched.stop_trials() == 1 and run.result()["status"] == "stopped"
 
 
+def closing_ends_every_call_and_thread_of_an_interrupted_notebook(_):
+    threads, calls = set(threading.enumerate()), []
+    with Workbench(port=PORT) as bench:
+        group = bench.qubits(20)
+        group[0].z(*group[1:])
+        steps = [step("h", group[0])] * 1000
+        interrupt_after(1, lambda: calls.append(bench.submit("chances", qubits=group[:1], steps=steps)))
+    for action in (calls[-1].result, group[0].measure):
+        try:
+            action()
+        except ConnectionError:
+            continue
+        assert False, "it was answered"
+    for thread in set(threading.enumerate()) - threads:
+        thread.join(10)
+        assert not thread.is_alive()
+
+
 def run_checks(*checks):
     command = [os.environ["PROGRAM"], "--listen", f"127.0.0.1:{PORT}"]
     with subprocess.Popen(command, stdout=subprocess.PIPE, env={**os.environ, "STET_MEMORY": "4G"}) as server:
@@ -86,4 +104,5 @@ if __name__ == "__main__":
     run_checks(
         an_interrupt_while_the_server_holds_a_cell_back_costs_no_qubit,
         wherever_an_interrupt_lands_a_call_is_done_whole_or_not_at_all,
+        closing_ends_every_call_and_thread_of_an_interrupted_notebook,
     )
