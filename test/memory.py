@@ -252,16 +252,21 @@ def no_mix_of_heavy_calls_cuts_anybody_off():
             list(pool.map(random_notebook, range(3 * seed, 3 * seed + 3)))
 
 
-for check in (
-    runs_that_need_many_tables_cut_nobody_off,
-    floods_on_a_full_server_cut_nobody_off,
-    predictions_that_copy_many_tables_cut_nobody_off,
-    floods_of_predictions_on_a_full_server_cut_nobody_off,
-    slow_readers_of_chances_keep_their_connections_when_memory_fills,
-    a_look_that_takes_the_memory_of_a_run_does_not_end_it,
-    unread_looks_that_take_the_memory_of_a_run_do_not_end_it,
-    no_mix_of_heavy_calls_cuts_anybody_off,
-):
-    start = time.monotonic()
-    check()
-    print(f"{check.__name__}: {time.monotonic() - start:.2f} s")
+def run_checks(*checks):
+    for check in checks:
+        start = time.monotonic()
+        check()
+        print(f"{check.__name__}: {time.monotonic() - start:.2f} s")
+
+
+if __name__ == "__main__":
+    run_checks(
+        runs_that_need_many_tables_cut_nobody_off,
+        floods_on_a_full_server_cut_nobody_off,
+        predictions_that_copy_many_tables_cut_nobody_off,
+        floods_of_predictions_on_a_full_server_cut_nobody_off,
+        slow_readers_of_chances_keep_their_connections_when_memory_fills,
+        a_look_that_takes_the_memory_of_a_run_does_not_end_it,
+        unread_looks_that_take_the_memory_of_a_run_do_not_end_it,
+        no_mix_of_heavy_calls_cuts_anybody_off,
+    )
