@@ -1,5 +1,9 @@
 #!/usr/bin/env python3
 """A `stop` on the built server ends every run with its last tally, and cuts nobody off."""
+import json
+import socket
+import time
+
 from memory import ENDLESS, PORT, Workbench, fill, run_checks, server_with_bystander, step
 
 
@@ -36,7 +40,66 @@ def a_stop_ends_wide_runs_on_a_full_server():
         assert b.measure() == 1
 
 
+class Sender:
+    """A notebook that reads nothing until it's asked to, so its replies pile up on the server."""
+
+    def __init__(self):
+        self.lines = socket.create_connection(("127.0.0.1", PORT)).makefile("rw")
+
+    def send_runs(self, qubits, measurements, count):
+        steps = [step("h", qubit) for qubit in qubits]
+        steps += [step("measure", qubits[at % len(qubits)]) for at in range(measurements)]
+        run = {"id": 0, "op": "trials", "count": ENDLESS, "steps": steps}
+        self.lines.write((json.dumps(run, default=lambda qubit: qubit.handle) + "\n") * count)
+
+    def last_replies(self, count):
+        self.lines.flush()
+        replies = (json.loads(line) for line in self.lines)
+        return [next(it for it in replies if it.get("status") != "running") for _ in range(count)]
+
+    def wait_until_read(self):
+        self.lines.write('{"id":1,"op":"new"}\n')
+        assert self.last_replies(1)[0]["id"] == 1
+
+
+def stop_runs(memory, senders, groups, runs, qubits, measurements):
+    """Each sender has `runs` runs on each of some groups, and one notebook stops them all."""
+    with server_with_bystander(memory), Workbench(port=PORT) as bench:
+        b = bench.qubits(1)[0].x()
+        groups, senders = [bench.qubits(qubits) for _ in range(groups)], [Sender() for _ in range(senders)]
+        for sender in senders:
+            for group in groups:
+                sender.send_runs(group, measurements, runs)
+            sender.wait_until_read()
+        time.sleep(2)  # The tallies fill up.
+        for size in (20, 18) if memory == "256M" else ():
+            fill(bench, size)
+        for stop in [bench.submit("stop", qubit=group[0]) for group in groups]:
+            assert stop.result()["stopped"] == len(senders) * runs
+        for size in (18, 16, 14) if memory == "256M" else ():
+            fill(bench, size)
+        for sender in senders:
+            assert_stopped(sender.last_replies(len(groups) * runs))
+            sender.wait_until_read()
+        assert b.measure() == 1
+
+
+def a_stop_ends_very_many_runs():
+    stop_runs("4G", senders=20, groups=1, runs=10_000, qubits=1, measurements=1)
+
+
+def a_stop_ends_many_runs_on_a_full_server():
+    stop_runs("256M", senders=2, groups=1, runs=10_000, qubits=1, measurements=1)
+
+
+def the_largest_last_tallies_reach_a_slow_reader_on_a_full_server():
+    stop_runs("256M", senders=1, groups=30, runs=1, qubits=16, measurements=16)
+
+
 run_checks(
     a_stop_ends_the_wide_runs_of_five_other_connections,
     a_stop_ends_wide_runs_on_a_full_server,
+    a_stop_ends_very_many_runs,
+    a_stop_ends_many_runs_on_a_full_server,
+    the_largest_last_tallies_reach_a_slow_reader_on_a_full_server,
 )
