@@ -14,7 +14,7 @@ pub type Answer =
   | done
   | measured(is_one: Bool)
   | state(Page)
-  | tally(Tally, RunStatus)
+  | tally(Frozen<Tally>, RunStatus)
   | predicted(Forecast)
   | stopped(runs: Size)
   | refused(Refusal)
@@ -50,7 +50,7 @@ pub fn Reply.write<E>(self, send: fn(Str) fails E) {
     :done => start.bool("ok", true)
     :measured(is_one) => start.int("bit", Int(is_one))
     :state(page) => put_page(start, page)
-    :tally(tally, status) => put_tally(start.text("status", status.name), tally)
+    :tally(tally, status) => return write_tally(id, tally, status, send)
     :predicted(:chances(digits, chances)) => return write_chances(id, digits, chances, send)
     :predicted(:expectation(values, sum)) => start.put("values", values).float("value", sum)
     :predicted(:density(rows, purity, bloch)) => {
@@ -80,26 +80,40 @@ fn put_page(take start: json.Writer, page: Page) -> json.Writer {
     .int("version", page.version)
 }
 
-fn put_tally(take start: json.Writer, tally: Tally) -> json.Writer {
-  counts = Map.of(tally.rows(), row => (row.outcome.to_radix(2, tally.digits), row.count))
-  start.int("completed", tally.completed).put("tally", counts)
+fn write_tally<E>(id: Int?, tally: Tally, status: RunStatus, send: fn(Str) fails E) {
+  fields = "\"status\":\"{status.name}\",\"completed\":{tally.completed},\"tally\":"
+  var listing = Listing(id, fields, tally.digits)
+  for row in tally.rows() { listing.add(row.outcome, "{row.count}", send) }
+  listing.finish(send)
 }
+
+fn write_chances<E>(id: Int?, digits: Size, chances: [Chance], send: fn(Str) fails E) {
+  var listing = Listing(id, `"chances":`, digits)
+  for outcome, chance in chances {
+    if chance > 0.0 { listing.add(outcome, json.encode(chance), send) }
+  }
+
+  listing.finish(send)
+}
+
+// A reply that ends with a number for each outcome, and is sent in pieces. The whole line may take
+// 3 MB, and near the memory limit, asking for that would end the connection.
+type Listing { piece: Text, digits: Size, is_empty: Bool = true }
 
 const piece_size = 64 << 10
 
-// The whole line may take 3 MB, and near the memory limit, asking for that would end the
-// connection.
-fn write_chances<E>(id: Int?, digits: Size, chances: [Chance], send: fn(Str) fails E) {
-  var piece: Text = `{"id":` + json.encode(id) + `,"chances":{`, separator = ""
-  for outcome, chance in chances {
-    if chance == 0.0 { continue }
-    if piece.size >= piece_size { send(replace(edit piece, "")) }
-    piece.add("{separator}\"{outcome.to_radix(2, digits)}\":{json.encode(chance)}")
-    separator = ","
-  }
-
-  send(piece + "}}\n")
+fn Listing.new(id: Int?, fields: Str, digits: Size) -> Listing {
+  Listing { piece: "\{\"id\":{json.encode(id)},{fields}\{", digits }
 }
+
+fn Listing.add<E>(edit self, outcome: Int, number: Str, send: fn(Str) fails E) {
+  if @piece.size >= piece_size { send(replace(edit @piece, "")) }
+  if not @is_empty { @piece.add(",") }
+  @piece.add("\"{outcome.to_radix(2, @digits)}\":{number}")
+  @is_empty = false
+}
+
+fn Listing.finish<E>(take self, send: fn(Str) fails E) { send(@piece + "}}\n") }
 
 fn Refusal.code_and_message(self) -> (Str, Text) {
   match self {

@@ -19,7 +19,7 @@ pub type Expected =
   // `changes` counts the gates, measurements and frees that the qubit's groups have had.
   | state(group: Set<Uuid>, OneTable, changes: Int)
   // A run's tally before its first batch, and after each.
-  | tallies(List<Tally>)
+  | tallies(List<Frozen<Tally>>)
   // The table is as the prediction's steps would leave it.
   | forecast(Prediction, OneTable)
 
@@ -40,7 +40,7 @@ pub fn Expected.allows(self, answer: Answer) -> Bool {
 }
 
 // Whether a stop may leave a run with this tally. One that would be refused never begins.
-pub fn Expected.allows_stop_at(self, tally: Tally) -> Bool {
+pub fn Expected.allows_stop_at(self, tally: Frozen<Tally>) -> Bool {
   if self is :tallies(all) { all[..all.size - 1].has(tally) } else { tally.completed == 0 }
 }
 
@@ -130,8 +130,8 @@ fn Serial.measure(edit self, qubit: Uuid, seed: u64) -> Bool {
   is_one
 }
 
-fn Serial.tallies(self, take run: Run, seed: u64) -> List<Tally> {
-  var tallies: List<Tally> = [run.tally]
+fn Serial.tallies(self, take run: Run, seed: u64) -> List<Frozen<Tally>> {
+  var tallies: List<Frozen<Tally>> = [run.tally]
   while not run.is_done() {
     _ = run.advance(@wires, seed, budget: 0)
     tallies.push_unique(run.tally)

@@ -3,6 +3,7 @@ import ./limits { max_measurements_per_trial }
 
 pub type Digits = Int where 1 <= it <= max_measurements_per_trial
 
+// `counts` is empty until a trial ends, so a run that's waiting takes little memory.
 pub type Tally { pub readonly digits: Digits, counts: List<Size>, pub readonly completed: Size = 0 }
   claim @completed == @counts.sum()
 
@@ -11,12 +12,13 @@ pub data Row { outcome: Int, count: Size }
 pub fn Tally.new(digits: Digits) -> Tally {
   claim result.completed == 0
 
-  Tally { digits, counts: List<Size>.filled(1 << digits, 0) }
+  Tally { digits, counts: [] }
 }
 
 pub fn Tally.record(edit self, outcome: Int, trials: Size) {
   claim @completed == old @completed + trials
 
+  if @counts.is_empty() { @counts = List<Size>.filled(1 << @digits, 0) }
   @counts[outcome] += trials
   @completed += trials
 }

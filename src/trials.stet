@@ -19,7 +19,7 @@ pub const step_overhead = 64
 pub type Run {
   pub readonly steps: Frozen<List<Step>>,
   pub readonly wanted: TrialCount,
-  pub readonly tally: Tally,
+  pub readonly tally: Frozen<Tally>,  // Replies share it, so a stop copies no counts.
   batch: Batch? = none,
   batch_size: TrialCount = 1,
   first_trial_cost: Int = 0,
@@ -30,7 +30,7 @@ pub type Run {
 // Returns none if the steps have no measurement, or too many.
 pub fn Run.of(take steps: List<Step>, wanted: TrialCount) -> Run? {
   digits = try Digits.of(steps.count(step => step is :measure(_)))
-  Run { steps: Frozen.of(steps), wanted, tally: Tally(digits) }
+  Run { steps: Frozen.of(steps), wanted, tally: Frozen.of(Tally(digits)) }
 }
 
 pub fn Run.is_done(self) -> Bool { @tally.completed == @wanted }
@@ -42,8 +42,9 @@ pub fn Run.qubits(self) -> List<Uuid> {
   })
 }
 
-// The most bytes that a batch holds at once: its tally, a waiting branch for each measurement, and
-// the tables that a step reads and makes. Outcomes don't affect which qubits may share a table.
+// The most bytes that it holds at once: its own tally and its batch's, a waiting branch for each
+// measurement, and the tables that a step reads and makes. Outcomes don't affect which qubits may
+// share a table.
 pub fn Run.working_memory(self, register: Register) -> Int {
   var joined = Set<Uuid>()
   for group in register.groups {
@@ -63,7 +64,7 @@ pub fn Run.working_memory(self, register: Register) -> Int {
     most_joined = max(most_joined, joined.size)
   }
 
-  (8 << @tally.digits) + waiting + 2 * table_bytes(most_joined)
+  2 * (8 << @tally.digits) + waiting + 2 * table_bytes(most_joined)
 }
 
 // Does one step, and then more until they have cost `budget`, and returns the cost. It may stop in
@@ -99,7 +100,7 @@ fn Run.do_step(edit self, register: Register, seed: u64) -> Int {
   }
 
   if @tally.completed == 0 { @first_trial_cost = batch.cost }
-  @tally = batch.tally
+  @tally = Frozen.of(take batch.tally)
 
   // Trials share their work, so even if one alone is costly, many together may cost little more.
   if batch.cost < batch_cost + 2 * @first_trial_cost { @batch_size = min(2 * @batch_size, @wanted) }
@@ -110,7 +111,7 @@ fn Run.new_batch(self, register: Register, seed: u64) -> Batch {
   trials = min(@batch_size, @wanted - @tally.completed)
   Batch {
     goal: @tally.completed + trials,
-    tally: @tally,
+    tally: @tally.value,
     branches: [Branch { register, trials }],
     rng: random.stream(seed, @tally.completed),
   }

@@ -22,7 +22,7 @@ fn finished(steps: List<Step>, wanted: TrialCount, budget: Size = 0) -> Tally {
     expect run.tally.rows().sum(row => row.count) == run.tally.completed
   }
 
-  run.tally
+  run.tally.value
 }
 
 // The chance of this outcome, by the Born rule on one big table.
@@ -60,11 +60,11 @@ test "where a run is paused makes no difference to its tally" (stages: Stages, b
   expect finished(steps, 100, budget) == finished(steps, 100, batch_cost)
 }
 
-// What the waiting branches hold, apart from qubits that are by themselves.
+// What the tallies and the waiting branches hold, apart from qubits that are by themselves.
 fn Run.held_bytes(self) -> Int {
   batch = @batch else return 0
   tables = batch.branches.flat_map(branch => branch.register.groups.map(it => it.amplitudes.size))
-  16 * tables.filter(size => size > 2).sum() + (8 << batch.tally.digits)
+  16 * tables.filter(size => size > 2).sum() + (8 << batch.tally.digits) + (8 << @tally.digits)
 }
 
 test "a run never holds more than the memory that it asks for" (
