@@ -7,7 +7,8 @@
 // The exception is that a look doesn't wait for runs. Neither changes a qubit, so each gives the
 // answer that it would in the order sent.
 //
-// A change runs on a draft, so if it fails or panics, the state stays as it was.
+// A change runs on a draft, so if it fails or panics, the state stays as it was. The draft takes
+// its connection's memory, so work on any number of calls or replies is done a part at a time.
 import shared_state { KeyQueue, Queue, SharedState, Table, Tx, Visitor }
 import tasks
 import uuid { Uuid }
@@ -20,6 +21,9 @@ import ./request { Operation, RequestId }
 import ./trials { Run }
 
 const tally_interval = 100ms
+
+// How many calls or replies one change may deal with.
+pub const part_size = 1024
 
 pub shared port Shared = SharedState<Lab>
 
@@ -171,13 +175,20 @@ pub fn Lab.join(edit self) -> ClientId {
   ClientId(@clients_seen)
 }
 
-// Drops the client's unfinished calls, and frees its qubits after other clients' calls on them.
-pub fn Lab.leave(edit self, edit tx: Tx, client: ClientId) {
-  @clients.remove(client)
-  for ticket in @calls.keys_where((_, call) => call.caller?.client == client) {
-    @give_turns(edit tx, @withdraw(ticket))
-  }
+pub fn Lab.calls_of(self, client: ClientId) -> List<Ticket> {
+  @calls.keys_where((_, call) => call.caller?.client == client)
+}
 
+// Drops calls of a client that's leaving.
+pub fn Lab.drop_calls(edit self, edit tx: Tx, tickets: [Ticket]) {
+  for ticket in tickets { @give_turns(edit tx, @withdraw(ticket)) }
+}
+
+// Frees the client's qubits, after other clients' calls on them.
+pub fn Lab.leave(edit self, edit tx: Tx, client: ClientId) {
+  require @calls_of(client).is_empty()
+
+  @clients.remove(client)
   for handle in @qubits.keys_where((_, qubit) => qubit.owner == client) {
     @submit(edit tx, none, :free(handle), job.new_seed())
   }
@@ -226,10 +237,11 @@ fn Lab.ends_after_a_run(self, ticket: Ticket) -> Bool {
   }
 }
 
+// Returns the earliest replies, up to `part_size` of them.
 pub fn Lab.take_replies(edit self, client: ClientId) -> List<Reply> {
   edit outbox = @clients.at_to_edit(client).outbox
   var replies = List<Reply>()
-  while outbox.pop_front() is some(reply) { replies.push(reply) }
+  while replies.size < part_size and outbox.pop_front() is some(reply) { replies.push(reply) }
   replies
 }
 
@@ -514,18 +526,24 @@ fn Lab.stream_tally(edit self, edit tx: Tx, ticket: Ticket, run: Run) {
   }
 }
 
-// Stops every run that touches this qubit's group, whoever sent it and whether or not it has begun.
-pub fn Lab.stop_runs(edit self, edit tx: Tx, handle: Uuid) -> Answer {
-  qubit = @qubits.get(handle) else return :refused(:unknown_qubit(handle))
-  var stopped = 0
-  for ticket in @run_lines.all(qubit.group.qubits) {
-    if @calls.at(ticket).operation is :trials(run) {
-      @finish(edit tx, ticket, :unchanged(:tally(run.tally, :stopped)))
-      stopped += 1
-    }
+// A stop is for every run that touches a group as it arrives, whoever sent it and whether or not it
+// has begun.
+pub data Stop { qubits: List<Uuid>, newest: Ticket }
+
+pub fn Lab.stop_for(self, handle: Uuid) -> Stop? {
+  Stop { qubits: (try @qubits.get(handle)).group.qubits, newest: @newest }
+}
+
+// Ends the earliest of the stop's runs, up to `most` of them, and returns how many.
+pub fn Lab.stop_runs(edit self, edit tx: Tx, stop: Stop, most: Size = part_size) -> Size {
+  for stopped in 0..most {
+    earliest = stop.qubits.filter_map(qubit => @run_lines.first(qubit)).min() else return stopped
+    if earliest > stop.newest { return stopped }
+    :trials(run) = @calls.at(earliest).operation else panic("that call isn't a run")
+    @finish(edit tx, earliest, :unchanged(:tally(run.tally, :stopped)))
   }
 
-  :stopped(stopped)
+  most
 }
 
 // Forgets a call, and returns the qubits on which it may have held others up.

@@ -81,6 +81,22 @@ fn Bench.submit(edit self, operation: Operation, client: ClientId? = none) {
   @sent += 1
 }
 
+// A part has just two runs here, so that generated stops have several.
+fn Bench.stop(edit self, qubit: Uuid) -> Answer {
+  stop = @lab.stop_for(qubit) else return :refused(:unknown_qubit(qubit))
+  var stopped = 0
+  loop {
+    part = @lab.stop_runs(edit @tx, stop, most: 2)
+    stopped += part
+    if part < 2 { return :stopped(stopped) }
+  }
+}
+
+fn Bench.leave(edit self) {
+  @lab.drop_calls(edit @tx, @lab.calls_of(@client))
+  @lab.leave(edit @tx, @client)
+}
+
 fn Bench.start_all(edit self) {
   while Lane.all.first_where(lane => not @lab.ready[Int(lane)].is_empty()) is some(lane) {
     @start(lane)
@@ -195,7 +211,7 @@ fn Comparison.stop(edit self, qubit: Uuid) {
     if operation is :trials(_) and @bench.lab.touches(operation, qubit) { id } else { none }
   })
 
-  answer = @bench.lab.stop_runs(edit @bench.tx, qubit)
+  answer = @bench.stop(qubit)
   if not @bench.lab.qubits.has(qubit) {
     expect answer == :refused(:unknown_qubit(qubit))
     return
@@ -342,7 +358,7 @@ test "a client that leaves mid-job holds nobody up, and leaves nothing behind" (
   for order in orders { bench.submit(order.operation()) }
   bench.submit(:measure(handle(0)), guest)
   bench.start_all()
-  bench.lab.leave(edit bench.tx, bench.client)
+  bench.leave()
   expect bench.lab.has_right_turns()
 
   bench.finish_all()
@@ -361,7 +377,7 @@ fn Bench.run_out_of_memory(edit self, choice: Int) {
 
 test "a client's qubits are freed even if memory runs out as it leaves" {
   var bench = Bench()
-  bench.lab.leave(edit bench.tx, bench.client)
+  bench.leave()
   bench.start_all()
   bench.run_out_of_memory(0)
   bench.finish_all()
@@ -390,7 +406,7 @@ test "whichever jobs run out of memory, no call is lost and nothing is left behi
   var bench = Bench()
   guest = bench.lab.join()
   bench.endure(before, guest)
-  bench.lab.leave(edit bench.tx, bench.client)
+  bench.leave()
   bench.endure(after, guest)
 
   bench.finish_all()
@@ -443,8 +459,18 @@ test "a stop ends waiting runs too, and a batch that was under way isn't counted
   for wire in [0, 0, 1] { bench.submit(run_of([:measure(handle(wire))], 3)) }
   expect bench.batch_after(0ms) == []
   bench.start_all()
-  expect bench.lab.stop_runs(edit bench.tx, handle(0)) == :stopped(2)
+  expect bench.stop(handle(0)) == :stopped(2)
   expect bench.batch_after(0ms) == [(1, :stopped), (0, :stopped), (3, :finished)]
+}
+
+test "a stop that's done in parts leaves the runs that came after it" {
+  var bench = Bench()
+  for _ in 0..3 { bench.submit(wide_endless_run(0)) }
+  stop = bench.lab.stop_for(handle(0)) else panic("there's no such qubit")
+  expect bench.lab.stop_runs(edit bench.tx, stop, most: 2) == 2
+  bench.submit(wide_endless_run(0))
+  expect bench.lab.stop_runs(edit bench.tx, stop, most: 2) == 1
+  expect bench.lab.calls.keys() == [Ticket(4)]
 }
 
 // Its tally takes a 32nd of a full backlog.
@@ -608,7 +634,7 @@ test "a paused prediction holds up the groups that its steps name, and a stop le
   for _ in 0..3 {
     bench.start_all()
     bench.finish(0, is_one_step: true)
-    expect bench.lab.stop_runs(edit bench.tx, handle(each(0, 1))) == :stopped(0)
+    expect bench.stop(handle(each(0, 1))) == :stopped(0)
     expect bench.answers() == []
   }
 
@@ -646,7 +672,7 @@ test "a look passes runs that have begun or are waiting, whoever sent them" {
   bench.submit(chances_of(1, flips(0, 1)))
   bench.finish_all_but_runs()
   expect bench.answers() == [zero_on(1), :predicted(:chances(1, Frozen.of([0.0, 1.0])))]
-  expect bench.lab.stop_runs(edit bench.tx, handle(0)) == :stopped(2)
+  expect bench.stop(handle(0)) == :stopped(2)
 }
 
 test "a look waits for a change that waits for a run, and then passes later runs" {
@@ -669,7 +695,7 @@ test "a gate waits for a look that has passed a run, even once the run has ended
   bench.submit(wide_endless_run(0))
   bench.submit(:state(handle(0), 0))
   bench.submit(:gate(flips(0, 1)[0]))
-  expect bench.lab.stop_runs(edit bench.tx, handle(0)) == :stopped(1)
+  expect bench.stop(handle(0)) == :stopped(1)
   bench.start_all()
   expect bench.running.map(((ticket, _)) => Int(ticket)) == [2]
   bench.finish_all()
@@ -692,7 +718,7 @@ test "a look is under way from its turn until its answer has been sent" {
   bench.submit(each(Operation.state(handle(0), 0), chances_of(1)))
   expect not bench.lab.has_looks_under_way()  // A run that waited for this look would never go on.
 
-  _ = bench.lab.stop_runs(edit bench.tx, handle(0))
+  _ = bench.stop(handle(0))
   bench.start(:quick)
   bench.finish(0)
   expect bench.lab.has_looks_under_way()

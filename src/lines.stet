@@ -150,20 +150,6 @@ pub fn Lines.first(self, qubit: Uuid) -> Ticket? {
   @ends.get(qubit)?.first
 }
 
-// Returns the calls that name any of these qubits, earliest first.
-pub fn Lines.all(self, qubits: [Uuid]) -> List<Ticket> {
-  var tickets = Set<Ticket>()
-  for qubit in qubits {
-    var next = @first(qubit)
-    while next is some(ticket) {
-      tickets.add(ticket)
-      next = @places.at((qubit, ticket)).behind
-    }
-  }
-
-  tickets.keys().sorted()
-}
-
 // Whether an earlier call names any of these qubits.
 pub fn Lines.is_behind(self, ticket: Ticket, qubits: [Uuid]) -> Bool {
   claim result == any qubit in qubits {

@@ -2,6 +2,20 @@ import ./one_table { Wire, handle, qubit_count }
 
 type Step = enter(List<Wire>) | exit(choice: u8)
 
+// Returns the calls that name any of these qubits, earliest first.
+fn Lines.all(self, qubits: [Uuid]) -> List<Ticket> {
+  var tickets = Set<Ticket>()
+  for qubit in qubits {
+    var next = @first(qubit)
+    while next is some(ticket) {
+      tickets.add(ticket)
+      next = @places.at((qubit, ticket)).behind
+    }
+  }
+
+  tickets.keys().sorted()
+}
+
 test "the lines agree with a plain list of calls, and leave nothing behind" (
   steps: List<Step>,
   asked: List<Wire>,

@@ -277,6 +277,14 @@ test "a stop ends a run with its last tally, and lets the next call go" with sce
   })
 }
 
+test "a stop on a qubit that has been freed is refused" with scenarios {
+  with_server(() => {
+    qubit = new_qubits("ann", 1)[0]
+    _ = ask("ann", call("free", qubit))
+    expect ask("ann", call("stop", qubit)).starts_with("'id':0,'error':'unknown_qubit'")
+  })
+}
+
 test "a bad request is refused, and the connection carries on" with scenarios {
   with_server(() => {
     bad = each("'op':'teleport'", "'op':'new','count':0", "'op':'new','cuont':2", "'count':2")

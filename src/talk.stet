@@ -3,7 +3,7 @@
 import net
 import shared_state
 import tasks
-import uuid
+import uuid { Uuid }
 import server/config
 import server/listener
 import ./job
@@ -25,6 +25,11 @@ pub const options: listener.Options = listener.Options {
 unique type Session { client: ClientId } cleanup leave(client)
 
 fn leave(client: ClientId) {
+  unfinished = shared_state.read(Shared, state => state.calls_of(client))
+  for part in unfinished.chunks(lab.part_size) {
+    shared_state.change(Shared, (state, tx) => state.drop_calls(edit tx, part))
+  }
+
   shared_state.change(Shared, (state, tx) => state.leave(edit tx, client))
 }
 
@@ -87,16 +92,19 @@ fn too_long_reply() -> Text {
 
 // Sends the replies that are ready, and returns the backlog of calls that they leave unanswered.
 fn send_replies(edit connection: listener.Connection, client: ClientId) -> Size {
-  (replies, backlog) =
-    shared_state.change(Shared, (state, _) => (state.take_replies(client), state.backlog(client)))
+  loop {
+    (replies, backlog) = shared_state.change(Shared, (state, _) => {
+      (state.take_replies(client), state.backlog(client))
+    })
 
-  for reply in replies { reply.write(piece => connection.send(piece)) }
-  looks = replies.count(reply => reply.answer.is_to_a_look())
-  if looks > 0 {
-    shared_state.change(Shared, (state, _) => state.mark_looks_sent(client, looks))
+    for reply in replies { reply.write(piece => connection.send(piece)) }
+    looks = replies.count(reply => reply.answer.is_to_a_look())
+    if looks > 0 {
+      shared_state.change(Shared, (state, _) => state.mark_looks_sent(client, looks))
+    }
+
+    if replies.size < lab.part_size { return backlog }
   }
-
-  backlog
 }
 
 fn make_room(client: ClientId) -> Bool {
@@ -114,20 +122,32 @@ fn has_replies(client: ClientId) -> Bool {
 
 fn accept(caller: Caller, parsed: Request) {
   has_memory = config.has_memory_for_growth()
-  shared_state.change(Shared, (state, tx) => {
-    answer: Answer = match parsed {
-      :operate(operation) => {
-        state.limit_backlog(caller.client, has_memory)
-        return state.submit(edit tx, caller, operation, job.new_seed())
-      }
-      :stop(qubit) => state.stop_runs(edit tx, qubit)
-      :new(_) if not has_memory => :refused(:out_of_memory)
-      :new(count) =>
-        state.create(caller.client, List.filled_by(count, _ => uuid.v4(Random.bytes(16))))
-    }
+  answer: Answer = match parsed {
+    :operate(operation) => return shared_state.change(Shared, (state, tx) => {
+      state.limit_backlog(caller.client, has_memory)
+      state.submit(edit tx, caller, operation, job.new_seed())
+    })
+    :stop(qubit) => stop_runs(qubit)
+    :new(_) if not has_memory => :refused(:out_of_memory)
+    :new(count) => shared_state.change(Shared, (state, _) => {
+      state.create(caller.client, List.filled_by(count, _ => uuid.v4(Random.bytes(16))))
+    })
+  }
 
-    state.tell(edit tx, caller, answer)
-  })
+  shared_state.change(Shared, (state, tx) => state.tell(edit tx, caller, answer))
+}
+
+fn stop_runs(qubit: Uuid) -> Answer {
+  stop = shared_state.read(Shared, state => state.stop_for(qubit))
+    else return :refused(:unknown_qubit(qubit))
+
+  var stopped = 0
+  loop {
+    part = shared_state.change(Shared, (state, tx) => state.stop_runs(edit tx, stop))
+    stopped += part
+    if part < lab.part_size { return :stopped(stopped) }
+    _ = tasks.yield_now()
+  }
 }
 
 // The listener calls this whenever a connection ends, unless handle_connection returned normally.
