@@ -18,6 +18,7 @@
 12. I can look at my qubits while a run on them streams, unless rule 1 puts the look behind a call that waits for the run.
 13. A look never ends a run, or changes the chances that its trials are drawn from.
 14. Neither an interrupt, nor a `stop`, nor low memory costs me my connection or my qubits.
+15. However many runs are waiting, they hold up no look, no `stop`, and no call on an unrelated group.
 
 ## Other rules
 The owner has settled the first seven.
