@@ -604,6 +604,39 @@ test "a flood of short runs is held back, and none is refused" {
   expect bench.answers().count(answer => answer is :tally(_, :finished)) == 40
 }
 
+// Does the work that needs no run to end, and then ends the runs whose turn it is.
+fn Bench.end_runs(edit self) {
+  @finish_all_but_runs()
+  while @lab.start(edit @tx, :batches) is some(started) { @running.push(started) }
+  for (ticket, job) in replace(edit @running, []) {
+    :trials(run) = job.operation else panic("that job isn't a run")
+    @lab.finish(edit @tx, ticket, :unchanged(:tally(run.tally, :finished)))
+  }
+}
+
+// The clock ticks every 100 ms, and only runs take any time.
+test "whatever a sweep has between its runs, and however fast they end, it's read within a second" (
+  between: List<Order>,
+  ticks_per_run: u8,
+  has_memory: Bool,
+) {
+  sim.set_max_delay(0ms)
+  var bench = Bench(), ticks = 0
+  bench.lab.limit_backlog(bench.client, has_memory)
+  round = [wide_endless_run(0)] + between.first_items(4).map(order => order.operation())
+  for operation in List.filled(50, round).flatten() {
+    bench.submit(operation)
+    bench.finish_all_but_runs()
+    while not bench.has_room_after(0s) and not bench.has_room_after(100ms) {
+      ticks += 1
+      if ticks % (1 + Int(ticks_per_run)) == 0 { bench.end_runs() }
+      bench.finish_all_but_runs()
+    }
+  }
+
+  expect ticks <= 10
+}
+
 // Asks for the chances of the first wires.
 fn chances_of(wires: Int, steps: List<Gate> = []) -> Operation {
   :predict(Prediction(:chances, List.filled_by(wires, wire => handle(wire)), steps))

@@ -2,7 +2,7 @@
 """On the built server, runs that are waiting hold up no look, no `stop` and no other group."""
 import time
 
-from memory import PORT, Workbench, run_checks, server_with_bystander, step
+from memory import ENDLESS, PORT, Refused, Workbench, run_checks, server_with_bystander, step
 
 
 def spread(bench, count):
@@ -43,7 +43,47 @@ def a_sweep_of_short_runs_finishes():
             assert run.result()["status"] == "finished" and sum(run.result()["tally"].values()) == 1000
 
 
+def reply_or_none(call):
+    try:
+        return call.result()
+    except Refused as refused:
+        assert refused.code == "too_many_calls", refused
+
+
+def assert_others_get_past(bench, qubit, other, runs):
+    """Stops the runs, and returns the last replies of those that were let in."""
+    start = time.monotonic()
+    assert_is_even(bench.chances([other.h()]))
+    stop = bench.submit("stop", qubit=qubit)
+    stop.result()
+    assert time.monotonic() - start < 10  # The runs would take minutes.
+    replies = [reply for reply in map(reply_or_none, runs) if reply]
+    assert_stop_has_counted(stop, replies)
+    return replies
+
+
+def a_sweep_of_the_longest_runs_waits_its_turn():
+    with server_with_bystander("4G"), Workbench(port=PORT) as bench:
+        qubits, [other] = spread(bench, 20), bench.qubits(1)
+        steps = [step("z", qubit) for qubit in qubits] * 51 + measurements(qubits[:16])
+        runs = [bench.trials(ENDLESS, *steps) for _ in range(300)]
+        assert_is_even(bench.chances(qubits[:1]))
+        assert len(assert_others_get_past(bench, qubits[0], other, runs)) == 300
+
+
+def a_sweep_with_large_looks_behind_its_gates_holds_nothing_up():
+    with server_with_bystander("4G"), Workbench(port=PORT) as bench:
+        qubits, [other], runs = bench.qubits(16), bench.qubits(1), []
+        for _ in range(1000):
+            bench.submit("x", qubit=qubits[0])
+            runs.append(bench.trials(2 * 10**7, step("measure", qubits[0])))
+            bench.submit("chances", qubits=qubits)
+        assert len(assert_others_get_past(bench, qubits[0], other, runs)) == 1000
+
+
 run_checks(
     a_sweep_of_runs_holds_nothing_up,
     a_sweep_of_short_runs_finishes,
+    a_sweep_of_the_longest_runs_waits_its_turn,
+    a_sweep_with_large_looks_behind_its_gates_holds_nothing_up,
 )
