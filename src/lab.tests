@@ -761,6 +761,19 @@ test "a look is under way from its turn until its answer has been sent" {
   expect not bench.lab.has_looks_under_way()
 }
 
+test "a run that finds the backlog full of looks at other groups streams on" {
+  var bench = Bench()
+  for _ in 0..32 { bench.submit(chances_of(16)) }
+  bench.submit(run_of([:measure(handle(20))], limits.max_trials))
+  for _ in 0..3 {
+    bench.start(:batches)
+    bench.finish(0)
+    _ = bench.has_room_after(1s)
+  }
+
+  expect bench.stop(handle(20)) == :stopped(1)
+}
+
 type Look = state(Wire) | predict(Asking, moves: List<Move>)
 
 // The model's tallies come from the run's seed and the qubits alone, so a look can't show in them.

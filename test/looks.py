@@ -174,27 +174,32 @@ def looks_at_the_largest_group_pass_more_runs_than_there_are_workers(bench):
     assert run.result()["status"] == "stopped"
 
 
-command = [os.environ["PROGRAM"], "--listen", f"127.0.0.1:{PORT}"]
-with subprocess.Popen(command, stdout=subprocess.PIPE, env={**os.environ, "STET_MEMORY": "4G"}) as server:
-    watchdog = threading.Timer(120, server.kill)  # This ends the wait for a look that a run holds up.
-    watchdog.start()
-    try:
-        assert server.stdout.readline().startswith(b"listening")
-        for check in (
-            a_tally_closes_in_on_the_chances_that_a_look_gives,
-            other_connections_look_at_once_and_the_run_keeps_its_chances,
-            a_loop_over_tallies_can_ask_for_a_bloch_vector,
-            the_readme_watches_a_tally,
-            a_gate_still_waits_for_the_run_and_so_does_a_look_behind_it,
-            a_look_is_refused_while_the_run_goes_on,
-            a_look_gets_through_a_backlog_that_is_full_of_runs,
-            looks_pass_as_many_runs_as_a_backlog_holds,
-            looks_at_the_largest_group_pass_more_runs_than_there_are_workers,
-        ):
-            start = time.monotonic()
-            with Workbench(port=PORT) as bench:
-                check(bench)
-            print(f"{check.__name__}: {time.monotonic() - start:.2f} s")
-    finally:
-        watchdog.cancel()
-        server.kill()
+def run_checks(*checks, time_limit=120):
+    command = [os.environ["PROGRAM"], "--listen", f"127.0.0.1:{PORT}"]
+    with subprocess.Popen(command, stdout=subprocess.PIPE, env={**os.environ, "STET_MEMORY": "4G"}) as server:
+        watchdog = threading.Timer(time_limit, server.kill)  # This ends the wait for a look that a run holds up.
+        watchdog.start()
+        try:
+            assert server.stdout.readline().startswith(b"listening")
+            for check in checks:
+                start = time.monotonic()
+                with Workbench(port=PORT) as bench:
+                    check(bench)
+                print(f"{check.__name__}: {time.monotonic() - start:.2f} s")
+        finally:
+            watchdog.cancel()
+            server.kill()
+
+
+if __name__ == "__main__":
+    run_checks(
+        a_tally_closes_in_on_the_chances_that_a_look_gives,
+        other_connections_look_at_once_and_the_run_keeps_its_chances,
+        a_loop_over_tallies_can_ask_for_a_bloch_vector,
+        the_readme_watches_a_tally,
+        a_gate_still_waits_for_the_run_and_so_does_a_look_behind_it,
+        a_look_is_refused_while_the_run_goes_on,
+        a_look_gets_through_a_backlog_that_is_full_of_runs,
+        looks_pass_as_many_runs_as_a_backlog_holds,
+        looks_at_the_largest_group_pass_more_runs_than_there_are_workers,
+    )
