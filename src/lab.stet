@@ -211,10 +211,17 @@ pub fn Lab.limit_backlog(edit self, client: ClientId, has_memory: Bool) {
 // since it may be on an unrelated group. Reading then pauses until that call is answered or fits.
 // If the backlog is stuck and that would take until a run ends, the call is refused instead.
 pub fn Lab.make_room(edit self, edit tx: Tx, client: ClientId) -> Bool {
-  ticket = @excess_call(client) else return true
+  // Whatever fills a backlog, it never ends a call that has begun.
+  claim every ticket: Ticket {
+    if (old @calls).get(ticket) is some(was) and was.has_turn {
+      @calls.get(ticket) is some(now) and identical(now.operation, was.operation)
+    }
+  }
+
+  excess = @excess_call(client) else return true
   is_stuck = Clock.monotonic() - @clients.at(client).moved_at >= max_pause
-  if not is_stuck or not @ends_after_a_run(ticket) { return false }
-  @finish(edit tx, ticket, :unchanged(:refused(:too_many_calls)))
+  if not is_stuck or not @ends_after_a_run(excess) { return false }
+  @finish(edit tx, excess, :unchanged(:refused(:too_many_calls)))
   true
 }
 
