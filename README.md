@@ -84,9 +84,10 @@ Each request and each reply is a JSON object on one line. A request has an `op`,
 - **A prediction** is `chances`, `expect` or `density`. Its `qubits` are different handles from any groups, of any size in all, and digits and letters follow their order. Its `steps` are gates as in a trial, which may name other qubits too, and are done first, on a copy. It takes its turn on the groups of all the qubits that it names, and merges and changes nothing. It isn't a run, so `stop` leaves it alone. Numbers are right to within 1e-9, and `value` to within that times the sum of the weights' sizes.
 - **A look** is `state` or a prediction. It doesn't wait for runs, whether they're streaming or haven't begun, and whoever sent them. It does wait for every other earlier call on its groups. So if you send a gate behind a run, a look that follows it waits too, and shows what the gate did.
 - **A `version`** is only for comparing. Two replies to `state` about one qubit that have the same `version` list the same qubits in the same order, and are pages of one table. It stays the same across `state`, runs, predictions, `stop`, refused calls and calls on other groups. Each page is a call of its own, so a slow reader holds nobody up. The Python client's `state()` returns the group as it was at one moment: it starts again if the version changes between pages, and raises `KeptChanging` after three spoiled tries.
-- **A connection's backlog** of unfinished calls is full at 16 MiB, which is about 16,000 gates, 32 runs of 16 measurements, or 32 `chances` of 16 qubits. Near the memory limit, it's full at 64 KiB. The server then reads only as fast as the calls finish.
+- **A connection's unfinished runs** may take 64 MiB. A run counts as 512 bytes, 512 more for each qubit that it names, and 144 for each step, with 16 for each control. So there's room for 57,000 runs of one measurement, 6,000 that measure 16 qubits, or at least 300 of any length on 20 qubits. Near the memory limit, they may take 64 KiB. A run that finds no room is refused at once with `too_many_calls`, before it begins. So however many runs are waiting, the server goes on reading.
+- **A connection's backlog** of unfinished calls, apart from runs, is full at 16 MiB, which is about 16,000 gates, or 32 `chances` of 16 qubits. Near the memory limit, it's full at 64 KiB. The server then reads only as fast as the calls finish.
   - If it's full of gates or predictions that wait for no run, none is refused, and that connection's calls on unrelated groups are late too. A second connection avoids that.
-  - If no call has finished for a second, the server refuses each further call that is a run or waits for one, so that `stop`, looks and calls on unrelated groups still get through.
+  - If no call has finished for a second, the server refuses each further call that waits for a run, so that `stop`, looks and calls on unrelated groups still get through.
 - **A line** may have 65,536 bytes, not counting its ending, which is a run of about 550 CNOTs. A longer one gets one `bad_request` with `"id":null`. None of it is carried out, and the connection goes on with the next line. The Python client doesn't send such a request, and that call alone raises `Refused`.
 - **A refusal** has an `error` and a `message`, and changes nothing. Calls that were sent after it still run.
 
@@ -95,7 +96,7 @@ Each request and each reply is a JSON object on one line. A request has an `op`,
 | `too_large` | A gate or a run touches groups that have more than 20 qubits in all, or a prediction's steps would make a group of more than 20 |
 | `unknown_qubit` | The qubit was freed, or the connection that made it has closed |
 | `too_many_qubits` | The connection would have more than 1,024 qubits |
-| `too_many_calls` | The connection's backlog is full and stuck, and this call is a run or waits for one. A look only gets this behind a gate, measurement or free that waits for a run |
+| `too_many_calls` | This is a run, and the connection has no room for more. Or its backlog is full and stuck, and this call waits for a run. A look only gets this behind a gate, measurement or free that waits for a run |
 | `bad_request` | A field is missing, unknown or out of range. A prediction repeats one of its `qubits`, or has a measurement as a step. A run has 1 to 10^15 trials, of 1 to 16 measurements. A line is over 65,536 bytes. A line within that limit that has no usable `id` also closes the connection |
 | `out_of_memory`, `server_full` | The server is near its memory limit, which `STET_MEMORY=2G` sets |
 | `internal_error` | There's a bug in the server, and its log says where |

@@ -14,7 +14,9 @@ import tasks
 import uuid { Uuid }
 import ./group { Group }
 import ./job { Job, Lane, Outcome }
-import ./limits { max_backlog, max_backlog_in_low_memory, max_pause, max_qubits_per_client }
+import ./limits {
+  max_backlog, max_backlog_in_low_memory, max_pause, max_qubits_per_client, max_run_bytes,
+}
 import ./lines { Lines, Ticket }
 import ./reply { Answer, Refusal, Reply }
 import ./request { Operation, RequestId }
@@ -32,7 +34,8 @@ pub data Caller { client: ClientId, id: RequestId }
 
 type Client {
   qubit_count: Size = 0,
-  backlog: Size = 0,                 // the total footprint of its unfinished calls
+  run_bytes: Size = 0,  // the total footprint of its unfinished runs
+  backlog: Size = 0,  // the same for its other calls, which the next three fields are about
   full_backlog: Size = max_backlog,  // as it was when its newest call came
   newest: Ticket? = none,
   moved_at: MonotonicTime,  // when its backlog last had room for a call, or lost an older one
@@ -194,17 +197,50 @@ pub fn Lab.leave(edit self, edit tx: Tx, client: ClientId) {
   }
 }
 
+fn Client.add_call(edit self, ticket: Ticket, operation: Operation) {
+  if operation is :trials(_) {
+    @run_bytes += operation.footprint()
+  } else {
+    if @backlog < @full_backlog { @moved_at = Clock.monotonic() }
+    @backlog += operation.footprint()
+    @newest = ticket
+  }
+}
+
+fn Client.remove_call(edit self, ticket: Ticket, operation: Operation) {
+  if operation is :trials(_) {
+    @run_bytes -= operation.footprint()
+  } else {
+    @backlog -= operation.footprint()
+    if @newest != ticket { @moved_at = Clock.monotonic() }
+  }
+}
+
 pub fn Lab.has_replies(self, client: ClientId) -> Bool { not @clients.at(client).outbox.is_empty() }
 
-pub fn Lab.backlog(self, client: ClientId) -> Size { @clients.at(client).backlog }
+// Returns the total footprint of the client's unfinished calls, runs included.
+pub fn Lab.unfinished_bytes(self, client: ClientId) -> Size {
+  @clients.at(client).backlog + @clients.at(client).run_bytes
+}
 
-// Waiting calls take memory too, so few may wait while there's none to spare.
-pub fn Lab.limit_backlog(edit self, client: ClientId, has_memory: Bool) {
-  @clients.at_to_edit(client).full_backlog = if has_memory {
-    max_backlog
-  } else {
-    max_backlog_in_low_memory
+// Submits a client's call, unless it's one run too many. Holding that back would hold up all that
+// was sent after it. Waiting calls take memory too, so few may wait while there's none to spare.
+pub fn Lab.receive(
+  edit self,
+  edit tx: Tx,
+  caller: Caller,
+  take operation: Operation,
+  seed: u64,
+  has_memory: Bool,
+) {
+  edit client = @clients.at_to_edit(caller.client)
+  if operation is not :trials(_) {
+    client.full_backlog = if has_memory { max_backlog } else { max_backlog_in_low_memory }
+  } else if client.run_bytes >= if has_memory { max_run_bytes } else { max_backlog_in_low_memory } {
+    return @tell(edit tx, caller, :refused(:too_many_calls))
   }
+
+  @submit(edit tx, caller, operation, seed)
 }
 
 // Returns whether the client may send another request. A full backlog lets in one excess call,
@@ -220,7 +256,7 @@ pub fn Lab.make_room(edit self, edit tx: Tx, client: ClientId) -> Bool {
 
   excess = @excess_call(client) else return true
   is_stuck = Clock.monotonic() - @clients.at(client).moved_at >= max_pause
-  if not is_stuck or not @ends_after_a_run(excess) { return false }
+  if not is_stuck or not @waits_for_a_run(excess) { return false }
   @finish(edit tx, excess, :unchanged(:refused(:too_many_calls)))
   true
 }
@@ -232,16 +268,17 @@ fn Lab.excess_call(self, client: ClientId) -> Ticket? {
   if backlog - call.operation.footprint() >= full_backlog { newest } else { none }
 }
 
-// Whether the call is a run, or the earliest call that holds it up ends after one.
-fn Lab.ends_after_a_run(self, ticket: Ticket) -> Bool {
+// Whether the earliest call that holds this one up is a run, or waits for one in turn.
+fn Lab.waits_for_a_run(self, ticket: Ticket) -> Bool {
   var at = ticket
-  loop {
+  while not @calls.at(at).has_turn {
     call = @calls.at(at)
-    if call.operation is :trials(_) { return true }
-    if call.has_turn { return false }
     heads = @heads(@reach(call.named), with_runs: not call.operation.is_look())
     at = heads.min() else panic("a waiting call isn't in line")
+    if @calls.at(at).operation is :trials(_) { return true }
   }
+
+  false
 }
 
 // Returns the earliest replies, up to `part_size` of them.
@@ -419,12 +456,7 @@ pub fn Lab.submit(edit self, edit tx: Tx, caller: Caller?, take operation: Opera
     @lines.enter(ticket, named)
   }
 
-  if caller is some(it) {
-    edit client = @clients.at_to_edit(it.client)
-    if client.backlog < client.full_backlog { client.moved_at = Clock.monotonic() }
-    client.backlog += operation.footprint()
-    client.newest = ticket
-  }
+  if caller is some(it) { @clients.at_to_edit(it.client).add_call(ticket, operation) }
 
   @calls.put(ticket, Call {
     caller,
@@ -499,9 +531,7 @@ pub fn Lab.finish(edit self, edit tx: Tx, ticket: Ticket, outcome: Outcome) {
   }
 
   if call.caller is some(caller) {
-    edit client = @clients.at_to_edit(caller.client)
-    client.backlog -= call.operation.footprint()
-    if client.newest != ticket { client.moved_at = Clock.monotonic() }
+    @clients.at_to_edit(caller.client).remove_call(ticket, call.operation)
     @tell(edit tx, caller, answer)
   }
 

@@ -63,6 +63,7 @@ type Bench {
   lab: Lab,
   client: ClientId,
   tx: Tx = Tx.for_test(),
+  has_memory: Bool = true,
   sent: Int = 0,
   running: List<(Ticket, Job)> = [],
 }
@@ -77,7 +78,7 @@ fn Bench.new() -> Bench {
 // A request's id is its position, and so is its seed.
 fn Bench.submit(edit self, operation: Operation, client: ClientId? = none) {
   caller = Caller { client: client else @client, id: RequestId(@sent) }
-  @lab.submit(edit @tx, caller, operation, u64(@sent))
+  @lab.receive(edit @tx, caller, operation, u64(@sent), @has_memory)
   @sent += 1
 }
 
@@ -254,7 +255,7 @@ fn Comparison.check_version(edit self, qubit: Uuid, page: group.Page, changes: I
 fn Comparison.check_the_end(edit self) {
   @bench.finish_all()
   @check_replies()
-  expect @unanswered.is_empty() and @bench.lab.backlog(@bench.client) == 0
+  expect @unanswered.is_empty() and @bench.lab.unfinished_bytes(@bench.client) == 0
 
   var groups = List<Frozen<Group>>()
   @bench.lab.qubits.each((handle, qubit) => {
@@ -411,7 +412,7 @@ test "whichever jobs run out of memory, no call is lost and nothing is left behi
 
   bench.finish_all()
   last_replies = bench.lab.take_replies(guest).filter(it => it.answer is not :tally(_, :running))
-  expect last_replies.size == bench.sent and bench.lab.backlog(guest) == 0
+  expect last_replies.size == bench.sent and bench.lab.unfinished_bytes(guest) == 0
   expect bench.lab.qubits.is_empty() and bench.lab.calls.is_empty()
 }
 
@@ -473,22 +474,28 @@ test "a stop that's done in parts leaves the runs that came after it" {
   expect bench.lab.calls.keys() == [Ticket(4)]
 }
 
-// Its tally takes a 32nd of a full backlog.
 fn wide_endless_run(wire: Int) -> Operation {
   run_of(List.filled(16, trials.Step.measure(handle(wire))), limits.max_trials)
 }
 
-// Returns a bench whose client's backlog is full of runs on wire 0.
+// It takes a 32nd of a full backlog.
+fn bulky_look(wire: Int) -> Operation {
+  :predict(Prediction(:chances, [handle(wire)], flips(wire, 4096)))
+}
+
+// Returns a bench whose client's backlog is full of calls that wait for a run on wire 0.
 fn Bench.full() -> Bench {
   sim.set_max_delay(0ms)
   var bench = Bench()
   _ = tasks.sleep(1h)  // Time that the client spends idle doesn't count as being stuck.
+  bench.submit(wide_endless_run(0))
+  bench.submit(:measure(handle(0)))
   for _ in 0..32 {
-    expect bench.lab.backlog(bench.client) < max_backlog
-    bench.submit(wide_endless_run(0))
+    expect bench.lab.unfinished_bytes(bench.client) < max_backlog
+    bench.submit(bulky_look(0))
   }
 
-  expect bench.lab.backlog(bench.client) >= max_backlog
+  expect bench.lab.unfinished_bytes(bench.client) >= max_backlog
   bench
 }
 
@@ -520,7 +527,8 @@ test "with a full backlog, no call waits for a run that it doesn't share a group
     bench.submit(order.operation())
     bench.finish_all_but_runs()
     expect bench.has_room_after(1s)
-    expect bench.answers().size == 1 and bench.lab.has_right_turns()
+    expect bench.answers().size == Int(order is not :trials(_, _, _))
+    expect bench.lab.has_right_turns()
   }
 
   unrelated = handle(qubit_count + ballast_count)
@@ -534,13 +542,11 @@ test "a call that finds the backlog stuck behind a run is refused after a second
   var bench = Bench.full()
   guest = bench.lab.join()
   bench.submit(controlled_x(0, 1), guest)
-  full = bench.lab.backlog(bench.client)
+  full = bench.lab.unfinished_bytes(bench.client)
 
-  // These are behind a run, behind a call that's behind one, a run itself, and a prediction that's
-  // behind the guest's gate.
-  bench.submit(
-    each(Operation.measure(handle(0)), :measure(handle(1)), wide_endless_run(2), chances_of(1))
-  )
+  // These are behind a run, behind a call that's behind one, and a prediction that's behind
+  // gates.
+  bench.submit(each(Operation.measure(handle(0)), :measure(handle(1)), chances_of(1)))
 
   expect not bench.has_room_after(999ms)
   expect bench.has_room_after(1ms)
@@ -552,7 +558,7 @@ test "a call that finds the backlog stuck behind a run is refused after a second
   expect bench.has_room_after(0s)
   refused = Answer.refused(:too_many_calls)
   expect bench.answers() == [refused, :measured(false), refused]
-  expect bench.lab.backlog(bench.client) == full
+  expect bench.lab.unfinished_bytes(bench.client) == full
 }
 
 test "a call that waits for other work is held back, and isn't refused" {
@@ -568,9 +574,12 @@ test "a call that waits for other work is held back, and isn't refused" {
 test "in low memory a backlog is full sooner, and other groups still get through" {
   sim.set_max_delay(0ms)
   var bench = Bench()
-  bench.lab.limit_backlog(bench.client, has_memory: false)
-  bench.submit(wide_endless_run(0))
-  expect bench.has_room_after(0s)
+  bench.has_memory = false
+  for operation in [wide_endless_run(0), :measure(handle(0)), bulky_look(0)] {
+    bench.submit(operation)
+    expect bench.has_room_after(0s)
+  }
+
   bench.submit(:measure(handle(0)))
   expect not bench.has_room_after(999ms)
   expect bench.has_room_after(1ms)
@@ -581,27 +590,37 @@ test "in low memory a backlog is full sooner, and other groups still get through
   refused = Answer.refused(:too_many_calls)
   expect bench.answers() == [refused, refused, :measured(false)]
 
-  bench.lab.limit_backlog(bench.client, has_memory: true)
+  bench.has_memory = true
   bench.submit(:measure(handle(0)))
   expect bench.has_room_after(0s) and bench.answers() == []
 }
 
-test "a flood of short runs is held back, and none is refused" {
-  sim.set_max_delay(0ms)
+test "a sweep of short runs is read at once, and none is refused" {
   var bench = Bench()
-  for _ in 0..40 {
+  for _ in 0..300 {
     bench.submit(run_of(List.filled(16, trials.Step.measure(handle(0))), 1))
-    while not bench.has_room_after(0s) {
-      expect not bench.has_room_after(900ms)
-      bench.start_all()
-      bench.finish(0)
-    }
-
-    expect bench.lab.calls.size() <= 32
+    expect bench.has_room_after(0s)
   }
 
   bench.finish_all()
-  expect bench.answers().count(answer => answer is :tally(_, :finished)) == 40
+  expect bench.answers().count(answer => answer is :tally(_, :finished)) == 300
+}
+
+test "a run past its connection's limit is refused as it arrives, and nothing else is" {
+  (has_memory, step_count, room) = each((true, 1100, 421), (false, 0, 57))
+  var bench = Bench { ..Bench(), has_memory }
+  steps = flips(0, step_count).map(gate => trials.Step.gate(gate)) + [:measure(handle(0))]
+  run = run_of(steps, limits.max_trials)
+  for _ in 0..=room { bench.submit(run) }
+  expect bench.answers() == [:refused(:too_many_calls)] and bench.has_room_after(0s)
+
+  bench.submit(run, bench.lab.join())
+  bench.submit(:state(handle(0), 0))
+  bench.finish_all_but_runs()
+  expect bench.answers() == [zero_on(0)]
+  expect bench.stop(handle(0)) == :stopped(room + 1)
+  bench.submit(run)
+  expect bench.stop(handle(0)) == :stopped(1)
 }
 
 // Does the work that needs no run to end, and then ends the runs whose turn it is.
@@ -622,7 +641,7 @@ test "whatever a sweep has between its runs, and however fast they end, it's rea
 ) {
   sim.set_max_delay(0ms)
   var bench = Bench(), ticks = 0
-  bench.lab.limit_backlog(bench.client, has_memory)
+  bench.has_memory = has_memory
   round = [wide_endless_run(0)] + between.first_items(4).map(order => order.operation())
   for operation in List.filled(50, round).flatten() {
     bench.submit(operation)
@@ -687,7 +706,7 @@ test "only light predictions share a lane with other calls" {
 test "replies to predictions fill a backlog, which holds the next back without refusing it" {
   var bench = Bench()
   for _ in 0..32 { bench.submit(chances_of(16)) }
-  expect bench.lab.backlog(bench.client) >= max_backlog
+  expect bench.lab.unfinished_bytes(bench.client) >= max_backlog
   bench.submit(chances_of(16))
   expect not bench.has_room_after(1h) and bench.answers() == []
 }
@@ -735,13 +754,14 @@ test "a gate waits for a look that has passed a run, even once the run has ended
   expect bench.answers()[1..] == [zero_on(0), :done]
 }
 
-test "a backlog that's full of runs gets no look refused, however long the look waits" {
+test "with a full backlog, runs get no look refused, however long the look waits" {
   var bench = Bench.full()
-  if each(false, true) { bench.submit(chances_of(1), bench.lab.join()) }
-  bench.submit(:state(handle(0), 0))
-  expect not bench.has_room_after(1h)
+  for _ in 0..32 { bench.submit(wide_endless_run(1)) }
+  if each(false, true) { bench.submit(:state(handle(1), 0), bench.lab.join()) }
+  bench.submit(:state(handle(1), 0))
+  expect not bench.has_room_after(0s) and not bench.has_room_after(1h)
   bench.finish_all_but_runs()
-  expect bench.has_room_after(0s) and bench.answers() == [zero_on(0)]
+  expect bench.has_room_after(0s) and bench.answers() == [zero_on(1)]
 }
 
 test "a look is under way from its turn until its answer has been sent" {

@@ -13,9 +13,13 @@ pub const max_qubits_in_density = 4
 pub const max_terms = 256
 pub const max_weight = 1e9
 
-// A client's backlog is full while its unfinished calls take this many bytes.
+// A client's backlog is full while its unfinished calls, apart from runs, take this many bytes.
 pub const max_backlog = 16 << 20
 pub const max_backlog_in_low_memory = 64 << 10
+
+// A client's next run is refused while its unfinished ones take this many bytes, or in low memory
+// as many as a backlog may. There's room for a sweep of 300 of the longest.
+pub const max_run_bytes = 64 << 20
 
 // How long the server may stop reading from a client whose full backlog waits for a run.
 pub const max_pause = 1s

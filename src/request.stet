@@ -55,13 +55,14 @@ pub fn Operation.qubits(self) -> List<Uuid> {
   }
 }
 
-// Estimates the bytes that the server holds for this operation, until its reply has been sent.
+// Estimates the bytes that the server holds for this operation, until its reply has been sent. A
+// run's tally isn't counted, since that's made by its jobs, as part of their working memory.
 pub fn Operation.footprint(self) -> Size {
   (mentions, other_bytes) = match self {
     :gate(gate) => (gate.qubits().size, 0)
     :measure(_) | :free(_) => (1, 0)
     :state(_, _) => (1, 24 * max_amplitudes_per_reply)
-    :trials(run) => (run.qubits().size, 8 << run.tally.digits)
+    :trials(run) => (@qubits().size, run.request_size())
     :predict(prediction) => (@qubits().size, prediction.request_size() + prediction.reply_size())
   }
 

@@ -47,13 +47,13 @@ pub fn handle_connection(edit connection: listener.Connection) {
 fn serve_requests(edit connection: listener.Connection, client: ClientId) {
   var is_line_refused = false
   loop {
-    backlog = send_replies(edit connection, client)
-    if backlog >= max_backlog_in_low_memory and not make_room(client) {
+    unfinished = send_replies(edit connection, client)
+    if unfinished >= max_backlog_in_low_memory and not make_room(client) {
       wait_for_reply(edit connection, client, max_pause / 10)
       continue
     }
 
-    if backlog == 0 { connection.mark_idle() }  // A shutdown waits if replies are still owed.
+    if unfinished == 0 { connection.mark_idle() }  // A shutdown waits if replies are still owed.
     line = read_line_or_none(edit connection, client) catch :too_long {
       if not is_line_refused { connection.send(too_long_reply()) }
       is_line_refused = true
@@ -90,11 +90,12 @@ fn too_long_reply() -> Text {
   Reply { id: none, answer: :refused(:bad_request("a line may have {max_line_size} bytes")) }.line()
 }
 
-// Sends the replies that are ready, and returns the backlog of calls that they leave unanswered.
+// Sends the replies that are ready, and returns the footprint of the calls that they leave
+// unanswered.
 fn send_replies(edit connection: listener.Connection, client: ClientId) -> Size {
   loop {
-    (replies, backlog) = shared_state.change(Shared, (state, _) => {
-      (state.take_replies(client), state.backlog(client))
+    (replies, unfinished) = shared_state.change(Shared, (state, _) => {
+      (state.take_replies(client), state.unfinished_bytes(client))
     })
 
     for reply in replies { reply.write(piece => connection.send(piece)) }
@@ -103,7 +104,7 @@ fn send_replies(edit connection: listener.Connection, client: ClientId) -> Size 
       shared_state.change(Shared, (state, _) => state.mark_looks_sent(client, looks))
     }
 
-    if replies.size < lab.part_size { return backlog }
+    if replies.size < lab.part_size { return unfinished }
   }
 }
 
@@ -124,8 +125,7 @@ fn accept(caller: Caller, parsed: Request) {
   has_memory = config.has_memory_for_growth()
   answer: Answer = match parsed {
     :operate(operation) => return shared_state.change(Shared, (state, tx) => {
-      state.limit_backlog(caller.client, has_memory)
-      state.submit(edit tx, caller, operation, job.new_seed())
+      state.receive(edit tx, caller, operation, job.new_seed(), has_memory)
     })
     :stop(qubit) => stop_runs(qubit)
     :new(_) if not has_memory => :refused(:out_of_memory)

@@ -42,6 +42,9 @@ pub fn Run.qubits(self) -> List<Uuid> {
   })
 }
 
+// Estimates the bytes that its steps take.
+pub fn Run.request_size(self) -> Size { 128 * @steps.size + 16 * @qubits().size }
+
 // The most bytes that it holds at once: its own tally and its batch's, a waiting branch for each
 // measurement, and the tables that a step reads and makes. Outcomes don't affect which qubits may
 // share a table.

@@ -83,7 +83,7 @@ def a_flood_behind_an_endless_run_holds_up_no_other_group():
     flood = flips(qubit, count) + [{"id": count, "op": "h", "qubit": other}]
     threading.Thread(target=ann.send, args=flood, daemon=True).start()
 
-    kept = 16_383  # With the run, these fill the backlog.
+    kept = 16_384  # These fill the backlog.
     for id in range(kept, count):
         reply = ann.last_reply()
         assert (reply["id"], reply["error"]) == (id, "too_many_calls")
@@ -94,7 +94,7 @@ def a_flood_behind_an_endless_run_holds_up_no_other_group():
     assert ann.ask("measure", qubit=qubit)["bit"] == 1
 
 
-def a_backlog_full_of_endless_runs_holds_up_no_other_group():
+def endless_runs_on_many_groups_hold_up_no_other_group():
     ann = Connection()
     other, *qubits = ann.ask("new", count=34)["qubits"]
     runs = [
@@ -104,9 +104,8 @@ def a_backlog_full_of_endless_runs_holds_up_no_other_group():
     ann.send(*runs[:32])
     assert ann.ask("h", qubit=other) == {"id": 0, "ok": True}
     ann.send(runs[32], *flips(other, 100))
-    assert ann.last_reply()["error"] == "too_many_calls"
     assert [ann.last_reply() for _ in range(100)] == [{"id": id, "ok": True} for id in range(100)]
-    for qubit in qubits[:32]:
+    for qubit in qubits:
         assert ann.ask("stop", qubit=qubit)["status"] == "stopped"
         assert ann.last_reply()["stopped"] == 1
 
@@ -270,7 +269,7 @@ try:
     for check in (
         a_flood_is_held_back_and_none_of_it_is_lost,
         a_flood_behind_an_endless_run_holds_up_no_other_group,
-        a_backlog_full_of_endless_runs_holds_up_no_other_group,
+        endless_runs_on_many_groups_hold_up_no_other_group,
         a_prediction_passes_a_run_and_keeps_its_place_among_gates,
         a_gate_overtakes_six_heavy_predictions,
         every_kind_of_call_overtakes_more_predictions_than_there_are_workers,

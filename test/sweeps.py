@@ -81,9 +81,18 @@ def a_sweep_with_large_looks_behind_its_gates_holds_nothing_up():
         assert len(assert_others_get_past(bench, qubits[0], other, runs)) == 1000
 
 
+def runs_past_the_limit_are_refused_and_hold_nothing_up():
+    with server_with_bystander("4G"), Workbench(port=PORT) as bench:
+        qubit, other = bench.qubits(2)
+        runs = [bench.trials(ENDLESS, *measurements([qubit] * 16)) for _ in range(25_000)]
+        assert qubit.bloch() == [0, 0, 1]
+        assert len(assert_others_get_past(bench, qubit, other, runs)) == 20_165
+
+
 run_checks(
     a_sweep_of_runs_holds_nothing_up,
     a_sweep_of_short_runs_finishes,
     a_sweep_of_the_longest_runs_waits_its_turn,
     a_sweep_with_large_looks_behind_its_gates_holds_nothing_up,
+    runs_past_the_limit_are_refused_and_hold_nothing_up,
 )
