@@ -42,7 +42,7 @@ The owner has settled the first seven.
 - A connection may be idle forever, but is closed if it stalls for 60 s in the middle of a line, or in reading replies.
 - A line that's too long is refused as soon as it passes the limit, and other replies keep coming while the rest of it arrives. In the Python client, the refusal is raised when the call's reply is read, like any other.
 - A connection whose first line looks like HTTP or TLS is closed, however long that line is, since a web page could have sent it.
-- While a connection's backlog is full, its further calls go through one at a time. The second before a `too_many_calls` is counted from when the backlog last moved, so a flood of them takes one second in all.
+- While a connection's backlog is full, its further calls go through one at a time. The second before such a call gets `too_many_calls` adds up every pause for a run, however short, and starts again once a second has passed with no run in the way. So a sweep whose gates and looks overflow the backlog may have some of them refused, even if its runs are short.
 - Runs take turns at eight workers, and heavy predictions at four others, for about 0.1 s at a time. So among many of its kind, a new one can be slow to start. A prediction on groups of over 20 qubits in all counts as heavy.
 - A prediction is `too_large` even if the group that its steps would make has none of its `qubits`.
 - Only a prediction's `qubits` have to be different. A step may repeat a control, as any gate may.

@@ -87,7 +87,7 @@ Each request and each reply is a JSON object on one line. A request has an `op`,
 - **A connection's unfinished runs** may take 64 MiB. A run counts as 512 bytes, 512 more for each qubit that it names, and 144 for each step, with 16 for each control. So there's room for 57,000 runs of one measurement, 6,000 that measure 16 qubits, or at least 300 of any length on 20 qubits. Near the memory limit, they may take 64 KiB. A run that finds no room is refused at once with `too_many_calls`, before it begins. So however many runs are waiting, the server goes on reading.
 - **A connection's backlog** of unfinished calls, apart from runs, is full at 16 MiB, which is about 16,000 gates, or 32 `chances` of 16 qubits. Near the memory limit, it's full at 64 KiB. The server then reads only as fast as the calls finish.
   - If it's full of gates or predictions that wait for no run, none is refused, and that connection's calls on unrelated groups are late too. A second connection avoids that.
-  - If no call has finished for a second, the server refuses each further call that waits for a run, so that `stop`, looks and calls on unrelated groups still get through.
+  - Once runs have held it back for a second in all, the server refuses each further call that waits for a run, so that `stop`, looks and calls on unrelated groups still get through.
 - **A line** may have 65,536 bytes, not counting its ending, which is a run of about 550 CNOTs. A longer one gets one `bad_request` with `"id":null`. None of it is carried out, and the connection goes on with the next line. The Python client doesn't send such a request, and that call alone raises `Refused`.
 - **A refusal** has an `error` and a `message`, and changes nothing. Calls that were sent after it still run.
 
@@ -96,7 +96,7 @@ Each request and each reply is a JSON object on one line. A request has an `op`,
 | `too_large` | A gate or a run touches groups that have more than 20 qubits in all, or a prediction's steps would make a group of more than 20 |
 | `unknown_qubit` | The qubit was freed, or the connection that made it has closed |
 | `too_many_qubits` | The connection would have more than 1,024 qubits |
-| `too_many_calls` | This is a run, and the connection has no room for more. Or its backlog is full and stuck, and this call waits for a run. A look only gets this behind a gate, measurement or free that waits for a run |
+| `too_many_calls` | This is a run, and the connection has no room for more. Or its backlog is full, and this call waits for a run. A look only gets this behind a gate, measurement or free that waits for a run |
 | `bad_request` | A field is missing, unknown or out of range. A prediction repeats one of its `qubits`, or has a measurement as a step. A run has 1 to 10^15 trials, of 1 to 16 measurements. A line is over 65,536 bytes. A line within that limit that has no usable `id` also closes the connection |
 | `out_of_memory`, `server_full` | The server is near its memory limit, which `STET_MEMORY=2G` sets |
 | `internal_error` | There's a bug in the server, and its log says where |
@@ -113,8 +113,8 @@ They don't say how soon a request is read or answered, or what happens when memo
 
 **Overtaking**
 - Proved: a call gets its turn as soon as it's read, unless an earlier, unfinished one names a qubit in its groups. Every run and prediction pauses for others after a bounded amount of work, by its own estimate of that work.
-- Tested: that a waiting call gets its turn as soon as those have finished, and that other groups and a shutdown don't wait for long runs to end. Other groups also get past a full backlog that's stuck behind a run. Gates, runs and light predictions overtake heavy predictions on other groups.
-- Not covered: while a connection's backlog is full and its calls keep finishing, further ones are read only at that pace. Behind hundreds of short runs, even looks, `stop` and calls on other groups can wait for minutes, which is a known bug.
+- Tested: that a waiting call gets its turn as soon as those have finished, and that other groups and a shutdown don't wait for long runs to end. Looks, `stop` and other groups get past any number of waiting runs, and past a backlog that's full of calls behind runs, however fast those end. Gates, runs and light predictions overtake heavy predictions on other groups.
+- Not covered: while a connection's backlog is full of calls that wait for no run, further ones are read only as fast as those finish.
 
 **Measuring twice**
 - Proved: two calls that measure a qubit one after the other give the same bit, for any amplitudes and random draws, despite rounding. That covers the first one's job, the groups that the lab then stores, the answer that it passes on, and the second one's job.
@@ -162,5 +162,5 @@ The protocol is tested on a simulated network. The scripts in test/ run the buil
 | trials, tally | Runs of trials |
 | prediction, question, cluster, readout | Predictions: their steps, what they ask, the groups that their steps join, and the sums over one table |
 | job, workers, memory | One call's arithmetic, the tasks that do it, and the memory that they share |
-| lab, lines | The shared state, and whose turn it is |
+| lab, lines, patience | The shared state, whose turn it is, and how long runs may hold a connection back |
 | request, reply, talk, limits, main | The protocol and the server |

@@ -14,10 +14,9 @@ import tasks
 import uuid { Uuid }
 import ./group { Group }
 import ./job { Job, Lane, Outcome }
-import ./limits {
-  max_backlog, max_backlog_in_low_memory, max_pause, max_qubits_per_client, max_run_bytes,
-}
+import ./limits { max_backlog, max_backlog_in_low_memory, max_qubits_per_client, max_run_bytes }
 import ./lines { Lines, Ticket }
+import ./patience { Patience }
 import ./reply { Answer, Refusal, Reply }
 import ./request { Operation, RequestId }
 import ./trials { Run }
@@ -38,7 +37,7 @@ type Client {
   backlog: Size = 0,  // the same for its other calls, which the next three fields are about
   full_backlog: Size = max_backlog,  // as it was when its newest call came
   newest: Ticket? = none,
-  moved_at: MonotonicTime,  // when its backlog last had room for a call, or lost an older one
+  patience: Patience,
   outbox: Queue<Reply> = Queue(),
   unsent_looks: Size = 0,  // answers to looks, in the outbox or being sent
 }
@@ -174,7 +173,7 @@ pub fn job_added(lane: Lane) -> tasks.Notify { readied.derive(Int(lane)) }
 
 pub fn Lab.join(edit self) -> ClientId {
   @clients_seen += 1
-  @clients.put(ClientId(@clients_seen), Client { moved_at: Clock.monotonic() })
+  @clients.put(ClientId(@clients_seen), Client { patience: Patience() })
   ClientId(@clients_seen)
 }
 
@@ -201,18 +200,16 @@ fn Client.add_call(edit self, ticket: Ticket, operation: Operation) {
   if operation is :trials(_) {
     @run_bytes += operation.footprint()
   } else {
-    if @backlog < @full_backlog { @moved_at = Clock.monotonic() }
     @backlog += operation.footprint()
     @newest = ticket
   }
 }
 
-fn Client.remove_call(edit self, ticket: Ticket, operation: Operation) {
+fn Client.remove_call(edit self, operation: Operation) {
   if operation is :trials(_) {
     @run_bytes -= operation.footprint()
   } else {
     @backlog -= operation.footprint()
-    if @newest != ticket { @moved_at = Clock.monotonic() }
   }
 }
 
@@ -245,8 +242,9 @@ pub fn Lab.receive(
 
 // Returns whether the client may send another request. A full backlog lets in one excess call,
 // since it may be on an unrelated group. Reading then pauses until that call is answered or fits.
-// If the backlog is stuck and that would take until a run ends, the call is refused instead.
-pub fn Lab.make_room(edit self, edit tx: Tx, client: ClientId) -> Bool {
+// If the call waits for a run, and runs have used up the client's patience, it's refused instead.
+// `waited` is how long reading has paused since this last returned false.
+pub fn Lab.make_room(edit self, edit tx: Tx, client: ClientId, waited: Duration) -> Bool {
   // Whatever fills a backlog, it never ends a call that has begun.
   claim every ticket: Ticket {
     if (old @calls).get(ticket) is some(was) and was.has_turn {
@@ -254,9 +252,10 @@ pub fn Lab.make_room(edit self, edit tx: Tx, client: ClientId) -> Bool {
     }
   }
 
+  @clients.at_to_edit(client).patience.end_pause(waited)
   excess = @excess_call(client) else return true
-  is_stuck = Clock.monotonic() - @clients.at(client).moved_at >= max_pause
-  if not is_stuck or not @waits_for_a_run(excess) { return false }
+  if not @waits_for_a_run(excess) { return false }
+  if @clients.at_to_edit(client).patience.begin_pause() { return false }
   @finish(edit tx, excess, :unchanged(:refused(:too_many_calls)))
   true
 }
@@ -531,7 +530,7 @@ pub fn Lab.finish(edit self, edit tx: Tx, ticket: Ticket, outcome: Outcome) {
   }
 
   if call.caller is some(caller) {
-    @clients.at_to_edit(caller.client).remove_call(ticket, call.operation)
+    @clients.at_to_edit(caller.client).remove_call(call.operation)
     @tell(edit tx, caller, answer)
   }
 

@@ -500,8 +500,9 @@ fn Bench.full() -> Bench {
 }
 
 fn Bench.has_room_after(edit self, pause: Duration) -> Bool {
+  if @lab.make_room(edit @tx, @client, waited: 0s) { return true }
   _ = tasks.sleep(pause)
-  @lab.make_room(edit @tx, @client)
+  @lab.make_room(edit @tx, @client, waited: pause)
 }
 
 fn Bench.answers(edit self) -> List<Answer> { @lab.take_replies(@client).map(it => it.answer) }
@@ -559,6 +560,31 @@ test "a call that finds the backlog stuck behind a run is refused after a second
   refused = Answer.refused(:too_many_calls)
   expect bench.answers() == [refused, :measured(false), refused]
   expect bench.lab.unfinished_bytes(bench.client) == full
+}
+
+test "pauses for runs add up, and are forgotten after a second without one" {
+  var bench = Bench.full()
+  guest = bench.lab.join()
+  bench.submit(wide_endless_run(1), guest)
+  bench.submit(:measure(handle(1)))
+  expect not bench.has_room_after(600ms)
+  _ = bench.stop(handle(1))
+  bench.finish_all_but_runs()
+  expect bench.has_room_after(0s)
+
+  (gap, left) = each((1s, 400ms), (1001ms, 1s))
+  _ = tasks.sleep(gap)
+  bench.submit(:measure(handle(0)))
+  expect not bench.has_room_after(left - 1ms) and bench.has_room_after(1ms)
+}
+
+test "a pause for other work leaves a run its whole second" {
+  var bench = Bench.full()
+  bench.submit(:measure(handle(1)))
+  expect not bench.has_room_after(900ms)
+  bench.finish_all_but_runs()
+  bench.submit(:measure(handle(0)))
+  expect not bench.has_room_after(999ms) and bench.has_room_after(1ms)
 }
 
 test "a call that waits for other work is held back, and isn't refused" {
@@ -646,7 +672,7 @@ test "whatever a sweep has between its runs, and however fast they end, it's rea
   for operation in List.filled(50, round).flatten() {
     bench.submit(operation)
     bench.finish_all_but_runs()
-    while not bench.has_room_after(0s) and not bench.has_room_after(100ms) {
+    while not bench.has_room_after(100ms) {
       ticks += 1
       if ticks % (1 + Int(ticks_per_run)) == 0 { bench.end_runs() }
       bench.finish_all_but_runs()
@@ -759,7 +785,7 @@ test "with a full backlog, runs get no look refused, however long the look waits
   for _ in 0..32 { bench.submit(wide_endless_run(1)) }
   if each(false, true) { bench.submit(:state(handle(1), 0), bench.lab.join()) }
   bench.submit(:state(handle(1), 0))
-  expect not bench.has_room_after(0s) and not bench.has_room_after(1h)
+  expect not bench.has_room_after(1h)
   bench.finish_all_but_runs()
   expect bench.has_room_after(0s) and bench.answers() == [zero_on(1)]
 }

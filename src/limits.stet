@@ -21,5 +21,5 @@ pub const max_backlog_in_low_memory = 64 << 10
 // as many as a backlog may. There's room for a sweep of 300 of the longest.
 pub const max_run_bytes = 64 << 20
 
-// How long the server may stop reading from a client whose full backlog waits for a run.
+// How long in all the server may stop reading from a client whose full backlog waits for runs.
 pub const max_pause = 1s

@@ -47,12 +47,7 @@ pub fn handle_connection(edit connection: listener.Connection) {
 fn serve_requests(edit connection: listener.Connection, client: ClientId) {
   var is_line_refused = false
   loop {
-    unfinished = send_replies(edit connection, client)
-    if unfinished >= max_backlog_in_low_memory and not make_room(client) {
-      wait_for_reply(edit connection, client, max_pause / 10)
-      continue
-    }
-
+    unfinished = wait_for_room(edit connection, client)
     if unfinished == 0 { connection.mark_idle() }  // A shutdown waits if replies are still owed.
     line = read_line_or_none(edit connection, client) catch :too_long {
       if not is_line_refused { connection.send(too_long_reply()) }
@@ -108,8 +103,18 @@ fn send_replies(edit connection: listener.Connection, client: ClientId) -> Size 
   }
 }
 
-fn make_room(client: ClientId) -> Bool {
-  shared_state.change(Shared, (state, tx) => state.make_room(edit tx, client))
+// Sends replies until the client may send another request, and returns what `send_replies` does.
+fn wait_for_room(edit connection: listener.Connection, client: ClientId) -> Size {
+  var unfinished = send_replies(edit connection, client), waited = 0s
+  if unfinished < max_backlog_in_low_memory { return unfinished }
+  while not shared_state.change(Shared, (state, tx) => state.make_room(edit tx, client, waited)) {
+    start = Clock.monotonic()
+    wait_for_reply(edit connection, client, max_pause / 10)
+    waited = Clock.monotonic() - start
+    unfinished = send_replies(edit connection, client)
+  }
+
+  unfinished
 }
 
 fn wait_for_reply(edit connection: listener.Connection, client: ClientId, timeout: Duration) {

@@ -80,16 +80,18 @@ def a_flood_behind_an_endless_run_holds_up_no_other_group():
     ann = Connection()
     qubit, other, count = ann.new_qubit(), ann.new_qubit(), 40_001
     ann.start_endless_run(qubit)
+    ann.send({"id": -2, "op": "z", "qubit": qubit})
     flood = flips(qubit, count) + [{"id": count, "op": "h", "qubit": other}]
     threading.Thread(target=ann.send, args=flood, daemon=True).start()
 
-    kept = 16_384  # These fill the backlog.
+    kept = 16_383  # With the z, these fill the backlog.
     for id in range(kept, count):
         reply = ann.last_reply()
         assert (reply["id"], reply["error"]) == (id, "too_many_calls")
     assert ann.last_reply() == {"id": count, "ok": True}
     assert ann.ask("stop", qubit=qubit)["status"] == "stopped"
     assert ann.receive()["stopped"] == 1
+    assert ann.receive() == {"id": -2, "ok": True}
     assert [ann.receive() for _ in range(kept)] == [{"id": id, "ok": True} for id in range(kept)]
     assert ann.ask("measure", qubit=qubit)["bit"] == 1
 
