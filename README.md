@@ -140,8 +140,7 @@ They don't say how soon a request is read or answered, or what happens when memo
 
 **Looks during a run**
 - Proved: a look gets its turn as soon as it's read, if the only unfinished calls on its groups are runs. When the lab accepts or finishes a look, it changes no qubit, and no other call's steps or tally.
-- Tested: that it's then answered or refused while the runs stream, even if long runs fill the backlog, and that they go on, with the tallies that they would have had without it. A run that's short of memory pauses while looks are under way or unread, and then goes on.
-- Known bug: near the memory limit, looks that are still waiting for their turn can end a run with `out_of_memory`.
+- Tested: that it's then answered or refused while the runs stream, even if long runs fill the backlog, and that they go on, with the tallies that they would have had without it. A run that's short of memory pauses while looks are under way or unread, and then goes on. Looks that are still waiting leave it its memory, and a backlog that's full of looks doesn't end it.
 
 **The physics** isn't proved.
 - Checked at run time: every table has 20 qubits at most, and one amplitude for each of their outcomes. Every gate's matrix is unitary. A table is scaled so that its chances add up to 1 after each measurement, and after a gate if rounding has moved their total by over 1e-10. If a gate leaves them off by over 1e-6, or with a NaN or an infinity, its call fails with `internal_error` and changes nothing.

@@ -5,7 +5,7 @@ import uuid { Uuid }
 import ./cluster { Cluster }
 import ./group { Group }
 import ./limits { max_group_size }
-import ./memory
+import ./memory { Level }
 import ./prediction { Prediction }
 import ./register { Oversized, Register }
 import ./reply { Answer }
@@ -85,12 +85,15 @@ pub fn Job.working_memory(self) -> Int {
   }
 }
 
-// Whether the lab may hold more after the job than before, as it does for a run that's paused.
-pub fn Job.may_grow(self) -> Bool {
+// The level that the job has to fit under, if the lab may hold more after it than before, as it
+// does for a run that's paused.
+pub fn Job.level(self) -> Level? {
   match @operation {
-    :gate(_) => @register.groups.size > 1
-    :measure(_) | :free(_) | :state(_, _) => false
-    :trials(_) | :predict(_) => @working_memory() > memory.small
+    :gate(_) if @register.groups.size > 1 => :growth
+    :gate(_) | :measure(_) | :free(_) | :state(_, _) => none
+    :trials(_) | :predict(_) if @working_memory() <= memory.small => none
+    :trials(run) => if run.has_begun() { :last } else { :new_run }
+    :predict(_) => :growth
   }
 }
 

@@ -65,6 +65,7 @@ pub type Lab {
   run_lines: Lines = Lines(),
   // For each Lane, the calls whose turn has come and that no worker has.
   ready: List<KeyQueue<Ticket>> = Lane.all.map(_ => KeyQueue<Ticket>()),
+  run_rooms: Table<Ticket, Int> = Table(),  // the working memory of runs that have begun
   clients_seen: Int = 0,
 }
   // No call has its turn while one that came earlier is unfinished on any of its groups, except
@@ -154,6 +155,7 @@ fn Lab.visit_tables(edit self, edit visitor: Visitor) {
   @clients.visit_with_rows(edit visitor, Client.visit_tables)
   @qubits.visit(edit visitor)
   @calls.visit(edit visitor)
+  @run_rooms.visit(edit visitor)
   @lines.visit_tables(edit visitor)
   @run_lines.visit_tables(edit visitor)
   for edit queue in @ready { queue.visit(edit visitor) }
@@ -303,6 +305,19 @@ pub fn Lab.mark_looks_sent(edit self, client: ClientId, count: Size) {
 pub fn Lab.has_looks_under_way(self) -> Bool {
   @calls.any((_, call) => call.has_turn and call.operation.is_look())
     or @clients.any((_, client) => client.unsent_looks > 0)
+}
+
+// Notes the memory that each of a run's jobs will need. The run may have been stopped already.
+pub fn Lab.keep_room(edit self, run: Ticket, bytes: Int) {
+  if @calls.has(run) { @run_rooms.put(run, bytes) }
+}
+
+// The bytes that waiting calls have to leave free. Those calls may be waiting for a run, so it
+// can't wait for their memory. Runs can take turns with it.
+pub fn Lab.room_for_runs(self) -> Int {
+  var most = 0
+  @run_rooms.each((_, bytes) => { most = max(most, bytes) })
+  most
 }
 
 // Qubits
@@ -587,6 +602,7 @@ fn Lab.withdraw(edit self, ticket: Ticket) -> List<Uuid> {
   named = @calls.at(ticket).named
   was_run = @calls.at(ticket).operation is :trials(_)
   @calls.remove(ticket)
+  @run_rooms.remove(ticket)
   if was_run { @run_lines.exit(ticket, named) } else { @lines.exit(ticket, named) }
   for edit queue in @ready { queue.remove(ticket) }
   @reach(named)

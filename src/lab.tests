@@ -820,6 +820,18 @@ test "a run that finds the backlog full of looks at other groups streams on" {
   expect bench.stop(handle(20)) == :stopped(1)
 }
 
+test "room is kept for the largest run that has begun, until it ends" {
+  var bench = Bench()
+  for wire in 0..3 { bench.submit(wide_endless_run(wire)) }
+  _ = bench.stop(handle(2))
+  for number in 1..=3 { bench.lab.keep_room(Ticket(number), 100 * number) }
+  expect bench.lab.room_for_runs() == 200
+  _ = bench.stop(handle(1))
+  expect bench.lab.room_for_runs() == 100
+  bench.leave()
+  expect bench.lab.room_for_runs() == 0
+}
+
 type Look = state(Wire) | predict(Asking, moves: List<Move>)
 
 // The model's tallies come from the run's seed and the qubits alone, so a look can't show in them.

@@ -1,13 +1,25 @@
 // Shares the free memory among the jobs that are under way.
 //
-// A job's tables count as long-lived memory. Once there's too much of that, any change to the lab
+// A job's tables count as long-lived memory. Once that's 75% of the limit, a change to the lab
 // panics, and ends the connection that asked for it. So jobs have to stop short of that together.
 import semaphore
+import serving
 import tasks
-import server/config
 
 // The server library keeps enough in hand for jobs that need no more than this.
 pub const small = 128 << 10
+
+// How far long-lived memory may be filled. Past `growth`, few calls may wait, and they take under
+// 1% in all. So they can't take the room of a run that has begun, or of one like it that's next.
+pub table Level | percent: Int {
+  growth        | 70
+  new_run       | 71
+  last          | 72
+}
+
+pub fn Level.has_room(self, bytes: Int = 0) -> Bool {
+  not serving.lasts_past(@percent, pages: bytes.ceil_div(4096))
+}
 
 pub shared port Line = semaphore.Semaphore
 pub shared port Ledger = Reserved { total, add, release }
@@ -35,7 +47,7 @@ pub fn reserve(bytes: Int) -> Reservation fails tasks.CancelReason {
   if bytes <= small { return Reservation { bytes: 0 } }
   semaphore.with_permit(Line, () => {
     _ = released.wait_until(() => {
-      Ledger.total() == 0 or config.has_memory_for_growth(Ledger.total() + bytes)
+      Ledger.total() == 0 or Level.growth.has_room(Ledger.total() + bytes)
     })
 
     Ledger.add(bytes)

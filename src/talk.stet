@@ -4,11 +4,11 @@ import net
 import shared_state
 import tasks
 import uuid { Uuid }
-import server/config
 import server/listener
 import ./job
 import ./lab { Caller, ClientId, Shared }
 import ./limits { max_backlog, max_backlog_in_low_memory, max_line_size, max_pause }
+import ./memory { Level }
 import ./reply { Answer, Reply }
 import ./request { Request }
 
@@ -127,13 +127,15 @@ fn has_replies(client: ClientId) -> Bool {
 }
 
 fn accept(caller: Caller, parsed: Request) {
-  has_memory = config.has_memory_for_growth()
   answer: Answer = match parsed {
-    :operate(operation) => return shared_state.change(Shared, (state, tx) => {
-      state.receive(edit tx, caller, operation, job.new_seed(), has_memory)
-    })
+    :operate(operation) => {
+      has_memory = Level.growth.has_room(shared_state.read(Shared, state => state.room_for_runs()))
+      return shared_state.change(Shared, (state, tx) => {
+        state.receive(edit tx, caller, operation, job.new_seed(), has_memory)
+      })
+    }
     :stop(qubit) => stop_runs(qubit)
-    :new(_) if not has_memory => :refused(:out_of_memory)
+    :new(_) if not Level.growth.has_room() => :refused(:out_of_memory)
     :new(count) => shared_state.change(Shared, (state, _) => {
       state.create(caller.client, List.filled_by(count, _ => uuid.v4(Random.bytes(16))))
     })

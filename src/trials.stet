@@ -33,6 +33,7 @@ pub fn Run.of(take steps: List<Step>, wanted: TrialCount) -> Run? {
   Run { steps: Frozen.of(steps), wanted, tally: Frozen.of(Tally(digits)) }
 }
 
+pub fn Run.has_begun(self) -> Bool { @batch is not none or @tally.completed > 0 }
 pub fn Run.is_done(self) -> Bool { @tally.completed == @wanted }
 
 pub fn Run.qubits(self) -> List<Uuid> {

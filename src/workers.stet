@@ -2,7 +2,6 @@
 import cores
 import shared_state
 import tasks
-import server/config
 import server/listener
 import ./job { Job, Lane, Outcome }
 import ./lab { Shared }
@@ -43,8 +42,12 @@ fn work(lane: Lane, ticket: Ticket, job: Job) {
     return finish(ticket, :unchanged(:tally(run.tally, :stopped)))
   }
 
-  if job.may_grow() and not config.has_memory_for_growth(job.working_memory()) {
-    return lack_memory(ticket, job)
+  if job.level() is some(level) {
+    bytes = job.working_memory()
+    if not level.has_room(bytes) { return lack_memory(ticket, job) }
+    if level is :new_run {
+      shared_state.change(Shared, (state, _) => state.keep_room(ticket, bytes))
+    }
   }
 
   // `compute` only gives none when the workers are canceled, after the last client has gone.

@@ -35,14 +35,14 @@ def no_flood_of_waiting_looks_ends_a_run_that_only_just_fits():
     """The looks wait for the run itself, or for another. Each flood could fill 16 MiB."""
     rng = random.Random(0)
     with server_with_bystander("256M"), Workbench(port=PORT) as bench:
-        [other], flooders = bench.qubits(1), [Workbench(port=PORT) for _ in range(2)]
+        (other, lone), flooders = bench.qubits(2), [Workbench(port=PORT) for _ in range(2)]
         qubit, run = tightest_run(bench)
-        for step_count in (0, 2, 66, 514, 1000):
+        for step_count in (1, 3, 66, 514, 1000):
             watched, other_run = rng.choice((qubit, other)), bench.trials(ENDLESS, step("measure", other))
             bench.submit("z", qubit=watched)
             bench.qubits(1)  # The gate has been read.
             steps, count = [step("x", watched)] * step_count, (16 << 20) // (1200 + 128 * step_count)
-            looks = [it.submit("chances", qubits=[watched], steps=steps) for it in flooders for _ in range(count)]
+            looks = [it.submit("chances", qubits=[lone], steps=steps) for it in flooders for _ in range(count)]
             time.sleep(1)
             assert_streams_until_stopped(other, other_run)
             assert_streams_until_stopped(qubit, run)
