@@ -4,7 +4,7 @@ import random
 import time
 
 from memory import (
-    ENDLESS, PORT, Refused, Workbench, assert_streams_until_stopped, fill, run_checks,
+    ENDLESS, PORT, Refused, Workbench, assert_streams_until_stopped, fill, has_fitted, run_checks,
     server_with_bystander, step, tightest_run,
 )
 
@@ -51,7 +51,24 @@ def no_flood_of_waiting_looks_ends_a_run_that_only_just_fits():
             next(iter(run))
 
 
+def begin_runs_as_memory_fills(memory, notebooks, runs_each, measurements, seconds):
+    with server_with_bystander(memory), Workbench(port=PORT) as bench:
+        groups = [Workbench(port=PORT).qubits(runs_each) for _ in range(notebooks)]
+        qubits = [qubit for group in groups for qubit in group]
+        runs = [qubit.bench.trials(ENDLESS, *[step("measure", qubit)] * measurements) for qubit in qubits]
+        for size in (20, 18, 16):
+            fill(bench, size)
+        time.sleep(seconds)
+        assert all(qubit.stop_trials() <= 1 for qubit in qubits)
+        assert all(run.result()["status"] == "stopped" for run in runs if has_fitted(run))
+
+
+def small_runs_that_begin_as_memory_fills_cut_nobody_off():
+    begin_runs_as_memory_fills("256M", notebooks=2, runs_each=200, measurements=12, seconds=15)
+
+
 run_checks(
     looks_that_wait_behind_a_gate_do_not_end_the_run,
     no_flood_of_waiting_looks_ends_a_run_that_only_just_fits,
+    small_runs_that_begin_as_memory_fills_cut_nobody_off,
 )
