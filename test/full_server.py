@@ -1,6 +1,8 @@
 #!/usr/bin/env python3
 """On the built server, calls that were let in before memory filled end no run and cut nobody off."""
+import json
 import random
+import socket
 import time
 
 from memory import (
@@ -67,8 +69,50 @@ def small_runs_that_begin_as_memory_fills_cut_nobody_off():
     begin_runs_as_memory_fills("256M", notebooks=2, runs_each=200, measurements=12, seconds=15)
 
 
+def small_replies_that_pile_up_on_a_full_server_cut_nobody_off():
+    """Looks of each kind are let in behind a run, and are answered, unread, once memory is full."""
+    for op, size, fields, count in (
+        ("state", 8, {}, 2200),
+        ("chances", 11, {}, 650),
+        ("density", 4, {}, 2200),
+        ("expect", 1, {"terms": [{"pauli": "x"}] * 256}, 800),
+    ):
+        with server_with_bystander("256M"), Workbench(port=PORT) as bench:
+            first, *others = qubits = [qubit.ry(1.0) for qubit in bench.qubits(size)]
+            run = bench.trials(ENDLESS, step("measure", first.z(*others)))
+            bench.submit("z", qubit=first)
+            bench.qubits(1)  # The gate has been read.
+            handles = [qubit.handle for qubit in qubits]
+            named = {"qubit": handles[0]} if op == "state" else {"qubits": handles}
+            requests = [json.dumps({"id": 0, "op": op, **named, **fields})] * count + ['{"id":1,"op":"new"}']
+            readers = [socket.create_connection(("127.0.0.1", PORT)).makefile("rw") for _ in range(2)]
+            for reader in readers:
+                print("\n".join(requests), file=reader, flush=True)
+                assert json.loads(reader.readline())["id"] == 1
+            for filler in (20, 18, 16):
+                fill(bench, filler)
+            assert_streams_until_stopped(first, run)
+            first.z()  # This waits for all the looks.
+            for reader in readers * count:
+                assert json.loads(reader.readline()).get("error") in (None, "out_of_memory")
+
+
+def small_calls_work_when_merges_have_taken_all_that_they_can():
+    with server_with_bystander("256M"), Workbench(port=PORT) as bench:
+        qubits = bench.qubits(10)
+        run = bench.trials(ENDLESS, *[step("measure", qubit) for qubit in qubits])
+        (largest, *_), *_ = [group for size in (20, 18, 16, 14, 12, 10) for group in fill(bench, size)]
+        for call in [bench.submit(op, qubit=largest) for op in ("z", "measure") * 5]:
+            assert qubits[0].state()[1] == {"0": 1} and bench.chances(qubits) == {"0" * 10: 1}
+            has_fitted(call)
+        assert_streams_until_stopped(qubits[0], run)
+        assert bench.trials(5, *[step("measure", qubits[0])] * 10).result()["tally"] == {"0" * 10: 5}
+
+
 run_checks(
     looks_that_wait_behind_a_gate_do_not_end_the_run,
     no_flood_of_waiting_looks_ends_a_run_that_only_just_fits,
     small_runs_that_begin_as_memory_fills_cut_nobody_off,
+    small_replies_that_pile_up_on_a_full_server_cut_nobody_off,
+    small_calls_work_when_merges_have_taken_all_that_they_can,
 )
