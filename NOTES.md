@@ -48,5 +48,5 @@ The owner has settled the first seven.
 - Only a prediction's `qubits` have to be different. A step may repeat a control, as any gate may.
 - Trials are done in batches, and a tally only counts whole batches. So a run whose trials are slow sends its tallies seldom.
 - A client that is behind with its reading skips some `running` tallies, but never the last.
-- Near the memory limit, large calls wait for each other's working memory, in order. A merge, a run or a prediction whose worst case doesn't fit even alone gets `out_of_memory`. A run or a prediction may get that after it has begun, in place of its last reply. But while looks are under way or their replies are unsent, a run that's short of memory pauses instead. Calls that are still waiting leave room for the largest run that has begun: once they'd need that room, backlogs and runs have their limits for low memory.
+- Near the memory limit, large calls wait for each other's working memory, in order. A merge, a run or a prediction whose worst case doesn't fit even alone gets `out_of_memory`. A run or a prediction may get that after it has begun, in place of its last reply. Small runs and looks still work once merges have filled memory, and only get it if they fill a little more themselves. But while looks are under way or their replies are unsent, a run that's short of memory pauses instead. Calls that are still waiting leave room for the largest run that has begun: once they'd need that room, backlogs and runs have their limits for low memory.
 - SIGTERM stops every run with its last tally, and leaves up to 4 s to answer the other calls that have arrived. A prediction that needs longer gets no reply.

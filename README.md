@@ -150,7 +150,7 @@ They don't say how soon a request is read or answered, or what happens when memo
 
 **Interrupts** are only tested, at thousands of random moments while the Python client sends a call or waits for a reply.
 
-**Low memory** is only tested: every call is answered, no connection is cut off, and the qubits of a notebook that has left are freed. A `stop` of many runs, or of the largest tallies, gives each its last tally there too, and so does one of 200,000 runs with memory to spare.
+**Low memory** is only tested: every call is answered, no connection is cut off, even by hundreds of small runs or thousands of unread looks, and the qubits of a notebook that has left are freed. A `stop` of many runs, or of the largest tallies, gives each its last tally there too, and so does one of 200,000 runs with memory to spare.
 
 The protocol is tested on a simulated network. The scripts in test/ run the built server with the largest groups, tallies and predictions, floods, full backlogs, many clients, little memory and a shutdown.
 

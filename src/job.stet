@@ -4,7 +4,7 @@ import random
 import uuid { Uuid }
 import ./cluster { Cluster }
 import ./group { Group }
-import ./limits { max_group_size }
+import ./limits { max_amplitudes_per_reply, max_group_size }
 import ./memory { Level }
 import ./prediction { Prediction }
 import ./register { Oversized, Register }
@@ -79,21 +79,22 @@ pub fn Job.working_memory(self) -> Int {
   match @operation {
     :gate(_) | :measure(_) | :free(_) =>
       2 * group.table_bytes(@register.groups.sum(it => it.qubits.size))
-    :state(_, _) => 0
+    :state(_, _) =>
+      24 * min(max_amplitudes_per_reply, @register.groups.sum(it => it.amplitudes.size))
     :trials(run) => run.working_memory(@register)
     :predict(prediction) => prediction.working_memory(@clusters)
   }
 }
 
 // The level that the job has to fit under, if the lab may hold more after it than before, as it
-// does for a run that's paused.
+// does for a run that's paused or a look's answer.
 pub fn Job.level(self) -> Level? {
   match @operation {
     :gate(_) if @register.groups.size > 1 => :growth
-    :gate(_) | :measure(_) | :free(_) | :state(_, _) => none
-    :trials(_) | :predict(_) if @working_memory() <= memory.small => none
+    :gate(_) | :measure(_) | :free(_) => none
+    :trials(_) | :state(_, _) | :predict(_) if @working_memory() <= memory.negligible => none
     :trials(run) => if run.has_begun() { :last } else { :new_run }
-    :predict(_) => :growth
+    :state(_, _) | :predict(_) => if @working_memory() <= memory.small { :last } else { :growth }
   }
 }
 

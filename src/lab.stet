@@ -65,7 +65,7 @@ pub type Lab {
   run_lines: Lines = Lines(),
   // For each Lane, the calls whose turn has come and that no worker has.
   ready: List<KeyQueue<Ticket>> = Lane.all.map(_ => KeyQueue<Ticket>()),
-  run_rooms: Table<Ticket, Int> = Table(),  // the working memory of runs that have begun
+  run_rooms: Table<Ticket, Int> = Table(),  // the working memory of large runs that have begun
   clients_seen: Int = 0,
 }
   // No call has its turn while one that came earlier is unfinished on any of its groups, except

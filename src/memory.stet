@@ -6,15 +6,17 @@ import semaphore
 import serving
 import tasks
 
-// The server library keeps enough in hand for jobs that need no more than this.
+// Jobs that need no more than this needn't take turns with memory, as few are under way at once.
+// But what they leave in the lab adds up, unless it's no more than a waiting call takes.
 pub const small = 128 << 10
+pub const negligible = 1 << 10
 
 // How far long-lived memory may be filled. Past `growth`, few calls may wait, and they take under
 // 1% in all. So they can't take the room of a run that has begun, or of one like it that's next.
 pub table Level | percent: Int {
-  growth        | 70
+  growth        | 70  // for waiting calls, qubits, merges and large predictions
   new_run       | 71
-  last          | 72
+  last          | 72  // for runs that have begun, and small looks
 }
 
 pub fn Level.has_room(self, bytes: Int = 0) -> Bool {
@@ -43,8 +45,11 @@ pub unique type Reservation { bytes: Int } cleanup Ledger.release(bytes)
 
 // Waits until a job fits beside the others, or until they have ended, when it still may not fit.
 // Jobs wait in line, or endless runs could keep a large one out forever.
-pub fn reserve(bytes: Int) -> Reservation fails tasks.CancelReason {
-  if bytes <= small { return Reservation { bytes: 0 } }
+// A small job only waits if it's short of its level, since others may have that memory for a
+// moment.
+pub fn reserve(bytes: Int, level: Level?) -> Reservation fails tasks.CancelReason {
+  is_short = level is some(it) and not it.has_room(bytes)
+  if bytes <= small and not is_short { return Reservation { bytes: 0 } }
   semaphore.with_permit(Line, () => {
     _ = released.wait_until(() => {
       Ledger.total() == 0 or Level.growth.has_room(Ledger.total() + bytes)

@@ -24,15 +24,23 @@ pub fn serve() {
   )
 }
 
+type NoRoom {}
+
+// A job's reservation is over before it lacks memory, so a run that pauses holds no other job up.
 fn take_on(lane: Lane, ticket: Ticket, job: Job) {
+  attempt(lane, ticket, job) catch NoRoom(_) { lack_memory(ticket, job) }
+}
+
+fn attempt(lane: Lane, ticket: Ticket, job: Job) {
   // This only fails when the workers are canceled, after the last client has gone.
-  _reservation = memory.reserve(job.working_memory()) catch _ { return }
-  tasks.isolated(() => work(lane, ticket, job)) catch stop {
+  _reservation = memory.reserve(job.working_memory(), job.level()) catch _ { return }
+  tasks.isolated(() => work(lane, ticket, job)) catch tasks.StopReport(stop) {
     Log.line("a job was stopped: {stop}")
 
     // The lab may retry a `free` at once, and memory needs time to come back.
     if job.operation is :free(_) { _ = tasks.sleep(memory_pause) }
-    if stop.reason is :memory { lack_memory(ticket, job) } else { refuse(ticket, :internal_error) }
+    if stop.reason is :memory { fail NoRoom {} }
+    refuse(ticket, :internal_error)
   }
 }
 
@@ -44,8 +52,8 @@ fn work(lane: Lane, ticket: Ticket, job: Job) {
 
   if job.level() is some(level) {
     bytes = job.working_memory()
-    if not level.has_room(bytes) { return lack_memory(ticket, job) }
-    if level is :new_run {
+    if not level.has_room(bytes) { fail NoRoom {} }
+    if level is :new_run and bytes > memory.small {
       shared_state.change(Shared, (state, _) => state.keep_room(ticket, bytes))
     }
   }
