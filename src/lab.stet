@@ -23,8 +23,8 @@ import ./trials { Run }
 
 const tally_interval = 100ms
 
-// How many calls or replies one change may deal with.
-pub const part_size = 1024
+// How many calls or replies one change may deal with. As many pages of `state` take under 1 MB.
+pub const part_size = 128
 
 pub shared port Shared = SharedState<Lab>
 

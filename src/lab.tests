@@ -93,6 +93,12 @@ fn Bench.stop(edit self, qubit: Uuid) -> Answer {
   }
 }
 
+fn Bench.replies(edit self, client: ClientId) -> List<Reply> {
+  var replies = List<Reply>()
+  while @lab.has_replies(client) { replies.append(@lab.take_replies(client)) }
+  replies
+}
+
 fn Bench.leave(edit self) {
   @lab.drop_calls(edit @tx, @lab.calls_of(@client))
   @lab.leave(edit @tx, @client)
@@ -218,7 +224,7 @@ fn Comparison.stop(edit self, qubit: Uuid) {
     return
   }
 
-  replies = @bench.lab.take_replies(@bench.client)
+  replies = @bench.replies(@bench.client)
   expect answer == :stopped(runs.size)
   expect Set.of(replies.filter_map(reply => reply.id)) == Set.of(runs) and replies.size == runs.size
   for reply in replies {
@@ -228,7 +234,7 @@ fn Comparison.stop(edit self, qubit: Uuid) {
 }
 
 fn Comparison.check_replies(edit self) {
-  for reply in @bench.lab.take_replies(@bench.client) {
+  for reply in @bench.replies(@bench.client) {
     id = reply.id else panic("no id")
     (operation, expected) = @unanswered.get(id) else panic("a call was answered twice")
     expect expected.allows(reply.answer)
@@ -363,7 +369,7 @@ test "a client that leaves mid-job holds nobody up, and leaves nothing behind" (
   expect bench.lab.has_right_turns()
 
   bench.finish_all()
-  expect bench.lab.take_replies(guest).map(reply => reply.answer) == [:measured(false)]
+  expect bench.replies(guest).map(reply => reply.answer) == [:measured(false)]
   expect bench.lab.qubits.is_empty() and bench.lab.calls.is_empty()
   expect every wire in 0..qubit_count {
     bench.lab.heads([handle(wire)], with_runs: true).is_empty()
@@ -411,7 +417,7 @@ test "whichever jobs run out of memory, no call is lost and nothing is left behi
   bench.endure(after, guest)
 
   bench.finish_all()
-  last_replies = bench.lab.take_replies(guest).filter(it => it.answer is not :tally(_, :running))
+  last_replies = bench.replies(guest).filter(it => it.answer is not :tally(_, :running))
   expect last_replies.size == bench.sent and bench.lab.unfinished_bytes(guest) == 0
   expect bench.lab.qubits.is_empty() and bench.lab.calls.is_empty()
 }
@@ -426,7 +432,7 @@ fn Bench.batch_after(
   @start_all()
   while not @running.is_empty() { @finish(0) }
   if not reads { return [] }
-  @lab.take_replies(@client).filter_map(it => {
+  @replies(@client).filter_map(it => {
     if it.answer is :tally(tally, status) { (Int(tally.completed), status) } else { none }
   })
 }
@@ -505,7 +511,7 @@ fn Bench.has_room_after(edit self, pause: Duration) -> Bool {
   @lab.make_room(edit @tx, @client, waited: pause)
 }
 
-fn Bench.answers(edit self) -> List<Answer> { @lab.take_replies(@client).map(it => it.answer) }
+fn Bench.answers(edit self) -> List<Answer> { @replies(@client).map(it => it.answer) }
 
 // Does all the work that doesn't need a run to end.
 fn Bench.finish_all_but_runs(edit self) {
