@@ -271,8 +271,12 @@ fn Lab.excess_call(self, client: ClientId) -> Ticket? {
 
 // Whether the earliest call that holds this one up is a run, or waits for one in turn.
 fn Lab.waits_for_a_run(self, ticket: Ticket) -> Bool {
+  claim if result { not @calls.at(ticket).has_turn }
+
   var at = ticket
   while not @calls.at(at).has_turn {
+    invariant at == ticket or not @calls.at(ticket).has_turn
+
     call = @calls.at(at)
     heads = @heads(@reach(call.named), with_runs: not call.operation.is_look())
     at = heads.min() else panic("a waiting call isn't in line")
