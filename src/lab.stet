@@ -33,10 +33,10 @@ pub data Caller { client: ClientId, id: RequestId }
 
 type Client {
   qubit_count: Size = 0,
-  run_bytes: Size = 0,  // the total footprint of its unfinished runs
-  backlog: Size = 0,  // the same for its other calls, which the next three fields are about
-  full_backlog: Size = max_backlog,  // as it was when its newest call came
-  newest: Ticket? = none,
+  run_bytes: Size = 0,               // the total footprint of its unfinished runs
+  backlog: Size = 0,                 // the same for its other calls
+  full_backlog: Size = max_backlog,  // as it was when the newest of those came
+  newest: Ticket? = none,            // in the backlog
   patience: Patience,
   outbox: Queue<Reply> = Queue(),
   unsent_looks: Size = 0,  // answers to looks, in the outbox or being sent
@@ -232,11 +232,19 @@ pub fn Lab.receive(
   seed: u64,
   has_memory: Bool,
 ) {
+  // However many runs there are, every other call is let in.
+  claim if operation is not :trials(_) {
+    any Lab.submit(_, _, from, submitted, _) returned _ {
+      from == caller and identical(submitted, operation)
+    }
+  }
+
   edit client = @clients.at_to_edit(caller.client)
-  if operation is not :trials(_) {
+  if operation is :trials(_) {
+    limit = if has_memory { max_run_bytes } else { max_backlog_in_low_memory }
+    if client.run_bytes >= limit { return @tell(edit tx, caller, :refused(:too_many_calls)) }
+  } else {
     client.full_backlog = if has_memory { max_backlog } else { max_backlog_in_low_memory }
-  } else if client.run_bytes >= if has_memory { max_run_bytes } else { max_backlog_in_low_memory } {
-    return @tell(edit tx, caller, :refused(:too_many_calls))
   }
 
   @submit(edit tx, caller, operation, seed)
@@ -262,7 +270,7 @@ pub fn Lab.make_room(edit self, edit tx: Tx, client: ClientId, waited: Duration)
   true
 }
 
-// Returns the client's newest call, if the others fill its backlog.
+// Returns the newest call in the client's backlog, if the others fill it.
 fn Lab.excess_call(self, client: ClientId) -> Ticket? {
   Client { newest, backlog, full_backlog, .. } = @clients.at(client)
   call = try @calls.get(try newest)
