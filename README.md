@@ -104,7 +104,7 @@ Each request and each reply is a JSON object on one line. A request has an `op`,
 ## What's proved, and what's tested
 The proofs cover the *lab*, which holds the qubits and gives each call its *turn* to begin, and the *jobs* that do a call's arithmetic. They hold for every input on which the code returns.
 
-They don't say how soon a request is read or answered, or what happens when memory runs out. Reading requests, queuing and writing replies, and handing jobs to workers are only tested. REVIEWS.md has the known bugs that are named below.
+They don't say how soon a request is read or answered, or what happens when memory runs out. Reading requests, queuing and writing replies, and handing jobs to workers are only tested.
 
 **The order sent**
 - Proved: a call joins the order behind all unfinished ones, and never has its turn while an earlier one names a qubit in its groups, except that a look may pass runs. A job makes no table for a qubit that it wasn't given. `new` and `stop` aren't in this order, and take effect as they arrive.
@@ -112,7 +112,7 @@ They don't say how soon a request is read or answered, or what happens when memo
 - Tested: that a group's qubits all agree on their group, and that `state`, runs and predictions wait for their turn. Generated calls of every kind that names a qubit, with their work finishing in any order, give the same answers, tallies and state as doing them one at a time. They include refused merges, large groups and looks that pass runs.
 
 **Overtaking**
-- Proved: a call gets its turn as soon as it's read, unless an earlier, unfinished one names a qubit in its groups. Every run and prediction pauses for others after a bounded amount of work, by its own estimate of that work.
+- Proved: only a run can be refused for lack of room as it's read. A call that's let in gets its turn at once, unless an earlier, unfinished one names a qubit in its groups. Every run and prediction pauses for others after a bounded amount of work, by its own estimate of that work.
 - Tested: that a waiting call gets its turn as soon as those have finished, and that other groups and a shutdown don't wait for long runs to end. Looks, `stop` and other groups get past any number of waiting runs, and past a backlog that's full of calls behind runs, however fast those end. Gates, runs and light predictions overtake heavy predictions on other groups.
 - Not covered: while a connection's backlog is full of calls that wait for no run, further ones are read only as fast as those finish.
 
@@ -139,8 +139,8 @@ They don't say how soon a request is read or answered, or what happens when memo
 - Tested: the numbers. For generated states, groupings, steps and pauses, they're compared with one big table of five qubits, and at the largest sizes with known answers.
 
 **Looks during a run**
-- Proved: a look gets its turn as soon as it's read, if the only unfinished calls on its groups are runs. When the lab accepts or finishes a look, it changes no qubit, and no other call's steps or tally.
-- Tested: that it's then answered or refused while the runs stream, even if long runs fill the backlog, and that they go on, with the tallies that they would have had without it. A run that's short of memory pauses while looks are under way or unread, and then goes on. Looks that are still waiting leave it its memory, and a backlog that's full of looks doesn't end it.
+- Proved: a look gets its turn as soon as it's read, if the only unfinished calls on its groups are runs. When the lab accepts or finishes a look, it changes no qubit, and no other call's steps or tally. Making room in a full backlog never ends or changes a call whose turn has come.
+- Tested: that it's then answered or refused while the runs stream, however many runs are waiting, and that they go on, with the tallies that they would have had without it. A run that's short of memory pauses while looks are under way or unread, and then goes on. Looks that are still waiting leave it its memory, and a backlog that's full of looks doesn't end it.
 
 **The physics** isn't proved.
 - Checked at run time: every table has 20 qubits at most, and one amplitude for each of their outcomes. Every gate's matrix is unitary. A table is scaled so that its chances add up to 1 after each measurement, and after a gate if rounding has moved their total by over 1e-10. If a gate leaves them off by over 1e-6, or with a NaN or an infinity, its call fails with `internal_error` and changes nothing.
@@ -152,7 +152,9 @@ They don't say how soon a request is read or answered, or what happens when memo
 
 **Low memory** is only tested: every call is answered, no connection is cut off, even by hundreds of small runs or thousands of unread looks, and the qubits of a notebook that has left are freed. A `stop` of many runs, or of the largest tallies, gives each its last tally there too, and so does one of 200,000 runs with memory to spare.
 
-The protocol is tested on a simulated network. The scripts in test/ run the built server with the largest groups, tallies and predictions, floods, full backlogs, many clients, little memory and a shutdown.
+The protocol is tested on a simulated network. The scripts in test/ run the built server with the largest groups, tallies and predictions, floods, full backlogs, many clients, sweeps, little memory, interrupts and a shutdown. Those in slow/ take over a minute each, and are run by hand.
+
+One known bug is left of those in REVIEWS.md: a run on a large group can take minutes if it has gates after its first measurements.
 
 ## The source
 | In src/ | |
