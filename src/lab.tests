@@ -484,9 +484,9 @@ fn wide_endless_run(wire: Int) -> Operation {
   run_of(List.filled(16, trials.Step.measure(handle(wire))), limits.max_trials)
 }
 
-// It takes a 32nd of a full backlog.
+// Its reply would take a 32nd of a full backlog. It repeats one wire, so as to hold up no other.
 fn bulky_look(wire: Int) -> Operation {
-  :predict(Prediction(:chances, [handle(wire)], flips(wire, 4096)))
+  :predict(Prediction(:chances, List.filled(16, handle(wire)), []))
 }
 
 // Returns a bench whose client's backlog is full of calls that wait for a run on wire 0.
