@@ -57,8 +57,15 @@ A gate in that loop would wait for the run to end.
 
 You can interrupt a cell at any point, and keep your connection and your qubits. The call that was being sent is done whole or not at all. Earlier calls still get their replies, and runs go on until you stop them.
 
+## Known limits
+- **A sweep that's sent without waiting can lose gates, and its runs still finish.** If the gates and looks between its runs overflow the connection's backlog, the server waits for a second in all, and then refuses those that don't fit with `too_many_calls`. It does that so that a `stop` can always get through. The later runs then work on a state that lacks those gates, and their tallies show no sign of it. On 16 qubits, 100 rounds of a gate, 100,000 trials and `chances` of all 16 lost 54 gates in this way. To avoid it, wait for the reply to each round's gate, as a method such as `a.ry(0.01)` does. If you do send gates without waiting, read every one's reply.
+- **A run on a large group is very slow if many gates follow its first measurements.** Teleporting into 16 qubits before a Fourier transform did about 5,000 of 100,000 trials in 30 s. With the measurements last, it did all of them in a second.
+- **Making a new `Workbench` doesn't close the old one,** which keeps its connection and its qubits until you call its `close()`. `server_full` counts connections, however little they hold. The server takes 4 with `STET_MEMORY=256M`, and 32 with `2G`.
+- **A raw client has to read while it sends.** If it sends a great many requests before it reads any reply, both sides stall, and after 60 s the server closes the connection and frees its qubits. The Python client reads for you.
+- **Runs on other groups slow a large listing down.** Listing 18 qubits with `state()` took 14 s beside eight runs, and 0.3 s alone.
+
 ## The protocol
-Each request and each reply is a JSON object on one line. A request has an `op`, and an integer `id` that its replies repeat. Send as many as you like without waiting, and match the replies by `id`.
+Each request and each reply is a JSON object on one line. A request has an `op`, and an integer `id` that its replies repeat. You can send many without waiting, so long as you read the replies meanwhile, and match them by `id`.
 
     → {"id":1,"op":"new"}
     ← {"id":1,"qubits":["90bf5f27-6c1e-4d0a-9b53-2f8e7a41c6d9"]}
@@ -93,12 +100,13 @@ Each request and each reply is a JSON object on one line. A request has an `op`,
 
 | `error` | When |
 |-|-|
-| `too_large` | A gate or a run touches groups that have more than 20 qubits in all, or a prediction's steps would make a group of more than 20 |
+| `too_large` | A gate or a run touches groups that have more than 20 qubits in all, even if the run never merges that many. Or a prediction's steps would make a group of more than 20. A table of 20 qubits takes 16 MiB |
 | `unknown_qubit` | The qubit was freed, or the connection that made it has closed |
 | `too_many_qubits` | The connection would have more than 1,024 qubits |
 | `too_many_calls` | This is a run, and the connection has no room for more. Or its backlog is full, and this call waits for a run. A look only gets this behind a gate, measurement or free that waits for a run |
 | `bad_request` | A field is missing, unknown or out of range. A prediction repeats one of its `qubits`, or has a measurement as a step. A run has 1 to 10^15 trials, of 1 to 16 measurements. A line is over 65,536 bytes. A line within that limit that has no usable `id` also closes the connection |
-| `out_of_memory`, `server_full` | The server is near its memory limit, which `STET_MEMORY=2G` sets |
+| `out_of_memory` | The server is near its memory limit, which `STET_MEMORY=2G` sets |
+| `server_full` | The server already has as many connections as it takes, which is one for each 64 MiB of its memory limit |
 | `internal_error` | There's a bug in the server, and its log says where |
 
 ## What's proved, and what's tested
@@ -153,8 +161,6 @@ They don't say how soon a request is read or answered, or what happens when memo
 **Low memory** is only tested: every call is answered, no connection is cut off, even by hundreds of small runs or thousands of unread looks, and the qubits of a notebook that has left are freed. A `stop` of many runs, or of the largest tallies, gives each its last tally there too, and so does one of 200,000 runs with memory to spare.
 
 The protocol is tested on a simulated network. The scripts in test/ run the built server with the largest groups, tallies and predictions, floods, full backlogs, many clients, sweeps, little memory, interrupts and a shutdown. Those in slow/ take over a minute each, and are run by hand.
-
-One known bug is left of those in REVIEWS.md: a run on a large group can take minutes if it has gates after its first measurements.
 
 ## The source
 | In src/ | |
