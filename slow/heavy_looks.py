@@ -7,7 +7,9 @@ import sys
 from pathlib import Path
 
 sys.path.insert(0, str(Path(__file__).resolve().parent.parent / "test"))
-from looks import assert_close, assert_stopped_with, assert_streams, run_checks, step, streaming
+from helpers.experiments import assert_close, assert_stopped_with, assert_streams, streaming
+from helpers.server import notebook, run_checks, server
+from workbench import step
 
 
 def looks_that_fill_the_backlog_do_not_end_a_run_on_another_group(bench):
@@ -23,4 +25,5 @@ def looks_that_fill_the_backlog_do_not_end_a_run_on_another_group(bench):
     assert_stopped_with(run, {"0": 1})
 
 
-run_checks(looks_that_fill_the_backlog_do_not_end_a_run_on_another_group, time_limit=600)
+with server(time_limit=600):
+    run_checks(looks_that_fill_the_backlog_do_not_end_a_run_on_another_group, given=notebook)

@@ -1,14 +1,12 @@
 #!/usr/bin/env python3
 """How the built server treats real sockets: floods, half-closes, dropped clients and a shutdown."""
 import json
-import os
 import socket
-import subprocess
 import threading
 import time
 
-PORT = int(os.environ["PORT"])
-ENDLESS = 10**15
+from helpers.experiments import ENDLESS
+from helpers.server import PORT, run_checks, server
 
 
 class Connection:
@@ -252,7 +250,7 @@ def a_shutdown_stops_runs_and_answers_what_has_arrived():
     bo.send({"id": 8, "op": "measure", "qubit": targets[0]})
     assert len(bo.ask("new")["qubits"]) == 1
 
-    server.terminate()
+    process.terminate()
     *tallies, measured = sorted(bo.last_replies_until_closed(), key=lambda reply: reply["id"])
     assert [reply["status"] for reply in tallies] == ["stopped"] * 8
     assert measured == {"id": 8, "bit": 0}
@@ -261,14 +259,11 @@ def a_shutdown_stops_runs_and_answers_what_has_arrived():
     assert tally["status"] == "stopped" and tally["tally"] == {"0": tally["completed"]}
     assert rest == [{"id": id, "ok": True} for id in range(100)]
     ann.close()
-    assert server.wait(10) == 0
+    assert process.wait(10) == 0
 
 
-command = [os.environ["PROGRAM"], "--listen", f"127.0.0.1:{PORT}"]
-server = subprocess.Popen(command, stdout=subprocess.PIPE)
-try:
-    assert server.stdout.readline().startswith(b"listening")
-    for check in (
+with server(memory=None, time_limit=300) as process:
+    run_checks(
         a_flood_is_held_back_and_none_of_it_is_lost,
         a_flood_behind_an_endless_run_holds_up_no_other_group,
         endless_runs_on_many_groups_hold_up_no_other_group,
@@ -282,9 +277,4 @@ try:
         a_client_that_has_finished_sending_gets_its_replies,
         a_client_that_vanishes_takes_its_run_with_it,
         a_shutdown_stops_runs_and_answers_what_has_arrived,
-    ):
-        start = time.monotonic()
-        check()
-        print(f"{check.__name__}: {time.monotonic() - start:.2f} s")
-finally:
-    server.kill()
+    )

@@ -1,20 +1,15 @@
 #!/usr/bin/env python3
 """Interrupts a notebook's cells, as Ctrl-C does, while they use the built server."""
-import os
 import random
 import signal
 import socket
-import subprocess
-import sys
 import threading
 import time
 from math import atan2
-from pathlib import Path
 
-sys.path.insert(0, str(Path(__file__).resolve().parent.parent / "client"))
-from workbench import Workbench, step
-
-PORT = int(os.environ["PORT"])
+from helpers.experiments import ENDLESS, assert_is_even
+from helpers.server import notebook, run_checks, server
+from workbench import step
 
 signal.signal(signal.SIGALRM, signal.default_int_handler)
 
@@ -38,7 +33,7 @@ def an_interrupt_while_the_server_holds_a_cell_back_costs_no_qubit(bench, idle_s
     time.sleep(idle_seconds)
     assert b.measure() == 1
     for call in calls:
-        assert {key: round(it, 9) for key, it in call.result()["chances"].items()} == {"0": 0.5, "1": 0.5}
+        assert_is_even(call.result()["chances"])
 
 
 def wherever_an_interrupt_lands_a_call_is_done_whole_or_not_at_all(bench):
@@ -46,7 +41,7 @@ def wherever_an_interrupt_lands_a_call_is_done_whole_or_not_at_all(bench):
     bench._socket.setsockopt(socket.SOL_SOCKET, socket.SO_SNDBUF, 4096)  # Long lines go in pieces.
     dial, one, watched = bench.qubits(3)
     one.x()
-    run = bench.trials(10**15, step("measure", watched))
+    run = bench.trials(ENDLESS, step("measure", watched))
     rng, angle, done = random.Random(0), 1e-5, 0
 
     def cell():
@@ -67,7 +62,7 @@ def wherever_an_interrupt_lands_a_call_is_done_whole_or_not_at_all(bench):
 
 def closing_ends_every_call_and_thread_of_an_interrupted_notebook(_):
     threads, calls = set(threading.enumerate()), []
-    with Workbench(port=PORT) as bench:
+    with notebook() as bench:
         group = bench.qubits(20)
         group[0].z(*group[1:])
         steps = [step("h", group[0])] * 1000
@@ -83,26 +78,11 @@ def closing_ends_every_call_and_thread_of_an_interrupted_notebook(_):
         assert not thread.is_alive()
 
 
-def run_checks(*checks):
-    command = [os.environ["PROGRAM"], "--listen", f"127.0.0.1:{PORT}"]
-    with subprocess.Popen(command, stdout=subprocess.PIPE, env={**os.environ, "STET_MEMORY": "4G"}) as server:
-        watchdog = threading.Timer(150, server.kill)  # This ends the wait for a reply that was lost.
-        watchdog.start()
-        try:
-            assert server.stdout.readline().startswith(b"listening")
-            for check in checks:
-                start = time.monotonic()
-                with Workbench(port=PORT) as bench:
-                    check(bench)
-                print(f"{check.__name__}: {time.monotonic() - start:.2f} s")
-        finally:
-            watchdog.cancel()
-            server.kill()
-
-
 if __name__ == "__main__":
-    run_checks(
-        an_interrupt_while_the_server_holds_a_cell_back_costs_no_qubit,
-        wherever_an_interrupt_lands_a_call_is_done_whole_or_not_at_all,
-        closing_ends_every_call_and_thread_of_an_interrupted_notebook,
-    )
+    with server(time_limit=150):
+        run_checks(
+            an_interrupt_while_the_server_holds_a_cell_back_costs_no_qubit,
+            wherever_an_interrupt_lands_a_call_is_done_whole_or_not_at_all,
+            closing_ends_every_call_and_thread_of_an_interrupted_notebook,
+            given=notebook,
+        )

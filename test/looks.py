@@ -1,61 +1,14 @@
 #!/usr/bin/env python3
 """Looks at qubits on the built server while runs on them stream."""
-import os
-import re
-import subprocess
-import sys
-import threading
 import time
 from concurrent.futures import ThreadPoolExecutor
-from math import pi, sqrt
-from pathlib import Path
+from math import pi
 
-PROJECT = Path(__file__).resolve().parent.parent
-sys.path.insert(0, str(PROJECT / "client"))
-from workbench import Qubit, Refused, Workbench, step
-
-PORT = int(os.environ["PORT"])
-ENDLESS = 10**15
-
-
-def assert_close(found, expected):
-    assert len(found) == len(expected), (found, expected)
-    assert all(abs(one - other) <= 1e-9 for one, other in zip(found, expected)), (found, expected)
-
-
-def refusal(action):
-    try:
-        action()
-    except Refused as refused:
-        return refused.code
-
-
-def entangled(bench, count):
-    first, *rest = bench.qubits(count)
-    return [first.h()] + [qubit.x(first) for qubit in rest]
-
-
-def streaming(bench, *steps):
-    """Starts a long run, and returns it after its first tally."""
-    run = bench.trials(ENDLESS, *steps)
-    assert next(iter(run))["status"] == "running"
-    return run
-
-
-def assert_streams(run):
-    tallies = iter(run)
-    first, second = next(tallies), next(tallies)
-    assert second["status"] == "running" and first["completed"] < second["completed"]
-
-
-def assert_stopped_with(run, chances):
-    """A count may be off by six standard deviations."""
-    last = run.result()
-    assert last["status"] == "stopped" and set(last["tally"]) == set(chances), last
-    assert sum(last["tally"].values()) == last["completed"]
-    for outcome, chance in chances.items():
-        mean = chance * last["completed"]
-        assert abs(last["tally"][outcome] - mean) <= 6 * sqrt(mean * (1 - chance)), last
+from helpers.experiments import (
+    ENDLESS, assert_close, assert_stopped_with, assert_streams, entangled, readme_example, refusal, streaming,
+)
+from helpers.server import notebook, run_checks, server
+from workbench import Qubit, step
 
 
 def state_reply(bench, qubit):
@@ -85,8 +38,8 @@ def other_connections_look_at_once_and_the_run_keeps_its_chances(bench):
     before = state_reply(bench, a)
     run = tilted_run(bench, a, b)
 
-    def notebook(_):
-        with Workbench(port=PORT) as other:
+    def look(_):
+        with notebook() as other:
             for _ in range(100):
                 assert state_reply(other, a) == before
                 assert_close(other.expect([a, b], ["zz", "xx", "yy"])["values"], [1, 1, -1])
@@ -95,7 +48,7 @@ def other_connections_look_at_once_and_the_run_keeps_its_chances(bench):
                 assert_close(Qubit(other, b.handle).bloch(step("x", b, controls=[a])), [0, 0, 1])
 
     with ThreadPoolExecutor(4) as pool:
-        list(pool.map(notebook, range(4)))
+        list(pool.map(look, range(4)))
     assert_streams(run)
     assert a.stop_trials() == 1
     assert_stopped_with(run, TILTED_PAIR)
@@ -110,10 +63,9 @@ def a_loop_over_tallies_can_ask_for_a_bloch_vector(bench):
 
 
 def the_readme_watches_a_tally(bench):
-    examples = re.findall(r"```python\n(.*?)```", (PROJECT / "README.md").read_text("utf-8"), re.DOTALL)
     printed = []
     names = {"bench": bench, "step": step, "print": lambda *line: printed.append(line)}
-    exec(next(example for example in examples if "a.bloch()" in example), names)
+    exec(readme_example("a.bloch()"), names)
     tally, _, chances = printed[-1]
     assert len(printed) > 2 and abs(tally["1"] / 10**9 - chances["1"]) < 1e-3
 
@@ -174,24 +126,7 @@ def looks_at_the_largest_group_pass_more_runs_than_there_are_workers(bench):
     assert run.result()["status"] == "stopped"
 
 
-def run_checks(*checks, time_limit=120):
-    command = [os.environ["PROGRAM"], "--listen", f"127.0.0.1:{PORT}"]
-    with subprocess.Popen(command, stdout=subprocess.PIPE, env={**os.environ, "STET_MEMORY": "4G"}) as server:
-        watchdog = threading.Timer(time_limit, server.kill)  # This ends the wait for a look that a run holds up.
-        watchdog.start()
-        try:
-            assert server.stdout.readline().startswith(b"listening")
-            for check in checks:
-                start = time.monotonic()
-                with Workbench(port=PORT) as bench:
-                    check(bench)
-                print(f"{check.__name__}: {time.monotonic() - start:.2f} s")
-        finally:
-            watchdog.cancel()
-            server.kill()
-
-
-if __name__ == "__main__":
+with server():
     run_checks(
         a_tally_closes_in_on_the_chances_that_a_look_gives,
         other_connections_look_at_once_and_the_run_keeps_its_chances,
@@ -202,4 +137,5 @@ if __name__ == "__main__":
         a_look_gets_past_runs_that_have_long_been_waiting,
         looks_pass_thousands_of_runs,
         looks_at_the_largest_group_pass_more_runs_than_there_are_workers,
+        given=notebook,
     )

@@ -1,39 +1,19 @@
 #!/usr/bin/env python3
 """Drives the built server through the notebook client, at the largest sizes that it allows."""
-import os
 import random
 import subprocess
 import sys
 import time
 from concurrent.futures import ThreadPoolExecutor
-from pathlib import Path
 
-CLIENT = Path(__file__).resolve().parent.parent / "client"
-sys.path.insert(0, str(CLIENT))
+from helpers import PROJECT
+from helpers.experiments import ENDLESS, entangled, measurements, refusal, superposed
+from helpers.server import PORT, notebook, run_checks, server
 from workbench import KeptChanging, Qubit, Refused, Workbench, step
-
-PORT = int(os.environ["PORT"])
-ENDLESS = 10**15
-
-
-def refusal(action):
-    try:
-        action()
-    except Refused as refused:
-        return refused.code
-
-
-def entangled(bench, count):
-    first, *rest = bench.qubits(count)
-    return [first.h()] + [qubit.x(first) for qubit in rest]
-
-
-def measurements(qubits):
-    return [step("measure", qubit) for qubit in qubits]
 
 
 def the_demo_teleports_and_violates_bells_inequality(_):
-    printed = subprocess.check_output([sys.executable, CLIENT / "demo.py", str(PORT)], text=True)
+    printed = subprocess.check_output([sys.executable, PROJECT / "client/demo.py", str(PORT)], text=True)
     assert "teleported as ry(1.234)" in printed and "S = 2.83" in printed, printed
 
 
@@ -56,7 +36,7 @@ def a_run_that_is_too_long_to_send_leaves_the_pair(bench):
 
 
 def among_threads_only_the_calls_that_are_too_long_are_refused(bench):
-    def notebook(sizes):
+    def send_runs(sizes):
         [qubit] = bench.qubits(1)
         runs = [
             (bench.submit("x", qubit=qubit), bench.trials(1, *[step("z", qubit)] * size, step("measure", qubit)))
@@ -71,12 +51,12 @@ def among_threads_only_the_calls_that_are_too_long_are_refused(bench):
 
     rng = random.Random(0)
     with ThreadPoolExecutor(8) as pool:
-        list(pool.map(notebook, [rng.choices((0, 1000, 1100, 5000), k=10) for _ in range(8)]))
+        list(pool.map(send_runs, [rng.choices((0, 1000, 1100, 5000), k=10) for _ in range(8)]))
 
 
 def the_client_and_the_server_agree_on_the_longest_request(_):
     def message(size):
-        with Workbench(port=PORT) as bench:
+        with notebook() as bench:
             try:
                 bench.submit("x" * (size - len('{"id": 1, "op": ""}'))).result()
             except Refused as refused:
@@ -99,9 +79,9 @@ class Interrupted(Workbench):
         return super().submit(op, **fields)
 
 
-def spread(bench, count):
+def full_group(bench, count):
     """Makes a group in which every outcome is possible."""
-    first, *rest = [qubit.h() for qubit in bench.qubits(count)]
+    first, *rest = superposed(bench, count)
     return [first.x(*rest), *rest]
 
 
@@ -111,7 +91,7 @@ def listing(qubit):
 
 
 def a_listing_starts_again_if_its_group_changes(bench):
-    qubits = spread(bench, 9)
+    qubits = full_group(bench, 9)
     for spoiled_tries in (1, 2):
         angles = [0.3] * spoiled_tries
         with Interrupted(lambda: angles and qubits[1].ry(angles.pop())) as reader:
@@ -120,7 +100,7 @@ def a_listing_starts_again_if_its_group_changes(bench):
 
 
 def a_listing_gives_up_after_three_spoiled_tries(bench):
-    qubits, gates = spread(bench, 9), []
+    qubits, gates = full_group(bench, 9), []
     with Interrupted(lambda: gates.append(qubits[1].ry(0.3))) as reader:
         try:
             Qubit(reader, qubits[0].handle).state()
@@ -138,7 +118,7 @@ def a_listing_starts_again_if_its_group_shrinks_or_grows(bench):
         lambda qubits: qubits[1].free(),
         lambda qubits: bench.qubits(1)[0].x(qubits[1]),
     ):
-        qubits, changes = spread(bench, 10), [change]
+        qubits, changes = full_group(bench, 10), [change]
         with Interrupted(lambda: changes and changes.pop()(qubits)) as reader:
             assert listing(Qubit(reader, qubits[0].handle)) == listing(qubits[0])
 
@@ -150,8 +130,8 @@ def listings_beside_a_busy_notebook_add_up(bench):
             time.sleep(0.05)
 
     for count in (8, 12):  # The first has one page, so it can't be spoiled.
-        qubit = spread(bench, count)[0]
-        with Workbench(port=PORT) as other, ThreadPoolExecutor(1) as pool:
+        qubit = full_group(bench, count)[0]
+        with notebook() as other, ThreadPoolExecutor(1) as pool:
             turning = pool.submit(turn, Qubit(other, qubit.state()[0][0].handle))
             while not turning.done():
                 try:
@@ -176,7 +156,7 @@ def calls_overtake_more_runs_than_there_are_workers(bench):
     for run in runs:
         tallies = iter(run)
         assert next(tallies)["completed"] < next(tallies)["completed"]
-    with Workbench(port=PORT) as other:
+    with notebook() as other:
         assert [Qubit(other, pair[0].handle).stop_trials() for pair in pairs] == [1] * 20
     for reply in (run.result() for run in runs):
         assert reply["tally"]["00"] + reply["tally"]["11"] == reply["completed"]
@@ -202,8 +182,8 @@ def short_runs_overtake_runs_whose_one_trial_takes_seconds(bench):
 def many_notebooks_share_a_qubit_and_no_flip_is_lost(bench):
     [shared] = bench.qubits(1)
 
-    def notebook(_):
-        with Workbench(port=PORT) as mine:
+    def flip(_):
+        with notebook() as mine:
             one = mine.qubits(1)[0].x()
             for _ in range(21):
                 Qubit(mine, shared.handle).x(one)
@@ -211,7 +191,7 @@ def many_notebooks_share_a_qubit_and_no_flip_is_lost(bench):
 
     # Each notebook's qubit is in the shared one's group until it's measured, and a group holds 20.
     with ThreadPoolExecutor(19) as pool:
-        list(pool.map(notebook, range(25)))
+        list(pool.map(flip, range(25)))
     assert shared.measure() == 1
 
 
@@ -223,35 +203,22 @@ def merges_are_refused_when_memory_runs_low(bench):
     entangled(bench, 20)
 
 
-def run_checks(memory, *checks):
-    command = [os.environ["PROGRAM"], "--listen", f"127.0.0.1:{PORT}"]
-    environment = {**os.environ, "STET_MEMORY": memory}
-    with subprocess.Popen(command, stdout=subprocess.PIPE, env=environment) as server:
-        try:
-            assert server.stdout.readline().startswith(b"listening")
-            for check in checks:
-                start = time.monotonic()
-                with Workbench(port=PORT) as bench:
-                    check(bench)
-                print(f"{check.__name__}: {time.monotonic() - start:.2f} s")
-        finally:
-            server.kill()
-
-
-run_checks(
-    "4G",
-    the_demo_teleports_and_violates_bells_inequality,
-    the_largest_group_works_and_grows_no_further,
-    a_run_that_is_too_long_to_send_leaves_the_pair,
-    among_threads_only_the_calls_that_are_too_long_are_refused,
-    the_client_and_the_server_agree_on_the_longest_request,
-    a_listing_starts_again_if_its_group_changes,
-    a_listing_gives_up_after_three_spoiled_tries,
-    a_listing_starts_again_if_its_group_shrinks_or_grows,
-    listings_beside_a_busy_notebook_add_up,
-    the_largest_tally_adds_up,
-    calls_overtake_more_runs_than_there_are_workers,
-    short_runs_overtake_runs_whose_one_trial_takes_seconds,
-    many_notebooks_share_a_qubit_and_no_flip_is_lost,
-)
-run_checks("512M", merges_are_refused_when_memory_runs_low)
+with server(time_limit=300):
+    run_checks(
+        the_demo_teleports_and_violates_bells_inequality,
+        the_largest_group_works_and_grows_no_further,
+        a_run_that_is_too_long_to_send_leaves_the_pair,
+        among_threads_only_the_calls_that_are_too_long_are_refused,
+        the_client_and_the_server_agree_on_the_longest_request,
+        a_listing_starts_again_if_its_group_changes,
+        a_listing_gives_up_after_three_spoiled_tries,
+        a_listing_starts_again_if_its_group_shrinks_or_grows,
+        listings_beside_a_busy_notebook_add_up,
+        the_largest_tally_adds_up,
+        calls_overtake_more_runs_than_there_are_workers,
+        short_runs_overtake_runs_whose_one_trial_takes_seconds,
+        many_notebooks_share_a_qubit_and_no_flip_is_lost,
+        given=notebook,
+    )
+with server("512M"):
+    run_checks(merges_are_refused_when_memory_runs_low, given=notebook)

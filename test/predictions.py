@@ -1,29 +1,15 @@
 #!/usr/bin/env python3
 """Asks the built server for predictions through the notebook client, up to the largest sizes."""
-import os
-import re
-import subprocess
-import sys
-import time
 from math import cos, pi, sin, sqrt
-from pathlib import Path
 
-PROJECT = Path(__file__).resolve().parent.parent
-sys.path.insert(0, str(PROJECT / "client"))
-from workbench import Refused, Workbench, step
-
-PORT = int(os.environ["PORT"])
-
-
-def assert_close(found, expected, within=1e-9):
-    assert len(found) == len(expected), (found, expected)
-    assert all(abs(one - other) <= within for one, other in zip(found, expected)), (found, expected)
+from helpers.experiments import assert_close, readme_example, refusal
+from helpers.server import notebook, run_checks, server
+from workbench import step
 
 
 def the_readme_works_out_bells_s(bench):
-    examples = re.findall(r"```python\n(.*?)```", (PROJECT / "README.md").read_text("utf-8"), re.DOTALL)
     names = {"bench": bench, "step": step}
-    exec(next(example for example in examples if "bench.expect" in example), names)
+    exec(readme_example("bench.expect"), names)
     assert_close([names["S"]], [2 * sqrt(2)])
 
 
@@ -50,12 +36,7 @@ def terms_in_a_dictionary_keep_their_weights_and_their_order(bench):
     assert_close([*reply["values"], reply["value"]], [0.866025, 0.5, 1.232051], within=1e-6)
     assert_close([bench.expect([c], ["x", ("z", -1)])["value"]], [0.366025], within=1e-6)
     for empty in ({}, []):
-        try:
-            bench.expect([c], empty)
-        except Refused as refused:
-            assert refused.code == "bad_request"
-        else:
-            assert False, "it was answered"
+        assert refusal(lambda: bench.expect([c], empty)) == "bad_request"
 
 
 def time_steps(chain):
@@ -107,26 +88,12 @@ def the_largest_predictions_are_right(bench):
     assert_close([reply["value"]], [-1e9 * sum(expected)], within=256)
 
 
-def run_checks(memory, *checks):
-    command = [os.environ["PROGRAM"], "--listen", f"127.0.0.1:{PORT}"]
-    environment = {**os.environ, "STET_MEMORY": memory}
-    with subprocess.Popen(command, stdout=subprocess.PIPE, env=environment) as server:
-        try:
-            assert server.stdout.readline().startswith(b"listening")
-            for check in checks:
-                start = time.monotonic()
-                with Workbench(port=PORT) as bench:
-                    check(bench)
-                print(f"{check.__name__}: {time.monotonic() - start:.2f} s")
-        finally:
-            server.kill()
-
-
-run_checks(
-    "4G",
-    the_readme_works_out_bells_s,
-    the_client_offers_every_prediction_with_steps,
-    terms_in_a_dictionary_keep_their_weights_and_their_order,
-    a_chain_of_spins_has_its_energy_by_gates_or_by_steps,
-    the_largest_predictions_are_right,
-)
+with server(time_limit=300):
+    run_checks(
+        the_readme_works_out_bells_s,
+        the_client_offers_every_prediction_with_steps,
+        terms_in_a_dictionary_keep_their_weights_and_their_order,
+        a_chain_of_spins_has_its_energy_by_gates_or_by_steps,
+        the_largest_predictions_are_right,
+        given=notebook,
+    )
