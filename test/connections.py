@@ -6,49 +6,8 @@ import threading
 import time
 
 from helpers.experiments import ENDLESS
-from helpers.server import PORT, run_checks, server
-
-
-class Connection:
-    def __init__(self):
-        self.socket = socket.create_connection(("127.0.0.1", PORT), timeout=60)
-        self.lines = self.socket.makefile("rb")
-
-    def send(self, *requests):
-        self.socket.sendall("".join(json.dumps(each) + "\n" for each in requests).encode())
-
-    def receive(self):
-        return json.loads(self.lines.readline())
-
-    def last_reply(self):
-        deadline = time.monotonic() + 60
-        while (reply := self.receive()).get("status") == "running":
-            assert time.monotonic() < deadline, "only tallies are coming"
-        return reply
-
-    def ask(self, op, **fields):
-        self.send({"id": 0, "op": op, **fields})
-        return self.last_reply()
-
-    def new_qubit(self):
-        return self.ask("new")["qubits"][0]
-
-    def new_largest_group(self):
-        first, *others = self.ask("new", count=20)["qubits"]
-        assert self.ask("x", qubit=first, controls=others)["ok"]
-        return [first, *others]
-
-    def start_endless_run(self, qubit):
-        steps = [{"op": "measure", "qubit": qubit}]
-        self.send({"id": -1, "op": "trials", "count": ENDLESS, "steps": steps})
-        assert self.receive()["status"] == "running"
-
-    def last_replies_until_closed(self):
-        return [each for each in map(json.loads, self.lines) if each.get("status") != "running"]
-
-    def close(self):
-        self.lines.close()
-        self.socket.close()
+from helpers.raw import Connection
+from helpers.server import run_checks, server
 
 
 def flips(qubit, count):

@@ -1,14 +1,12 @@
 #!/usr/bin/env python3
 """On the built server, calls that were let in before memory filled end no run and cut nobody off."""
-import json
 import random
-import socket
 import time
 
-from memory import (
-    ENDLESS, PORT, Refused, Workbench, assert_streams_until_stopped, fill, has_fitted, run_checks,
-    server_with_bystander, step, tightest_run,
-)
+from helpers.experiments import ENDLESS, assert_streams_until_stopped
+from helpers.memory import fill, has_fitted, hold_up_looks, tightest_run
+from helpers.server import notebook, run_checks, server_with_bystander
+from workbench import Refused, step
 
 
 def assert_answered_or_refused(looks, fields):
@@ -20,7 +18,7 @@ def assert_answered_or_refused(looks, fields):
 
 
 def looks_that_wait_behind_a_gate_do_not_end_the_run():
-    with server_with_bystander("256M"), Workbench(port=PORT) as bench:
+    with server_with_bystander("256M"), notebook() as bench:
         [a] = bench.qubits(1)
         run = bench.trials(ENDLESS, *[step("measure", a)] * 16)
         next(iter(run))
@@ -36,8 +34,8 @@ def looks_that_wait_behind_a_gate_do_not_end_the_run():
 def no_flood_of_waiting_looks_ends_a_run_that_only_just_fits():
     """The looks wait for the run itself, or for another. Each flood could fill 16 MiB."""
     rng = random.Random(0)
-    with server_with_bystander("256M"), Workbench(port=PORT) as bench:
-        (other, lone), flooders = bench.qubits(2), [Workbench(port=PORT) for _ in range(2)]
+    with server_with_bystander("256M"), notebook() as bench:
+        (other, lone), flooders = bench.qubits(2), [notebook() for _ in range(2)]
         qubit, run = tightest_run(bench)
         for step_count in (1, 3, 66, 514, 1000):
             watched, other_run = rng.choice((qubit, other)), bench.trials(ENDLESS, step("measure", other))
@@ -54,8 +52,8 @@ def no_flood_of_waiting_looks_ends_a_run_that_only_just_fits():
 
 
 def begin_runs_as_memory_fills(memory, notebooks, runs_each, measurements, seconds):
-    with server_with_bystander(memory), Workbench(port=PORT) as bench:
-        groups = [Workbench(port=PORT).qubits(runs_each) for _ in range(notebooks)]
+    with server_with_bystander(memory), notebook() as bench:
+        groups = [notebook().qubits(runs_each) for _ in range(notebooks)]
         qubits = [qubit for group in groups for qubit in group]
         runs = [qubit.bench.trials(ENDLESS, *[step("measure", qubit)] * measurements) for qubit in qubits]
         for size in (20, 18, 16):
@@ -77,28 +75,21 @@ def small_replies_that_pile_up_on_a_full_server_cut_nobody_off():
         ("density", 4, {}, 2200),
         ("expect", 1, {"terms": [{"pauli": "x"}] * 256}, 800),
     ):
-        with server_with_bystander("256M"), Workbench(port=PORT) as bench:
+        with server_with_bystander("256M"), notebook() as bench:
             first, *others = qubits = [qubit.ry(1.0) for qubit in bench.qubits(size)]
             run = bench.trials(ENDLESS, step("measure", first.z(*others)))
-            bench.submit("z", qubit=first)
-            bench.qubits(1)  # The gate has been read.
-            handles = [qubit.handle for qubit in qubits]
-            named = {"qubit": handles[0]} if op == "state" else {"qubits": handles}
-            requests = [json.dumps({"id": 0, "op": op, **named, **fields})] * count + ['{"id":1,"op":"new"}']
-            readers = [socket.create_connection(("127.0.0.1", PORT)).makefile("rw") for _ in range(2)]
-            for reader in readers:
-                print("\n".join(requests), file=reader, flush=True)
-                assert json.loads(reader.readline())["id"] == 1
+            named = {"qubit": first} if op == "state" else {"qubits": qubits}
+            readers = hold_up_looks(first, {"op": op, **named, **fields}, count)
             for filler in (20, 18, 16):
                 fill(bench, filler)
             assert_streams_until_stopped(first, run)
             first.z()  # This waits for all the looks.
             for reader in readers * count:
-                assert json.loads(reader.readline()).get("error") in (None, "out_of_memory")
+                assert reader.receive().get("error") in (None, "out_of_memory")
 
 
 def small_calls_work_when_merges_have_taken_all_that_they_can():
-    with server_with_bystander("256M"), Workbench(port=PORT) as bench:
+    with server_with_bystander("256M"), notebook() as bench:
         qubits = bench.qubits(10)
         run = bench.trials(ENDLESS, *[step("measure", qubit) for qubit in qubits])
         (largest, *_), *_ = [group for size in (20, 18, 16, 14, 12, 10) for group in fill(bench, size)]

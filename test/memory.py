@@ -1,73 +1,13 @@
 #!/usr/bin/env python3
 """Near its memory limit the built server may refuse calls, but it answers them all and drops nobody."""
-import json
-import os
 import random
-import socket
-import subprocess
-import sys
-import threading
 import time
 from concurrent.futures import ThreadPoolExecutor
-from contextlib import contextmanager
-from pathlib import Path
 
-sys.path.insert(0, str(Path(__file__).resolve().parent.parent / "client"))
-from workbench import Qubit, Refused, Workbench, step
-
-PORT = int(os.environ["PORT"])
-ENDLESS = 10**15
-
-
-@contextmanager
-def server_with_bystander(memory):
-    """Runs a server. A notebook flips one qubit on it throughout, and no flip may fail."""
-    command = [os.environ["PROGRAM"], "--listen", f"127.0.0.1:{PORT}"]
-    environment = {**os.environ, "STET_MEMORY": memory}
-    with subprocess.Popen(command, stdout=subprocess.PIPE, env=environment) as server:
-        watchdog = threading.Timer(120, server.kill)  # This ends the wait for a call that was lost.
-        watchdog.start()
-        try:
-            assert server.stdout.readline().startswith(b"listening")
-            [qubit], done, flips = Workbench(port=PORT).qubits(1), threading.Event(), []
-
-            def flip():
-                while not done.wait(0.001):
-                    flips.append(qubit.bench.submit("x", qubit=qubit))
-
-            bystander = threading.Thread(target=flip, daemon=True)
-            bystander.start()
-            yield
-            done.set()
-            bystander.join()
-            assert all(call.result()["ok"] for call in flips)
-            assert qubit.measure() == len(flips) % 2
-        finally:
-            watchdog.cancel()
-            server.kill()
-
-
-def has_fitted(call):
-    try:
-        call.result()
-    except Refused as refused:
-        assert refused.code == "out_of_memory", refused
-        return False
-    return True
-
-
-def new_group(bench, size):
-    """Returns None if there's no room."""
-    new = bench.submit("new", count=size)
-    if not has_fitted(new):
-        return None
-    first, *others = (Qubit(bench, handle) for handle in new.result()["qubits"])
-    return [first, *others] if has_fitted(bench.submit("x", qubit=first, controls=others)) else None
-
-
-def fill(bench, size):
-    """Makes groups until one is refused."""
-    return list(iter(lambda: new_group(bench, size), None))
+from helpers.experiments import ENDLESS, assert_streams_until_stopped, streaming
+from helpers.memory import fill, has_fitted, hold_up_looks, new_group, tightest_run
+from helpers.server import notebook, run_checks, server_with_bystander
+from workbench import Refused, step
 
 
 def rejoining_steps(group, rounds):
@@ -77,7 +17,7 @@ def rejoining_steps(group, rounds):
 
 
 def runs_that_need_many_tables_cut_nobody_off():
-    with server_with_bystander("256M"), Workbench(port=PORT) as bench:
+    with server_with_bystander("256M"), notebook() as bench:
         groups = [new_group(bench, 16) for _ in range(16)]
         for _ in range(9):
             new_group(bench, 20)
@@ -87,9 +27,9 @@ def runs_that_need_many_tables_cut_nobody_off():
 
 
 def floods_on_a_full_server_cut_nobody_off():
-    with server_with_bystander("256M"), Workbench(port=PORT) as bench:
-        [qubit], flooders = bench.qubits(1), [Workbench(port=PORT) for _ in range(2)]
-        next(iter(bench.trials(ENDLESS, step("measure", qubit))))
+    with server_with_bystander("256M"), notebook() as bench:
+        [qubit], flooders = bench.qubits(1), [notebook() for _ in range(2)]
+        streaming(bench, step("measure", qubit))
         for size in (20, 16):
             fill(bench, size)
         steps = [step("measure", qubit)] * 16  # Such a run takes 512 KiB while it waits.
@@ -105,7 +45,7 @@ def floods_on_a_full_server_cut_nobody_off():
 
 
 def predictions_that_copy_many_tables_cut_nobody_off():
-    with server_with_bystander("256M"), Workbench(port=PORT) as bench:
+    with server_with_bystander("256M"), notebook() as bench:
         groups = fill(bench, 20)
         before = [group[0].state()[1] for group in groups]
 
@@ -127,8 +67,8 @@ def predictions_that_copy_many_tables_cut_nobody_off():
 
 
 def floods_of_predictions_on_a_full_server_cut_nobody_off():
-    with server_with_bystander("256M"), Workbench(port=PORT) as bench:
-        qubits, flooders = bench.qubits(16), [Workbench(port=PORT) for _ in range(2)]
+    with server_with_bystander("256M"), notebook() as bench:
+        qubits, flooders = bench.qubits(16), [notebook() for _ in range(2)]
         fill(bench, 20)
         steps = [step("h", qubit) for qubit in qubits]
         calls = [flooder.submit("chances", qubits=qubits, steps=steps) for _ in range(20) for flooder in flooders]
@@ -136,28 +76,24 @@ def floods_of_predictions_on_a_full_server_cut_nobody_off():
         assert all(len(call.result()["chances"]) == 65_536 for call in calls if has_fitted(call))
 
 
-def pile_up_replies(qubit, readers, request):
-    """A gate behind a run holds up 31 looks from each reader, so that they're answered together."""
-    next(iter(qubit.bench.trials(ENDLESS, step("measure", qubit))))
-    qubit.bench.submit("z", qubit=qubit)
-    qubit.bench.qubits(1)  # The gate has been read.
-    for reader in readers:
-        print("\n".join([request] * 31 + ['{"id":1,"op":"new"}']), file=reader, flush=True)
-        assert json.loads(reader.readline())["id"] == 1
-    qubit.stop_trials()
-    qubit.state()
+def pile_up_chances(qubits):
+    """Returns two readers, each with 31 unread `chances` of these qubits, which is nearly a backlog."""
+    bench = qubits[0].bench
+    streaming(bench, step("measure", qubits[0]))
+    readers = hold_up_looks(qubits[0], {"op": "chances", "qubits": qubits}, 31)
+    qubits[0].stop_trials()
+    qubits[0].state()  # This waits for all the looks.
+    return readers
 
 
 def slow_readers_of_chances_keep_their_connections_when_memory_fills():
-    with server_with_bystander("256M"), Workbench(port=PORT) as bench:
+    with server_with_bystander("256M"), notebook() as bench:
         qubits = [qubit.ry(1.0) for qubit in bench.qubits(16)]
-        request = json.dumps({"id": 0, "op": "chances", "qubits": [qubit.handle for qubit in qubits]})
-        readers = [socket.create_connection(("127.0.0.1", PORT)).makefile("rw") for _ in range(2)]
-        pile_up_replies(qubits[0], readers, request)
+        readers = pile_up_chances(qubits)
 
         def read(count):
             for reader in readers * count:
-                assert reader.readline().count(":") == 2 + 65_536
+                assert reader.lines.readline().count(b":") == 2 + 65_536
 
         read(4)
         for size in (20, 18, 16):
@@ -165,28 +101,8 @@ def slow_readers_of_chances_keep_their_connections_when_memory_fills():
         read(27)
 
 
-def tightest_run(bench):
-    """Fills the server, makes just enough room for a run on 20 qubits, and returns its qubit and it."""
-    (qubit, *_), *spare = fill(bench, 20)
-    while True:
-        for each in spare.pop():
-            each.free()
-        run = bench.trials(ENDLESS, step("measure", qubit))
-        try:
-            for _ in zip(range(5), run):
-                pass
-            return qubit, run
-        except Refused as refused:
-            assert refused.code == "out_of_memory", refused
-
-
-def assert_streams_until_stopped(qubit, run):
-    assert [reply["status"] for _, reply in zip(range(3), run)] == ["running"] * 3
-    assert qubit.stop_trials() == 1 and run.result()["status"] == "stopped"
-
-
 def a_look_that_takes_the_memory_of_a_run_does_not_end_it():
-    with server_with_bystander("256M"), Workbench(port=PORT) as bench:
+    with server_with_bystander("256M"), notebook() as bench:
         qubit, run = tightest_run(bench)
         for _ in range(3):
             look = bench.submit("chances", qubits=[qubit], steps=[step("x", qubit)] * 101)
@@ -195,15 +111,13 @@ def a_look_that_takes_the_memory_of_a_run_does_not_end_it():
 
 
 def unread_looks_that_take_the_memory_of_a_run_do_not_end_it():
-    with server_with_bystander("256M"), Workbench(port=PORT) as bench:
+    with server_with_bystander("256M"), notebook() as bench:
         watched = [qubit.ry(1.0) for qubit in bench.qubits(16)]
-        request = json.dumps({"id": 0, "op": "chances", "qubits": [qubit.handle for qubit in watched]})
         qubit, run = tightest_run(bench)
-        readers = [socket.create_connection(("127.0.0.1", PORT)).makefile("rw") for _ in range(2)]
-        pile_up_replies(watched[0], readers, request)
+        readers = pile_up_chances(watched)
         time.sleep(1)
         for reader in readers * 31:
-            assert reader.readline().count(":") == 2 + 65_536
+            assert reader.lines.readline().count(b":") == 2 + 65_536
         assert_streams_until_stopped(qubit, run)
 
 
@@ -230,7 +144,7 @@ def random_call(rng, bench, group):
 
 def random_notebook(seed):
     rng = random.Random(seed)
-    with Workbench(port=PORT) as bench:
+    with notebook() as bench:
         groups = []
         for _ in range(3):
             sizes = rng.choices((2, 12, 14, 16, 17, 18, 19, 20), k=16)
@@ -252,21 +166,13 @@ def no_mix_of_heavy_calls_cuts_anybody_off():
             list(pool.map(random_notebook, range(3 * seed, 3 * seed + 3)))
 
 
-def run_checks(*checks):
-    for check in checks:
-        start = time.monotonic()
-        check()
-        print(f"{check.__name__}: {time.monotonic() - start:.2f} s")
-
-
-if __name__ == "__main__":
-    run_checks(
-        runs_that_need_many_tables_cut_nobody_off,
-        floods_on_a_full_server_cut_nobody_off,
-        predictions_that_copy_many_tables_cut_nobody_off,
-        floods_of_predictions_on_a_full_server_cut_nobody_off,
-        slow_readers_of_chances_keep_their_connections_when_memory_fills,
-        a_look_that_takes_the_memory_of_a_run_does_not_end_it,
-        unread_looks_that_take_the_memory_of_a_run_do_not_end_it,
-        no_mix_of_heavy_calls_cuts_anybody_off,
-    )
+run_checks(
+    runs_that_need_many_tables_cut_nobody_off,
+    floods_on_a_full_server_cut_nobody_off,
+    predictions_that_copy_many_tables_cut_nobody_off,
+    floods_of_predictions_on_a_full_server_cut_nobody_off,
+    slow_readers_of_chances_keep_their_connections_when_memory_fills,
+    a_look_that_takes_the_memory_of_a_run_does_not_end_it,
+    unread_looks_that_take_the_memory_of_a_run_do_not_end_it,
+    no_mix_of_heavy_calls_cuts_anybody_off,
+)

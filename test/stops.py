@@ -1,10 +1,12 @@
 #!/usr/bin/env python3
 """A `stop` on the built server ends every run with its last tally, and cuts nobody off."""
-import json
-import socket
 import time
 
-from memory import ENDLESS, PORT, Workbench, fill, run_checks, server_with_bystander, step
+from helpers.experiments import ENDLESS
+from helpers.memory import fill
+from helpers.raw import Connection
+from helpers.server import notebook, run_checks, server_with_bystander
+from workbench import step
 
 
 def wide_runs(bench, qubit, count):
@@ -17,10 +19,10 @@ def assert_stopped(replies):
 
 
 def a_stop_ends_the_wide_runs_of_five_other_connections():
-    with server_with_bystander("4G"), Workbench(port=PORT) as bench:
+    with server_with_bystander("4G"), notebook() as bench:
         (a, b), runs = bench.qubits(2), []
         b.x()
-        for other in [Workbench(port=PORT) for _ in range(5)]:
+        for other in [notebook() for _ in range(5)]:
             runs += wide_runs(other, a, 31)
             other.submit("state", qubit=a).result()
         assert a.stop_trials() == 155
@@ -29,7 +31,7 @@ def a_stop_ends_the_wide_runs_of_five_other_connections():
 
 
 def a_stop_ends_wide_runs_on_a_full_server():
-    with server_with_bystander("256M"), Workbench(port=PORT) as bench:
+    with server_with_bystander("256M"), notebook() as bench:
         a, b = bench.qubits(2)
         b.x()
         runs = wide_runs(bench, a, 32)
@@ -40,36 +42,20 @@ def a_stop_ends_wide_runs_on_a_full_server():
         assert b.measure() == 1
 
 
-class Sender:
-    """A notebook that reads nothing until it's asked to, so its replies pile up on the server."""
-
-    def __init__(self):
-        self.lines = socket.create_connection(("127.0.0.1", PORT)).makefile("rw")
-
-    def send_runs(self, qubits, measurements, count):
-        steps = [step("h", qubit) for qubit in qubits]
-        steps += [step("measure", qubits[at % len(qubits)]) for at in range(measurements)]
-        run = {"id": 0, "op": "trials", "count": ENDLESS, "steps": steps}
-        self.lines.write((json.dumps(run, default=lambda qubit: qubit.handle) + "\n") * count)
-
-    def last_replies(self, count):
-        self.lines.flush()
-        replies = (json.loads(line) for line in self.lines)
-        return [next(it for it in replies if it.get("status") != "running") for _ in range(count)]
-
-    def wait_until_read(self):
-        self.lines.write('{"id":1,"op":"new"}\n')
-        assert self.last_replies(1)[0]["id"] == 1
+def send_runs(sender, qubits, measurements, count):
+    steps = [step("h", qubit) for qubit in qubits]
+    steps += [step("measure", qubits[at % len(qubits)]) for at in range(measurements)]
+    sender.send(*[{"id": 0, "op": "trials", "count": ENDLESS, "steps": steps}] * count)
 
 
 def stop_runs(memory, senders, groups, runs, qubits, measurements):
     """Each sender has `runs` runs on each of some groups, and one notebook stops them all."""
-    with server_with_bystander(memory), Workbench(port=PORT) as bench:
+    with server_with_bystander(memory), notebook() as bench:
         b = bench.qubits(1)[0].x()
-        groups, senders = [bench.qubits(qubits) for _ in range(groups)], [Sender() for _ in range(senders)]
+        groups, senders = [bench.qubits(qubits) for _ in range(groups)], [Connection() for _ in range(senders)]
         for sender in senders:
             for group in groups:
-                sender.send_runs(group, measurements, runs)
+                send_runs(sender, group, measurements, runs)
             sender.wait_until_read()
         time.sleep(2)  # The tallies fill up.
         for size in (20, 18) if memory == "256M" else ():
@@ -79,7 +65,7 @@ def stop_runs(memory, senders, groups, runs, qubits, measurements):
         for size in (18, 16, 14) if memory == "256M" else ():
             fill(bench, size)
         for sender in senders:
-            assert_stopped(sender.last_replies(len(groups) * runs))
+            assert_stopped(sender.last_reply() for _ in range(len(groups) * runs))
             sender.wait_until_read()
         assert b.measure() == 1
 

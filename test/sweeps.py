@@ -2,19 +2,9 @@
 """On the built server, runs that are waiting hold up no look, no `stop` and no other group."""
 import time
 
-from memory import ENDLESS, PORT, Refused, Workbench, run_checks, server_with_bystander, step
-
-
-def spread(bench, count):
-    return [qubit.h() for qubit in bench.qubits(count)]
-
-
-def measurements(qubits):
-    return [step("measure", qubit) for qubit in qubits]
-
-
-def assert_is_even(chances):
-    assert {key: round(it, 9) for key, it in chances.items()} == {"0": 0.5, "1": 0.5}
+from helpers.experiments import ENDLESS, assert_is_even, measurements, superposed
+from helpers.server import notebook, run_checks, server_with_bystander
+from workbench import Refused, step
 
 
 def assert_stop_has_counted(stop, replies):
@@ -24,8 +14,8 @@ def assert_stop_has_counted(stop, replies):
 
 
 def a_sweep_of_runs_holds_nothing_up():
-    with server_with_bystander("4G"), Workbench(port=PORT) as bench:
-        qubits, [other] = spread(bench, 16), bench.qubits(1)
+    with server_with_bystander("4G"), notebook() as bench:
+        qubits, [other] = superposed(bench, 16), bench.qubits(1)
         start = time.monotonic()
         runs = [bench.trials(10**7, *measurements(qubits)) for _ in range(300)]
         look, gate = bench.submit("chances", qubits=qubits[:1]), bench.submit("h", qubit=other)
@@ -37,8 +27,8 @@ def a_sweep_of_runs_holds_nothing_up():
 
 
 def a_sweep_of_short_runs_finishes():
-    with server_with_bystander("4G"), Workbench(port=PORT) as bench:
-        qubits = spread(bench, 16)
+    with server_with_bystander("4G"), notebook() as bench:
+        qubits = superposed(bench, 16)
         for run in [bench.trials(1000, *measurements(qubits)) for _ in range(300)]:
             assert run.result()["status"] == "finished" and sum(run.result()["tally"].values()) == 1000
 
@@ -63,8 +53,8 @@ def assert_others_get_past(bench, qubit, other, runs):
 
 
 def a_sweep_of_the_longest_runs_waits_its_turn():
-    with server_with_bystander("4G"), Workbench(port=PORT) as bench:
-        qubits, [other] = spread(bench, 20), bench.qubits(1)
+    with server_with_bystander("4G"), notebook() as bench:
+        qubits, [other] = superposed(bench, 20), bench.qubits(1)
         steps = [step("z", qubit) for qubit in qubits] * 51 + measurements(qubits[:16])
         runs = [bench.trials(ENDLESS, *steps) for _ in range(300)]
         assert_is_even(bench.chances(qubits[:1]))
@@ -72,7 +62,7 @@ def a_sweep_of_the_longest_runs_waits_its_turn():
 
 
 def a_sweep_with_large_looks_behind_its_gates_holds_nothing_up():
-    with server_with_bystander("4G"), Workbench(port=PORT) as bench:
+    with server_with_bystander("4G"), notebook() as bench:
         qubits, [other], runs = bench.qubits(16), bench.qubits(1), []
         for _ in range(1000):
             bench.submit("x", qubit=qubits[0])
@@ -82,7 +72,7 @@ def a_sweep_with_large_looks_behind_its_gates_holds_nothing_up():
 
 
 def runs_past_the_limit_are_refused_and_hold_nothing_up():
-    with server_with_bystander("4G"), Workbench(port=PORT) as bench:
+    with server_with_bystander("4G"), notebook() as bench:
         qubit, other = bench.qubits(2)
         runs = [bench.trials(ENDLESS, *measurements([qubit] * 16)) for _ in range(25_000)]
         assert qubit.bloch() == [0, 0, 1]

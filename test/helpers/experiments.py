@@ -58,6 +58,11 @@ def assert_streams(run):
     assert second["status"] == "running" and first["completed"] < second["completed"]
 
 
+def assert_streams_until_stopped(qubit, run):
+    assert [reply["status"] for _, reply in zip(range(3), run)] == ["running"] * 3
+    assert qubit.stop_trials() == 1 and run.result()["status"] == "stopped"
+
+
 def assert_stopped_with(run, chances):
     """A count may be off by six standard deviations."""
     last = run.result()

@@ -30,6 +30,25 @@ def notebook():
     return Workbench(port=PORT)
 
 
+@contextmanager
+def server_with_bystander(memory):
+    """Runs a server. A notebook flips one qubit on it throughout, and no flip may fail."""
+    with server(memory):
+        [qubit], done, flips = notebook().qubits(1), threading.Event(), []
+
+        def flip():
+            while not done.wait(0.001):
+                flips.append(qubit.bench.submit("x", qubit=qubit))
+
+        bystander = threading.Thread(target=flip, daemon=True)
+        bystander.start()
+        yield
+        done.set()
+        bystander.join()
+        assert all(call.result()["ok"] for call in flips)
+        assert qubit.measure() == len(flips) % 2
+
+
 def run_checks(*checks, given=None):
     """Runs and times each check. `given()` opens what to pass it, such as a `notebook`."""
     for check in checks:
