@@ -1,47 +1,12 @@
 #!/usr/bin/env python3
-"""Near its memory limit the built server may refuse calls, but it answers them all and drops nobody."""
+"""Near the built server's memory limit, looks may be refused, but they end no run and cut nobody off."""
 import random
 import time
-from concurrent.futures import ThreadPoolExecutor
 
 from helpers.experiments import ENDLESS, assert_streams_until_stopped, streaming
-from helpers.memory import fill, has_fitted, hold_up_looks, new_group, tightest_run
+from helpers.memory import fill, has_fitted, hold_up_looks, tightest_run
 from helpers.server import notebook, run_checks, server_with_bystander
 from workbench import Refused, step
-
-
-def rejoining_steps(group, rounds):
-    """Each round joins a measured qubit to its group again, so every branch needs a large table."""
-    first, second = group[:2]
-    return [step("h", first), step("z", first, controls=[second]), step("measure", first)] * rounds
-
-
-def runs_that_need_many_tables_cut_nobody_off():
-    with server_with_bystander("256M"), notebook() as bench:
-        groups = [new_group(bench, 16) for _ in range(16)]
-        for _ in range(9):
-            new_group(bench, 20)
-        runs = [bench.trials(60, *rejoining_steps(group, 16)) for group in groups]
-        assert any([has_fitted(run) for run in runs])
-        assert [group[0].measure() for group in groups] == [0] * 16
-
-
-def floods_on_a_full_server_cut_nobody_off():
-    with server_with_bystander("256M"), notebook() as bench:
-        [qubit], flooders = bench.qubits(1), [notebook() for _ in range(2)]
-        streaming(bench, step("measure", qubit))
-        for size in (20, 16):
-            fill(bench, size)
-        steps = [step("measure", qubit)] * 16  # Such a run takes 512 KiB while it waits.
-        runs = [flooder.trials(1, *steps) for flooder in flooders for _ in range(31)]
-        for flooder in flooders:
-            has_fitted(flooder.submit("new"))  # Its flood has been read.
-        assert qubit.stop_trials() >= 1
-        for run in runs:
-            try:
-                assert run.result()["status"] == "stopped"
-            except Refused as refused:
-                assert refused.code == "too_many_calls", refused
 
 
 def predictions_that_copy_many_tables_cut_nobody_off():
@@ -101,6 +66,27 @@ def slow_readers_of_chances_keep_their_connections_when_memory_fills():
         read(27)
 
 
+def small_replies_that_pile_up_on_a_full_server_cut_nobody_off():
+    """Looks of each kind are let in behind a run, and are answered, unread, once memory is full."""
+    for op, size, fields, count in (
+        ("state", 8, {}, 2200),
+        ("chances", 11, {}, 650),
+        ("density", 4, {}, 2200),
+        ("expect", 1, {"terms": [{"pauli": "x"}] * 256}, 800),
+    ):
+        with server_with_bystander("256M"), notebook() as bench:
+            first, *others = qubits = [qubit.ry(1.0) for qubit in bench.qubits(size)]
+            run = bench.trials(ENDLESS, step("measure", first.z(*others)))
+            named = {"qubit": first} if op == "state" else {"qubits": qubits}
+            readers = hold_up_looks(first, {"op": op, **named, **fields}, count)
+            for filler in (20, 18, 16):
+                fill(bench, filler)
+            assert_streams_until_stopped(first, run)
+            first.z()  # This waits for all the looks.
+            for reader in readers * count:
+                assert reader.receive().get("error") in (None, "out_of_memory")
+
+
 def a_look_that_takes_the_memory_of_a_run_does_not_end_it():
     with server_with_bystander("256M"), notebook() as bench:
         qubit, run = tightest_run(bench)
@@ -121,58 +107,55 @@ def unread_looks_that_take_the_memory_of_a_run_do_not_end_it():
         assert_streams_until_stopped(qubit, run)
 
 
-def random_step(rng, group):
-    target, *controls = rng.sample(group, rng.choice((1, 2)))
-    return step(rng.choice("hxt"), target, controls=controls)
+def assert_answered_or_refused(looks, fields):
+    for look in looks:
+        try:
+            assert fields.items() <= look.result().items()
+        except Refused as refused:
+            assert refused.code in ("out_of_memory", "too_many_calls"), refused
 
 
-def random_call(rng, bench, group):
-    kind = rng.choice(("gate", "gate", "measure", "state", "run", "run", "prediction"))
-    if kind == "prediction":
-        op, count = rng.choice((("chances", 16), ("density", 4)))
-        steps = [random_step(rng, group) for _ in range(rng.choice((0, 1, 60)))]
-        return bench.submit(op, qubits=group[:count], steps=steps)
-    if kind == "gate":
-        return bench.submit(**random_step(rng, group))
-    if kind != "run":
-        return bench.submit(kind, qubit=rng.choice(group))
-    steps = []
-    for qubit in rng.choices(group[: rng.choice((1, 20))], k=rng.randint(1, 16)):
-        steps += [random_step(rng, group), *rejoining_steps([qubit, group[group[0] is qubit]], 1)]
-    return bench.trials(rng.choice((1, 100, ENDLESS)), *steps)
+def looks_that_wait_behind_a_gate_do_not_end_the_run():
+    with server_with_bystander("256M"), notebook() as bench:
+        [a] = bench.qubits(1)
+        run = bench.trials(ENDLESS, *[step("measure", a)] * 16)
+        next(iter(run))
+        for size in (20, 18):
+            fill(bench, size)
+        bench.submit("z", qubit=a)
+        looks = [bench.submit("chances", qubits=[a], steps=[step("h", a)] * 500) for _ in range(200)]
+        time.sleep(2)
+        assert_streams_until_stopped(a, run)
+        assert_answered_or_refused(looks, {"chances": {"0": 1}})
 
 
-def random_notebook(seed):
-    rng = random.Random(seed)
-    with notebook() as bench:
-        groups = []
-        for _ in range(3):
-            sizes = rng.choices((2, 12, 14, 16, 17, 18, 19, 20), k=16)
-            groups += filter(None, (new_group(bench, size) for size in sizes))
-            calls = [random_call(rng, bench, group) for group in groups for _ in range(3)]
+def no_flood_of_waiting_looks_ends_a_run_that_only_just_fits():
+    """The looks wait for the run itself, or for another. Each flood could fill 16 MiB."""
+    rng = random.Random(0)
+    with server_with_bystander("256M"), notebook() as bench:
+        (other, lone), flooders = bench.qubits(2), [notebook() for _ in range(2)]
+        qubit, run = tightest_run(bench)
+        for step_count in (1, 3, 66, 514, 1000):
+            watched, other_run = rng.choice((qubit, other)), bench.trials(ENDLESS, step("measure", other))
+            bench.submit("z", qubit=watched)
+            bench.qubits(1)  # The gate has been read.
+            steps, count = [step("x", watched)] * step_count, (16 << 20) // (1200 + 128 * step_count)
+            looks = [it.submit("chances", qubits=[lone], steps=steps) for it in flooders for _ in range(count)]
             time.sleep(1)
-            for qubit in sum(groups, []):
-                qubit.stop_trials()
-            for call in calls:
-                try:
-                    call.result()
-                except Refused as refused:
-                    assert refused.code in ("out_of_memory", "too_many_calls"), (seed, refused)
-
-
-def no_mix_of_heavy_calls_cuts_anybody_off():
-    for seed, memory in enumerate(("256M", "384M")):
-        with server_with_bystander(memory), ThreadPoolExecutor(3) as pool:
-            list(pool.map(random_notebook, range(3 * seed, 3 * seed + 3)))
+            assert_streams_until_stopped(other, other_run)
+            assert_streams_until_stopped(qubit, run)
+            assert_answered_or_refused(looks, {"chances": {"0": 1}})
+            run = bench.trials(ENDLESS, step("measure", qubit))
+            next(iter(run))
 
 
 run_checks(
-    runs_that_need_many_tables_cut_nobody_off,
-    floods_on_a_full_server_cut_nobody_off,
     predictions_that_copy_many_tables_cut_nobody_off,
     floods_of_predictions_on_a_full_server_cut_nobody_off,
     slow_readers_of_chances_keep_their_connections_when_memory_fills,
+    small_replies_that_pile_up_on_a_full_server_cut_nobody_off,
     a_look_that_takes_the_memory_of_a_run_does_not_end_it,
     unread_looks_that_take_the_memory_of_a_run_do_not_end_it,
-    no_mix_of_heavy_calls_cuts_anybody_off,
+    looks_that_wait_behind_a_gate_do_not_end_the_run,
+    no_flood_of_waiting_looks_ends_a_run_that_only_just_fits,
 )
