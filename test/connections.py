@@ -55,14 +55,19 @@ def a_flood_behind_an_endless_run_holds_up_no_other_group():
 
 def endless_runs_on_many_groups_hold_up_no_other_group():
     ann = Connection()
-    other, *qubits = ann.ask("new", count=34)["qubits"]
+    other, *qubits = ann.ask("new", count=41)["qubits"]  # There are five runs for each worker.
     runs = [
         {"id": id, "op": "trials", "count": ENDLESS, "steps": [{"op": "measure", "qubit": qubit}] * 16}
         for id, qubit in enumerate(qubits, 1)
     ]
-    ann.send(*runs[:32])
+    ann.send(*runs)
     assert ann.ask("h", qubit=other) == {"id": 0, "ok": True}
-    ann.send(runs[32], *flips(other, 100))
+    streaming = set()
+    while len(streaming) < len(runs):
+        reply = ann.receive()
+        assert reply["status"] == "running"
+        streaming.add(reply["id"])
+    ann.send(*flips(other, 100))
     assert [ann.last_reply() for _ in range(100)] == [{"id": id, "ok": True} for id in range(100)]
     for qubit in qubits:
         assert ann.ask("stop", qubit=qubit)["status"] == "stopped"

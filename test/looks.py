@@ -95,23 +95,16 @@ def a_look_is_refused_while_the_run_goes_on(bench):
     assert a.stop_trials() == 1
 
 
-def a_look_gets_past_runs_that_have_long_been_waiting(bench):
+def looks_pass_thousands_of_runs_however_long_those_have_waited(bench):
     [a] = bench.qubits(1)
-    runs = [bench.trials(ENDLESS, *[step("measure", a)] * 16) for _ in range(32)]
+    runs = [bench.trials(ENDLESS, *[step("measure", a)] * 16) for _ in range(16_000)]
     assert state_reply(bench, a)["amplitudes"] == {"0": [1, 0]}
+    assert all(a.bloch() == [0, 0, 1] for _ in range(1000))
     time.sleep(1.1)  # A call that's behind a run may be refused after a second.
     looks = [bench.submit("chances", qubits=[a]) for _ in range(100)]
     assert all(look.result()["chances"] == {"0": 1} for look in looks)
-    assert a.stop_trials() == 32
-    assert all(run.result()["status"] == "stopped" for run in runs)
-
-
-def looks_pass_thousands_of_runs(bench):
-    [a] = bench.qubits(1)
-    for _ in range(16_000):
-        bench.trials(ENDLESS, step("measure", a))
-    assert all(a.bloch() == [0, 0, 1] for _ in range(1000))
     assert a.stop_trials() == 16_000
+    assert all(run.result()["status"] == "stopped" for run in runs)
 
 
 def looks_at_the_largest_group_pass_more_runs_than_there_are_workers(bench):
@@ -134,8 +127,7 @@ with server():
         the_readme_watches_a_tally,
         a_gate_still_waits_for_the_run_and_so_does_a_look_behind_it,
         a_look_is_refused_while_the_run_goes_on,
-        a_look_gets_past_runs_that_have_long_been_waiting,
-        looks_pass_thousands_of_runs,
+        looks_pass_thousands_of_runs_however_long_those_have_waited,
         looks_at_the_largest_group_pass_more_runs_than_there_are_workers,
         given=notebook,
     )

@@ -4,7 +4,7 @@ import random
 import time
 from concurrent.futures import ThreadPoolExecutor
 
-from helpers.experiments import ENDLESS, assert_streams_until_stopped, streaming
+from helpers.experiments import ENDLESS, assert_streams_until_stopped, refusal, streaming
 from helpers.memory import fill, has_fitted, new_group
 from helpers.server import notebook, run_checks, server_with_bystander
 from workbench import Refused, step
@@ -26,22 +26,21 @@ def runs_that_need_many_tables_cut_nobody_off():
         assert [group[0].measure() for group in groups] == [0] * 16
 
 
-def floods_on_a_full_server_cut_nobody_off():
+def floods_of_runs_on_a_full_server_cut_nobody_off():
+    """With memory to spare, each flood would be let in whole, and would count as 63 MiB."""
     with server_with_bystander("256M"), notebook() as bench:
         [qubit], flooders = bench.qubits(1), [notebook() for _ in range(2)]
         streaming(bench, step("measure", qubit))
         for size in (20, 16):
             fill(bench, size)
-        steps = [step("measure", qubit)] * 16  # Such a run takes 512 KiB while it waits.
-        runs = [flooder.trials(1, *steps) for flooder in flooders for _ in range(31)]
+        steps = [step("measure", qubit)] * 16
+        runs = [flooder.trials(1, *steps) for flooder in flooders for _ in range(20_000)]
         for flooder in flooders:
             has_fitted(flooder.submit("new"))  # Its flood has been read.
-        assert qubit.stop_trials() >= 1
-        for run in runs:
-            try:
-                assert run.result()["status"] == "stopped"
-            except Refused as refused:
-                assert refused.code == "too_many_calls", refused
+        stopped = qubit.stop_trials()
+        let_in = [run for run in runs if refusal(run.result) != "too_many_calls"]
+        assert 0 < len(let_in) < len(runs) and stopped == 1 + len(let_in)
+        assert all(run.result()["status"] == "stopped" for run in let_in)
 
 
 def begin_runs_as_memory_fills(memory, notebooks, runs_each, measurements, seconds):
@@ -119,7 +118,7 @@ def no_mix_of_heavy_calls_cuts_anybody_off():
 
 run_checks(
     runs_that_need_many_tables_cut_nobody_off,
-    floods_on_a_full_server_cut_nobody_off,
+    floods_of_runs_on_a_full_server_cut_nobody_off,
     small_runs_that_begin_as_memory_fills_cut_nobody_off,
     small_calls_work_when_merges_have_taken_all_that_they_can,
     no_mix_of_heavy_calls_cuts_anybody_off,
