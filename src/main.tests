@@ -135,6 +135,29 @@ fn page(connection: Str, qubit: Str, from: Int) -> json.Doc {
   parsed(ask(connection, "{call("state", qubit)},'from':{from}"))
 }
 
+test "`state` leaves out an amplitude under 1e-12" with scenarios {
+  with_server(() => {
+    [a, b] = new_qubits("ann", 2) else panic("no qubits")
+    _ = send("ann", [rotation("ry", a, 1e-12), rotation("ry", b, 4e-12)])
+    expect outcomes("ann", a) == ["0"] and outcomes("ann", b) == ["0", "1"]
+    expect page("ann", b, 0).at("amplitudes").at("1").decode<List<F64>>() == [2e-12, 0.0]
+  })
+}
+
+test "a page may start anywhere up to the end of the largest table" with scenarios {
+  with_server(() => {
+    qubit = entangled("ann", 1)[0]
+    for from in [1, 2, 1_048_576] {
+      found = page("ann", qubit, from)
+      listed = found.at("amplitudes").decode<Map<Text, List<F64>>>().keys()
+      expect listed == if from == 1 { ["1"] } else { [] }
+      expect found.at("next").opt_int() is none
+    }
+
+    expect page("ann", qubit, 1_048_577).at("error").text() == "bad_request"
+  })
+}
+
 test "pages have the same version if nothing has changed their group" with scenarios {
   with_server(() => {
     qubit = two_page_group("ann")[0]

@@ -2,12 +2,14 @@
 """How the built server treats real sockets: floods, half-closes, dropped clients and a shutdown."""
 import json
 import socket
+import subprocess
 import threading
 import time
+from contextlib import suppress
 
 from helpers.experiments import ENDLESS
 from helpers.raw import Connection
-from helpers.server import run_checks, server
+from helpers.server import COMMAND, PORT, PROGRAM, run_checks, server
 
 
 def flips(qubit, count):
@@ -179,6 +181,27 @@ def a_line_takes_no_memory_and_holds_up_no_tally():
     assert ann.ask("measure", qubit=qubit) == {"id": 0, "bit": 0}
 
 
+def a_request_that_a_web_page_could_have_sent_is_not_carried_out():
+    ann = Connection()
+    qubit = ann.new_qubit()
+    flip = json.dumps({"id": 1, "op": "x", "qubit": qubit})
+    for path in ("/", "/".ljust(100_000, "a")):
+        page = Connection()
+        page.socket.sendall(f"POST {path} HTTP/1.1\r\nHost: localhost\r\n\r\n{flip}\n".encode())
+        with suppress(ConnectionResetError):  # The server closes it without reading the rest.
+            assert page.lines.readline() == b""
+        assert ann.ask("measure", qubit=qubit)["bit"] == 0
+
+
+def a_server_that_cannot_start_says_so_and_disturbs_no_other():
+    ann = Connection()
+    qubit = ann.new_qubit()
+    assert ann.ask("x", qubit=qubit)["ok"]
+    assert subprocess.run([PROGRAM, "--lisen", f"127.0.0.1:{PORT}"], timeout=60).returncode == 2
+    assert subprocess.run(COMMAND, timeout=60).returncode == 1
+    assert ann.ask("measure", qubit=qubit)["bit"] == 1
+
+
 def a_client_that_has_finished_sending_gets_its_replies():
     ann = Connection()
     qubit = ann.new_qubit()
@@ -226,6 +249,19 @@ def a_shutdown_stops_runs_and_answers_what_has_arrived():
     assert process.wait(10) == 0
 
 
+def a_full_server_turns_a_connection_away_until_another_has_closed():
+    four = [Connection() for _ in range(4)]
+    qubits = [each.new_qubit() for each in four]
+    [reply] = Connection().last_replies_until_closed()
+    assert (reply["id"], reply["error"]) == (None, "server_full")
+    assert [each.ask("measure", qubit=qubit)["bit"] for each, qubit in zip(four, qubits)] == [0] * 4
+
+    four.pop().close()
+    while "bit" in four[0].ask("measure", qubit=qubits[-1]):  # The server hasn't noticed yet.
+        time.sleep(0.01)
+    assert len(Connection().ask("new")["qubits"]) == 1
+
+
 with server(memory=None, time_limit=300) as process:
     run_checks(
         a_flood_is_held_back_and_none_of_it_is_lost,
@@ -238,7 +274,11 @@ with server(memory=None, time_limit=300) as process:
         no_part_of_a_long_line_is_carried_out,
         a_run_goes_on_after_a_long_line,
         a_line_takes_no_memory_and_holds_up_no_tally,
+        a_request_that_a_web_page_could_have_sent_is_not_carried_out,
+        a_server_that_cannot_start_says_so_and_disturbs_no_other,
         a_client_that_has_finished_sending_gets_its_replies,
         a_client_that_vanishes_takes_its_run_with_it,
         a_shutdown_stops_runs_and_answers_what_has_arrived,
     )
+with server("256M"):
+    run_checks(a_full_server_turns_a_connection_away_until_another_has_closed)

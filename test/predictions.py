@@ -27,6 +27,17 @@ def the_client_offers_every_prediction_with_steps(bench):
     assert a.bloch() == [0, 0, 1]
 
 
+def the_clients_gates_turn_a_bloch_vector_as_they_should(bench):
+    a, b = bench.qubits(2)
+    a.h()
+    b.x()
+    assert_close(a.phase(pi / 2, b).bloch(), [0, 1, 0])
+    assert_close(a.t().bloch(), [-sqrt(0.5), sqrt(0.5), 0])
+    assert_close(a.y().bloch(), [sqrt(0.5), sqrt(0.5), 0])
+    assert_close(a.rz(pi / 4).bloch(), [0, 1, 0])
+    assert_close(a.rx(pi / 2).bloch(), [0, 0, 1])
+
+
 def terms_in_a_dictionary_keep_their_weights_and_their_order(bench):
     a, b, c = bench.qubits(3)
     reply = bench.expect([a, b.x(a.h())], {"zz": -1, "xx": 0.5})
@@ -92,6 +103,7 @@ with server(time_limit=300):
     run_checks(
         the_readme_works_out_bells_s,
         the_client_offers_every_prediction_with_steps,
+        the_clients_gates_turn_a_bloch_vector_as_they_should,
         terms_in_a_dictionary_keep_their_weights_and_their_order,
         a_chain_of_spins_has_its_energy_by_gates_or_by_steps,
         the_largest_predictions_are_right,

@@ -1,8 +1,9 @@
 #!/usr/bin/env python3
 """On the built server, runs that are waiting hold up no look, no `stop` and no other group."""
 import time
+from math import cos, sin
 
-from helpers.experiments import ENDLESS, assert_is_even, measurements, superposed
+from helpers.experiments import ENDLESS, assert_close, assert_is_even, measurements, superposed
 from helpers.server import notebook, run_checks, server_with_bystander
 from workbench import Refused, step
 
@@ -31,6 +32,24 @@ def a_sweep_of_short_runs_finishes():
         qubits = superposed(bench, 16)
         for run in [bench.trials(1000, *measurements(qubits)) for _ in range(300)]:
             assert run.result()["status"] == "finished" and sum(run.result()["tally"].values()) == 1000
+
+
+def a_sweep_that_waits_for_each_gate_loses_nothing():
+    with server_with_bystander("4G"), notebook() as bench:
+        qubits, unread = bench.qubits(1) + superposed(bench, 15), []
+
+        def read_round():
+            run, look = unread.pop()
+            assert run.result()["status"] == "finished" and run.result()["completed"] == 100_000
+            assert len(look.result()["chances"]) == 65_536
+
+        for _ in range(100):
+            qubits[0].ry(0.01)
+            if unread:
+                read_round()  # The gate has waited for it. Keeping every reply would take a gigabyte.
+            unread.append((bench.trials(100_000, *measurements(qubits)), bench.submit("chances", qubits=qubits)))
+        read_round()
+        assert_close(qubits[0].bloch(), [sin(1), 0, cos(1)])
 
 
 def reply_or_none(call):
@@ -82,6 +101,7 @@ def runs_past_the_limit_are_refused_and_hold_nothing_up():
 run_checks(
     a_sweep_of_runs_holds_nothing_up,
     a_sweep_of_short_runs_finishes,
+    a_sweep_that_waits_for_each_gate_loses_nothing,
     a_sweep_of_the_longest_runs_waits_its_turn,
     a_sweep_with_large_looks_behind_its_gates_holds_nothing_up,
     runs_past_the_limit_are_refused_and_hold_nothing_up,
