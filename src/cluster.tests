@@ -1,9 +1,4 @@
-import ./gate { Fixed }
-import ./one_table { Move, fresh_groups, handle }
-
-fn controlled_x(control: Int, target: Int) -> Gate {
-  Gate { matrix: Fixed.x.matrix(), target: handle(target), controls: [handle(control)] }
-}
+import ./one_table { Move, controlled_x, fresh_groups }
 
 test "each cluster's steps make one of the groups that ordinary gates would" (
   before: List<Move>,

@@ -3,7 +3,7 @@ import ./limits
 import ./trials
 import ./gate { Fixed, Gate }
 import ./prediction { Prediction }
-import ./one_table { Asking, Move, Wire, handle, qubit_count }
+import ./one_table { Asking, Move, Wire, controlled_x, handle, qubit_count }
 import ./serial { Expected, Serial, ballast_count, named_by }
 
 // The ballast forms two groups. With one wire, a merge of both has 21 qubits. With two wires, the
@@ -43,15 +43,11 @@ fn Order.operation(self) -> Operation {
       [:gate(move.gate()), :measure(handle(move.target)), :measure(handle(also_measured))],
       Int(count) + 1,
     )
-    :load(wire, ballast) => controlled_x(ballast.first, wire)
+    :load(wire, ballast) => :gate(controlled_x(ballast.first, wire))
     :predict(asking, moves) => :predict(
       Prediction(asking.question(), asking.qubits(), moves.first_items(3).map(move => move.gate()))
     )
   }
-}
-
-fn controlled_x(control: Int, target: Int) -> Operation {
-  :gate(Gate { matrix: Fixed.x.matrix(), target: handle(target), controls: [handle(control)] })
 }
 
 fn run_of(steps: List<trials.Step>, count: Int) -> Operation {
@@ -175,7 +171,7 @@ fn Comparison.new(has_ballast: Bool) -> Comparison {
   var comparison = Comparison { bench: Bench() }
   for ballast in Ballast.all {
     for at in 1..ballast.size {
-      comparison.submit(controlled_x(ballast.first, ballast.first + at))
+      comparison.submit(:gate(controlled_x(ballast.first, ballast.first + at)))
     }
   }
 
@@ -548,7 +544,7 @@ test "with a full backlog, no call waits for a run that it doesn't share a group
 test "a call that finds the backlog stuck behind a run is refused after a second" {
   var bench = Bench.full()
   guest = bench.lab.join()
-  bench.submit(controlled_x(0, 1), guest)
+  bench.submit(:gate(controlled_x(0, 1)), guest)
   full = bench.lab.unfinished_bytes(bench.client)
 
   // These are behind a run, behind a call that's behind one, and a prediction that's behind
@@ -728,7 +724,7 @@ test "a paused prediction holds up the groups that its steps name, and a stop le
 
 test "only light predictions share a lane with other calls" {
   var bench = Bench()
-  for at in 1..14 { bench.submit(controlled_x(0, at)) }
+  for at in 1..14 { bench.submit(:gate(controlled_x(0, at))) }
   bench.finish_all()
   (wire, steps, lane) = each((14, 10, Lane.quick), (0, 10, :large), (0, 1000, :predictions))
   bench.submit(:predict(Prediction(:chances, [handle(wire)], flips(wire, steps))))

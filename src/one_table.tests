@@ -23,6 +23,10 @@ pub fn fresh_groups(count: Int = qubit_count) -> List<Frozen<Group>> {
   List.filled_by(count, wire => Frozen.of(Group.certain(handle(wire), false)))
 }
 
+pub fn controlled_x(control: Int, target: Int) -> Gate {
+  Gate { matrix: Fixed.x.matrix(), target: handle(target), controls: [handle(control)] }
+}
+
 pub fn Move.gate(self) -> Gate {
   matrix = match @kind {
     :fixed(gate) => gate.matrix()

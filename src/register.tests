@@ -1,13 +1,8 @@
-import ./gate { Fixed }
-import ./one_table { Move, OneTable, Wire, fresh_groups, handle }
+import ./one_table { Move, OneTable, Wire, controlled_x, fresh_groups, handle }
 
 type Action = apply(Move) | measure(Wire, draw: u8)
 
 fn Register.group_sizes(self) -> List<Int> { @groups.map(group => Int(group.qubits.size)).sorted() }
-
-fn controlled_x(control: Int, target: Int) -> Gate {
-  Gate { matrix: Fixed.x.matrix(), target: handle(target), controls: [handle(control)] }
-}
 
 test "separate groups give what one big table would" (actions: List<Action>) {
   var register = Register(fresh_groups()), model = OneTable {}
