@@ -36,7 +36,7 @@ type Client {
   run_bytes: Size = 0,               // the total footprint of its unfinished runs
   backlog: Size = 0,                 // the same for its other calls
   full_backlog: Size = max_backlog,  // as it was when the newest of those came
-  newest: Ticket? = none,            // in the backlog
+  last_in_backlog: Ticket? = none,
   patience: Patience,
   outbox: Queue<Reply> = Queue(),
   unsent_looks: Size = 0,  // answers to looks, in the outbox or being sent
@@ -59,7 +59,7 @@ pub type Lab {
   clients: Table<ClientId, Client> = Table(),
   qubits: Table<Uuid, Qubit> = Table(),
   calls: Table<Ticket, Call> = Table(),
-  newest: Ticket = Ticket(0),
+  last_issued: Ticket = Ticket(0),
   // Runs stand in `run_lines`, which looks ignore, and all other calls in `lines`.
   lines: Lines = Lines(),
   run_lines: Lines = Lines(),
@@ -87,7 +87,7 @@ pub type Lab {
     }
   }
   claim every ticket: Ticket {
-    if @calls.has(ticket) { ticket <= @newest }
+    if @calls.has(ticket) { ticket <= @last_issued }
   }
   // A qubit never has two different tables with the same version.
   claim every method { keeps_versions(old @qubits, @qubits) }
@@ -199,16 +199,16 @@ pub fn Lab.leave(edit self, edit tx: Tx, client: ClientId) {
 }
 
 fn Client.add_call(edit self, ticket: Ticket, operation: Operation) {
-  if operation is :trials(_) {
+  if operation.is_run() {
     @run_bytes += operation.footprint()
   } else {
     @backlog += operation.footprint()
-    @newest = ticket
+    @last_in_backlog = ticket
   }
 }
 
 fn Client.remove_call(edit self, operation: Operation) {
-  if operation is :trials(_) {
+  if operation.is_run() {
     @run_bytes -= operation.footprint()
   } else {
     @backlog -= operation.footprint()
@@ -240,7 +240,7 @@ pub fn Lab.receive(
   }
 
   edit client = @clients.at_to_edit(caller.client)
-  if operation is :trials(_) {
+  if operation.is_run() {
     limit = if has_memory { max_run_bytes } else { max_backlog_in_low_memory }
     if client.run_bytes >= limit { return @tell(edit tx, caller, :refused(:too_many_calls)) }
   } else {
@@ -272,9 +272,9 @@ pub fn Lab.make_room(edit self, edit tx: Tx, client: ClientId, waited: Duration)
 
 // Returns the newest call in the client's backlog, if the others fill it.
 fn Lab.excess_call(self, client: ClientId) -> Ticket? {
-  Client { newest, backlog, full_backlog, .. } = @clients.at(client)
-  call = try @calls.get(try newest)
-  if backlog - call.operation.footprint() >= full_backlog { newest } else { none }
+  Client { last_in_backlog, backlog, full_backlog, .. } = @clients.at(client)
+  call = try @calls.get(try last_in_backlog)
+  if backlog - call.operation.footprint() >= full_backlog { last_in_backlog } else { none }
 }
 
 // Whether the earliest call that holds this one up is a run, or waits for one in turn.
@@ -288,7 +288,7 @@ fn Lab.waits_for_a_run(self, ticket: Ticket) -> Bool {
     call = @calls.at(at)
     heads = @heads(@reach(call.named), with_runs: not call.operation.is_look())
     at = heads.min() else panic("a waiting call isn't in line")
-    if @calls.at(at).operation is :trials(_) { return true }
+    if @calls.at(at).operation.is_run() { return true }
   }
 
   false
@@ -451,18 +451,18 @@ fn Lab.gather(self, handles: [Uuid]) -> List<Frozen<Group>> fails Refusal {
 pub fn Lab.submit(edit self, edit tx: Tx, caller: Caller?, take operation: Operation, seed: u64) {
   // The call comes after all that are unfinished, and only waits if one of those holds it up.
   claim every ticket: Ticket {
-    if (old @calls).has(ticket) { @calls.has(ticket) and ticket < @newest }
+    if (old @calls).has(ticket) { @calls.has(ticket) and ticket < @last_issued }
   }
 
-  claim every qubit: Uuid { names(@calls, @newest, qubit) == operation.names(qubit) }
+  claim every qubit: Uuid { names(@calls, @last_issued, qubit) == operation.names(qubit) }
 
-  claim @calls.get(@newest) is some(call)
-    and call.has_turn == not is_held_up(@calls, @qubits, @newest)
+  claim @calls.get(@last_issued) is some(call)
+    and call.has_turn == not is_held_up(@calls, @qubits, @last_issued)
 
   // A look has its turn at once if there's nothing but runs on its groups, however many.
   claim if operation is :state(_, _) | :predict(_)
       and has_only_runs(old @calls, @qubits, operation) {
-    @calls.get(@newest)?.has_turn == true
+    @calls.get(@last_issued)?.has_turn == true
   }
 
   // Its arrival changes no qubit, and no other call's steps or progress.
@@ -474,13 +474,9 @@ pub fn Lab.submit(edit self, edit tx: Tx, caller: Caller?, take operation: Opera
   }
 
   named = operation.qubits()
-  ticket = Ticket(Int(@newest) + 1)
-  @newest = ticket
-  if operation is :trials(_) {
-    @run_lines.enter(ticket, named)
-  } else {
-    @lines.enter(ticket, named)
-  }
+  ticket = Ticket(Int(@last_issued) + 1)
+  @last_issued = ticket
+  if operation.is_run() { @run_lines.enter(ticket, named) } else { @lines.enter(ticket, named) }
 
   if caller is some(it) { @clients.at_to_edit(it.client).add_call(ticket, operation) }
 
@@ -568,7 +564,7 @@ pub fn Lab.finish(edit self, edit tx: Tx, ticket: Ticket, outcome: Outcome) {
 
 // The call keeps its turn on its groups, but its next job goes behind the others in its lane.
 fn Lab.continue_call(edit self, edit tx: Tx, ticket: Ticket, operation: Operation) {
-  require (operation is :trials(_)) == (@calls.at(ticket).operation is :trials(_))
+  require operation.is_run() == @calls.at(ticket).operation.is_run()
   require operation.is_look() == @calls.at(ticket).operation.is_look()
 
   if operation is :trials(run) { @stream_tally(edit tx, ticket, run) }
@@ -591,17 +587,17 @@ fn Lab.stream_tally(edit self, edit tx: Tx, ticket: Ticket, run: Run) {
 
 // A stop is for every run that touches a group as it arrives, whoever sent it and whether or not it
 // has begun.
-pub data Stop { qubits: List<Uuid>, newest: Ticket }
+pub data Stop { qubits: List<Uuid>, up_to: Ticket }
 
 pub fn Lab.stop_for(self, handle: Uuid) -> Stop? {
-  Stop { qubits: (try @qubits.get(handle)).group.qubits, newest: @newest }
+  Stop { qubits: (try @qubits.get(handle)).group.qubits, up_to: @last_issued }
 }
 
 // Ends the earliest of the stop's runs, up to `most` of them, and returns how many.
 pub fn Lab.stop_runs(edit self, edit tx: Tx, stop: Stop, most: Size = part_size) -> Size {
   for stopped in 0..most {
     earliest = stop.qubits.filter_map(qubit => @run_lines.first(qubit)).min() else return stopped
-    if earliest > stop.newest { return stopped }
+    if earliest > stop.up_to { return stopped }
     :trials(run) = @calls.at(earliest).operation else panic("that call isn't a run")
     @finish(edit tx, earliest, :unchanged(:tally(run.tally, :stopped)))
   }
@@ -612,7 +608,7 @@ pub fn Lab.stop_runs(edit self, edit tx: Tx, stop: Stop, most: Size = part_size)
 // Forgets a call, and returns the qubits on which it may have held others up.
 fn Lab.withdraw(edit self, ticket: Ticket) -> List<Uuid> {
   named = @calls.at(ticket).named
-  was_run = @calls.at(ticket).operation is :trials(_)
+  was_run = @calls.at(ticket).operation.is_run()
   @calls.remove(ticket)
   @run_rooms.remove(ticket)
   if was_run { @run_lines.exit(ticket, named) } else { @lines.exit(ticket, named) }

@@ -16,7 +16,7 @@ type Places = Table<(Uuid, Ticket), Place>
 pub type Lines {
   ends: Table<Uuid, Ends> = Table(),
   places: Places = Table(),
-  pub readonly newest: Ticket = Ticket(0),
+  pub readonly last_entered: Ticket = Ticket(0),
 }
   // A line's ends are its earliest and its latest call.
   claim every qubit: Uuid {
@@ -27,7 +27,7 @@ pub type Lines {
   claim every qubit: Uuid {
     every ticket: Ticket {
       if @places.has((qubit, ticket)) {
-        @ends.get(qubit) is some(ends) and ends.first <= ticket <= ends.last <= @newest
+        @ends.get(qubit) is some(ends) and ends.first <= ticket <= ends.last <= @last_entered
       }
     }
   }
@@ -61,7 +61,7 @@ pub fn Lines.new() -> Lines {
 }
 
 pub fn Lines.visit_tables(edit self, edit visitor: Visitor) {
-  claim @newest == old @newest
+  claim @last_entered == old @last_entered
   claim every qubit: Uuid {
     every ticket: Ticket { @has(qubit, ticket) == (old self).has(qubit, ticket) }
   }
@@ -74,8 +74,8 @@ pub fn Lines.visit_tables(edit self, edit visitor: Visitor) {
 pub fn Lines.has(self, qubit: Uuid, ticket: Ticket) -> Bool { @places.has((qubit, ticket)) }
 
 pub fn Lines.enter(edit self, entering: Ticket, qubits: [Uuid]) {
-  require entering > @newest
-  claim @newest == entering
+  require entering > @last_entered
+  claim @last_entered == entering
   claim every qubit: Uuid {
     every ticket: Ticket {
       @has(qubit, ticket)
@@ -83,32 +83,32 @@ pub fn Lines.enter(edit self, entering: Ticket, qubits: [Uuid]) {
     }
   }
 
-  @newest = entering
+  @last_entered = entering
   for named in qubits {
-    if not @has(named, @newest) { @link_newest(named) }
+    if not @has(named, @last_entered) { @link_last(named) }
   }
 }
 
-fn Lines.link_newest(edit self, named: Uuid) {
-  proved require not @has(named, @newest)
-  claim @newest == old @newest
+fn Lines.link_last(edit self, named: Uuid) {
+  proved require not @has(named, @last_entered)
+  claim @last_entered == old @last_entered
   claim every qubit: Uuid {
     every ticket: Ticket {
       @has(qubit, ticket)
-        == ((old self).has(qubit, ticket) or (qubit == named and ticket == @newest))
+        == ((old self).has(qubit, ticket) or (qubit == named and ticket == @last_entered))
     }
   }
 
   ends = @ends.get(named)
   ahead = ends?.last
-  first = ends?.first else @newest
-  if ahead is some(it) { @places.at_to_edit((named, it)).behind = @newest }
-  @places.put((named, @newest), Place { ahead, behind: none })
-  @ends.put(named, Ends { first, last: @newest })
+  first = ends?.first else @last_entered
+  if ahead is some(it) { @places.at_to_edit((named, it)).behind = @last_entered }
+  @places.put((named, @last_entered), Place { ahead, behind: none })
+  @ends.put(named, Ends { first, last: @last_entered })
 }
 
 pub fn Lines.exit(edit self, leaving: Ticket, qubits: [Uuid]) {
-  claim @newest == old @newest
+  claim @last_entered == old @last_entered
   claim every qubit: Uuid {
     every ticket: Ticket {
       @has(qubit, ticket)
@@ -120,7 +120,7 @@ pub fn Lines.exit(edit self, leaving: Ticket, qubits: [Uuid]) {
 }
 
 fn Lines.unlink(edit self, named: Uuid, leaving: Ticket) {
-  claim @newest == old @newest
+  claim @last_entered == old @last_entered
   claim every qubit: Uuid {
     every ticket: Ticket {
       @has(qubit, ticket)

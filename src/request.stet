@@ -25,6 +25,9 @@ pub type Operation =
   | trials(Run)
   | predict(Prediction)
 
+// A run repeats trials on a copy of the qubits, and may go on for as long as it likes.
+pub fn Operation.is_run(self) -> Bool { self is :trials(_) }
+
 // A look reads the qubits and changes nothing.
 pub fn Operation.is_look(self) -> Bool { self is :state(_, _) | :predict(_) }
 
