@@ -9,6 +9,8 @@
 //
 // A change runs on a draft, so if it fails or panics, the state stays as it was. The draft takes
 // its connection's memory, so work on any number of calls or replies is done a part at a time.
+part lab/clients, lab/admission, lab/memory_use
+
 import shared_state { KeyQueue, Queue, SharedState, Table, Tx, Visitor }
 import tasks
 import uuid { Uuid }
@@ -30,17 +32,6 @@ pub shared port Shared = SharedState<Lab>
 
 pub type ClientId = distinct Int
 pub data Caller { client: ClientId, id: RequestId }
-
-type Client {
-  qubit_count: Size = 0,
-  run_bytes: Size = 0,               // the total footprint of its unfinished runs
-  backlog: Size = 0,                 // the same for its other calls
-  full_backlog: Size = max_backlog,  // as it was when the newest of those came
-  last_in_backlog: Ticket? = none,
-  patience: Patience,
-  outbox: Queue<Reply> = Queue(),
-  unsent_looks: Size = 0,  // answers to looks, in the outbox or being sent
-}
 
 // All the qubits of a group point to the same table.
 type Qubit { owner: ClientId, group: Frozen<Group> }
@@ -161,176 +152,11 @@ fn Lab.visit_tables(edit self, edit visitor: Visitor) {
   for edit queue in @ready { queue.visit(edit visitor) }
 }
 
-fn Client.visit_tables(edit self, edit visitor: Visitor) { @outbox.visit(edit visitor) }
-
 pub fn new() -> SharedState<Lab> { shared_state.new(Lab {}, Lab.visit_tables) }
 
-const replied = tasks.Notify.new()
 const readied = tasks.Notify.new()
 
-pub fn reply_added(client: ClientId) -> tasks.Notify { replied.derive(Int(client)) }
 pub fn job_added(lane: Lane) -> tasks.Notify { readied.derive(Int(lane)) }
-
-// Clients
-
-pub fn Lab.join(edit self) -> ClientId {
-  @clients_seen += 1
-  @clients.put(ClientId(@clients_seen), Client { patience: Patience() })
-  ClientId(@clients_seen)
-}
-
-pub fn Lab.calls_of(self, client: ClientId) -> List<Ticket> {
-  @calls.keys_where((_, call) => call.caller?.client == client)
-}
-
-// Drops calls of a client that's leaving.
-pub fn Lab.drop_calls(edit self, edit tx: Tx, tickets: [Ticket]) {
-  for ticket in tickets { @give_turns(edit tx, @withdraw(ticket)) }
-}
-
-// Frees the client's qubits, after other clients' calls on them.
-pub fn Lab.leave(edit self, edit tx: Tx, client: ClientId) {
-  require @calls_of(client).is_empty()
-
-  @clients.remove(client)
-  for handle in @qubits.keys_where((_, qubit) => qubit.owner == client) {
-    @submit(edit tx, none, :free(handle), job.new_seed())
-  }
-}
-
-fn Client.add_call(edit self, ticket: Ticket, operation: Operation) {
-  if operation.is_run() {
-    @run_bytes += operation.footprint()
-  } else {
-    @backlog += operation.footprint()
-    @last_in_backlog = ticket
-  }
-}
-
-fn Client.remove_call(edit self, operation: Operation) {
-  if operation.is_run() {
-    @run_bytes -= operation.footprint()
-  } else {
-    @backlog -= operation.footprint()
-  }
-}
-
-pub fn Lab.has_replies(self, client: ClientId) -> Bool { not @clients.at(client).outbox.is_empty() }
-
-// Returns the total footprint of the client's unfinished calls, runs included.
-pub fn Lab.unfinished_bytes(self, client: ClientId) -> Size {
-  @clients.at(client).backlog + @clients.at(client).run_bytes
-}
-
-// Submits a client's call, unless it's one run too many. Holding that back would hold up all that
-// was sent after it. Waiting calls take memory too, so few may wait while there's none to spare.
-pub fn Lab.receive(
-  edit self,
-  edit tx: Tx,
-  caller: Caller,
-  take operation: Operation,
-  seed: u64,
-  has_memory: Bool,
-) {
-  // However many runs there are, every other call is let in.
-  claim if operation is not :trials(_) {
-    any Lab.submit(_, _, from, submitted, _) returned _ {
-      from == caller and identical(submitted, operation)
-    }
-  }
-
-  edit client = @clients.at_to_edit(caller.client)
-  if operation.is_run() {
-    limit = if has_memory { max_run_bytes } else { max_backlog_in_low_memory }
-    if client.run_bytes >= limit { return @tell(edit tx, caller, :refused(:too_many_calls)) }
-  } else {
-    client.full_backlog = if has_memory { max_backlog } else { max_backlog_in_low_memory }
-  }
-
-  @submit(edit tx, caller, operation, seed)
-}
-
-// Returns whether the client may send another request. A full backlog lets in one excess call,
-// since it may be on an unrelated group. Reading then pauses until that call is answered or fits.
-// If the call waits for a run, and runs have used up the client's patience, it's refused instead.
-// `waited` is how long reading has paused since this last returned false.
-pub fn Lab.make_room(edit self, edit tx: Tx, client: ClientId, waited: Duration) -> Bool {
-  // Whatever fills a backlog, it never ends a call that has begun.
-  claim every ticket: Ticket {
-    if (old @calls).get(ticket) is some(was) and was.has_turn {
-      @calls.get(ticket) is some(now) and identical(now.operation, was.operation)
-    }
-  }
-
-  @clients.at_to_edit(client).patience.end_pause(waited)
-  excess = @excess_call(client) else return true
-  if not @waits_for_a_run(excess) { return false }
-  if @clients.at_to_edit(client).patience.begin_pause() { return false }
-  @finish(edit tx, excess, :unchanged(:refused(:too_many_calls)))
-  true
-}
-
-// Returns the newest call in the client's backlog, if the others fill it.
-fn Lab.excess_call(self, client: ClientId) -> Ticket? {
-  Client { last_in_backlog, backlog, full_backlog, .. } = @clients.at(client)
-  call = try @calls.get(try last_in_backlog)
-  if backlog - call.operation.footprint() >= full_backlog { last_in_backlog } else { none }
-}
-
-// Whether the earliest call that holds this one up is a run, or waits for one in turn.
-fn Lab.waits_for_a_run(self, ticket: Ticket) -> Bool {
-  claim if result { not @calls.at(ticket).has_turn }
-
-  var at = ticket
-  while not @calls.at(at).has_turn {
-    invariant at == ticket or not @calls.at(ticket).has_turn
-
-    call = @calls.at(at)
-    heads = @heads(@reach(call.named), with_runs: not call.operation.is_look())
-    at = heads.min() else panic("a waiting call isn't in line")
-    if @calls.at(at).operation.is_run() { return true }
-  }
-
-  false
-}
-
-// Returns the earliest replies, up to `part_size` of them.
-pub fn Lab.take_replies(edit self, client: ClientId) -> List<Reply> {
-  edit outbox = @clients.at_to_edit(client).outbox
-  var replies = List<Reply>()
-  while replies.size < part_size and outbox.pop_front() is some(reply) { replies.push(reply) }
-  replies
-}
-
-pub fn Lab.tell(edit self, edit tx: Tx, caller: Caller, take answer: Answer) {
-  edit client = @clients.at_to_edit(caller.client)
-  if answer.is_to_a_look() { client.unsent_looks += 1 }
-  client.outbox.push_back(Reply { id: caller.id, answer })
-  tx.wake_all(reply_added(caller.client))
-}
-
-pub fn Lab.mark_looks_sent(edit self, client: ClientId, count: Size) {
-  @clients.at_to_edit(client).unsent_looks -= count
-}
-
-// Whether looks hold memory that will come back without any run having to end.
-pub fn Lab.has_looks_under_way(self) -> Bool {
-  @calls.any((_, call) => call.has_turn and call.operation.is_look())
-    or @clients.any((_, client) => client.unsent_looks > 0)
-}
-
-// Notes the memory that each of a run's jobs will need. The run may have been stopped already.
-pub fn Lab.keep_room(edit self, run: Ticket, bytes: Int) {
-  if @calls.has(run) { @run_rooms.put(run, bytes) }
-}
-
-// The bytes that waiting calls have to leave free. Those calls may be waiting for a run, so it
-// can't wait for their memory. Runs can take turns with it.
-pub fn Lab.room_for_runs(self) -> Int {
-  var most = 0
-  @run_rooms.each((_, bytes) => { most = max(most, bytes) })
-  most
-}
 
 // Qubits
 

@@ -353,71 +353,6 @@ test "an outcome isn't stored out of turn, over another call's group, or with an
   }) fails tasks.StopReport { .. }
 }
 
-test "a client that leaves mid-job holds nobody up, and leaves nothing behind" (
-  orders: List<Order>,
-) {
-  var bench = Bench()
-  guest = bench.lab.join()
-  for order in orders { bench.submit(order.operation()) }
-  bench.submit(:measure(handle(0)), guest)
-  bench.start_all()
-  bench.leave()
-  expect bench.lab.has_right_turns()
-
-  bench.finish_all()
-  expect bench.replies(guest).map(reply => reply.answer) == [:measured(false)]
-  expect bench.lab.qubits.is_empty() and bench.lab.calls.is_empty()
-  expect every wire in 0..qubit_count {
-    bench.lab.heads([handle(wire)], with_runs: true).is_empty()
-  }
-}
-
-fn Bench.run_out_of_memory(edit self, choice: Int) {
-  if @running.is_empty() { return }
-  (ticket, _) = @running.remove(choice % @running.size)
-  @lab.finish(edit @tx, ticket, :unchanged(:refused(:out_of_memory)))
-}
-
-test "a client's qubits are freed even if memory runs out as it leaves" {
-  var bench = Bench()
-  bench.leave()
-  bench.start_all()
-  bench.run_out_of_memory(0)
-  bench.finish_all()
-  expect bench.lab.qubits.is_empty()
-}
-
-type Trouble = submit(Order) | finish(choice: u8) | out_of_memory(choice: u8)
-
-fn Bench.endure(edit self, troubles: [Trouble], sender: ClientId) {
-  for trouble in troubles {
-    @start_all()
-    match trouble {
-      :submit(order) => @submit(order.operation(), sender)
-      :finish(choice) => @finish(choice)
-      :out_of_memory(choice) => @run_out_of_memory(choice)
-    }
-
-    expect @lab.has_right_turns()
-  }
-}
-
-test "whichever jobs run out of memory, no call is lost and nothing is left behind" (
-  before: List<Trouble>,
-  after: List<Trouble>,
-) {
-  var bench = Bench()
-  guest = bench.lab.join()
-  bench.endure(before, guest)
-  bench.leave()
-  bench.endure(after, guest)
-
-  bench.finish_all()
-  last_replies = bench.replies(guest).filter(it => it.answer is not :tally(_, :running))
-  expect last_replies.size == bench.sent and bench.lab.unfinished_bytes(guest) == 0
-  expect bench.lab.qubits.is_empty() and bench.lab.calls.is_empty()
-}
-
 // Does one batch of each run, and returns the count of trials in each tally that's then waiting.
 fn Bench.batch_after(
   edit self,
@@ -480,33 +415,6 @@ fn wide_endless_run(wire: Int) -> Operation {
   run_of(List.filled(16, trials.Step.measure(handle(wire))), limits.max_trials)
 }
 
-// Its reply would take a 32nd of a full backlog. It repeats one wire, so as to hold up no other.
-fn bulky_look(wire: Int) -> Operation {
-  :predict(Prediction(:chances, List.filled(16, handle(wire)), []))
-}
-
-// Returns a bench whose client's backlog is full of calls that wait for a run on wire 0.
-fn Bench.full() -> Bench {
-  sim.set_max_delay(0ms)
-  var bench = Bench()
-  _ = tasks.sleep(1h)  // Time that the client spends idle doesn't count as being stuck.
-  bench.submit(wide_endless_run(0))
-  bench.submit(:measure(handle(0)))
-  for _ in 0..32 {
-    expect bench.lab.unfinished_bytes(bench.client) < max_backlog
-    bench.submit(bulky_look(0))
-  }
-
-  expect bench.lab.unfinished_bytes(bench.client) >= max_backlog
-  bench
-}
-
-fn Bench.has_room_after(edit self, pause: Duration) -> Bool {
-  if @lab.make_room(edit @tx, @client, waited: 0s) { return true }
-  _ = tasks.sleep(pause)
-  @lab.make_room(edit @tx, @client, waited: pause)
-}
-
 fn Bench.answers(edit self) -> List<Answer> { @replies(@client).map(it => it.answer) }
 
 // Does all the work that doesn't need a run to end.
@@ -516,172 +424,6 @@ fn Bench.finish_all_but_runs(edit self) {
     @start(lane)
     @finish(0)
   }
-}
-
-test "with a full backlog, no call waits for a run that it doesn't share a group with" (
-  before: List<Order>,
-  after: List<Order>,
-) {
-  var bench = Bench.full()
-  guest = bench.lab.join()
-  for order in before { bench.submit(order.operation(), guest) }
-  for order in after {
-    expect bench.has_room_after(0s)
-    bench.submit(order.operation())
-    bench.finish_all_but_runs()
-    expect bench.has_room_after(1s)
-    expect bench.answers().size == Int(order is not :trials(_, _, _))
-    expect bench.lab.has_right_turns()
-  }
-
-  unrelated = handle(qubit_count + ballast_count)
-  _ = bench.lab.create(bench.client, [unrelated])
-  bench.submit(:measure(unrelated))
-  bench.finish_all_but_runs()
-  expect bench.answers() == [:measured(false)]
-}
-
-test "a call that finds the backlog stuck behind a run is refused after a second" {
-  var bench = Bench.full()
-  guest = bench.lab.join()
-  bench.submit(:gate(controlled_x(0, 1)), guest)
-  full = bench.lab.unfinished_bytes(bench.client)
-
-  // These are behind a run, behind a call that's behind one, and a prediction that's behind
-  // gates.
-  bench.submit(each(Operation.measure(handle(0)), :measure(handle(1)), chances_of(1)))
-
-  expect not bench.has_room_after(999ms)
-  expect bench.has_room_after(1ms)
-
-  // The next one doesn't take another second, even after a call that got through.
-  bench.submit(:measure(handle(3)))
-  bench.finish_all_but_runs()
-  bench.submit(:measure(handle(0)))
-  expect bench.has_room_after(0s)
-  refused = Answer.refused(:too_many_calls)
-  expect bench.answers() == [refused, :measured(false), refused]
-  expect bench.lab.unfinished_bytes(bench.client) == full
-}
-
-test "pauses for runs add up, and are forgotten after a second without one" {
-  var bench = Bench.full()
-  guest = bench.lab.join()
-  bench.submit(wide_endless_run(1), guest)
-  bench.submit(:measure(handle(1)))
-  expect not bench.has_room_after(600ms)
-  _ = bench.stop(handle(1))
-  bench.finish_all_but_runs()
-  expect bench.has_room_after(0s)
-
-  (gap, left) = each((1s, 400ms), (1001ms, 1s))
-  _ = tasks.sleep(gap)
-  bench.submit(:measure(handle(0)))
-  expect not bench.has_room_after(left - 1ms) and bench.has_room_after(1ms)
-}
-
-test "a pause for other work leaves a run its whole second" {
-  var bench = Bench.full()
-  bench.submit(:measure(handle(1)))
-  expect not bench.has_room_after(900ms)
-  bench.finish_all_but_runs()
-  bench.submit(:measure(handle(0)))
-  expect not bench.has_room_after(999ms) and bench.has_room_after(1ms)
-}
-
-test "a call that waits for other work is held back, and isn't refused" {
-  var bench = Bench.full()
-  guest = bench.lab.join()
-  bench.submit(:measure(handle(1)), guest)
-  bench.submit(:measure(handle(1)))
-  expect not bench.has_room_after(1h)
-  bench.finish_all_but_runs()
-  expect bench.has_room_after(0s) and bench.answers() == [:measured(false)]
-}
-
-test "in low memory a backlog is full sooner, and other groups still get through" {
-  sim.set_max_delay(0ms)
-  var bench = Bench()
-  bench.has_memory = false
-  for operation in [wide_endless_run(0), :measure(handle(0)), bulky_look(0)] {
-    bench.submit(operation)
-    expect bench.has_room_after(0s)
-  }
-
-  bench.submit(:measure(handle(0)))
-  expect not bench.has_room_after(999ms)
-  expect bench.has_room_after(1ms)
-  bench.submit(:measure(handle(0)))
-  expect bench.has_room_after(0s)
-  bench.submit(:measure(handle(1)))
-  bench.finish_all_but_runs()
-  refused = Answer.refused(:too_many_calls)
-  expect bench.answers() == [refused, refused, :measured(false)]
-
-  bench.has_memory = true
-  bench.submit(:measure(handle(0)))
-  expect bench.has_room_after(0s) and bench.answers() == []
-}
-
-test "a sweep of short runs is read at once, and none is refused" {
-  var bench = Bench()
-  for _ in 0..300 {
-    bench.submit(run_of(List.filled(16, trials.Step.measure(handle(0))), 1))
-    expect bench.has_room_after(0s)
-  }
-
-  bench.finish_all()
-  expect bench.answers().count(answer => answer is :tally(_, :finished)) == 300
-}
-
-test "a run past its connection's limit is refused as it arrives, and nothing else is" {
-  (has_memory, step_count, room) = each((true, 1100, 421), (false, 0, 57))
-  var bench = Bench { ..Bench(), has_memory }
-  steps = flips(0, step_count).map(gate => trials.Step.gate(gate)) + [:measure(handle(0))]
-  run = run_of(steps, limits.max_trials)
-  for _ in 0..=room { bench.submit(run) }
-  expect bench.answers() == [:refused(:too_many_calls)] and bench.has_room_after(0s)
-
-  bench.submit(run, bench.lab.join())
-  bench.submit(:state(handle(0), 0))
-  bench.finish_all_but_runs()
-  expect bench.answers() == [zero_on(0)]
-  expect bench.stop(handle(0)) == :stopped(room + 1)
-  bench.submit(run)
-  expect bench.stop(handle(0)) == :stopped(1)
-}
-
-// Does the work that needs no run to end, and then ends the runs whose turn it is.
-fn Bench.end_runs(edit self) {
-  @finish_all_but_runs()
-  while @lab.start(edit @tx, :batches) is some(started) { @running.push(started) }
-  for (ticket, job) in replace(edit @running, []) {
-    :trials(run) = job.operation else panic("that job isn't a run")
-    @lab.finish(edit @tx, ticket, :unchanged(:tally(run.tally, :finished)))
-  }
-}
-
-// The clock ticks every 100 ms, and only runs take any time.
-test "whatever a sweep has between its runs, and however fast they end, it's read within a second" (
-  between: List<Order>,
-  ticks_per_run: u8,
-  has_memory: Bool,
-) {
-  sim.set_max_delay(0ms)
-  var bench = Bench(), ticks = 0
-  bench.has_memory = has_memory
-  round = [wide_endless_run(0)] + between.first_items(4).map(order => order.operation())
-  for operation in List.filled(50, round).flatten() {
-    bench.submit(operation)
-    bench.finish_all_but_runs()
-    while not bench.has_room_after(100ms) {
-      ticks += 1
-      if ticks % (1 + Int(ticks_per_run)) == 0 { bench.end_runs() }
-      bench.finish_all_but_runs()
-    }
-  }
-
-  expect ticks <= 10
 }
 
 // Asks for the chances of the first wires.
@@ -731,14 +473,6 @@ test "only light predictions share a lane with other calls" {
   expect bench.lab.ready[Int(lane)].size() == 1
 }
 
-test "replies to predictions fill a backlog, which holds the next back without refusing it" {
-  var bench = Bench()
-  for _ in 0..32 { bench.submit(chances_of(16)) }
-  expect bench.lab.unfinished_bytes(bench.client) >= max_backlog
-  bench.submit(chances_of(16))
-  expect not bench.has_room_after(1h) and bench.answers() == []
-}
-
 // Looks
 
 fn zero_on(wire: Int) -> Answer { :state(Group.certain(handle(wire), false).page(0)) }
@@ -780,58 +514,6 @@ test "a gate waits for a look that has passed a run, even once the run has ended
   expect bench.running.map(((ticket, _)) => Int(ticket)) == [2]
   bench.finish_all()
   expect bench.answers()[1..] == [zero_on(0), :done]
-}
-
-test "with a full backlog, runs get no look refused, however long the look waits" {
-  var bench = Bench.full()
-  for _ in 0..32 { bench.submit(wide_endless_run(1)) }
-  if each(false, true) { bench.submit(:state(handle(1), 0), bench.lab.join()) }
-  bench.submit(:state(handle(1), 0))
-  expect not bench.has_room_after(1h)
-  bench.finish_all_but_runs()
-  expect bench.has_room_after(0s) and bench.answers() == [zero_on(1)]
-}
-
-test "a look is under way from its turn until its answer has been sent" {
-  var bench = Bench()
-  bench.submit(wide_endless_run(0))
-  bench.submit(:measure(handle(0)))
-  bench.submit(each(Operation.state(handle(0), 0), chances_of(1)))
-  expect not bench.lab.has_looks_under_way()  // A run that waited for this look would never go on.
-
-  _ = bench.stop(handle(0))
-  bench.start(:quick)
-  bench.finish(0)
-  expect bench.lab.has_looks_under_way()
-  bench.finish_all()
-  expect bench.answers().size == 3 and bench.lab.has_looks_under_way()
-  bench.lab.mark_looks_sent(bench.client, 1)
-  expect not bench.lab.has_looks_under_way()
-}
-
-test "a run that finds the backlog full of looks at other groups streams on" {
-  var bench = Bench()
-  for _ in 0..32 { bench.submit(chances_of(16)) }
-  bench.submit(run_of([:measure(handle(20))], limits.max_trials))
-  for _ in 0..3 {
-    bench.start(:batches)
-    bench.finish(0)
-    _ = bench.has_room_after(1s)
-  }
-
-  expect bench.stop(handle(20)) == :stopped(1)
-}
-
-test "room is kept for the largest run that has begun, until it ends" {
-  var bench = Bench()
-  for wire in 0..3 { bench.submit(wide_endless_run(wire)) }
-  _ = bench.stop(handle(2))
-  for number in 1..=3 { bench.lab.keep_room(Ticket(number), 100 * number) }
-  expect bench.lab.room_for_runs() == 200
-  _ = bench.stop(handle(1))
-  expect bench.lab.room_for_runs() == 100
-  bench.leave()
-  expect bench.lab.room_for_runs() == 0
 }
 
 type Look = state(Wire) | predict(Asking, moves: List<Move>)
