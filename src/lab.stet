@@ -5,13 +5,15 @@
 // its connection's memory, so work on any number of calls or replies is done a part at a time.
 part lab/qubits, lab/turns, lab/runs, lab/clients, lab/admission, lab/memory_use
 
-import shared_state { KeyQueue, Queue, SharedState, Table, Tx, Visitor }
+import shared_state { KeyQueue, SharedState, Table, Tx, Visitor }
 import tasks
 import uuid { Uuid }
+import ./backlog { Backlog }
 import ./group { Group }
 import ./job { Job, Lane, Outcome }
 import ./limits { max_backlog, max_backlog_in_low_memory, max_qubits_per_client, max_run_bytes }
 import ./lines { Lines, Ticket }
+import ./outbox { Outbox }
 import ./patience { Patience }
 import ./reply { Answer, Refusal, Reply }
 import ./request { Operation, RequestId }

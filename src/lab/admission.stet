@@ -5,22 +5,21 @@ fn Client.add_call(edit self, ticket: Ticket, operation: Operation) {
   if operation.is_run() {
     @run_bytes += operation.footprint()
   } else {
-    @backlog += operation.footprint()
-    @last_in_backlog = ticket
+    @backlog.add(ticket, operation.footprint())
   }
 }
 
-fn Client.remove_call(edit self, operation: Operation) {
+fn Client.remove_call(edit self, ticket: Ticket, operation: Operation) {
   if operation.is_run() {
     @run_bytes -= operation.footprint()
   } else {
-    @backlog -= operation.footprint()
+    @backlog.remove(ticket, operation.footprint())
   }
 }
 
 // Returns the total footprint of the client's unfinished calls, runs included.
 pub fn Lab.unfinished_bytes(self, client: ClientId) -> Size {
-  @clients.at(client).backlog + @clients.at(client).run_bytes
+  @clients.at(client).backlog.bytes + @clients.at(client).run_bytes
 }
 
 // Submits a client's call, unless it's one run too many. Holding that back would hold up all that
@@ -45,7 +44,7 @@ pub fn Lab.receive(
     limit = if has_memory { max_run_bytes } else { max_backlog_in_low_memory }
     if client.run_bytes >= limit { return @tell(edit tx, caller, :refused(:too_many_calls)) }
   } else {
-    client.full_backlog = if has_memory { max_backlog } else { max_backlog_in_low_memory }
+    client.backlog.limit = if has_memory { max_backlog } else { max_backlog_in_low_memory }
   }
 
   @submit(edit tx, caller, operation, seed)
@@ -64,18 +63,11 @@ pub fn Lab.make_room(edit self, edit tx: Tx, client: ClientId, waited: Duration)
   }
 
   @clients.at_to_edit(client).patience.end_pause(waited)
-  excess = @excess_call(client) else return true
+  excess = @clients.at(client).backlog.excess_call() else return true
   if not @waits_for_a_run(excess) { return false }
   if @clients.at_to_edit(client).patience.begin_pause() { return false }
   @finish(edit tx, excess, :unchanged(:refused(:too_many_calls)))
   true
-}
-
-// Returns the newest call in the client's backlog, if the others fill it.
-fn Lab.excess_call(self, client: ClientId) -> Ticket? {
-  Client { last_in_backlog, backlog, full_backlog, .. } = @clients.at(client)
-  call = try @calls.get(try last_in_backlog)
-  if backlog - call.operation.footprint() >= full_backlog { last_in_backlog } else { none }
 }
 
 // Whether the earliest call that holds this one up is a run, or waits for one in turn.

@@ -3,16 +3,13 @@ part of lab
 
 type Client {
   qubit_count: Size = 0,
-  run_bytes: Size = 0,               // the total footprint of its unfinished runs
-  backlog: Size = 0,                 // the same for its other calls
-  full_backlog: Size = max_backlog,  // as it was when the newest of those came
-  last_in_backlog: Ticket? = none,
+  run_bytes: Size = 0,  // the total footprint of its unfinished runs
+  backlog: Backlog = Backlog(),
   patience: Patience,
-  outbox: Queue<Reply> = Queue(),
-  unsent_looks: Size = 0,  // answers to looks, in the outbox or being sent
+  outbox: Outbox = Outbox(),
 }
 
-fn Client.visit_tables(edit self, edit visitor: Visitor) { @outbox.visit(edit visitor) }
+fn Client.visit_tables(edit self, edit visitor: Visitor) { @outbox.visit_tables(edit visitor) }
 
 const replied = tasks.Notify.new()
 
@@ -44,9 +41,7 @@ pub fn Lab.leave(edit self, edit tx: Tx, client: ClientId) {
 }
 
 pub fn Lab.tell(edit self, edit tx: Tx, caller: Caller, take answer: Answer) {
-  edit client = @clients.at_to_edit(caller.client)
-  if answer.is_to_a_look() { client.unsent_looks += 1 }
-  client.outbox.push_back(Reply { id: caller.id, answer })
+  @clients.at_to_edit(caller.client).outbox.add(Reply { id: caller.id, answer })
   tx.wake_all(reply_added(caller.client))
 }
 
@@ -54,12 +49,9 @@ pub fn Lab.has_replies(self, client: ClientId) -> Bool { not @clients.at(client)
 
 // Returns the earliest replies, up to `part_size` of them.
 pub fn Lab.take_replies(edit self, client: ClientId) -> List<Reply> {
-  edit outbox = @clients.at_to_edit(client).outbox
-  var replies = List<Reply>()
-  while replies.size < part_size and outbox.pop_front() is some(reply) { replies.push(reply) }
-  replies
+  @clients.at_to_edit(client).outbox.take_earliest(part_size)
 }
 
 pub fn Lab.mark_looks_sent(edit self, client: ClientId, count: Size) {
-  @clients.at_to_edit(client).unsent_looks -= count
+  @clients.at_to_edit(client).outbox.mark_looks_sent(count)
 }

@@ -4,7 +4,7 @@ part of lab
 // Whether looks hold memory that will come back without any run having to end.
 pub fn Lab.has_looks_under_way(self) -> Bool {
   @calls.any((_, call) => call.has_turn and call.operation.is_look())
-    or @clients.any((_, client) => client.unsent_looks > 0)
+    or @clients.any((_, client) => client.outbox.has_unsent_looks())
 }
 
 // Notes the memory that each of a run's jobs will need. The run may have been stopped already.

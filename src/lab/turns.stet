@@ -136,7 +136,7 @@ pub fn Lab.finish(edit self, edit tx: Tx, ticket: Ticket, outcome: Outcome) {
   }
 
   if call.caller is some(caller) {
-    @clients.at_to_edit(caller.client).remove_call(call.operation)
+    @clients.at_to_edit(caller.client).remove_call(ticket, call.operation)
     @tell(edit tx, caller, answer)
   }
 
