@@ -11,7 +11,10 @@ import uuid { Uuid }
 import ./backlog { Backlog }
 import ./group { Group }
 import ./job { Job, Lane, Outcome }
-import ./limits { max_backlog, max_backlog_in_low_memory, max_qubits_per_client, max_run_bytes }
+import ./limits {
+  max_backlog, max_backlog_in_low_memory, max_qubits_per_client, max_run_bytes,
+  max_run_bytes_in_low_memory,
+}
 import ./lines { Lines, Ticket }
 import ./outbox { Outbox }
 import ./patience { Patience }

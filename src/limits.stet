@@ -17,9 +17,10 @@ pub const max_weight = 1e9
 pub const max_backlog = 16 << 20
 pub const max_backlog_in_low_memory = 64 << 10
 
-// A client's next run is refused while its unfinished ones take this many bytes, or in low memory
-// as many as a backlog may. There's room for a sweep of 300 of the longest.
+// A client's next run is refused while its unfinished ones take this many bytes. With memory to
+// spare, that's enough for a sweep of 300 of the longest.
 pub const max_run_bytes = 64 << 20
+pub const max_run_bytes_in_low_memory = 64 << 10
 
 // How long in all the server may stop reading from a client whose full backlog waits for runs.
 pub const max_pause = 1s

@@ -6,8 +6,8 @@ import tasks
 import uuid { Uuid }
 import server/listener
 import ./job
-import ./lab { Caller, ClientId, Shared }
-import ./limits { max_backlog, max_backlog_in_low_memory, max_line_size, max_pause }
+import ./lab { Caller, ClientId, Load, Shared }
+import ./limits { max_line_size, max_pause }
 import ./memory { Level }
 import ./reply { Answer, Reply }
 import ./request { Request }
@@ -17,7 +17,9 @@ pub const options: listener.Options = listener.Options {
   read_timeout: 60s,
   shutdown_timeout: 4s,
   files_per_connection: 0,
-  memory_per_connection: 2 * max_backlog,  // its unfinished calls, and the replies being sent
+  // This only sets how many connections are let in: as many as fit in half of the memory limit. One
+  // with many runs may hold more, and the rules in memory.stet keep the total within the limit.
+  memory_per_connection: 32 << 20,
   limits: tasks.Limits { cpu: :per_slice(10s), memory: 64 << 20 },
 }
 
@@ -38,7 +40,7 @@ pub fn handle_connection(edit connection: listener.Connection) {
   serve_requests(edit connection, session.client) catch :closed {
     // A client that has only closed its sending side is still owed its replies. If it's gone
     // altogether, a send fails.
-    while send_replies(edit connection, session.client) > 0 {
+    while send_replies(edit connection, session.client) is not :idle {
       wait_for_reply(edit connection, session.client, forever)
     }
   }
@@ -47,8 +49,8 @@ pub fn handle_connection(edit connection: listener.Connection) {
 fn serve_requests(edit connection: listener.Connection, client: ClientId) {
   var is_line_refused = false
   loop {
-    unfinished = wait_for_room(edit connection, client)
-    if unfinished == 0 { connection.mark_idle() }  // A shutdown waits if replies are still owed.
+    // A shutdown waits if replies are still owed.
+    if hold_back(edit connection, client) is :idle { connection.mark_idle() }
     line = read_line_or_none(edit connection, client) catch :too_long {
       if not is_line_refused { connection.send(too_long_reply()) }
       is_line_refused = true
@@ -85,12 +87,11 @@ fn too_long_reply() -> Text {
   Reply { id: none, answer: :refused(:bad_request("a line may have {max_line_size} bytes")) }.line()
 }
 
-// Sends the replies that are ready, and returns the footprint of the calls that they leave
-// unanswered.
-fn send_replies(edit connection: listener.Connection, client: ClientId) -> Size {
+// Sends the replies that are ready, and returns the load of the calls that they leave unanswered.
+fn send_replies(edit connection: listener.Connection, client: ClientId) -> Load {
   loop {
-    (replies, unfinished) = shared_state.change(Shared, (state, _) => {
-      (state.take_replies(client), state.unfinished_bytes(client))
+    (replies, load) = shared_state.change(Shared, (state, _) => {
+      (state.take_replies(client), state.load(client))
     })
 
     for reply in replies { reply.write(piece => connection.send(piece)) }
@@ -99,22 +100,26 @@ fn send_replies(edit connection: listener.Connection, client: ClientId) -> Size 
       shared_state.change(Shared, (state, _) => state.mark_looks_sent(client, looks))
     }
 
-    if replies.size < lab.part_size { return unfinished }
+    if replies.size < lab.part_size { return load }
   }
 }
 
-// Sends replies until the client may send another request, and returns what `send_replies` does.
-fn wait_for_room(edit connection: listener.Connection, client: ClientId) -> Size {
-  var unfinished = send_replies(edit connection, client), waited = 0s
-  if unfinished < max_backlog_in_low_memory { return unfinished }
-  while not shared_state.change(Shared, (state, tx) => state.make_room(edit tx, client, waited)) {
+// Sends replies until the client may send another request, and returns its load as of the last.
+fn hold_back(edit connection: listener.Connection, client: ClientId) -> Load {
+  var load = send_replies(edit connection, client)
+  while load is :overflowing {
+    reading = shared_state.change(Shared, (state, tx) => state.pause_or_refuse(edit tx, client))
+    if reading is :goes_on { break }
+
+    // No reply comes to say that its patience has run out, so a pause is short.
     start = Clock.monotonic()
     wait_for_reply(edit connection, client, max_pause / 10)
-    waited = Clock.monotonic() - start
-    unfinished = send_replies(edit connection, client)
+    length = Clock.monotonic() - start
+    load = send_replies(edit connection, client)
+    shared_state.change(Shared, (state, _) => state.end_pause(client, length))
   }
 
-  unfinished
+  load
 }
 
 fn wait_for_reply(edit connection: listener.Connection, client: ClientId, timeout: Duration) {

@@ -17,9 +17,14 @@ fn Client.remove_call(edit self, ticket: Ticket, operation: Operation) {
   }
 }
 
-// Returns the total footprint of the client's unfinished calls, runs included.
-pub fn Lab.unfinished_bytes(self, client: ClientId) -> Size {
-  @clients.at(client).backlog.bytes + @clients.at(client).run_bytes
+// A client is busy while it has unfinished calls, runs included. Only its own next request can
+// make its backlog overflow, so one that's idle or busy can be read from.
+pub type Load = idle | busy | overflowing
+
+pub fn Lab.load(self, client: ClientId) -> Load {
+  Client { backlog, run_bytes, .. } = @clients.at(client)
+  if backlog.excess_call() is not none { return :overflowing }
+  if backlog.bytes + run_bytes > 0 { :busy } else { :idle }
 }
 
 // Submits a client's call, unless it's one run too many. Holding that back would hold up all that
@@ -41,7 +46,7 @@ pub fn Lab.receive(
 
   edit client = @clients.at_to_edit(caller.client)
   if operation.is_run() {
-    limit = if has_memory { max_run_bytes } else { max_backlog_in_low_memory }
+    limit = if has_memory { max_run_bytes } else { max_run_bytes_in_low_memory }
     if client.run_bytes >= limit { return @tell(edit tx, caller, :refused(:too_many_calls)) }
   } else {
     client.backlog.limit = if has_memory { max_backlog } else { max_backlog_in_low_memory }
@@ -50,11 +55,11 @@ pub fn Lab.receive(
   @submit(edit tx, caller, operation, seed)
 }
 
-// Returns whether the client may send another request. A full backlog lets in one excess call,
-// since it may be on an unrelated group. Reading then pauses until that call is answered or fits.
-// If the call waits for a run, and runs have used up the client's patience, it's refused instead.
-// `waited` is how long reading has paused since this last returned false.
-pub fn Lab.make_room(edit self, edit tx: Tx, client: ClientId, waited: Duration) -> Bool {
+pub type Reading = goes_on | paused
+
+// Deals with the excess call of a backlog that overflows. Reading pauses for it, until `end_pause`.
+// But if it waits for a run, and runs have used up the client's patience, it's refused instead.
+pub fn Lab.pause_or_refuse(edit self, edit tx: Tx, client: ClientId) -> Reading {
   // Whatever fills a backlog, it never ends a call that has begun.
   claim every ticket: Ticket {
     if (old @calls).get(ticket) is some(was) and was.has_turn {
@@ -62,12 +67,18 @@ pub fn Lab.make_room(edit self, edit tx: Tx, client: ClientId, waited: Duration)
     }
   }
 
-  @clients.at_to_edit(client).patience.end_pause(waited)
-  excess = @clients.at(client).backlog.excess_call() else return true
-  if not @waits_for_a_run(excess) { return false }
-  if @clients.at_to_edit(client).patience.begin_pause() { return false }
+  excess = @clients.at(client).backlog.excess_call() else return :goes_on
+  if not @waits_for_a_run(excess) { return :paused }
+  if @clients.at_to_edit(client).patience.begin_pause() { return :paused }
   @finish(edit tx, excess, :unchanged(:refused(:too_many_calls)))
-  true
+  :goes_on
+}
+
+// Takes the pause's length out of the client's patience, if it was for a run.
+pub fn Lab.end_pause(edit self, client: ClientId, length: Duration) {
+  claim identical(@calls, old @calls)
+
+  @clients.at_to_edit(client).patience.end_pause(length)
 }
 
 // Whether the earliest call that holds this one up is a run, or waits for one in turn.

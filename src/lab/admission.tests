@@ -26,10 +26,33 @@ fn Bench.full() -> Bench {
   bench
 }
 
-fn Bench.has_room_after(edit self, pause: Duration) -> Bool {
-  if @lab.make_room(edit @tx, @client, waited: 0s) { return true }
+// Whether the client's next request can be read, at once or after one pause of this length.
+fn Bench.reads_after(edit self, pause: Duration) -> Bool {
+  if @lab.load(@client) is not :overflowing { return true }
+  if @lab.pause_or_refuse(edit @tx, @client) is :goes_on { return true }
   _ = tasks.sleep(pause)
-  @lab.make_room(edit @tx, @client, waited: pause)
+  @lab.end_pause(@client, pause)
+  @lab.pause_or_refuse(edit @tx, @client) is :goes_on
+}
+
+fn Lab.unfinished_bytes(self, client: ClientId) -> Size {
+  @clients.at(client).backlog.bytes + @clients.at(client).run_bytes
+}
+
+test "a client is busy until its last call or run is answered, and overflows one call past full" {
+  var bench = Bench()
+  expect bench.lab.load(bench.client) == :idle
+  bench.submit(each(Operation.measure(handle(0)), run_of([:measure(handle(0))], 1)))
+  expect bench.lab.load(bench.client) == :busy
+  bench.finish_all()
+  expect bench.lab.load(bench.client) == :idle
+
+  bench = Bench.full()
+  expect bench.lab.load(bench.client) == :busy
+  bench.submit(:measure(handle(1)))
+  expect bench.lab.load(bench.client) == :overflowing
+  bench.finish_all_but_runs()
+  expect bench.lab.load(bench.client) == :busy
 }
 
 test "with a full backlog, no call waits for a run that it doesn't share a group with" (
@@ -40,10 +63,10 @@ test "with a full backlog, no call waits for a run that it doesn't share a group
   guest = bench.lab.join()
   for order in before { bench.submit(order.operation(), guest) }
   for order in after {
-    expect bench.has_room_after(0s)
+    expect bench.reads_after(0s)
     bench.submit(order.operation())
     bench.finish_all_but_runs()
-    expect bench.has_room_after(1s)
+    expect bench.reads_after(1s)
     expect bench.answers().size == Int(order is not :trials(_, _, _))
     expect bench.lab.has_right_turns()
   }
@@ -65,14 +88,14 @@ test "a call that finds the backlog stuck behind a run is refused after a second
   // gates.
   bench.submit(each(Operation.measure(handle(0)), :measure(handle(1)), chances_of(1)))
 
-  expect not bench.has_room_after(999ms)
-  expect bench.has_room_after(1ms)
+  expect not bench.reads_after(999ms)
+  expect bench.reads_after(1ms)
 
   // The next one doesn't take another second, even after a call that got through.
   bench.submit(:measure(handle(3)))
   bench.finish_all_but_runs()
   bench.submit(:measure(handle(0)))
-  expect bench.has_room_after(0s)
+  expect bench.reads_after(0s)
   refused = Answer.refused(:too_many_calls)
   expect bench.answers() == [refused, :measured(false), refused]
   expect bench.lab.unfinished_bytes(bench.client) == full
@@ -83,24 +106,24 @@ test "pauses for runs add up, and are forgotten after a second without one" {
   guest = bench.lab.join()
   bench.submit(wide_endless_run(1), guest)
   bench.submit(:measure(handle(1)))
-  expect not bench.has_room_after(600ms)
+  expect not bench.reads_after(600ms)
   _ = bench.stop(handle(1))
   bench.finish_all_but_runs()
-  expect bench.has_room_after(0s)
+  expect bench.reads_after(0s)
 
   (gap, left) = each((1s, 400ms), (1001ms, 1s))
   _ = tasks.sleep(gap)
   bench.submit(:measure(handle(0)))
-  expect not bench.has_room_after(left - 1ms) and bench.has_room_after(1ms)
+  expect not bench.reads_after(left - 1ms) and bench.reads_after(1ms)
 }
 
 test "a pause for other work leaves a run its whole second" {
   var bench = Bench.full()
   bench.submit(:measure(handle(1)))
-  expect not bench.has_room_after(900ms)
+  expect not bench.reads_after(900ms)
   bench.finish_all_but_runs()
   bench.submit(:measure(handle(0)))
-  expect not bench.has_room_after(999ms) and bench.has_room_after(1ms)
+  expect not bench.reads_after(999ms) and bench.reads_after(1ms)
 }
 
 test "a call that waits for other work is held back, and isn't refused" {
@@ -108,9 +131,9 @@ test "a call that waits for other work is held back, and isn't refused" {
   guest = bench.lab.join()
   bench.submit(:measure(handle(1)), guest)
   bench.submit(:measure(handle(1)))
-  expect not bench.has_room_after(1h)
+  expect not bench.reads_after(1h)
   bench.finish_all_but_runs()
-  expect bench.has_room_after(0s) and bench.answers() == [:measured(false)]
+  expect bench.reads_after(0s) and bench.answers() == [:measured(false)]
 }
 
 test "in low memory a backlog is full sooner, and other groups still get through" {
@@ -119,14 +142,14 @@ test "in low memory a backlog is full sooner, and other groups still get through
   bench.has_memory = false
   for operation in [wide_endless_run(0), :measure(handle(0)), bulky_look(0)] {
     bench.submit(operation)
-    expect bench.has_room_after(0s)
+    expect bench.reads_after(0s)
   }
 
   bench.submit(:measure(handle(0)))
-  expect not bench.has_room_after(999ms)
-  expect bench.has_room_after(1ms)
+  expect not bench.reads_after(999ms)
+  expect bench.reads_after(1ms)
   bench.submit(:measure(handle(0)))
-  expect bench.has_room_after(0s)
+  expect bench.reads_after(0s)
   bench.submit(:measure(handle(1)))
   bench.finish_all_but_runs()
   refused = Answer.refused(:too_many_calls)
@@ -134,7 +157,7 @@ test "in low memory a backlog is full sooner, and other groups still get through
 
   bench.has_memory = true
   bench.submit(:measure(handle(0)))
-  expect bench.has_room_after(0s) and bench.answers() == []
+  expect bench.reads_after(0s) and bench.answers() == []
 }
 
 test "replies to predictions fill a backlog, which holds the next back without refusing it" {
@@ -142,7 +165,7 @@ test "replies to predictions fill a backlog, which holds the next back without r
   for _ in 0..32 { bench.submit(chances_of(16)) }
   expect bench.lab.unfinished_bytes(bench.client) >= max_backlog
   bench.submit(chances_of(16))
-  expect not bench.has_room_after(1h) and bench.answers() == []
+  expect not bench.reads_after(1h) and bench.answers() == []
 }
 
 test "with a full backlog, runs get no look refused, however long the look waits" {
@@ -150,9 +173,9 @@ test "with a full backlog, runs get no look refused, however long the look waits
   for _ in 0..32 { bench.submit(wide_endless_run(1)) }
   if each(false, true) { bench.submit(:state(handle(1), 0), bench.lab.join()) }
   bench.submit(:state(handle(1), 0))
-  expect not bench.has_room_after(1h)
+  expect not bench.reads_after(1h)
   bench.finish_all_but_runs()
-  expect bench.has_room_after(0s) and bench.answers() == [zero_on(1)]
+  expect bench.reads_after(0s) and bench.answers() == [zero_on(1)]
 }
 
 test "a run that finds the backlog full of looks at other groups streams on" {
@@ -162,7 +185,7 @@ test "a run that finds the backlog full of looks at other groups streams on" {
   for _ in 0..3 {
     bench.start(:batches)
     bench.finish(0)
-    _ = bench.has_room_after(1s)
+    _ = bench.reads_after(1s)
   }
 
   expect bench.stop(handle(20)) == :stopped(1)
@@ -172,7 +195,7 @@ test "a sweep of short runs is read at once, and none is refused" {
   var bench = Bench()
   for _ in 0..300 {
     bench.submit(run_of(List.filled(16, trials.Step.measure(handle(0))), 1))
-    expect bench.has_room_after(0s)
+    expect bench.reads_after(0s)
   }
 
   bench.finish_all()
@@ -180,18 +203,18 @@ test "a sweep of short runs is read at once, and none is refused" {
 }
 
 test "a run past its connection's limit is refused as it arrives, and nothing else is" {
-  (has_memory, step_count, room) = each((true, 1100, 421), (false, 0, 57))
+  (has_memory, step_count, most) = each((true, 1100, 421), (false, 0, 57))
   var bench = Bench { ..Bench(), has_memory }
   steps = flips(0, step_count).map(gate => trials.Step.gate(gate)) + [:measure(handle(0))]
   run = run_of(steps, limits.max_trials)
-  for _ in 0..=room { bench.submit(run) }
-  expect bench.answers() == [:refused(:too_many_calls)] and bench.has_room_after(0s)
+  for _ in 0..=most { bench.submit(run) }
+  expect bench.answers() == [:refused(:too_many_calls)] and bench.reads_after(0s)
 
   bench.submit(run, bench.lab.join())
   bench.submit(:state(handle(0), 0))
   bench.finish_all_but_runs()
   expect bench.answers() == [zero_on(0)]
-  expect bench.stop(handle(0)) == :stopped(room + 1)
+  expect bench.stop(handle(0)) == :stopped(most + 1)
   bench.submit(run)
   expect bench.stop(handle(0)) == :stopped(1)
 }
@@ -219,7 +242,7 @@ test "whatever a sweep has between its runs, and however fast they end, it's rea
   for operation in List.filled(50, round).flatten() {
     bench.submit(operation)
     bench.finish_all_but_runs()
-    while not bench.has_room_after(100ms) {
+    while not bench.reads_after(100ms) {
       ticks += 1
       if ticks % (1 + Int(ticks_per_run)) == 0 { bench.end_runs() }
       bench.finish_all_but_runs()

@@ -61,6 +61,6 @@ test "whichever jobs run out of memory, no call is lost and nothing is left behi
 
   bench.finish_all()
   last_replies = bench.replies(guest).filter(it => it.answer is not :tally(_, :running))
-  expect last_replies.size == bench.sent and bench.lab.unfinished_bytes(guest) == 0
+  expect last_replies.size == bench.sent and bench.lab.load(guest) == :idle
   expect bench.lab.qubits.is_empty() and bench.lab.calls.is_empty()
 }

@@ -116,7 +116,7 @@ fn Comparison.ask_every_state(edit self) {
 fn Comparison.check_the_end(edit self) {
   @bench.finish_all()
   @check_replies()
-  expect @unanswered.is_empty() and @bench.lab.unfinished_bytes(@bench.client) == 0
+  expect @unanswered.is_empty() and @bench.lab.load(@bench.client) == :idle
 
   var groups = List<Frozen<Group>>()
   @bench.lab.qubits.each((handle, qubit) => {
