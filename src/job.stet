@@ -5,7 +5,6 @@ import uuid { Uuid }
 import ./cluster { Cluster }
 import ./group { Group }
 import ./limits { max_amplitudes_per_reply, max_group_size }
-import ./memory { Level }
 import ./prediction { Prediction }
 import ./register { Oversized, Register }
 import ./reply { Answer }
@@ -83,18 +82,6 @@ pub fn Job.working_memory(self) -> Int {
       24 * min(max_amplitudes_per_reply, @register.groups.sum(it => it.amplitudes.size))
     :trials(run) => run.working_memory(@register)
     :predict(prediction) => prediction.working_memory(@clusters)
-  }
-}
-
-// The level that the job has to fit under, if the lab may hold more after it than before, as it
-// does for a run that's paused or a look's answer.
-pub fn Job.level(self) -> Level? {
-  match @operation {
-    :gate(_) if @register.groups.size > 1 => :growth
-    :gate(_) | :measure(_) | :free(_) => none
-    :trials(_) | :state(_, _) | :predict(_) if @working_memory() <= memory.negligible => none
-    :trials(run) => if run.has_begun() { :last } else { :new_run }
-    :state(_, _) | :predict(_) => if @working_memory() <= memory.small { :last } else { :growth }
   }
 }
 

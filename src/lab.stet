@@ -53,7 +53,7 @@ pub type Lab {
   run_lines: Lines = Lines(),
   // For each Lane, the calls whose turn has come and that no worker has.
   ready: List<KeyQueue<Ticket>> = Lane.all.map(_ => KeyQueue<Ticket>()),
-  run_rooms: Table<Ticket, Int> = Table(),  // the working memory of large runs that have begun
+  kept_memory: Table<Ticket, Int> = Table(),  // the working memory of large runs that have begun
   clients_seen: Int = 0,
 }
   // No call has its turn while one that came earlier is unfinished on any of its groups, except
@@ -124,7 +124,7 @@ fn Lab.visit_tables(edit self, edit visitor: Visitor) {
   @clients.visit_with_rows(edit visitor, Client.visit_tables)
   @qubits.visit(edit visitor)
   @calls.visit(edit visitor)
-  @run_rooms.visit(edit visitor)
+  @kept_memory.visit(edit visitor)
   @lines.visit_tables(edit visitor)
   @run_lines.visit_tables(edit visitor)
   for edit queue in @ready { queue.visit(edit visitor) }

@@ -18,7 +18,9 @@ data Options is cli.Cli {
 // The exit code is 2 for a bad option, and 1 for any other failure.
 fn main() {
   Options { listen: address } = cli.read<Options>("workbench")
-  with Shared = lab.new(), memory.Line = memory.new_line(), memory.Ledger = memory.new_ledger() {
+  with Shared = lab.new(),
+      memory.Turnstile = memory.new_turnstile(),
+      memory.Ledger = memory.new_ledger() {
     has_listened = listener.serve(
       address.host,
       address.port,

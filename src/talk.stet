@@ -8,7 +8,7 @@ import server/listener
 import ./job
 import ./lab { Caller, ClientId, Load, Shared }
 import ./limits { max_line_size, max_pause }
-import ./memory { Level }
+import ./memory
 import ./reply { Answer, Reply }
 import ./request { Request }
 
@@ -134,13 +134,13 @@ fn has_replies(client: ClientId) -> Bool {
 fn accept(caller: Caller, parsed: Request) {
   answer: Answer = match parsed {
     :operate(operation) => {
-      has_memory = Level.growth.has_room(shared_state.read(Shared, state => state.room_for_runs()))
+      has_memory = memory.allows_long_waits()
       return shared_state.change(Shared, (state, tx) => {
         state.receive(edit tx, caller, operation, job.new_seed(), has_memory)
       })
     }
     :stop(qubit) => stop_runs(qubit)
-    :new(_) if not Level.growth.has_room() => :refused(:out_of_memory)
+    :new(_) if not memory.allows_new_qubits() => :refused(:out_of_memory)
     :new(count) => shared_state.change(Shared, (state, _) => {
       state.create(caller.client, List.filled_by(count, _ => uuid.v4(Random.bytes(16))))
     })

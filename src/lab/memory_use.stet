@@ -1,4 +1,4 @@
-// The facts about unfinished calls that the rules for low memory go by.
+// The facts about unfinished calls that the rules in memory.stet go by.
 part of lab
 
 // Whether looks hold memory that will come back without any run having to end.
@@ -8,14 +8,13 @@ pub fn Lab.has_looks_under_way(self) -> Bool {
 }
 
 // Notes the memory that each of a run's jobs will need. The run may have been stopped already.
-pub fn Lab.keep_room(edit self, run: Ticket, bytes: Int) {
-  if @calls.has(run) { @run_rooms.put(run, bytes) }
+pub fn Lab.keep_memory_for_run(edit self, run: Ticket, bytes: Int) {
+  if @calls.has(run) { @kept_memory.put(run, bytes) }
 }
 
-// The bytes that waiting calls have to leave free. Those calls may be waiting for a run, so it
-// can't wait for their memory. Runs can take turns with it.
-pub fn Lab.room_for_runs(self) -> Int {
+// This is as much as the largest needs, since runs can take turns with it.
+pub fn Lab.memory_kept_for_runs(self) -> Int {
   var most = 0
-  @run_rooms.each((_, bytes) => { most = max(most, bytes) })
+  @kept_memory.each((_, bytes) => { most = max(most, bytes) })
   most
 }

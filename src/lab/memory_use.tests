@@ -17,14 +17,14 @@ test "a look is under way from its turn until its answer has been sent" {
   expect not bench.lab.has_looks_under_way()
 }
 
-test "room is kept for the largest run that has begun, until it ends" {
+test "memory is kept for the largest run that has begun, until it ends" {
   var bench = Bench()
   for wire in 0..3 { bench.submit(wide_endless_run(wire)) }
   _ = bench.stop(handle(2))
-  for number in 1..=3 { bench.lab.keep_room(Ticket(number), 100 * number) }
-  expect bench.lab.room_for_runs() == 200
+  for number in 1..=3 { bench.lab.keep_memory_for_run(Ticket(number), 100 * number) }
+  expect bench.lab.memory_kept_for_runs() == 200
   _ = bench.stop(handle(1))
-  expect bench.lab.room_for_runs() == 100
+  expect bench.lab.memory_kept_for_runs() == 100
   bench.leave()
-  expect bench.lab.room_for_runs() == 0
+  expect bench.lab.memory_kept_for_runs() == 0
 }

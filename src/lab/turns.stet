@@ -160,7 +160,7 @@ fn Lab.withdraw(edit self, ticket: Ticket) -> List<Uuid> {
   named = @calls.at(ticket).named
   was_run = @calls.at(ticket).operation.is_run()
   @calls.remove(ticket)
-  @run_rooms.remove(ticket)
+  @kept_memory.remove(ticket)
   if was_run { @run_lines.exit(ticket, named) } else { @lines.exit(ticket, named) }
   for edit queue in @ready { queue.remove(ticket) }
   @reach(named)
