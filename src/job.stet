@@ -3,13 +3,13 @@
 import random
 import uuid { Uuid }
 import ./cluster { Cluster }
+import ./estimates { job_budget, page_row_bytes }
 import ./group { Group }
 import ./limits { max_amplitudes_per_reply, max_group_size }
 import ./prediction { Prediction }
 import ./register { Oversized, Register }
 import ./reply { Answer }
 import ./request { Operation }
-import ./trials
 
 // A prediction's groups needn't fit in one register, so they're in `clusters` instead.
 pub data Job {
@@ -79,7 +79,7 @@ pub fn Job.working_memory(self) -> Int {
     :gate(_) | :measure(_) | :free(_) =>
       2 * group.table_bytes(@register.groups.sum(it => it.qubits.size))
     :state(_, _) =>
-      24 * min(max_amplitudes_per_reply, @register.groups.sum(it => it.amplitudes.size))
+      page_row_bytes * min(max_amplitudes_per_reply, @register.groups.sum(it => it.amplitudes.size))
     :trials(run) => run.working_memory(@register)
     :predict(prediction) => prediction.working_memory(@clusters)
   }
@@ -93,7 +93,7 @@ pub spec fn leaves_settled(groups: [Frozen<Group>], qubit: Uuid, is_one: Bool) -
 }
 
 // `budget` is how much of a run or a prediction to do.
-pub fn Job.run(self, budget: Size = trials.batch_cost) -> Outcome {
+pub fn Job.run(self, budget: Size = job_budget) -> Outcome {
   claim if @operation is :trials(_) | :state(_, _) | :predict(_) { result is not :changed(_, _, _) }
   claim if @operation is :trials(run) and result is :unchanged(:tally(tally, _)) {
     tally.completed == run.wanted

@@ -6,11 +6,11 @@
 import uuid { Uuid }
 import ./cluster { Cluster }
 import ./complex { Complex, one }
+import ./estimates { job_budget, product_bytes, step_bytes, step_overhead }
 import ./gate { Gate }
 import ./group { table_bytes }
 import ./limits { max_group_size }
 import ./question { Forecast, Question }
-import ./trials { batch_cost, step_overhead }
 
 pub type Prediction {
   pub readonly question: Question,
@@ -31,11 +31,11 @@ pub fn Prediction.new(
   Prediction { question, qubits, steps: Frozen.of(steps) }
 }
 
-// Returns the qubits that it asks about, and then those that its steps name.
+// Returns the qubits that it asks about, and then those that its steps name, with any repeats.
 pub fn Prediction.mentions(self) -> List<Uuid> { @qubits + @steps.flat_map(step => step.qubits()) }
 
-// These two estimate the bytes that the server holds for it.
-pub fn Prediction.request_size(self) -> Size { 128 * @mentions().size + @question.size() }
+// These two estimate the bytes that the server holds for it. Each mention counts as a whole step.
+pub fn Prediction.request_size(self) -> Size { step_bytes * @mentions().size + @question.size() }
 pub fn Prediction.reply_size(self) -> Size { @question.reply_size(@qubits.size) }
 
 // The most bytes that `advance` holds at once: the steps, the tables that a gate reads and makes,
@@ -43,7 +43,9 @@ pub fn Prediction.reply_size(self) -> Size { @question.reply_size(@qubits.size) 
 pub fn Prediction.working_memory(self, clusters: [Cluster]) -> Int {
   copied = clusters.filter(cluster => not cluster.steps.is_empty() and @depends_on(cluster))
   largest = copied.map(cluster => cluster.register.groups.sum(group => group.qubits.size)).max()
-  @request_size() + 2 * table_bytes(largest else 0) + 48 * @question.product_count(@qubits.size)
+  @request_size()
+    + 2 * table_bytes(largest else 0)
+    + product_bytes * @question.product_count(@qubits.size)
 }
 
 // Estimates the cost of all its steps, if its groups have `reach` qubits in all. It's never far too
@@ -66,7 +68,7 @@ pub fn Prediction.forecast(self) -> Forecast? {
 // goes on from there, and has to be given the same clusters.
 pub fn Prediction.advance(edit self, clusters: [Cluster], budget: Size) -> Int {
   // No prediction keeps a worker from other calls for long.
-  claim result <= budget + batch_cost
+  claim result <= budget + job_budget
 
   var progress = @progress.take() else @begin(clusters)
   var spent = progress.do_step(@question, @qubits)
@@ -92,7 +94,7 @@ fn Prediction.depends_on(self, cluster: Cluster) -> Bool {
 // Does the next gate, or else the next pass over the table that the gates have left, and returns
 // the cost.
 fn Progress.do_step(edit self, question: Question, qubits: [Uuid]) -> Int {
-  claim result <= batch_cost
+  claim result <= job_budget
 
   edit cluster = @clusters.last() else panic("the prediction has ended")
   if cluster.steps.get(@steps_done) is some(gate) {

@@ -48,7 +48,7 @@ test "a prediction is what one big table gives, however its qubits are grouped" 
   prediction = Prediction(asking.question(), asking.qubits(), steps)
   forecast = finished(prediction, register.groups, budget)
   expect model.allows(asking.question(), asking.qubits(), forecast)
-  expect forecast == finished(prediction, register.groups, batch_cost)
+  expect forecast == finished(prediction, register.groups, job_budget)
 }
 
 fn handles(count: Int) -> List<Uuid> { List.filled_by(count, wire => handle(wire)) }

@@ -1,6 +1,7 @@
 // What a client can ask for, and how that's read from a line of JSON.
 import json
 import uuid { Uuid }
+import ./estimates { call_bytes, named_qubit_bytes, page_row_bytes }
 import ./gate { Fixed, Gate, Rotation }
 import ./limits {
   max_amplitudes_per_reply, max_group_size, max_measurements_per_trial, max_qubits_in_chances,
@@ -53,7 +54,7 @@ pub fn Operation.qubits(self) -> List<Uuid> {
   match self {
     :gate(gate) => Set.of(gate.qubits()).keys()
     :measure(qubit) | :state(qubit, _) | :free(qubit) => [qubit]
-    :trials(run) => Set.of(run.qubits()).keys()
+    :trials(run) => Set.of(run.mentions()).keys()
     :predict(prediction) => Set.of(prediction.mentions()).keys()
   }
 }
@@ -61,15 +62,15 @@ pub fn Operation.qubits(self) -> List<Uuid> {
 // Estimates the bytes that the server holds for this operation, until its reply has been sent. A
 // run's tally isn't counted, since that's made by its jobs, as part of their working memory.
 pub fn Operation.footprint(self) -> Size {
-  (mentions, other_bytes) = match self {
-    :gate(gate) => (gate.qubits().size, 0)
+  (named, other_bytes) = match self {
+    :gate(gate) => (gate.qubits().size, 0)  // A repeated control counts again.
     :measure(_) | :free(_) => (1, 0)
-    :state(_, _) => (1, 24 * max_amplitudes_per_reply)
+    :state(_, _) => (1, page_row_bytes * max_amplitudes_per_reply)
     :trials(run) => (@qubits().size, run.request_size())
     :predict(prediction) => (@qubits().size, prediction.request_size() + prediction.reply_size())
   }
 
-  512 * (1 + mentions) + other_bytes
+  call_bytes + named_qubit_bytes * named + other_bytes
 }
 
 // A line that isn't a request still has an `id` if it's a JSON object with one.

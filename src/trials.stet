@@ -1,6 +1,7 @@
 // Repeated trials of an experiment, each on a fresh copy of the qubits, done a batch at a time.
 import random { Rng }
 import uuid { Uuid }
+import ./estimates { handle_bytes, job_budget, step_bytes, step_overhead }
 import ./gate { Gate }
 import ./group { table_bytes }
 import ./limits { max_trials }
@@ -10,11 +11,9 @@ import ./tally { Digits, Tally }
 pub type Step = gate(Gate) | measure(Uuid)
 pub type TrialCount = Int where 1 <= it <= max_trials
 
-// A batch's cost is about the number of amplitudes that it visits. Batches double in size until
-// one costs this much, which takes about a tenth of a second. That's enough to follow every outcome
-// of the largest table at once, so its trials needn't be done a few at a time.
-pub const batch_cost = 1 << 25
-pub const step_overhead = 64
+// Batches double in size until one costs as much as a job may. That's enough to follow every
+// outcome of the largest table at once, so its trials needn't be done a few at a time.
+const batch_cost = job_budget
 
 pub type Run {
   pub readonly steps: Frozen<List<Step>>,
@@ -36,7 +35,8 @@ pub fn Run.of(take steps: List<Step>, wanted: TrialCount) -> Run? {
 pub fn Run.has_begun(self) -> Bool { @batch is not none or @tally.completed > 0 }
 pub fn Run.is_done(self) -> Bool { @tally.completed == @wanted }
 
-pub fn Run.qubits(self) -> List<Uuid> {
+// Returns the qubits that its steps name, each as often as it's named.
+pub fn Run.mentions(self) -> List<Uuid> {
   @steps.flat_map(step => match step {
     :gate(gate) => gate.qubits()
     :measure(qubit) => [qubit]
@@ -44,7 +44,7 @@ pub fn Run.qubits(self) -> List<Uuid> {
 }
 
 // Estimates the bytes that its steps take.
-pub fn Run.request_size(self) -> Size { 128 * @steps.size + 16 * @qubits().size }
+pub fn Run.request_size(self) -> Size { step_bytes * @steps.size + handle_bytes * @mentions().size }
 
 // The most bytes that it holds at once: its own tally and its batch's, a waiting branch for each
 // measurement, and the tables that a step reads and makes. Outcomes don't affect which qubits may
