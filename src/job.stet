@@ -2,20 +2,18 @@
 // else, so it can be dropped halfway.
 import random
 import uuid { Uuid }
-import ./cluster { Cluster }
 import ./estimates { job_budget, page_row_bytes }
 import ./group { Group }
 import ./limits { max_amplitudes_per_reply, max_group_size }
 import ./prediction { Prediction }
-import ./register { Oversized, Register }
+import ./register { Oversized, Register, check_size, leads_to }
 import ./reply { Answer }
 import ./request { Operation }
 
-// A prediction's groups needn't fit in one register, so they're in `clusters` instead.
 pub data Job {
   operation: Frozen<Operation>,
-  register: Register,
-  clusters: List<Cluster> = [],
+  groups: List<Frozen<Group>>,  // all that the call touches
+  working_memory: Int,          // the most bytes that it holds at once, beyond those
   seed: u64,
 }
 
@@ -27,9 +25,23 @@ pub fn Job.new(
   // Only a prediction may touch more than 20 qubits.
   claim if operation is not :predict(_) { fails == (groups.sum(group => group.qubits.size) > 20) }
 
-  :predict(prediction) = operation else return Job { operation, register: Register(groups), seed }
-  clusters = cluster.split(groups, prediction.steps)
-  Job { operation, register: Register([]), clusters, seed }
+  if operation is not :predict(_) { check_size(groups) }
+  working_memory = match operation {
+    :gate(_) | :measure(_) | :free(_) => 2 * group.table_bytes(groups.sum(it => it.qubits.size))
+    :state(_, _) =>
+      page_row_bytes * min(max_amplitudes_per_reply, groups.sum(it => it.amplitudes.size))
+    :trials(run) => run.working_memory(groups)
+    :predict(prediction) => prediction.working_memory(groups)
+  }
+
+  Job { operation, groups, working_memory, seed }
+}
+
+// Returns a working copy of the groups, for any call but a prediction.
+fn Job.register(self) -> Register {
+  claim identical(result.groups, @groups)
+
+  Register(@groups) catch _ { panic("the job has too many qubits") }
 }
 
 pub fn new_seed() -> u64 { Random.bytes(8).load_le64(0) }
@@ -73,18 +85,6 @@ fn lane_for_prediction(prediction: Prediction, reach: Int) -> Lane {
   if cost <= 8 << max_group_size { :large } else { :predictions }
 }
 
-// The most bytes that the job holds at once, beyond what it was given.
-pub fn Job.working_memory(self) -> Int {
-  match @operation {
-    :gate(_) | :measure(_) | :free(_) =>
-      2 * group.table_bytes(@register.groups.sum(it => it.qubits.size))
-    :state(_, _) =>
-      page_row_bytes * min(max_amplitudes_per_reply, @register.groups.sum(it => it.amplitudes.size))
-    :trials(run) => run.working_memory(@register)
-    :predict(prediction) => prediction.working_memory(@clusters)
-  }
-}
-
 // Whether the qubit is in just one of these groups, alone, and certain to give this outcome.
 pub spec fn leaves_settled(groups: [Frozen<Group>], qubit: Uuid, is_one: Bool) -> Bool {
   groups.size > 0
@@ -108,42 +108,46 @@ pub fn Job.run(self, budget: Size = job_budget) -> Outcome {
   // A job can't change a qubit of some other group.
   claim if result is :changed(_, groups, _) {
     every group in groups {
-      every qubit in group.qubits { @register.has(qubit) }
+      every qubit in group.qubits {
+        any given in @groups { given.qubits.has(qubit) }
+      }
     }
   }
 
   // A measurement reports the outcome that it leaves, and a settled qubit's is the one that it had.
-  claim if @operation is :measure(qubit) and @register.groups.size == 1 {
+  claim if @operation is :measure(qubit) and @groups.size == 1 {
     result is :changed(:measured(is_one), groups, none)
       and leaves_settled(groups, qubit, is_one)
-      and not @register.is_settled(qubit, not is_one)
+      and not @groups[0].is_settled(qubit, not is_one)
   }
 
   // A table that a job changes gets a higher version, and a page has the version of its table.
-  claim if result is :changed(_, groups, _) { @register.leads_to(groups) }
-  claim if @operation is :state(_, _) and @register.groups.size == 1 {
-    result is :unchanged(:state(page)) and page.is_of(@register.groups[0])
+  claim if result is :changed(_, groups, _) { leads_to(@groups, groups) }
+  claim if @operation is :state(_, _) and @groups.size == 1 {
+    result is :unchanged(:state(page)) and page.is_of(@groups[0])
   }
 
-  var register = @register, rng = random.new(@seed)
   match @operation {
     :gate(gate) => {
+      var register = @register()
       register.apply(gate)
       :changed(:done, register.groups, freed: none)
     }
     :measure(qubit) => {
+      var register = @register(), rng = random.new(@seed)
       is_one = register.measure(qubit, rng.float())
       :changed(:measured(is_one), register.groups, freed: none)
     }
     :free(qubit) => {
       // To the rest of its group, losing a qubit is the same as an unseen measurement of it.
+      var register = @register(), rng = random.new(@seed)
       _ = register.measure(qubit, rng.float())
       :changed(:done, register.groups, freed: qubit)
     }
-    :state(qubit, from) => :unchanged(:state(register.group_of(qubit).page(from)))
+    :state(qubit, from) => :unchanged(:state(@register().group_of(qubit).page(from)))
     :trials(run) => {
       var next = run
-      _ = next.advance(register, @seed, budget)
+      _ = next.advance(@register(), @seed, budget)
       if next.is_done() {
         :unchanged(:tally(next.tally, :finished))
       } else {
@@ -152,7 +156,7 @@ pub fn Job.run(self, budget: Size = job_budget) -> Outcome {
     }
     :predict(prediction) => {
       var next = prediction
-      _ = next.advance(@clusters, budget)
+      _ = next.advance(@groups, budget)
       forecast = next.forecast() else return :unfinished(:predict(next))
       :unchanged(:predicted(forecast))
     }

@@ -5,7 +5,7 @@ fn groups_after(
   groups: List<Frozen<Group>>,
   seed: u64 = 0,
 ) -> List<Frozen<Group>> {
-  job = Job { operation: Frozen.of(operation), register: Register(groups), seed }
+  job = Job(Frozen.of(operation), groups, seed)
   :changed(_, after, _) = job.run() else panic("nothing changed")
   after
 }

@@ -47,14 +47,14 @@ pub fn allows_long_waits() -> Bool {
 // When its turn has come
 
 // The level that a job has to fit under, if the lab may hold more after it than before, as it does
-// for a run that's paused or a look's answer. `bytes` is its working memory.
-fn level_of(job: Job, bytes: Int) -> Level? {
+// for a run that's paused or a look's answer.
+fn level_of(job: Job) -> Level? {
   match job.operation {
-    :gate(_) if job.register.groups.size > 1 => :growth
+    :gate(_) if job.groups.size > 1 => :growth
     :gate(_) | :measure(_) | :free(_) => none
-    :trials(_) | :state(_, _) | :predict(_) if bytes <= negligible => none
+    :trials(_) | :state(_, _) | :predict(_) if job.working_memory <= negligible => none
     :trials(run) => if run.has_begun() { :last } else { :new_run }
-    :state(_, _) | :predict(_) => if bytes <= small { :last } else { :growth }
+    :state(_, _) | :predict(_) => if job.working_memory <= small { :last } else { :growth }
   }
 }
 
@@ -64,8 +64,8 @@ pub unique type Reservation { bytes: Int, pub readonly fits: Bool } cleanup Ledg
 // Waits until a job fits beside the others, or until they have ended, when it still may not fit.
 // A small job only waits if it doesn't fit now, since others may have that memory for a moment.
 pub fn reserve(ticket: Ticket, job: Job) -> Reservation fails tasks.CancelReason {
-  bytes = job.working_memory()
-  level = level_of(job, bytes)
+  bytes = job.working_memory
+  level = level_of(job)
   if bytes <= small and fits_under(level, bytes) { return Reservation { bytes: 0, fits: true } }
 
   // Jobs wait one behind another, or endless runs could keep a large one out forever.

@@ -8,9 +8,10 @@ import ./cluster { Cluster }
 import ./complex { Complex, one }
 import ./estimates { job_budget, product_bytes, step_bytes, step_overhead }
 import ./gate { Gate }
-import ./group { table_bytes }
+import ./group { Group, table_bytes }
 import ./limits { max_group_size }
 import ./question { Forecast, Question }
+import ./register { Oversized }
 
 pub type Prediction {
   pub readonly question: Question,
@@ -39,8 +40,11 @@ pub fn Prediction.request_size(self) -> Size { step_bytes * @mentions().size + @
 pub fn Prediction.reply_size(self) -> Size { @question.reply_size(@qubits.size) }
 
 // The most bytes that `advance` holds at once: the steps, the tables that a gate reads and makes,
-// and the products, a group's factors and the forecast.
-pub fn Prediction.working_memory(self, clusters: [Cluster]) -> Int {
+// and the products, a group's factors and the forecast. Fails if its steps would make a group
+// that's too large.
+pub fn Prediction.working_memory(self, groups: [Frozen<Group>]) -> Int fails Oversized {
+  // Without steps, it joins and copies nothing.
+  clusters: List<Cluster> = if @steps.is_empty() { [] } else { cluster.split(groups, @steps) }
   copied = clusters.filter(cluster => not cluster.steps.is_empty() and @depends_on(cluster))
   largest = copied.map(cluster => cluster.register.groups.sum(group => group.qubits.size)).max()
   @request_size()
@@ -65,12 +69,12 @@ pub fn Prediction.forecast(self) -> Forecast? {
 }
 
 // Does one step, and then more until they have cost `budget`, and returns the cost. The next call
-// goes on from there, and has to be given the same clusters.
-pub fn Prediction.advance(edit self, clusters: [Cluster], budget: Size) -> Int {
+// goes on from there, and has to be given the same groups, which `working_memory` has accepted.
+pub fn Prediction.advance(edit self, groups: [Frozen<Group>], budget: Size) -> Int {
   // No prediction keeps a worker from other calls for long.
   claim result <= budget + job_budget
 
-  var progress = @progress.take() else @begin(clusters)
+  var progress = @progress.take() else @begin(groups)
   var spent = progress.do_step(@question, @qubits)
   while spent < budget and not progress.clusters.is_empty() {
     spent += progress.do_step(@question, @qubits)
@@ -80,11 +84,10 @@ pub fn Prediction.advance(edit self, clusters: [Cluster], budget: Size) -> Int {
   spent
 }
 
-fn Prediction.begin(self, clusters: [Cluster]) -> Progress {
-  Progress {
-    clusters: clusters.filter(cluster => @depends_on(cluster)),
-    products: List.filled(@question.product_count(@qubits.size), one),
-  }
+fn Prediction.begin(self, groups: [Frozen<Group>]) -> Progress {
+  var clusters = cluster.split(groups, @steps) catch _ { panic("the steps join too many qubits") }
+  clusters.retain(it => @depends_on(it))
+  Progress { clusters, products: List.filled(@question.product_count(@qubits.size), one) }
 }
 
 fn Prediction.depends_on(self, cluster: Cluster) -> Bool {

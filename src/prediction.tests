@@ -8,9 +8,8 @@ import ./readout { Pauli }
 import ./register { Register }
 
 fn finished(take prediction: Prediction, groups: [Frozen<Group>], budget: Size = 0) -> Forecast {
-  clusters = cluster.split(groups, prediction.steps)
   loop {
-    _ = prediction.advance(clusters, budget)
+    _ = prediction.advance(groups, budget)
     if prediction.forecast() is some(forecast) { return forecast }
   }
 }

@@ -15,20 +15,26 @@ pub fn Register.new(take groups: List<Frozen<Group>>) -> Register fails Oversize
   claim fails == (groups.sum(group => group.qubits.size) > 20)
   claim if succeeds { identical(result.groups, groups) }
 
-  qubit_count = groups.sum(group => group.qubits.size)
-  if qubit_count > max_group_size { fail Oversized { qubit_count } }
+  check_size(groups)
   Register { groups }
 }
 
-pub spec fn Register.has(self, qubit: Uuid) -> Bool {
+pub fn check_size(groups: [Frozen<Group>]) fails Oversized {
+  claim fails == (groups.sum(group => group.qubits.size) > 20)
+
+  qubit_count = groups.sum(group => group.qubits.size)
+  if qubit_count > max_group_size { fail Oversized { qubit_count } }
+}
+
+spec fn Register.has(self, qubit: Uuid) -> Bool {
   any group in @groups { group.qubits.has(qubit) }
 }
 
-// Whether each qubit of these groups has a table that it has here, or one with a higher version.
-pub spec fn Register.leads_to(self, later: [Frozen<Group>]) -> Bool {
+// Whether each qubit of the later groups has a table that it had, or one with a higher version.
+pub spec fn leads_to(earlier: [Frozen<Group>], later: [Frozen<Group>]) -> Bool {
   every now in later {
     every qubit in now.qubits {
-      any was in @groups { was.qubits.has(qubit) and now.is_same_or_newer(was) }
+      any was in earlier { was.qubits.has(qubit) and now.is_same_or_newer(was) }
     }
   }
 }
@@ -38,7 +44,7 @@ pub fn Register.apply(edit self, gate: Gate) {
     if @has(qubit) { (old self).has(qubit) }
   }
 
-  claim (old self).leads_to(@groups)
+  claim leads_to(old @groups, @groups)
 
   var joined = @groups.remove(@position_of(gate.target))
   for control in gate.controls {
@@ -46,7 +52,7 @@ pub fn Register.apply(edit self, gate: Gate) {
       if @has(qubit) or joined.qubits.has(qubit) { (old self).has(qubit) }
     }
 
-    invariant (old self).leads_to(@groups) and (old self).leads_to([joined])
+    invariant leads_to(old @groups, @groups) and leads_to(old @groups, [joined])
 
     if joined.qubits.has(control) { continue }
     joined = Frozen.of(@groups.remove(@position_of(control)).merged_with(joined))
@@ -68,7 +74,7 @@ pub fn Register.measure(edit self, qubit: Uuid, draw: F64) -> Bool {
   claim @is_settled(qubit, result)
   claim if (old self).is_settled(qubit, true) { result }
   claim if (old self).is_settled(qubit, false) { not result }
-  claim (old self).leads_to(@groups)
+  claim leads_to(old @groups, @groups)
 
   is_one = draw < @chance_of_one(qubit)
   @collapse(qubit, is_one)

@@ -3,7 +3,7 @@ import random { Rng }
 import uuid { Uuid }
 import ./estimates { handle_bytes, job_budget, step_bytes, step_overhead }
 import ./gate { Gate }
-import ./group { table_bytes }
+import ./group { Group, table_bytes }
 import ./limits { max_trials }
 import ./register { Register }
 import ./tally { Digits, Tally }
@@ -49,9 +49,9 @@ pub fn Run.request_size(self) -> Size { step_bytes * @steps.size + handle_bytes 
 // The most bytes that it holds at once: its own tally and its batch's, a waiting branch for each
 // measurement, and the tables that a step reads and makes. Outcomes don't affect which qubits may
 // share a table.
-pub fn Run.working_memory(self, register: Register) -> Int {
+pub fn Run.working_memory(self, groups: [Frozen<Group>]) -> Int {
   var joined = Set<Uuid>()
-  for group in register.groups {
+  for group in groups {
     if group.qubits.size > 1 { joined.extend(group.qubits) }
   }
 

@@ -80,7 +80,7 @@ test "a run never holds more than the memory that it asks for" (
   var run = Run.of(spread + steps_of(stages), 50) else panic("there are no measurements")
   while not run.is_done() {
     _ = run.advance(register, seed: 7, budget: 0)
-    expect run.held_bytes() <= run.working_memory(register)
+    expect run.held_bytes() <= run.working_memory(register.groups)
   }
 }
 
@@ -88,7 +88,7 @@ test "a run on separate qubits asks for little memory, however many it names" {
   steps =
     List.filled_by(20, wire => Step.gate(Gate { matrix: Fixed.h.matrix(), target: handle(wire) }))
   run = Run.of(steps + [Step.measure(handle(0))], 1) else panic("there are no measurements")
-  expect run.working_memory(Register(fresh_groups(20))) < 1000
+  expect run.working_memory(fresh_groups(20)) < 1000
 }
 
 test "trials that are too many to draw in one step all get their draws" {

@@ -97,9 +97,7 @@ fn Lab.job_for(self, ticket: Ticket) -> Job fails Refusal {
   claim if succeeds { identical(result.operation, @calls.at(ticket).operation) }
   claim if @calls.at(ticket).operation is :measure(handle) | :state(handle, _)
       and @qubits.get(handle) is some(qubit) {
-    succeeds
-      and result.register.groups.size == 1
-      and identical(result.register.groups[0], qubit.group)
+    succeeds and result.groups.size == 1 and identical(result.groups[0], qubit.group)
   }
 
   Call { operation, seed, .. } = @calls.at(ticket)
