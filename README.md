@@ -1,15 +1,25 @@
 # Remote Qubit Workbench
 
-A small quantum simulator that hands out qubits as remote handles, over TCP. It keeps a table of amplitudes for each independent group of qubits, merges tables when their qubits interact, and splits off a qubit once it's measured. Calls on one group take effect in the order sent, calls on unrelated groups overtake each other, long runs of trials stream their tallies, and predictions give exact chances, expectation values and density matrices, even while a run streams.
+This is a quantum simulator for someone who is teaching herself quantum mechanics. You leave one server running, and do experiments on it from as many Python notebooks as you like. You can make qubits, rotate and entangle them, measure them, and repeat an experiment millions of times while you watch its tally grow. A long experiment doesn't hold up your work on other qubits.
+
+Qubits that have interacted form a *group*, which may have up to 20. The server keeps each group's amplitudes apart from the others', and a qubit leaves its group when it's measured.
+
+It's proved that calls on a group take their turns in the order sent, that measuring a qubit twice in a row gives the same result, that tallies add up, and that a refused merge changes nothing. The physics and the networking are only tested. [The details](#whats-proved-and-whats-only-tested) are below.
+
+## Running it
+Build the server and start it, from the top of this project:
 
     stet build
-    tmp/main --listen 127.0.0.1:7000 &
-    python3 client/demo.py      # teleports a qubit while a Bell test streams
+    tmp/main --listen 127.0.0.1:7000
 
-Everything is in memory. There's no sign-in or encryption, so listen only where you trust everyone who can connect.
+Once it says that it's listening, try the demo in a second terminal. It teleports a qubit while a Bell test runs.
+
+    python3 client/demo.py
+
+The server keeps everything in memory, so your qubits are gone when it stops. It has no sign-in or encryption, so listen only where you trust everyone who can connect.
 
 ## From a notebook
-client/workbench.py needs only Python's standard library. Start the notebook in client/, or copy that file.
+The client, client/workbench.py, needs only Python's standard library. Start your notebook in client/, or copy that file. The examples below can be run one after another. The first entangles two qubits, and starts a *run*, which repeats a trial on fresh copies of them.
 
 ```python
 from workbench import Workbench, step
@@ -55,7 +65,28 @@ for reply in bench.trials(1_000_000_000, step("measure", a)):
 
 A gate in that loop would wait for the run to end.
 
+A qubit's methods wait for their replies, but `bench.submit` sends any request of [the protocol](#the-protocol) and returns at once, and its `result()` waits for the reply. `stop_trials` ends every run on a qubit's group, and returns how many there were.
+
+```python
+[a] = bench.qubits(1)
+run = bench.trials(10**15, step("measure", a))  # This would take weeks.
+flip = bench.submit("x", qubit=a)               # The gate waits for the run, but you don't.
+
+print(a.stop_trials())          # 1
+print(run.result()["status"])   # stopped
+print(flip.result()["ok"])      # True
+print(a.measure())              # 1
+```
+
+If the server refuses a call, reading its reply raises `Refused`, whose `code` says why.
+
 You can interrupt a cell at any point, and keep your connection and your qubits. The call that was being sent is done whole or not at all. Earlier calls still get their replies, and runs go on until you stop them.
+
+When you're done, close the connection, which frees the qubits that it made. A `with Workbench() as bench:` block does that for you.
+
+```python
+bench.close()
+```
 
 ## Known limits
 - **A sweep that's sent without waiting can lose gates, and its runs still finish.** If the gates and looks between its runs overflow the connection's backlog, the server waits for a second in all, and then refuses those that don't fit with `too_many_calls`. It does that so that a `stop` can always get through. The later runs then work on a state that lacks those gates, and their tallies show no sign of it. On 16 qubits, 100 rounds of a gate, 100,000 trials and `chances` of all 16 lost 54 gates in this way. To avoid it, wait for the reply to each round's gate, as a method such as `a.ry(0.01)` does. If you do send gates without waiting, read every one's reply.
@@ -109,58 +140,55 @@ Each request and each reply is a JSON object on one line. A request has an `op`,
 | `server_full` | The server already has as many connections as it takes, which is one for each 64 MiB of its memory limit |
 | `internal_error` | There's a bug in the server, and its log says where |
 
-## What's proved, and what's tested
-The proofs cover the *lab*, which holds the qubits and gives each call its *turn* to begin, and the *jobs* that do a call's arithmetic. They hold for every input on which the code returns.
+## What's proved, and what's only tested
+The proofs cover the *lab*, which holds the qubits and gives each call its *turn* to begin, and the *jobs* that do a call's arithmetic. They hold for every input on which the code returns. They don't say how soon a request is read or answered, or what happens when memory runs out. Reading requests, queuing and writing replies, and handing jobs to workers are only tested.
 
-They don't say how soon a request is read or answered, or what happens when memory runs out. Reading requests, queuing and writing replies, and handing jobs to workers are only tested.
+**Calls on a group take effect in the order sent.**
+- It's proved that a call joins the order behind all unfinished ones, and never has its turn while an earlier one names a qubit in its groups, except that a look may pass runs. It's also proved that a job makes no table for a qubit that it wasn't given. `new` and `stop` aren't in this order, and take effect as they arrive.
+- That proof relies on checks at run time. They make sure that a call only changes qubits while it has its turn, and none that another call with its turn names, and that a run or a look is still one after a pause.
+- It's only tested that a group's qubits all agree on their group, and that `state`, runs and predictions wait for their turn. The tests generate calls of every kind that names a qubit, finish their work in any order, and expect the same answers, tallies and state as from doing them one at a time. They include refused merges, large groups and looks that pass runs.
 
-**The order sent**
-- Proved: a call joins the order behind all unfinished ones, and never has its turn while an earlier one names a qubit in its groups, except that a look may pass runs. A job makes no table for a qubit that it wasn't given. `new` and `stop` aren't in this order, and take effect as they arrive.
-- Checked at run time, and relied on by that proof: a call only changes qubits while it has its turn, and none that another call with its turn names. A run is still a run after a pause, and a look is still a look.
-- Tested: that a group's qubits all agree on their group, and that `state`, runs and predictions wait for their turn. Generated calls of every kind that names a qubit, with their work finishing in any order, give the same answers, tallies and state as doing them one at a time. They include refused merges, large groups and looks that pass runs.
+**Calls on unrelated groups overtake each other.**
+- It's proved that only a run can be refused with `too_many_calls` before it joins the order. A call that's let in gets its turn at once, unless an earlier, unfinished one names a qubit in its groups. Every run and prediction pauses for others after a bounded amount of work, by its own estimate of that work.
+- It's only tested that a waiting call gets its turn as soon as those have finished, and that other groups and a shutdown don't wait for long runs to end. The tests also have looks, `stop` and other groups get past any number of waiting runs, and past a backlog that's full of calls behind runs, however fast those end. They have gates, runs and light predictions overtake heavy predictions on other groups.
+- There's one exception. While a connection's backlog is full of calls that wait for no run, further ones are read only as fast as those finish.
 
-**Overtaking**
-- Proved: only a run can be refused for lack of room as it's read. A call that's let in gets its turn at once, unless an earlier, unfinished one names a qubit in its groups. Every run and prediction pauses for others after a bounded amount of work, by its own estimate of that work.
-- Tested: that a waiting call gets its turn as soon as those have finished, and that other groups and a shutdown don't wait for long runs to end. Looks, `stop` and other groups get past any number of waiting runs, and past a backlog that's full of calls behind runs, however fast those end. Gates, runs and light predictions overtake heavy predictions on other groups.
-- Not covered: while a connection's backlog is full of calls that wait for no run, further ones are read only as fast as those finish.
+**Measuring a qubit twice in a row gives the same result.**
+- This is proved for two calls that measure a qubit one after the other, for any amplitudes and random draws, despite rounding. The proof covers the first one's job, the groups that the lab then stores, the answer that it passes on, and the second one's job.
+- Inside a trial, it's only tested.
 
-**Measuring twice**
-- Proved: two calls that measure a qubit one after the other give the same bit, for any amplitudes and random draws, despite rounding. That covers the first one's job, the groups that the lab then stores, the answer that it passes on, and the second one's job.
-- Tested: the same inside a trial.
+**Tallies add up.**
+- It's proved that the counts listed for a tally add up to its completed trials, that a run never exceeds its count, and that a finished one has reached it. Each batch of trials adds exactly as many as it ran.
+- It's only tested that the counts follow the Born rule, and that a `running` or `stopped` reply has a tally that its run really reached.
 
-**Tallies**
-- Proved: the counts listed for a tally add up to its completed trials. A batch adds exactly as many trials as it ran, a run never exceeds its count, and a finished one has reached it.
-- Tested: that the counts follow the Born rule, and that a `running` or `stopped` reply has a tally that its run really reached.
+**An oversized merge is refused, and changes nothing.**
+- It's proved that the groups of any call but a prediction are refused as `too_large` exactly when they have more than 20 qubits in all. Starting or refusing a call changes no qubit, and nor does a run or `state`.
+- Finding the groups of a call that names several qubits is only tested. So is the rule that a prediction is `too_large` just when its steps would make too large a group.
 
-**Oversized merges**
-- Proved: the groups of any call but a prediction are refused as `too_large` exactly when they have more than 20 qubits in all. Starting or refusing a call changes no qubit, and nor does a run of trials or `state`.
-- Tested: finding the groups of a call that names several qubits, and that a prediction is `too_large` just when its steps would make too large a group.
+**A listing shows one state.**
+- It's proved that if a job changes a qubit's table, the new one has a higher version. A page's version, qubits and amplitudes all come from the one table that its qubit had when its job began.
+- The lab checks at run time that it only stores a table with a higher version than its qubits have, and never makes a qubit with a handle that's in use. It's proved that none of the lab's methods gets around those checks, so a qubit never has two tables with one version.
+- It's only tested that the version stays the same while nothing changes the group, that the pages cover the table, and that the Python client starts again when it should.
 
-**Listing one state**
-- Proved: if a job changes a qubit's table, the new one has a higher version. A page's version, qubits and amplitudes all come from the one table that its qubit had when its job began.
-- Checked at run time: the lab only stores a table with a higher version than its qubits have, and never makes a qubit with a handle that's in use. It's proved that none of the lab's methods gets around those checks, so a qubit never has two tables with one version.
-- Tested: that the version stays the same while nothing changes the group, that the pages cover the table, and the Python client's tries.
+**A prediction disturbs nothing.**
+- It's proved that a prediction changes no qubit, table or version, whether it's answered, paused or refused. It's in the order of calls under every qubit that it or its steps name.
+- It's checked at run time that a listed chance or a purity is from 0 to 1, and that an entry of `values` or `bloch` is from -1 to 1.
+- The numbers themselves are only tested. For generated states, groupings, steps and pauses, they're compared with one big table of five qubits, and at the largest sizes with known answers.
 
-**Predictions**
-- Proved: a prediction changes no qubit, table or version, whether it's answered, paused or refused. It's in the order of calls under every qubit that it or its steps name.
-- Checked at run time: a listed chance or a purity is from 0 to 1, and an entry of `values` or `bloch` is from -1 to 1.
-- Tested: the numbers. For generated states, groupings, steps and pauses, they're compared with one big table of five qubits, and at the largest sizes with known answers.
+**You can look at qubits during a run.**
+- It's proved that a look gets its turn as soon as it's read, if the only unfinished calls on its groups are runs. When the lab accepts or finishes a look, it changes no qubit, and no other call's steps or tally. Dealing with a backlog that overflows never ends or changes a call whose turn has come.
+- It's only tested that the look is then answered or refused while the runs stream, however many are waiting, and that they go on with the tallies that they would have had without it. The tests also show that a run that's short of memory pauses while looks are under way or unread, and then goes on. Looks that are still waiting leave it its memory, and a backlog that's full of looks doesn't end it.
 
-**Looks during a run**
-- Proved: a look gets its turn as soon as it's read, if the only unfinished calls on its groups are runs. When the lab accepts or finishes a look, it changes no qubit, and no other call's steps or tally. Making room in a full backlog never ends or changes a call whose turn has come.
-- Tested: that it's then answered or refused while the runs stream, however many runs are waiting, and that they go on, with the tallies that they would have had without it. A run that's short of memory pauses while looks are under way or unread, and then goes on. Looks that are still waiting leave it its memory, and a backlog that's full of looks doesn't end it.
+**The physics isn't proved.**
+- It's checked at run time that every table has 20 qubits at most, and one amplitude for each of their outcomes, and that every gate's matrix is unitary. A table is scaled so that its chances add up to 1 after each measurement, and after a gate if rounding has moved their total by over 1e-10. If a gate leaves them off by over 1e-6, or with a NaN or an infinity, its call fails with `internal_error` and changes nothing.
+- The tests compare gates by angles of any size, merges and splits with one big table.
 
-**The physics** isn't proved.
-- Checked at run time: every table has 20 qubits at most, and one amplitude for each of their outcomes. Every gate's matrix is unitary. A table is scaled so that its chances add up to 1 after each measurement, and after a gate if rounding has moved their total by over 1e-10. If a gate leaves them off by over 1e-6, or with a NaN or an infinity, its call fails with `internal_error` and changes nothing.
-- Tested: gates by angles of any size, merges and splits are compared with one big table.
+**These are only tested.**
+- A line of any size, split anywhere, is done whole or refused once, and the calls, runs and qubits around it carry on.
+- An interrupt costs you nothing. The tests interrupt the Python client at thousands of random moments while it sends a call or waits for a reply.
+- In low memory every call is answered, and no connection is cut off, even by hundreds of small runs or thousands of unread looks. The qubits of a notebook that has left are freed. A `stop` of many runs, or of the largest tallies, gives each its last tally there too, and so does one of 200,000 runs with memory to spare.
 
-**Long lines** are only tested: a line of any size, split anywhere, is done whole or refused once, and the calls, runs and qubits around it carry on.
-
-**Interrupts** are only tested, at thousands of random moments while the Python client sends a call or waits for a reply.
-
-**Low memory** is only tested: every call is answered, no connection is cut off, even by hundreds of small runs or thousands of unread looks, and the qubits of a notebook that has left are freed. A `stop` of many runs, or of the largest tallies, gives each its last tally there too, and so does one of 200,000 runs with memory to spare.
-
-The protocol is tested on a simulated network. The scripts in test/ run the built server with the largest groups, tallies and predictions, floods, full backlogs, many clients, sweeps, little memory, interrupts and a shutdown. Those in slow/ take over a minute each, and are run by hand.
+`stet prove` checks the proofs, and `stet test --scripts` runs the tests. The protocol is tested on a simulated network. The scripts in test/ run the built server with the largest groups, tallies and predictions, floods, full backlogs, many clients, sweeps, little memory, interrupts and a shutdown. They also run this page's Python examples. Those in slow/ take over a minute each, and are run by hand. What the scripts share is in test/helpers/.
 
 ## The source
 | In src/ | |
@@ -168,6 +196,10 @@ The protocol is tested on a simulated network. The scripts in test/ run the buil
 | complex, gate, group, register | Amplitudes, and how groups merge and split |
 | trials, tally | Runs of trials |
 | prediction, question, cluster, readout | Predictions: their steps, what they ask, the groups that their steps join, and the sums over one table |
-| job, workers, memory | One call's arithmetic, the tasks that do it, and the memory that they share |
-| lab, lines, patience | The shared state, whose turn it is, and how long runs may hold a connection back |
+| job, workers | One call's arithmetic, and the tasks that do it |
+| memory, estimates | The rules for low memory, and the figures for what a call takes |
+| lab | The shared state, and what always holds of it |
+| lab/qubits, lab/turns, lab/runs, lines | The store of qubits, whose turn it is, and streaming and stopping runs |
+| lab/clients, lab/admission, backlog, outbox, patience | Each client's replies, which of its calls are let in, and how long it's held back |
+| lab/memory_use | What the lab knows that the rules for low memory need |
 | request, reply, talk, limits, main | The protocol and the server |

@@ -7,7 +7,7 @@ import time
 from concurrent.futures import ThreadPoolExecutor
 
 from helpers import PROJECT
-from helpers.experiments import ENDLESS, entangled, measurements, refusal, superposed
+from helpers.experiments import ENDLESS, entangled, measurements, readme_examples, refusal, superposed
 from helpers.server import PORT, notebook, run_checks, server
 from workbench import KeptChanging, Qubit, Refused, Workbench, step
 
@@ -15,6 +15,14 @@ from workbench import KeptChanging, Qubit, Refused, Workbench, step
 def the_demo_teleports_and_violates_bells_inequality(_):
     printed = subprocess.check_output([sys.executable, PROJECT / "client/demo.py", str(PORT)], text=True)
     assert "teleported as ry(1.234)" in printed and "S = 2.83" in printed, printed
+
+
+def the_readmes_examples_run_one_after_another(_):
+    source = "\n".join(readme_examples()).replace("port=7000", f"port={PORT}")
+    lines = subprocess.check_output([sys.executable, "-Bc", source], cwd=PROJECT / "client", text=True).splitlines()
+    assert "'00': (0.707" in lines[0] and "'11': (0.707" in lines[0], lines
+    assert lines[lines.index("2.828427125") - 1] in ("0 0 0", "1 1 1"), lines
+    assert lines[-4:] == ["1", "stopped", "True", "1"], lines
 
 
 def the_largest_group_works_and_grows_no_further(bench):
@@ -206,6 +214,7 @@ def merges_are_refused_when_memory_runs_low(bench):
 with server(time_limit=300):
     run_checks(
         the_demo_teleports_and_violates_bells_inequality,
+        the_readmes_examples_run_one_after_another,
         the_largest_group_works_and_grows_no_further,
         a_run_that_is_too_long_to_send_leaves_the_pair,
         among_threads_only_the_calls_that_are_too_long_are_refused,

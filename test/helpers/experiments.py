@@ -38,9 +38,12 @@ def refusal(action):
         return refused.code
 
 
+def readme_examples():
+    return re.findall(r"```python\n(.*?)```", (PROJECT / "README.md").read_text("utf-8"), re.DOTALL)
+
+
 def readme_example(containing):
-    examples = re.findall(r"```python\n(.*?)```", (PROJECT / "README.md").read_text("utf-8"), re.DOTALL)
-    return next(example for example in examples if containing in example)
+    return next(example for example in readme_examples() if containing in example)
 
 
 def assert_close(found, expected, within=1e-9):
